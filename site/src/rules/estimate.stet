@@ -1,0 +1,69 @@
+// When a substitute is too different to compare, similar goods supply the missing change.
+import ./factor { Factor }
+import ./quote { Quote }
+
+pub table Group | label: Str {
+  pantry        | "Pantry"
+  dairy         | "Dairy and eggs"
+  treats        | "Drinks and snacks"
+  household     | "Home and care"
+  appliances    | "Appliances"
+}
+
+// An item's quotes for last month and this one. `item` is its position in the basket.
+pub data Pair { item: Size, group: Group, before: Quote, after: Quote, is_replaced: Bool }
+
+// A change is observed only if the very same product was priced in both months. So a replacement
+// never feeds an estimate, whatever its verdict, and one verdict can't alter another's effect.
+pub fn Pair.is_observed(self) -> Bool { not @is_replaced }
+
+pub fn Pair.shelf_factor(self) -> Factor { factor.by_shelf_price(@before, @after) }
+
+// The pairs that an estimate for `group` is drawn from. These are the group's observed ones, or
+// the whole basket's if the group has none.
+pub fn donors(pairs: [Pair], group: Group) -> List<Pair> {
+  claim every donor in result { pairs.has(donor) and not donor.is_replaced }
+  claim result.is_empty() == pairs.all(pair => pair.is_replaced)
+  claim if pairs.any(pair => not pair.is_replaced and pair.group == group) {
+    result == pairs.filter(pair => not pair.is_replaced).filter(pair => pair.group == group)
+  } else {
+    result == pairs.filter(pair => not pair.is_replaced)
+  }
+
+  observed = pairs.filter(pair => pair.is_observed())
+  similar = observed.filter(pair => pair.group == group)
+  if similar.is_empty() { observed } else { similar }
+}
+
+// The plain average of the donors' changes. There's none if nothing at all was observed.
+pub fn for_group(pairs: [Pair], group: Group) -> Factor? {
+  spec changes = donors(pairs, group).map(donor => donor.shelf_factor())
+  claim (result is none) == pairs.all(pair => pair.is_replaced)
+  claim if result is some(mean) {
+    (mean - 1) * changes.size < changes.sum() <= mean * changes.size
+  }
+
+  // An estimate never shows a bigger rise, or a bigger fall, than any that was observed.
+  claim if result is some(mean) {
+    changes.any(change => change <= mean) and changes.any(change => change >= mean)
+  }
+
+  factors = donors(pairs, group).map(donor => donor.shelf_factor())
+  if factors.is_empty() { return none }
+  average(factors)
+}
+
+fn average(factors: [Factor]) -> Factor {
+  require factors.size > 0
+  claim (result - 1) * factors.size < factors.sum() <= result * factors.size
+  claim factors.any(change => change <= result) and factors.any(change => change >= result)
+
+  factors.sum(change => change).ceil_div(factors.size)
+}
+
+// Two months that agree on what was observed get the same estimates, whatever was replaced in them
+// and at whatever prices.
+pub proof fn ignores_replacements(one: [Pair], other: [Pair], group: Group) {
+  require one.filter(pair => not pair.is_replaced) == other.filter(pair => not pair.is_replaced)
+  claim for_group(one, group) == for_group(other, group)
+}
