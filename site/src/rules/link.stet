@@ -1,0 +1,63 @@
+// A price link carries one item from last month's index into this month's.
+import ./estimate { Pair }
+import ./factor { Factor, unchanged }
+
+pub table Verdict | label: Str {
+  comparable      | "Comparable"
+  quantity        | "Quantity change"
+  different       | "Too different"
+}
+
+// What a link rests on. A replacement that's waiting for its verdict counts as no change.
+pub type Basis = observed | waiting | ruled(Verdict)
+
+// An item's part of the index, in billionths of an index point.
+pub type Points = Int where it >= 1
+
+pub const one_point = 1_000_000_000
+
+pub type Link {
+  pub readonly basis: Basis,
+  pub readonly factor: Factor,
+  pub readonly opening: Points,
+  pub readonly closing: Points,
+}
+  claim (@closing - 1) * unchanged < @opening * @factor <= @closing * unchanged
+
+pub fn Link.new(basis: Basis, change: Factor, opening: Points) -> Link {
+  claim result.basis == basis and result.factor == change and result.opening == opening
+
+  Link { basis, factor: change, opening, closing: (opening * change).ceil_div(unchanged) }
+}
+
+// How far this link moves the index.
+pub fn Link.contribution(self) -> Int {
+  claim (result > 0) == (@factor > unchanged)
+  claim if @factor == unchanged { result == 0 }
+
+  @closing - @opening
+}
+
+pub fn Link.verdict(self) -> Verdict? {
+  if @basis is :ruled(verdict) { verdict } else { none }
+}
+
+// The change that a verdict would give one of a month's pairs, or none if it can't be worked out.
+pub fn factor_if(verdict: Verdict, pair: Pair, month: [Pair]) -> Factor? {
+  match verdict {
+    :comparable => pair.shelf_factor()
+    :quantity => factor.by_unit_price(pair.before, pair.after)
+    :different => estimate.for_group(month, pair.group)
+  }
+}
+
+// The rule for every link: only a replacement has a verdict, and each basis has its own measure.
+pub spec fn is_link_for(link: Link, pair: Pair, month: [Pair]) -> Bool {
+  by_tag = factor.by_shelf_price(pair.before, pair.after)
+  (link.basis != :observed) == pair.is_replaced and match link.basis {
+    :observed | :ruled(:comparable) => link.factor == by_tag
+    :ruled(:quantity) => factor.by_unit_price(pair.before, pair.after) == link.factor
+    :ruled(:different) => estimate.for_group(month, pair.group) == link.factor
+    :waiting => link.factor == unchanged
+  }
+}

@@ -1,0 +1,81 @@
+// One month of the survey: a pair of quotes and a price link for each item.
+import ./estimate { Pair }
+import ./factor { unchanged }
+import ./link { Link, Points, Verdict }
+import ./quote
+
+pub type Refusal = not_a_replacement | cannot_be_measured | month_is_closed | verdicts_missing
+
+pub type Month { pub readonly pairs: List<Pair>, pub readonly links: List<Link> }
+  // Each item has exactly one link, and it's the one that its basis calls for.
+  claim @links.size == @pairs.size
+  claim every item in 0..@links.size { link.is_link_for(@links[item], @pairs[item], @pairs) }
+
+// Links each pair to its item's points from last month. The replacements are left waiting.
+pub fn Month.open(take pairs: List<Pair>, openings: [Points]) -> Month {
+  require openings.size == pairs.size
+  claim result.pairs == old pairs
+  claim every item in 0..openings.size { result.links[item].opening == openings[item] }
+  claim every each_link in result.links { each_link.verdict() is none }
+
+  links = List.filled_by(pairs.size, item => first_link(pairs[item], openings[item]))
+  Month { pairs, links }
+}
+
+fn first_link(pair: Pair, opening: Points) -> Link {
+  if pair.is_replaced { return Link(:waiting, unchanged, opening) }
+  Link(:observed, pair.shelf_factor(), opening)
+}
+
+// The link that an item would have under a verdict, or none if that verdict can't be given.
+pub fn Month.link_if(self, item: Size, verdict: Verdict) -> Link? {
+  if item >= @pairs.size or not @pairs[item].is_replaced { return none }
+  change = try link.factor_if(verdict, @pairs[item], @pairs)
+  Link(:ruled(verdict), change, @links[item].opening)
+}
+
+// Gives a replacement its verdict, in place of any that it had. With none, it waits again.
+pub fn Month.rule(edit self, item: Size, verdict: Verdict?) {
+  claim @pairs == old @pairs
+  claim if fails { identical(self, old self) } else { @links[item].verdict() == verdict }
+  claim every other in 0..@links.size { @links[other].opening == old @links[other].opening }
+  claim every other in 0..@links.size { other == item or @links[other] == old @links[other] }
+  claim succeeds == (item < @pairs.size and can_rule(@pairs[item], verdict, @pairs))
+
+  if item >= @pairs.size or not @pairs[item].is_replaced { fail Refusal.not_a_replacement }
+  @links[item] = match verdict {
+    some(given) => @link_if(item, given) else fail Refusal.cannot_be_measured
+    none => first_link(@pairs[item], @links[item].opening)
+  }
+}
+
+spec fn can_rule(pair: Pair, verdict: Verdict?, month: [Pair]) -> Bool {
+  pair.is_replaced and match verdict {
+    some(:quantity) => pair.before.unit == pair.after.unit
+    some(:different) => month.any(other => not other.is_replaced)
+    else => true
+  }
+}
+
+pub fn Month.replacements(self) -> List<Pair> { @pairs.filter(pair => pair.is_replaced) }
+
+pub fn Month.waiting(self) -> Size { @links.count(it => it.basis == :waiting) }
+
+pub fn Month.opening(self) -> Int { @links.sum(it => it.opening) }
+
+// The index at the end of the month.
+pub fn Month.index(self) -> Int {
+  // The contributions explain the whole of the month's move, with nothing left over.
+  claim result == @links.sum(it => it.opening) + @links.sum(it => it.contribution())
+
+  @links.sum(it => it.closing)
+}
+
+// A smaller package at the same price, or a higher one, raises the index when it's ruled a quantity
+// change. This holds of every month that can be built.
+pub proof fn shrinking_is_a_rise(month: Month, item: Size) {
+  require item < month.pairs.size
+  require quote.is_shrunk(month.pairs[item].before, month.pairs[item].after)
+  require month.links[item].basis == :ruled(:quantity)
+  claim month.links[item].factor > unchanged and month.links[item].contribution() > 0
+}
