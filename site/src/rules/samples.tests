@@ -1,6 +1,8 @@
 // Small made-up data for the tests of the rules.
 import ./estimate { Group, Pair }
+import ./link { one_point }
 import ./quote { Amount, Price, Quote }
+import ./survey { Series }
 
 pub fn grams(size: Amount, price: Price) -> Quote { Quote { price, size, unit: :grams } }
 
@@ -13,4 +15,23 @@ pub fn kept(item: Size, group: Group, before: Price, after: Price) -> Pair {
 
 pub fn replaced(item: Size, group: Group, before: Quote, after: Quote) -> Pair {
   Pair { item, group, before, after, is_replaced: true }
+}
+
+// Two items over three months. The second shrinks in the first month, and is replaced by something
+// dearer in the second.
+pub fn two_items() -> List<Series> {
+  [
+    Series {
+      group: :pantry,
+      weight: 60 * one_point,
+      first: grams(100, 10.00),
+      visits: [:same(11.00), :same(13.20), :same(13.20)],
+    },
+    Series {
+      group: :pantry,
+      weight: 40 * one_point,
+      first: grams(100, 20.00),
+      visits: [:replaced(grams(80, 20.00)), :replaced(grams(80, 40.00)), :same(44.00)],
+    },
+  ]
 }

@@ -1,0 +1,101 @@
+// The survey as a whole: a chain of months, of which only the newest can be open to verdicts.
+import ./estimate { Group, Pair }
+import ./link { Points, Verdict }
+import ./month { Month, Refusal }
+import ./quote { Price, Quote }
+
+// What the collector found: the same product at this price, or a substitute for it.
+pub type Visit = same(Price) | replaced(Quote)
+
+// One item's fieldwork. `weight` is its part of the index in the base month, when `first` was its
+// quote, and there's a visit for each month after that.
+pub data Series { group: Group, weight: Points, first: Quote, visits: List<Visit> }
+
+pub type Survey {
+  basket: List<Series>,
+  pub readonly months: List<Month>,
+  // This many of the months, from the first on, have been published.
+  pub readonly published: Size,
+}
+  claim @months.size >= 1 and @published <= @months.size <= @published + 1
+  // Every month has each item of the basket once, and takes it up where the last month left it.
+  claim every each_month in @months { has_each_item(each_month, @basket.size) }
+  claim every at in 1..@months.size { follows(@months[at - 1], @months[at]) }
+  // Nothing is published with a verdict missing.
+  claim every at in 0..@published { @months[at].waiting() == 0 }
+  // A month that has been published stays published, and never changes.
+  claim every method {
+    @published >= old @published
+      and every at in 0..old @published { @months[at] == old @months[at] }
+  }
+
+spec fn has_each_item(month: Month, count: Int) -> Bool {
+  month.pairs.size == count and every item in 0..count { month.pairs[item].item == item }
+}
+
+spec fn follows(earlier: Month, later: Month) -> Bool {
+  earlier.pairs.size == later.pairs.size and every item in 0..later.pairs.size {
+    later.pairs[item].before == earlier.pairs[item].after
+      and later.links[item].opening == earlier.links[item].closing
+  }
+}
+
+pub fn Survey.new(take basket: List<Series>) -> Survey {
+  require has_visits(basket, 0)
+
+  pairs = List.filled_by(basket.size, item => pair_for(item, basket[item], 0, basket[item].first))
+  first = Month.open(pairs, basket.map(series => series.weight))
+  Survey { basket, months: [first], published: 0 }
+}
+
+fn has_visits(basket: [Series], at: Size) -> Bool { basket.all(series => at < series.visits.size) }
+
+fn pair_for(item: Size, series: Series, at: Size, before: Quote) -> Pair {
+  match series.visits[at] {
+    :same(price) => Pair {
+      item,
+      group: series.group,
+      before,
+      after: Quote { ..before, price },
+      is_replaced: false,
+    }
+    :replaced(after) => Pair { item, group: series.group, before, after, is_replaced: true }
+  }
+}
+
+fn month_after(last: Month, basket: [Series], at: Size) -> Month {
+  require last.pairs.size == basket.size
+  claim follows(last, result) and has_each_item(result, basket.size)
+
+  pairs =
+    List.filled_by(basket.size, item => pair_for(item, basket[item], at, last.pairs[item].after))
+  Month.open(pairs, last.links.map(it => it.closing))
+}
+
+pub fn Survey.is_open(self, at: Size) -> Bool { at == @published and at < @months.size }
+
+pub fn Survey.is_finished(self) -> Bool { @published == @months.size }
+
+// The caller names the month that it means, so that a late click can't land on the next one.
+pub fn Survey.rule(edit self, at: Size, item: Size, verdict: Verdict?) {
+  claim if fails { identical(self, old self) } else { @months[at].links[item].verdict() == verdict }
+  claim @published == old @published and @months.size == old @months.size
+
+  if not @is_open(at) { fail Refusal.month_is_closed }
+  @months[at].rule(item, verdict)
+}
+
+// Closes the open month just as it stands, and opens the next if there's fieldwork for it.
+pub fn Survey.publish(edit self, at: Size) {
+  claim succeeds == (old @is_open(at) and old @months[at].waiting() == 0)
+  claim if fails {
+    identical(self, old self)
+  } else {
+    @published == at + 1 and @months[at] == old @months[at]
+  }
+
+  if not @is_open(at) { fail Refusal.month_is_closed }
+  if @months[at].waiting() > 0 { fail Refusal.verdicts_missing }
+  if has_visits(@basket, at + 1) { @months.push(month_after(@months[at], @basket, at + 1)) }
+  @published += 1
+}
