@@ -1,0 +1,69 @@
+// An item of the basket as people see it: its products, its shop and the notes on its substitutes.
+import icons
+import ../rules/estimate { Group }
+import ../rules/link { Verdict, one_point }
+import ../rules/quote { Amount, Price, Quote }
+import ../rules/survey { Series }
+
+pub type Pack = bag | carton | bottle | can | jar | box | rolls | stack | tray | phone | blender
+pub type Tint = red | orange | yellow | green | teal | blue | violet | pink | brown | slate
+
+// Each feature is a name and a value.
+pub data Product {
+  brand: Text,
+  name: Text,
+  pack: Pack,
+  tint: Tint,
+  features: List<(Text, Text)> = [],
+}
+
+// `note` is from the collector. `opinion` and `reason` are a senior reviewer's, and are shown only
+// once the month has been published.
+pub data Substitute { product: Product, quote: Quote, note: Text, opinion: Verdict, reason: Text }
+
+pub type Finding = same(Price) | replaced(Substitute)
+
+// `weight` is a percentage of the base month's spending, which is when `product` cost `quote`.
+pub data Item {
+  name: Text,
+  group: Group,
+  weight: Int,
+  shop: Text,
+  emblem: icons.Drawing,
+  product: Product,
+  quote: Quote,
+  findings: List<Finding>,
+}
+
+pub fn grams(size: Amount, price: Price) -> Quote { Quote { price, size, unit: :grams } }
+
+pub fn milliliters(size: Amount, price: Price) -> Quote {
+  Quote { price, size, unit: :milliliters }
+}
+
+pub fn sheets(size: Amount, price: Price) -> Quote { Quote { price, size, unit: :sheets } }
+
+pub fn pieces(size: Amount, price: Price) -> Quote { Quote { price, size, unit: :pieces } }
+
+pub fn Item.substitute_in(self, month: Size) -> read Substitute? {
+  if @findings[month] is :replaced(substitute) { substitute } else { none }
+}
+
+// The product that was being followed when `month` began.
+pub fn Item.product_before(self, month: Size) -> Product {
+  for earlier in reverse 0..month {
+    if @substitute_in(earlier) is some(substitute) { return substitute.product }
+  }
+
+  @product
+}
+
+// The part of an item that the index is worked out from.
+pub fn Item.series(self) -> Series {
+  visits = @findings.map(finding => match finding {
+    :same(price) => survey.Visit.same(price)
+    :replaced(substitute) => :replaced(substitute.quote)
+  })
+
+  Series { group: @group, weight: @weight * one_point, first: @quote, visits }
+}
