@@ -1,0 +1,22 @@
+// One replacement, with all that's known about it.
+import ../basket/basket
+import ../desk
+import ../rules/estimate { Pair }
+import ./comparison { Comparison, Offer }
+
+pub view CaseFile(pair: Pair) {
+  item = basket.items[pair.item]
+  substitute = item.substitute_in(desk.month_at) else return
+
+  <article class="case sheet">
+    <header>
+      <h2>{item.name}</h2>
+      <p class="muted">"{item.shop} · {item.group.label} · {item.weight}% of the basket"</p>
+    </header>
+    <Comparison
+      before={Offer { product: item.product_before(desk.month_at), quote: pair.before }}
+      after={Offer { product: substitute.product, quote: pair.after }}
+    />
+    <p class="note"><b>"Collector's note"</b> " " <span>{substitute.note}</span></p>
+  </article>
+}

@@ -1,0 +1,20 @@
+import test_tabs { css, open_tab }
+
+with test_tabs
+
+test "the first replacement is on the desk, with its differences marked" {
+  tab = open_tab("/")
+  expect tab.texts(css(".queue .name")) == ["Potato chips", "Whole milk", "Smartphone"]
+  expect tab.texts(css(".price-tag")) == ["$48.00", "$48.00"]
+  expect tab.texts(css("[aria-label=Dropped] dd"))
+    == ["170 g", "$28.24 per 100 g", "Salted", "Thin", "Foil bag"]
+  expect tab.texts(css("mark")) == ["150 g", "$32.00 per 100 g", "Foil bag, new barcode"]
+}
+
+test "another replacement can be picked from the queue" {
+  tab = open_tab("/")
+  tab.click("Smartphone")
+  expect tab.texts(css(".offer h3")) == ["Quetzal Q12", "Quetzal Q14"]
+  expect tab.texts(css(".price-tag")) == ["$3,499.00", "$4,299.00"]
+  expect tab.texts(css("mark")) == ["$4,299.00 each", "128 GB", "5G", "50 MP"]
+}

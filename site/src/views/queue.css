@@ -1,0 +1,21 @@
+.queue { display: grid; grid-template-columns: repeat(3, 1fr); gap: 0.6rem; }
+
+button {
+  display: flex;
+  align-items: center;
+  gap: 0.6rem;
+  padding: 0.4rem 0.7rem;
+  border: 1px solid var(--border);
+  border-radius: 0.7rem;
+  text-align: start;
+}
+
+button:hover { background: var(--card); }
+
+button[aria-current] {
+  background: var(--card);
+  border-color: var(--primary);
+  box-shadow: 0 0 0 1px var(--primary);
+}
+
+.name { display: block; font-weight: 600; }

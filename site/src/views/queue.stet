@@ -1,0 +1,19 @@
+// The month's replacements, from which one is picked to look at.
+import ../basket/basket
+import ../desk
+
+pub view Queue() {
+  <nav class="queue" aria-label="Replacements in {desk.month_name}">
+    for pair in desk.queue key pair.item {
+      item = basket.items[pair.item]
+      <button
+        class="plain"
+        aria-label={item.name}
+        aria-current={if desk.current?.item == pair.item { "true" }}
+        on.click={desk.show_item(pair.item)}
+      >
+        <span class="name">{item.name}</span>
+      </button>
+    }
+  </nav>
+}
