@@ -95,7 +95,7 @@ const oil = Item {
   shop: "Discount store, Tijuana",
   emblem: icons.flower,
   product: Product {
-    brand: "Girasol de Oro",
+    brand: "Girasol",
     name: "Aceite vegetal",
     pack: :bottle,
     tint: :yellow,
@@ -114,7 +114,7 @@ const oil = Item {
 
 const slimmer_oil = Substitute {
   product: Product {
-    brand: "Girasol de Oro",
+    brand: "Girasol",
     name: "Aceite vegetal",
     pack: :bottle,
     tint: :yellow,

@@ -16,6 +16,7 @@ pub view CaseFile(pair: Pair) {
     <Comparison
       before={Offer { product: item.product_before(desk.month_at), quote: pair.before }}
       after={Offer { product: substitute.product, quote: pair.after }}
+      emblem={item.emblem}
     />
     <p class="note"><b>"Collector's note"</b> " " <span>{substitute.note}</span></p>
   </article>

@@ -14,6 +14,8 @@
 
 .eyebrow { position: absolute; top: 0.6rem; left: 0.8rem; }
 
+.goods { position: absolute; bottom: -2px; left: 45%; width: auto; height: 86%; translate: -50%; }
+
 /* Market stalls write their prices on fluorescent card. */
 .price-tag {
   position: absolute;
@@ -49,6 +51,7 @@ mark { margin: 0 -0.25rem; padding: 0 0.25rem; background: var(--highlight); col
 
 @media (max-width: 40rem) {
   .shelf { height: 10rem; }
+  .goods { height: 76%; }
   .price-tag { right: 4%; bottom: -0.7rem; font-size: 1rem; }
   h3, dl { margin-inline: 0.3rem; }
   h3 span { display: block; }

@@ -1,28 +1,40 @@
 // The dropped product beside its substitute, with what differs between them marked.
+import icons
 import ../basket/item { Product }
 import ../rules/quote { Quote }
 import ../words
+import ./packaging { Package, scale_beside }
 
 pub data Offer { product: Product, quote: Quote }
 
-pub view Comparison(before: Offer, after: Offer) {
+pub view Comparison(before: Offer, after: Offer, emblem: icons.Drawing) {
   <div class="comparison">
-    <OfferCard title="Dropped" offer={before} other={none}/>
-    <OfferCard title="Substitute" offer={after} other={before}/>
+    <OfferCard offer={before} other={after} emblem={emblem} is_substitute={false}/>
+    <OfferCard offer={after} other={before} emblem={emblem} is_substitute={true}/>
   </div>
 }
 
-// Each fact is marked if it isn't so of the `other` offer.
-view OfferCard(title: Str, offer: Offer, other: Offer?) {
+view OfferCard(offer: Offer, other: Offer, emblem: icons.Drawing, is_substitute: Bool) {
+  title = if is_substitute { "Substitute" } else { "Dropped" }
+  scale = scale_beside(offer.quote, other.quote)
+  other_scale = scale_beside(other.quote, offer.quote)
+
   <section class="offer" aria-label={title}>
     <div class="shelf">
       <span class="eyebrow">{title}</span>
+      <Package
+        class="goods"
+        product={offer.product}
+        emblem={emblem}
+        scale={scale}
+        ghost={if is_substitute and scale != other_scale { some(other_scale) } else { none }}
+      />
       <span class="price-tag">{words.pesos(offer.quote.price)}</span>
     </div>
     <h3>{offer.product.brand} " " <span>{offer.product.name}</span></h3>
     <dl>
       for fact in facts(offer) key fact.0 {
-        is_changed = other is some(earlier) and not facts(earlier).has(fact)
+        is_changed = is_substitute and not facts(other).has(fact)
         <div>
           <dt>{fact.0}</dt>
           <dd>

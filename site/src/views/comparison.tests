@@ -18,3 +18,14 @@ test "another replacement can be picked from the queue" {
   expect tab.texts(css(".price-tag")) == ["$3,499.00", "$4,299.00"]
   expect tab.texts(css("mark")) == ["$4,299.00 each", "128 GB", "5G", "50 MP"]
 }
+
+test "a package's area goes by its size, and a dashed outline shows the old one" {
+  tab = open_tab("/")
+  expect tab.attribute(css("[aria-label=Dropped] .solid"), "style") == "scale: 1;"
+
+  // The square root of 150 / 170 is 0.939.
+  expect tab.attribute(css("[aria-label=Substitute] .solid"), "style") == "scale: 0.939;"
+  expect tab.attribute(css(".ghost-outline"), "style") == "scale: 1;"
+  tab.click("Whole milk")
+  expect tab.count(css(".ghost-outline")) == 0
+}

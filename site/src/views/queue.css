@@ -18,4 +18,5 @@ button[aria-current] {
   box-shadow: 0 0 0 1px var(--primary);
 }
 
+.thumbnail { flex: none; width: 2.5rem; height: 2.5rem; }
 .name { display: block; font-weight: 600; }

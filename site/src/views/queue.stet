@@ -1,6 +1,7 @@
 // The month's replacements, from which one is picked to look at.
 import ../basket/basket
 import ../desk
+import ./packaging { Package }
 
 pub view Queue() {
   <nav class="queue" aria-label="Replacements in {desk.month_name}">
@@ -12,6 +13,9 @@ pub view Queue() {
         aria-current={if desk.current?.item == pair.item { "true" }}
         on.click={desk.show_item(pair.item)}
       >
+        if item.substitute_in(desk.month_at) is some(substitute) {
+          <Package class="thumbnail" product={substitute.product} emblem={item.emblem}/>
+        }
         <span class="name">{item.name}</span>
       </button>
     }
