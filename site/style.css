@@ -9,14 +9,17 @@
   --wall: light-dark(#f4ead6, #332c26);
   --wood: light-dark(#c08a52, #8a6238);
   --highlight: light-dark(#fdf0a0, #5a4c10);
+  --comparable: light-dark(#1f5fbf, #8dbaff);
+  --quantity: light-dark(#9a5500, #ffc163);
+  --different: light-dark(#7a3bb8, #d0a6ff);
   --rise: light-dark(#b5321c, #ff9c85);
   --fall: light-dark(#0b6f66, #5fd6c6);
 }
 
-body { background: var(--paper); }
+html, body { background: var(--paper); }
 
 h1, h2, h3, p { margin: 0; }
-h2 { font-size: 1.45rem; }
+h2 { font: 700 1.45rem var(--font-heading); }
 
 .page { max-width: 78rem; margin: 0 auto; padding: 0 1.25rem 2rem; }
 
@@ -43,6 +46,10 @@ h2 { font-size: 1.45rem; }
   letter-spacing: 0.07em;
   text-transform: uppercase;
 }
+
+.verdict-comparable { --tone: var(--comparable); }
+.verdict-quantity { --tone: var(--quantity); }
+.verdict-different { --tone: var(--different); }
 
 .rise { color: var(--rise); }
 .fall { color: var(--fall); }

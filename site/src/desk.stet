@@ -1,6 +1,7 @@
 // The analyst's work, and the part of it that's in front of them.
 import ./basket/basket
 import ./rules/estimate { Pair }
+import ./rules/link { Verdict }
 
 pub var survey = basket.new_survey()
 
@@ -17,3 +18,17 @@ pub live current: Pair? = @queue.first_where(pair => pair.item == @chosen_item)
   else @queue.first()
 
 pub fn show_item(item: Size) { @chosen_item = item }
+
+// Gives a replacement its verdict, or withdraws it. The case stays on the desk, so that a double
+// click can't rule on the next one too.
+pub fn rule(item: Size, verdict: Verdict?) {
+  show_item(item)
+  @survey.rule(@month_at, item, verdict)
+}
+
+// The replacement that should be looked at after the current one.
+pub live next_waiting: Pair? = {
+  waiting = @queue.filter(pair => @month.links[pair.item].basis == :waiting)
+  after = @current?.item else 0
+  waiting.first_where(pair => pair.item > after) else waiting.first_where(pair => pair.item < after)
+}

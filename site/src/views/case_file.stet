@@ -3,10 +3,13 @@ import ../basket/basket
 import ../desk
 import ../rules/estimate { Pair }
 import ./comparison { Comparison, Offer }
+import ./outcome { Outcome }
+import ./verdicts { VerdictChoices }
 
 pub view CaseFile(pair: Pair) {
   item = basket.items[pair.item]
   substitute = item.substitute_in(desk.month_at) else return
+  link = desk.month.links[pair.item]
 
   <article class="case sheet">
     <header>
@@ -19,5 +22,12 @@ pub view CaseFile(pair: Pair) {
       emblem={item.emblem}
     />
     <p class="note"><b>"Collector's note"</b> " " <span>{substitute.note}</span></p>
+    <VerdictChoices
+      pair={pair}
+      month={desk.month.pairs}
+      chosen={link.verdict()}
+      on.choose={desk.rule(pair.item, value)}
+    />
+    if link.verdict() is some(verdict) { <Outcome pair={pair} link={link} verdict={verdict}/> }
   </article>
 }

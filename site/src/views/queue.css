@@ -3,6 +3,7 @@
 button {
   display: flex;
   align-items: center;
+  justify-content: start;
   gap: 0.6rem;
   padding: 0.4rem 0.7rem;
   border: 1px solid var(--border);
@@ -20,3 +21,9 @@ button[aria-current] {
 
 .thumbnail { flex: none; width: 2.5rem; height: 2.5rem; }
 .name { display: block; font-weight: 600; }
+
+@media (max-width: 40rem) {
+  .queue { gap: 0.3rem; }
+  button { flex-direction: column; gap: 0.2rem; padding-inline: 0.2rem; text-align: center; }
+  .name { font-size: 0.8rem; }
+}

@@ -2,21 +2,27 @@
 import ../basket/basket
 import ../desk
 import ./packaging { Package }
+import ./verdicts { VerdictBadge }
 
 pub view Queue() {
   <nav class="queue" aria-label="Replacements in {desk.month_name}">
     for pair in desk.queue key pair.item {
       item = basket.items[pair.item]
+      verdict = desk.month.links[pair.item].verdict()
       <button
         class="plain"
         aria-label={item.name}
+        aria-description={verdict?.label else "Needs a verdict"}
         aria-current={if desk.current?.item == pair.item { "true" }}
         on.click={desk.show_item(pair.item)}
       >
         if item.substitute_in(desk.month_at) is some(substitute) {
           <Package class="thumbnail" product={substitute.product} emblem={item.emblem}/>
         }
-        <span class="name">{item.name}</span>
+        <span>
+          <span class="name">{item.name}</span>
+          <VerdictBadge verdict={verdict}/>
+        </span>
       </button>
     }
   </nav>

@@ -1,0 +1,41 @@
+// What a verdict did, and where to go from there.
+import ../basket/basket
+import ../desk
+import ../rules/estimate { Pair }
+import ../rules/link { Link, Verdict }
+import ../words
+
+pub view Outcome(pair: Pair, link: Link, verdict: Verdict) {
+  <div class="outcome">
+    <div role="status">
+      <p class="effect">
+        "The tag moved " <b>{words.change(pair.shelf_factor())}</b> ", and "
+        <b>{words.change(link.factor)}</b> " counts as inflation. That moves the index by "
+        <b class={words.direction(link.contribution())}>
+          "{words.points(link.contribution())} points"
+        </b>
+        "."
+      </p>
+      if verdict == :different { <Donors pair={pair} month={desk.month.pairs}/> }
+      if verdict == :comparable and pair.before.size != pair.after.size {
+        <p class="aside warning">
+          "This treats {words.size(pair.after)} as worth the same as {words.size(pair.before)}."
+        </p>
+      }
+    </div>
+    <div class="buttons">
+      <button class="ghost" on.click={desk.rule(pair.item, none)}>"Withdraw"</button>
+      if desk.next_waiting is some(next) {
+        <button class="primary" on.click={desk.show_item(next.item)}>"Next case"</button>
+      }
+    </div>
+  </div>
+}
+
+// The observed changes that an estimate for `pair` is the average of.
+pub view Donors(pair: Pair, month: List<Pair>) {
+  changes = estimate.donors(month, pair.group)
+    .map(donor => "{basket.items[donor.item].name} {words.change(donor.shelf_factor())}")
+
+  <p class="aside donors">"Averaged from: {changes.join(", ")}."</p>
+}

@@ -1,0 +1,47 @@
+.choices { display: grid; grid-template-columns: repeat(3, 1fr); gap: 0.6rem; }
+
+.choice {
+  display: flex;
+  flex-direction: column;
+  align-items: start;
+  justify-content: start;
+  gap: 0;
+  padding: 0.6rem 0.8rem;
+  background: color-mix(in srgb, var(--tone) 6%, var(--card));
+  border: 1.5px solid color-mix(in srgb, var(--tone) 45%, var(--card));
+  border-radius: 0.7rem;
+  color: var(--foreground);
+  text-align: start;
+  white-space: normal;
+  transition: background 0.15s, translate 0.15s;
+}
+
+.choice:enabled:hover { border-color: var(--tone); translate: 0 -2px; }
+.choice:disabled { opacity: 0.6; }
+
+.title { display: flex; align-items: center; gap: 0.4rem; color: var(--tone); font-size: 1.05rem; font-weight: 700; }
+.meaning, .working { color: var(--muted-foreground); font-size: 0.8rem; font-weight: 400; }
+.result { display: grid; margin-top: 0.2rem; }
+.change { font-size: 1.35rem; line-height: 1.25; font-variant-numeric: tabular-nums; }
+
+.choice[aria-pressed="true"] { background: var(--tone); border-color: var(--tone); opacity: 1; }
+.choice[aria-pressed="true"] :is(span, b) { color: var(--card); }
+
+.ruling {
+  display: inline-flex;
+  align-items: center;
+  gap: 0.25rem;
+  color: var(--tone);
+  font-size: 0.8rem;
+  font-weight: 600;
+  white-space: nowrap;
+}
+
+.waiting { color: var(--muted-foreground); font-weight: 400; }
+
+@media (max-width: 40rem) {
+  .choices { grid-template-columns: 1fr; gap: 0.4rem; }
+  .choice { display: grid; grid-template-columns: auto 1fr; align-items: center; column-gap: 0.5rem; }
+  .result { grid-area: 1 / 2 / 3; margin: 0; text-align: end; }
+  .ruling { font-size: 0.72rem; }
+}

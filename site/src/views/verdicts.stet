@@ -1,0 +1,64 @@
+// The three verdicts, each with the change that it would give a replacement.
+import icons { Icon }
+import ../rules/estimate { Pair }
+import ../rules/link { Verdict }
+import ../words
+
+table meaning(verdict: Verdict) -> Str {
+  :comparable => "Same product, in effect"
+  :quantity   => "Different only in amount"
+  :different  => "Let similar goods stand in"
+}
+
+table symbol(verdict: Verdict) -> icons.Drawing {
+  :comparable => icons.equal
+  :quantity   => icons.scale
+  :different  => icons.equal_not
+}
+
+// `month` has all the pairs of the month that `pair` is ruled in.
+pub view VerdictChoices(pair: Pair, month: List<Pair>, chosen: Verdict?, on.choose: Verdict) {
+  <div class="choices" role="group" aria-label="Your verdict">
+    for verdict in Verdict.all {
+      change = link.factor_if(verdict, pair, month)
+      <button
+        class="plain choice verdict-{verdict.name}"
+        aria-label={verdict.label}
+        aria-describedby="working-{verdict.name}"
+        aria-pressed={chosen == verdict}
+        disabled={change is none}
+        on.click={on.choose(verdict)}
+      >
+        <span class="title"><Icon name={symbol(verdict)}/>{verdict.label}</span>
+        <span class="meaning">{meaning(verdict)}</span>
+        <span class="result" id="working-{verdict.name}">
+          <b class="change">{change.map(factor => words.change(factor)) else "—"}</b>
+          <span class="working">{working(verdict, pair, month)}</span>
+        </span>
+      </button>
+    }
+  </div>
+}
+
+// Where a verdict's figure comes from.
+fn working(verdict: Verdict, pair: Pair, month: [Pair]) -> Text {
+  (before, after) = (pair.before, pair.after)
+  match verdict {
+    :comparable => "{words.pesos(before.price)} → {words.pesos(after.price)} on the tag"
+    :quantity if before.unit != after.unit => "Can't turn {before.unit.name} into {after.unit.name}"
+    :quantity => "{words.unit_price(before)} → {words.unit_price(after)} {words.per(after.unit)}"
+    :different => {
+      donors = estimate.donors(month, pair.group)
+      is_from_group = donors.all(donor => donor.group == pair.group)
+      "{donors.size} observed in {if is_from_group { pair.group.label } else { "the whole basket" }}"
+    }
+  }
+}
+
+pub view VerdictBadge(verdict: Verdict?) {
+  if verdict is some(given) {
+    <span class="ruling verdict-{given.name}"><Icon name={symbol(given)}/>{given.label}</span>
+  } else {
+    <span class="ruling waiting">"Needs a verdict"</span>
+  }
+}
