@@ -1,5 +1,6 @@
 import ./desk
 import ./views/case_file { CaseFile }
+import ./views/index_panel { IndexPanel }
 import ./views/queue { Queue }
 
 view Page() {
@@ -23,5 +24,6 @@ view Desk() {
       <Queue/>
       if desk.current is some(pair) { <CaseFile key={pair.item} pair={pair}/> }
     </div>
+    <IndexPanel/>
   </div>
 }

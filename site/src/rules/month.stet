@@ -63,12 +63,34 @@ pub fn Month.waiting(self) -> Size { @links.count(it => it.basis == :waiting) }
 
 pub fn Month.opening(self) -> Int { @links.sum(it => it.opening) }
 
+// What the products that stayed on the shelf add to the index.
+pub fn Month.observed_contribution(self) -> Int {
+  @links.filter(it => it.basis == :observed).sum(it => it.contribution())
+}
+
 // The index at the end of the month.
 pub fn Month.index(self) -> Int {
   // The contributions explain the whole of the month's move, with nothing left over.
   claim result == @links.sum(it => it.opening) + @links.sum(it => it.contribution())
 
   @links.sum(it => it.closing)
+}
+
+// The observed prices and the verdicts add up to the month's move, as the page lists them.
+pub proof fn contributions_add_up(month: Month) {
+  spec ruled = month.links.filter(it => it.basis is :ruled(_)).sum(it => it.contribution())
+  claim month.index() == month.links.sum(it => it.opening) + month.observed_contribution() + ruled
+
+  splits_by_basis(month.links)
+}
+
+proof fn splits_by_basis(links: [Link]) {
+  require every it in links { it.basis != :waiting or it.factor == unchanged }
+  claim links.sum(it => it.contribution())
+    == links.filter(it => it.basis == :observed).sum(it => it.contribution())
+      + links.filter(it => it.basis is :ruled(_)).sum(it => it.contribution())
+
+  if links.size > 0 { splits_by_basis(links[..links.size - 1]) }
 }
 
 // A smaller package at the same price, or a higher one, raises the index when it's ruled a quantity

@@ -1,0 +1,48 @@
+// The index for the month on the desk, and what each verdict adds to it.
+import ../basket/basket
+import ../desk
+import ../words
+import ./verdicts { VerdictBadge }
+
+pub view IndexPanel() {
+  (opening, index) = (desk.month.opening(), desk.month.index())
+
+  <aside class="index sheet" aria-label="Price index">
+    <h2 class="eyebrow">"Price index, {desk.month_name} {basket.year}"</h2>
+    <p class="headline">
+      <b class="figure">{words.level(index)}</b>
+      <span>
+        <b class="monthly {words.direction(index - opening)}">{words.inflation(opening, index)}</b>
+        " in the month"
+      </span>
+    </p>
+    <Contributions/>
+  </aside>
+}
+
+view Contributions() {
+  month = desk.month
+  observed = month.pairs.count(pair => pair.is_observed())
+
+  <ul class="contributions" aria-label="Contributions, in index points">
+    <li class="total"><span>"Last month"</span><b>{words.level(month.opening())}</b></li>
+    <li>
+      <span>"{observed} observed prices"</span>
+      <Amount points={month.observed_contribution()}/>
+    </li>
+    for pair in desk.queue key pair.item {
+      link = month.links[pair.item]
+      <li>
+        <span class="cause">
+          {basket.items[pair.item].name} " " <VerdictBadge verdict={link.verdict()}/>
+        </span>
+        <Amount points={link.contribution()}/>
+      </li>
+    }
+    <li class="total"><span>{desk.month_name}</span><b>{words.level(month.index())}</b></li>
+  </ul>
+}
+
+view Amount(points: Int) {
+  <b class={words.direction(points)}>{words.points(points)}</b>
+}
