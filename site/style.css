@@ -28,6 +28,15 @@ h2 { font: 700 1.45rem var(--font-heading); }
 .masthead h1 em { color: var(--primary-text); }
 .masthead p { color: var(--muted-foreground); }
 
+.toolbar {
+  display: flex;
+  flex-wrap: wrap;
+  justify-content: space-between;
+  align-items: center;
+  gap: 0.5rem 1rem;
+  margin-bottom: 0.7rem;
+}
+
 .desk { display: grid; grid-template-columns: minmax(0, 1fr) 22rem; gap: 1.1rem; align-items: start; }
 .cases { display: grid; gap: 0.7rem; }
 

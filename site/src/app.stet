@@ -1,6 +1,9 @@
+import widgets/dialog
 import ./desk
 import ./views/case_file { CaseFile }
 import ./views/index_panel { IndexPanel }
+import ./views/month_picker { MonthPicker }
+import ./views/publishing { Bulletin }
 import ./views/queue { Queue }
 
 view Page() {
@@ -14,7 +17,10 @@ view Page() {
         </p>
       </hgroup>
     </header>
+    <div class="toolbar"><MonthPicker/></div>
     <main><Desk/></main>
+    <Bulletin/>
+    <dialog.ConfirmDialog/>
   </div>
 }
 

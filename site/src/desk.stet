@@ -5,9 +5,12 @@ import ./rules/link { Verdict }
 
 pub var survey = basket.new_survey()
 
+var chosen_month: Size? = none
 var chosen_item: Size? = none
 
-pub live month_at: Size = @survey.months.size - 1
+pub live newest_at: Size = @survey.months.size - 1
+pub live month_at: Size = min(@chosen_month else @newest_at, @newest_at)
+pub live is_open = @survey.is_open(@month_at)
 pub live month = @survey.months[@month_at]
 pub live month_name = basket.month_names[@month_at]
 pub live queue = @month.replacements()
@@ -17,7 +20,9 @@ pub live current: Pair? = @queue.first_where(pair => pair.item == @chosen_item)
   else @queue.first_where(pair => @month.links[pair.item].basis == :waiting)
   else @queue.first()
 
-pub fn show_item(item: Size) { @chosen_item = item }
+pub fn show_month(at: Size) { (@chosen_month, @chosen_item) = (at, none) }
+
+pub fn show_item(item: Size) { (@chosen_month, @chosen_item) = (@month_at, item) }
 
 // Gives a replacement its verdict, or withdraws it. The case stays on the desk, so that a double
 // click can't rule on the next one too.
@@ -31,4 +36,10 @@ pub live next_waiting: Pair? = {
   waiting = @queue.filter(pair => @month.links[pair.item].basis == :waiting)
   after = @current?.item else 0
   waiting.first_where(pair => pair.item > after) else waiting.first_where(pair => pair.item < after)
+}
+
+// The month stays on the desk, so that its bulletin can be read before the next one begins.
+pub fn publish(at: Size) {
+  @chosen_month = at
+  @survey.publish(at)
 }

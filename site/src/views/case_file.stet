@@ -3,6 +3,7 @@ import ../basket/basket
 import ../desk
 import ../rules/estimate { Pair }
 import ./comparison { Comparison, Offer }
+import ./opinion { Opinion }
 import ./outcome { Outcome }
 import ./verdicts { VerdictChoices }
 
@@ -26,8 +27,12 @@ pub view CaseFile(pair: Pair) {
       pair={pair}
       month={desk.month.pairs}
       chosen={link.verdict()}
+      is_locked={not desk.is_open}
       on.choose={desk.rule(pair.item, value)}
     />
     if link.verdict() is some(verdict) { <Outcome pair={pair} link={link} verdict={verdict}/> }
+    if not desk.is_open {
+      <Opinion substitute={substitute} verdict={link.verdict()}/>
+    }
   </article>
 }

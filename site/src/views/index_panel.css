@@ -20,3 +20,5 @@ li b { font-variant-numeric: tabular-nums; }
 .cause { display: flex; flex-wrap: wrap; align-items: center; gap: 0 0.5rem; }
 .total { font-weight: 700; }
 .total:last-child { border-top: 2px solid var(--foreground); }
+
+.standing { color: var(--muted-foreground); font-size: 0.85rem; }

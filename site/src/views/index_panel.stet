@@ -17,6 +17,7 @@ pub view IndexPanel() {
       </span>
     </p>
     <Contributions/>
+    <Standing/>
   </aside>
 }
 
@@ -41,6 +42,25 @@ view Contributions() {
     }
     <li class="total"><span>{desk.month_name}</span><b>{words.level(month.index())}</b></li>
   </ul>
+}
+
+view Standing() {
+  waiting = desk.month.waiting()
+
+  <p class="standing">
+    if not desk.is_open {
+      "{desk.month_name} is published, and can't be changed."
+    } else if waiting > 0 {
+      "{waiting.with_noun("verdict", "verdicts")} to go. A case counts as no change until it has one."
+    } else {
+      "Every case has its verdict, so {desk.month_name} is ready to publish."
+    }
+  </p>
+  if desk.month_at < desk.newest_at {
+    <button on.click={desk.show_month(desk.newest_at)}>
+      "Go to {basket.month_names[desk.newest_at]}"
+    </button>
+  }
 }
 
 view Amount(points: Int) {

@@ -4,6 +4,7 @@ import ../desk
 import ../rules/estimate { Pair }
 import ../rules/link { Link, Verdict }
 import ../words
+import ./publishing { PublishButton }
 
 pub view Outcome(pair: Pair, link: Link, verdict: Verdict) {
   <div class="outcome">
@@ -23,12 +24,16 @@ pub view Outcome(pair: Pair, link: Link, verdict: Verdict) {
         </p>
       }
     </div>
-    <div class="buttons">
-      <button class="ghost" on.click={desk.rule(pair.item, none)}>"Withdraw"</button>
-      if desk.next_waiting is some(next) {
-        <button class="primary" on.click={desk.show_item(next.item)}>"Next case"</button>
-      }
-    </div>
+    if desk.is_open {
+      <div class="buttons">
+        <button class="ghost" on.click={desk.rule(pair.item, none)}>"Withdraw"</button>
+        if desk.next_waiting is some(next) {
+          <button class="primary" on.click={desk.show_item(next.item)}>"Next case"</button>
+        } else {
+          <PublishButton/>
+        }
+      </div>
+    }
   </div>
 }
 

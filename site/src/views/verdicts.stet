@@ -17,7 +17,13 @@ table symbol(verdict: Verdict) -> icons.Drawing {
 }
 
 // `month` has all the pairs of the month that `pair` is ruled in.
-pub view VerdictChoices(pair: Pair, month: List<Pair>, chosen: Verdict?, on.choose: Verdict) {
+pub view VerdictChoices(
+  pair: Pair,
+  month: List<Pair>,
+  chosen: Verdict?,
+  is_locked: Bool = false,
+  on.choose: Verdict,
+) {
   <div class="choices" role="group" aria-label="Your verdict">
     for verdict in Verdict.all {
       change = link.factor_if(verdict, pair, month)
@@ -26,7 +32,7 @@ pub view VerdictChoices(pair: Pair, month: List<Pair>, chosen: Verdict?, on.choo
         aria-label={verdict.label}
         aria-describedby="working-{verdict.name}"
         aria-pressed={chosen == verdict}
-        disabled={change is none}
+        disabled={is_locked or change is none}
         on.click={on.choose(verdict)}
       >
         <span class="title"><Icon name={symbol(verdict)}/>{verdict.label}</span>

@@ -1,0 +1,67 @@
+// Publishing a month, and the bulletin that follows.
+import widgets/dialog
+import ../basket/basket
+import ../desk
+import ../rules/month { Month }
+import ../words
+import ./opinion { Opinion }
+import ./verdicts { VerdictBadge }
+
+// The month whose bulletin is showing.
+var announced: Size? = none
+
+action publish() {
+  skip if running
+
+  at = desk.month_at
+  is_sure = await dialog.confirm(
+    "Publish {desk.month_name} at {words.level(desk.month.index())}?",
+    detail: "Rents and wages are set from this figure, so a published month can never be changed.",
+    accept: "Publish",
+    decline: "Not yet",
+  )
+  if not is_sure { return }
+  desk.publish(at)
+  @announced = at
+}
+
+pub view PublishButton() {
+  <button class="primary" on.click={publish()}>"Publish {desk.month_name}"</button>
+}
+
+pub view Bulletin() {
+  at = @announced else return
+  month = desk.survey.months.get(at) else return
+
+  <dialog.Dialog class="bulletin" aria-labelledby="bulletin-title" on.close={move_on()}>
+    <p class="eyebrow">"Bulletin · {basket.month_names[at]} {basket.year}"</p>
+    <h2 id="bulletin-title" tabindex="-1" autofocus>{headline(month)}</h2>
+    for pair in month.replacements() key pair.item {
+      item = basket.items[pair.item]
+      link = month.links[pair.item]
+      <div class="entry">
+        <h3>
+          {item.name} " " <VerdictBadge verdict={link.verdict()}/> " "
+          <span class="points">"{words.points(link.contribution())} points"</span>
+        </h3>
+        if item.substitute_in(at) is some(substitute) {
+          <Opinion substitute={substitute} verdict={link.verdict()}/>
+        }
+      </div>
+    }
+    <footer>
+      <button class="primary" on.click={move_on()}>
+        if basket.month_names.get(at + 1) is some(next) { "On to {next}" } else { "Finish" }
+      </button>
+    </footer>
+  </dialog.Dialog>
+}
+
+fn headline(month: Month) -> Text {
+  "Prices moved {words.inflation(month.opening(), month.index())}, to {words.level(month.index())}"
+}
+
+fn move_on() {
+  @announced = none
+  desk.show_month(desk.newest_at)
+}
