@@ -1,4 +1,6 @@
+import icons { Icon }
 import widgets/dialog
+import widgets/toasts
 import ./desk
 import ./views/case_file { CaseFile }
 import ./views/index_panel { IndexPanel }
@@ -16,12 +18,33 @@ view Page() {
           "the substitute's price is inflation."
         </p>
       </hgroup>
+      <button class="ghost" on.click={start_over()}>
+        <Icon name={icons.rotate_ccw}/>"Start over"
+      </button>
     </header>
+    if desk.is_save_unreadable {
+      <p class="alert warning" role="alert">
+        "Your saved verdicts couldn't be read, so this is a new survey."
+      </p>
+    }
     <div class="toolbar"><MonthPicker/></div>
     <main><Desk/></main>
     <Bulletin/>
     <dialog.ConfirmDialog/>
+    <toasts.ToastList/>
   </div>
+}
+
+action start_over() {
+  skip if running
+
+  is_sure = await dialog.confirm(
+    "Throw this survey away?",
+    detail: "All of your verdicts and published months will go, and January will begin afresh.",
+    accept: "Throw it away",
+    is_destructive: true,
+  )
+  if is_sure { desk.start_over() }
 }
 
 view Desk() {

@@ -1,9 +1,16 @@
 // The analyst's work, and the part of it that's in front of them.
+import storage
+import widgets/toasts
 import ./basket/basket
+import ./logbook { Work }
 import ./rules/estimate { Pair }
 import ./rules/link { Verdict }
+import ./rules/month { Month }
 
-pub var survey = basket.new_survey()
+live store = storage.slot("survey", Work.fresh())
+
+pub live survey = @store.value.survey
+pub live is_save_unreadable = @store.is_unreadable
 
 var chosen_month: Size? = none
 var chosen_item: Size? = none
@@ -28,7 +35,8 @@ pub fn show_item(item: Size) { (@chosen_month, @chosen_item) = (@month_at, item)
 // click can't rule on the next one too.
 pub fn rule(item: Size, verdict: Verdict?) {
   show_item(item)
-  @survey.rule(@month_at, item, verdict)
+  at = @month_at
+  @store.change(work => work.survey.rule(at, item, verdict)) catch _ { report_stale_view() }
 }
 
 // The replacement that should be looked at after the current one.
@@ -38,8 +46,26 @@ pub live next_waiting: Pair? = {
   waiting.first_where(pair => pair.item > after) else waiting.first_where(pair => pair.item < after)
 }
 
-// The month stays on the desk, so that its bulletin can be read before the next one begins.
-pub fn publish(at: Size) {
+// Publishes a month if it's still just as it was `seen`, and says whether it did. The month stays
+// on the desk, so that its bulletin can be read before the next one begins.
+pub fn publish(at: Size, seen: Month) -> Bool {
   @chosen_month = at
-  @survey.publish(at)
+  is_published = @store.change(work => {
+    if work.survey.months.get(at) != seen { return false }
+    work.survey.publish(at) catch _ { return false }
+    true
+  })
+
+  if not is_published { report_stale_view() }
+  is_published
+}
+
+// The page offers only what the rules allow, so a refusal means that another tab got there first.
+fn report_stale_view() {
+  toasts.show("That wasn't done, because this month was changed in another tab.", kind: :warning)
+}
+
+pub fn start_over() {
+  @store.set(Work.fresh())
+  show_month(0)
 }

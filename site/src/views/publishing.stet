@@ -7,22 +7,20 @@ import ../words
 import ./opinion { Opinion }
 import ./verdicts { VerdictBadge }
 
-// The month whose bulletin is showing.
-var announced: Size? = none
+// The month whose bulletin is showing, and its position in the survey.
+var announced: (Size, Month)? = none
 
 action publish() {
   skip if running
 
-  at = desk.month_at
+  (at, seen) = (desk.month_at, desk.month)
   is_sure = await dialog.confirm(
-    "Publish {desk.month_name} at {words.level(desk.month.index())}?",
+    "Publish {desk.month_name} at {words.level(seen.index())}?",
     detail: "Rents and wages are set from this figure, so a published month can never be changed.",
     accept: "Publish",
     decline: "Not yet",
   )
-  if not is_sure { return }
-  desk.publish(at)
-  @announced = at
+  if is_sure and desk.publish(at, seen) { @announced = (at, seen) }
 }
 
 pub view PublishButton() {
@@ -30,8 +28,7 @@ pub view PublishButton() {
 }
 
 pub view Bulletin() {
-  at = @announced else return
-  month = desk.survey.months.get(at) else return
+  (at, month) = @announced else return
 
   <dialog.Dialog class="bulletin" aria-labelledby="bulletin-title" on.close={move_on()}>
     <p class="eyebrow">"Bulletin · {basket.month_names[at]} {basket.year}"</p>
