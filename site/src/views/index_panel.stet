@@ -2,6 +2,7 @@
 import ../basket/basket
 import ../desk
 import ../words
+import ./chart { Chart }
 import ./verdicts { VerdictBadge }
 
 pub view IndexPanel() {
@@ -16,6 +17,12 @@ pub view IndexPanel() {
         " in the month"
       </span>
     </p>
+    <Chart
+      levels={desk.survey.months.map(it => it.index())}
+      published={desk.survey.published}
+      width={316}
+      height={182}
+    />
     <Contributions/>
     <Standing/>
   </aside>

@@ -1,0 +1,30 @@
+// The paths that the index would have taken under other verdicts. Each has a level for every month.
+import ./basket/basket
+import ./rules/estimate { Pair }
+import ./rules/link { Verdict }
+import ./rules/month { Month }
+
+// One verdict never alters another's link, so the extremes can be found a case at a time.
+pub const lowest: List<Int> = levels_with((_, month, pair) => by_change(month, pair)[0])
+pub const highest: List<Int> = levels_with((_, month, pair) => by_change(month, pair).reversed()[0])
+
+// The verdicts that a pair can be given, from the one with the lowest change to the highest.
+fn by_change(month: Month, pair: Pair) -> List<Verdict> {
+  links = Verdict.all.filter_map(verdict => month.link_if(pair.item, verdict))
+  links.sorted_by(it => it.factor).filter_map(it => it.verdict())
+}
+
+// Runs the whole survey, with `choose` as its analyst.
+fn levels_with(choose: fn(Size, Month, Pair) -> Verdict) -> List<Int> {
+  var survey = basket.new_survey()
+  for at in 0..basket.month_names.size {
+    for pair in survey.months[at].replacements() {
+      verdict = choose(at, survey.months[at], pair)
+      survey.rule(at, pair.item, verdict) catch _ { panic("that verdict should be allowed") }
+    }
+
+    survey.publish(at) catch _ { panic("every case has a verdict") }
+  }
+
+  survey.months.map(it => it.index())
+}

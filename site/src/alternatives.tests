@@ -1,0 +1,17 @@
+import ./words
+
+// These figures were worked out separately, in exact fractions.
+test "the lowest and the highest paths" {
+  expect lowest.map(words.level) == ["100.35", "99.58", "99.23", "98.60", "97.14", "97.59"]
+  expect highest.map(words.level) == ["102.45", "104.30", "106.56", "108.90", "109.85", "114.33"]
+}
+
+test "no set of verdicts leaves that range" (picks: [u8; 21], shift: u8) {
+  set_time_limit(120s)
+  levels = levels_with((at, month, pair) => {
+    allowed = Verdict.all.filter(verdict => month.link_if(pair.item, verdict) is not none)
+    allowed[(Int(picks[pair.item]) + at * Int(shift)) % allowed.size]
+  })
+
+  for at, level in levels { expect lowest[at] <= level <= highest[at] }
+}

@@ -1,0 +1,29 @@
+.chart { margin: 0; }
+
+svg { display: block; width: 100%; height: auto; }
+
+line { stroke: var(--border); }
+line.base { stroke: var(--muted-foreground); }
+
+text { fill: var(--muted-foreground); font-size: 11px; }
+.tick { text-anchor: end; dominant-baseline: middle; }
+.month { text-anchor: middle; }
+
+.range { fill: var(--primary); opacity: 0.16; }
+.yours { fill: none; stroke: var(--primary-text); stroke-width: 2.5; stroke-linejoin: round; }
+
+circle { fill: var(--primary-text); stroke: var(--primary-text); stroke-width: 2; }
+circle.open { fill: var(--card); }
+
+figcaption { display: flex; flex-wrap: wrap; gap: 0 0.9rem; margin-top: 0.3rem; font-size: 0.78rem; }
+
+figcaption span::before {
+  content: "";
+  display: inline-block;
+  width: 0.9rem;
+  margin-right: 0.35rem;
+  vertical-align: middle;
+}
+
+.key-yours::before { height: 3px; background: var(--primary-text); }
+.key-range::before { height: 0.7rem; background: var(--primary); opacity: 0.2; }

@@ -1,0 +1,82 @@
+// The index month by month, inside the range that other verdicts could have given it.
+import ../alternatives
+import ../basket/basket
+import ../rules/link { one_point }
+import ../words
+
+const base_level = 100 * one_point
+const margin_left = 30
+const margin_right = 16
+const margin_top = 10
+const margin_bottom = 22
+
+// The drawing's size, and the whole index points at its bottom, at its top and between its lines.
+data Frame { width: Int, height: Int, bottom: Int, top: Int, step: Int }
+
+fn Frame.around(levels: [Int], width: Int, height: Int) -> Frame {
+  (low, high) = (levels.min() else base_level, levels.max() else base_level)
+  step = [1, 2].first_where(size => high - low <= 5 * size * one_point) else 5
+  bottom = low.floor_div(step * one_point) * step
+  top = high.ceil_div(step * one_point) * step
+  Frame { width, height, bottom, top: max(top, bottom + step), step }
+}
+
+// Column 0 is the base month.
+fn Frame.x(self, column: Int) -> Int {
+  margin_left + column * (@width - margin_left - margin_right) / basket.month_names.size
+}
+
+fn Frame.y(self, level: Int) -> F64 {
+  share = (F64(level) / F64(one_point) - F64(@bottom)) / F64(@top - @bottom)
+  (F64(margin_top) + (1.0 - share) * F64(@height - margin_top - margin_bottom)).round_to(1)
+}
+
+fn Frame.corners(self, levels: [Int]) -> List<(Int, F64)> {
+  List.filled_by(levels.size, column => (@x(column), @y(levels[column])))
+}
+
+fn as_points(corners: [(Int, F64)]) -> Text { corners.map(((x, y)) => "{x},{y}").join(" ") }
+
+fn from_base(levels: [Int]) -> List<Int> { [base_level] + levels }
+
+// `levels` has the index for each month so far, of which the first `published` are final.
+pub view Chart(levels: List<Int>, published: Size, width: Int, height: Int) {
+  path = from_base(levels)
+  low = from_base(alternatives.lowest[..levels.size])
+  high = from_base(alternatives.highest[..levels.size])
+  frame = Frame.around(path + low + high, width, height)
+
+  <figure class="chart">
+    <svg viewBox="0 0 {width} {height}" role="img" aria-label={description(levels)}>
+      <Axes frame={frame}/>
+      <polygon
+        class="range"
+        points={as_points(frame.corners(high) + frame.corners(low).reversed())}
+      />
+      <polyline class="yours" points={as_points(frame.corners(path))}/>
+      for column, corner in frame.corners(path) key column {
+        <circle class.open={column > published} cx={corner.0} cy={corner.1} r="4"/>
+      }
+    </svg>
+    <figcaption>
+      <span class="key-yours">"Your index"</span>
+      <span class="key-range">"What other verdicts could give"</span>
+    </figcaption>
+  </figure>
+}
+
+view Axes(frame: Frame) {
+  for line in frame.bottom..=frame.top by frame.step {
+    y = frame.y(line * one_point)
+    <line class.base={line == 100} x1={margin_left} x2={frame.width - margin_right} y1={y} y2={y}/>
+    <text class="tick" x={margin_left - 7} y={y}>"{line}"</text>
+  }
+  for column, name in [basket.base_month] + basket.month_names key column {
+    <text class="month" x={frame.x(column)} y={frame.height - 4}>{name.first_bytes(3)}</text>
+  }
+}
+
+fn description(levels: [Int]) -> Text {
+  months = List.filled_by(levels.size, at => "{basket.month_names[at]} {words.level(levels[at])}")
+  "The index, from 100 in {basket.base_month}: {months.join(", ")}"
+}
