@@ -40,6 +40,8 @@ h2 { font: 700 1.45rem var(--font-heading); }
   margin-bottom: 0.7rem;
 }
 
+[role="tabpanel"] { margin: 0; padding: 0; }
+
 .desk { display: grid; grid-template-columns: minmax(0, 1fr) 22rem; gap: 1.1rem; align-items: start; }
 .cases { display: grid; gap: 0.7rem; }
 

@@ -1,9 +1,11 @@
 import icons { Icon }
 import widgets/dialog
+import widgets/tabs
 import widgets/toasts
 import ./desk
 import ./views/case_file { CaseFile }
 import ./views/index_panel { IndexPanel }
+import ./views/links { Links }
 import ./views/month_picker { MonthPicker }
 import ./views/publishing { Bulletin }
 import ./views/queue { Queue }
@@ -27,8 +29,15 @@ view Page() {
         "Your saved verdicts couldn't be read, so this is a new survey."
       </p>
     }
-    <div class="toolbar"><MonthPicker/></div>
-    <main><Desk/></main>
+    <Toolbar/>
+    <main>
+      <tabs.Panel id="screens">
+        match desk.screen {
+          :cases => <Desk/>
+          :links => <Links/>
+        }
+      </tabs.Panel>
+    </main>
     <Bulletin/>
     <dialog.ConfirmDialog/>
     <toasts.ToastList/>
@@ -45,6 +54,21 @@ action start_over() {
     is_destructive: true,
   )
   if is_sure { desk.start_over() }
+}
+
+view Toolbar() {
+  <div class="toolbar">
+    <tabs.Tabs
+      id="screens"
+      aria-label="Screens"
+      items={desk.Screen.all}
+      selected={desk.screen}
+      on.select={desk.show_screen(value)}
+    >
+      view label(screen) { {screen.label} }
+    </tabs.Tabs>
+    <MonthPicker/>
+  </div>
 }
 
 view Desk() {

@@ -7,6 +7,13 @@ import ./rules/estimate { Pair }
 import ./rules/link { Verdict }
 import ./rules/month { Month }
 
+pub table Screen | label: Str {
+  cases          | "Cases"
+  links          | "Price links"
+}
+
+pub var screen = Screen.cases
+
 live store = storage.slot("survey", Work.fresh())
 
 pub live survey = @store.value.survey
@@ -26,6 +33,8 @@ pub live queue = @month.replacements()
 pub live current: Pair? = @queue.first_where(pair => pair.item == @chosen_item)
   else @queue.first_where(pair => @month.links[pair.item].basis == :waiting)
   else @queue.first()
+
+pub fn show_screen(next: Screen) { @screen = next }
 
 pub fn show_month(at: Size) { (@chosen_month, @chosen_item) = (at, none) }
 
@@ -68,4 +77,5 @@ fn report_stale_view() {
 pub fn start_over() {
   @store.set(Work.fresh())
   show_month(0)
+  show_screen(:cases)
 }

@@ -1,0 +1,105 @@
+// The price links as rows, for the table and for a spreadsheet.
+import csv
+import fields
+import ./basket/basket
+import ./rules/estimate { Pair }
+import ./rules/factor
+import ./rules/link { Basis }
+import ./rules/month { Month }
+import ./rules/quote { Pesos }
+import ./rules/survey { Survey }
+import ./words
+
+pub data Row {
+  position: Size,
+  item: Text,
+  group: Text,
+  before: Text,
+  after: Text,
+  basis: Text,
+  // This is in millionths, and the contribution is in billionths of a point.
+  change: Int,
+  contribution: Int,
+}
+
+pub Row is fields.Fields
+
+pub fn rows(month: Month) -> List<Row> {
+  month.pairs.map(pair => {
+    link = month.links[pair.item]
+    Row {
+      position: pair.item,
+      item: basket.items[pair.item].name,
+      group: pair.group.label,
+      before: "{words.pesos(pair.before.price)} for {words.size(pair.before)}",
+      after: "{words.pesos(pair.after.price)} for {words.size(pair.after)}",
+      basis: describe(link.basis),
+      change: link.factor - factor.unchanged,
+      contribution: link.contribution(),
+    }
+  })
+}
+
+fn describe(basis: Basis) -> Text {
+  match basis {
+    :observed => "Observed"
+    :waiting => "Needs a verdict"
+    :ruled(verdict) => verdict.label
+  }
+}
+
+// A line of the spreadsheet. Its figures aren't rounded, so the contributions add up exactly.
+data Line {
+  year: Int,
+  month: Text,
+  status: Text,
+  item: Text,
+  group: Text,
+  unit_before: Text,
+  size_before: Int,
+  price_before: Pesos,
+  unit_after: Text,
+  size_after: Int,
+  price_after: Pesos,
+  basis: Text,
+  link: Millionths,
+  contribution: Billionths,
+}
+
+Line is csv.Csv
+
+type Millionths = Decimal(6)
+type Billionths = Decimal(9)
+
+// Every link of every month so far.
+pub fn as_csv(survey: Survey) -> Text {
+  var writer = csv.Writer.for_people(',')
+  writer.write_header<Line>()
+  for at, month in survey.months {
+    for pair in month.pairs {
+      writer.write_record(line_for(survey, at, pair)) catch _ { panic("a Line fits in a row") }
+    }
+  }
+
+  writer.take_text()
+}
+
+fn line_for(survey: Survey, at: Size, pair: Pair) -> Line {
+  link = survey.months[at].links[pair.item]
+  Line {
+    year: basket.year,
+    month: basket.month_names[at],
+    status: if at < survey.published { "published" } else { "provisional" },
+    item: basket.items[pair.item].name,
+    group: pair.group.label,
+    unit_before: pair.before.unit.name,
+    size_before: pair.before.size,
+    price_before: pair.before.price,
+    unit_after: pair.after.unit.name,
+    size_after: pair.after.size,
+    price_after: pair.after.price,
+    basis: describe(link.basis),
+    link: Millionths.units(link.factor),
+    contribution: Billionths.units(link.contribution()),
+  }
+}

@@ -1,0 +1,44 @@
+import csv
+import test_tabs { css, open_tab }
+import ./steps { finish_month, reviewers_verdicts }
+
+with test_tabs
+
+test "the table has one link for each item, with its prices and its basis" {
+  tab = open_tab("/")
+  tab.click("Quantity change")
+  tab.click("Price links")
+  expect Set.of(tab.texts(css("tbody tr > :first-child"))).size == 21
+  expect tab.count(css("tbody tr")) == 21
+  expect tab.texts(css("tbody tr:nth-child(1) > *")) == [
+    "Potato chips", "Drinks and snacks", "$48.00 for 170 g", "$48.00 for 150 g", "Quantity change",
+    "+13.33%", "+0.53",
+  ]
+  expect tab.texts(css("tbody tr:nth-child(3) > *"))[4..] == ["Observed", "+0.85%", "+0.03"]
+  expect tab.texts(css("tbody tr:nth-child(6) > *"))[4..] == ["Needs a verdict", "0.00%", "0.00"]
+}
+
+test "the table follows the month that's picked" {
+  tab = open_tab("/")
+  finish_month(tab, reviewers_verdicts[0])
+  tab.click("Price links")
+  expect tab.texts(css("tbody tr:nth-child(1) > *"))[2..]
+    == ["$48.00 for 150 g", "$48.00 for 150 g", "Observed", "0.00%", "0.00"]
+  tab.click("January")
+  expect tab.texts(css("tbody tr:nth-child(1) > *"))[4..] == ["Quantity change", "+13.33%", "+0.53"]
+}
+
+test "the download has every link, and marks the open month's as provisional" {
+  tab = open_tab("/")
+  finish_month(tab, reviewers_verdicts[0])
+  tab.click("Price links")
+  tab.click("Download every month")
+  lines = csv.rows(tab.downloads()[0].text(), ',').map(cells => cells.join(","))
+  expect lines.size == 1 + 2 * 21
+  expect lines[1]
+    == "2026,January,published,Potato chips,Drinks and snacks,grams,170,48.00,grams,150,48.00,"
+      + "Quantity change,1.133334,0.533336000"
+  expect lines[23]
+    == "2026,February,provisional,Cola,Drinks and snacks,milliliters,600,20.00,milliliters,600,22.00,"
+      + "Needs a verdict,1.000000,0.000000000"
+}
