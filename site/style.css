@@ -48,6 +48,7 @@ h2 { font: 700 1.45rem var(--font-heading); }
 /* Shared by several views. */
 
 .sheet {
+  --background: var(--card);
   padding: 1rem 1.2rem 1.2rem;
   background: var(--card);
   border: 1px solid var(--border);

@@ -4,6 +4,11 @@ import ./rules/estimate { Pair }
 import ./rules/link { Verdict }
 import ./rules/month { Month }
 
+pub const reviewers: List<Int> = levels_with((at, _, pair) => basket.opinion_on(at, pair.item))
+
+// With every substitute called comparable, the index follows the price tags alone.
+pub const tags_alone: List<Int> = levels_with((_, _, _) => :comparable)
+
 // One verdict never alters another's link, so the extremes can be found a case at a time.
 pub const lowest: List<Int> = levels_with((_, month, pair) => by_change(month, pair)[0])
 pub const highest: List<Int> = levels_with((_, month, pair) => by_change(month, pair).reversed()[0])

@@ -9,6 +9,7 @@ import ./views/links { Links }
 import ./views/month_picker { MonthPicker }
 import ./views/publishing { Bulletin }
 import ./views/queue { Queue }
+import ./views/report { Report }
 
 view Page() {
   <div class="page">
@@ -35,6 +36,7 @@ view Page() {
         match desk.screen {
           :cases => <Desk/>
           :links => <Links/>
+          :report => <Report/>
         }
       </tabs.Panel>
     </main>
@@ -67,7 +69,7 @@ view Toolbar() {
     >
       view label(screen) { {screen.label} }
     </tabs.Tabs>
-    <MonthPicker/>
+    if desk.screen != :report { <MonthPicker/> }
   </div>
 }
 

@@ -10,6 +10,7 @@ import ./rules/month { Month }
 pub table Screen | label: Str {
   cases          | "Cases"
   links          | "Price links"
+  report         | "Report"
 }
 
 pub var screen = Screen.cases
@@ -39,6 +40,10 @@ pub fn show_screen(next: Screen) { @screen = next }
 pub fn show_month(at: Size) { (@chosen_month, @chosen_item) = (at, none) }
 
 pub fn show_item(item: Size) { (@chosen_month, @chosen_item) = (@month_at, item) }
+
+pub fn show_case(at: Size, item: Size) {
+  (@screen, @chosen_month, @chosen_item) = (:cases, at, item)
+}
 
 // Gives a replacement its verdict, or withdraws it. The case stays on the desk, so that a double
 // click can't rule on the next one too.

@@ -1,6 +1,4 @@
-import ../rules/link { one_point }
-
-test "the index starts at 100" { expect new_survey().months[0].opening() == 100 * one_point }
+test "the index starts at 100" { expect new_survey().months[0].opening() == base_level }
 
 test "every item has its own name, and a finding for every month" {
   expect Set.of(items.map(it => it.name)).size == items.size

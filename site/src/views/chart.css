@@ -11,6 +11,7 @@ text { fill: var(--muted-foreground); font-size: 11px; }
 
 .range { fill: var(--primary); opacity: 0.16; }
 .yours { fill: none; stroke: var(--primary-text); stroke-width: 2.5; stroke-linejoin: round; }
+.reviewers { fill: none; stroke: var(--foreground); stroke-width: 1.5; stroke-dasharray: 5 4; }
 
 circle { fill: var(--primary-text); stroke: var(--primary-text); stroke-width: 2; }
 circle.open { fill: var(--card); }
@@ -27,3 +28,9 @@ figcaption span::before {
 
 .key-yours::before { height: 3px; background: var(--primary-text); }
 .key-range::before { height: 0.7rem; background: var(--primary); opacity: 0.2; }
+.key-reviewers::before { border-top: 2px dashed var(--foreground); }
+
+/* A large chart is scaled down on a phone, and its words would be too. */
+@media (max-width: 40rem) {
+  .large text { font-size: 16px; }
+}

@@ -1,10 +1,9 @@
 // The index month by month, inside the range that other verdicts could have given it.
 import ../alternatives
-import ../basket/basket
+import ../basket/basket { base_level }
 import ../rules/link { one_point }
 import ../words
 
-const base_level = 100 * one_point
 const margin_left = 30
 const margin_right = 16
 const margin_top = 10
@@ -40,19 +39,29 @@ fn as_points(corners: [(Int, F64)]) -> Text { corners.map(((x, y)) => "{x},{y}")
 fn from_base(levels: [Int]) -> List<Int> { [base_level] + levels }
 
 // `levels` has the index for each month so far, of which the first `published` are final.
-pub view Chart(levels: List<Int>, published: Size, width: Int, height: Int) {
+pub view Chart(
+  levels: List<Int>,
+  published: Size,
+  width: Int,
+  height: Int,
+  shows_reviewer: Bool = false,
+) {
   path = from_base(levels)
   low = from_base(alternatives.lowest[..levels.size])
   high = from_base(alternatives.highest[..levels.size])
   frame = Frame.around(path + low + high, width, height)
 
-  <figure class="chart">
+  <figure class="chart" class.large={width > 400}>
     <svg viewBox="0 0 {width} {height}" role="img" aria-label={description(levels)}>
       <Axes frame={frame}/>
       <polygon
         class="range"
         points={as_points(frame.corners(high) + frame.corners(low).reversed())}
       />
+      if shows_reviewer {
+        reviewers = from_base(alternatives.reviewers[..levels.size])
+        <polyline class="reviewers" points={as_points(frame.corners(reviewers))}/>
+      }
       <polyline class="yours" points={as_points(frame.corners(path))}/>
       for column, corner in frame.corners(path) key column {
         <circle class.open={column > published} cx={corner.0} cy={corner.1} r="4"/>
@@ -60,6 +69,7 @@ pub view Chart(levels: List<Int>, published: Size, width: Int, height: Int) {
     </svg>
     <figcaption>
       <span class="key-yours">"Your index"</span>
+      if shows_reviewer { <span class="key-reviewers">"The reviewer's"</span> }
       <span class="key-range">"What other verdicts could give"</span>
     </figcaption>
   </figure>

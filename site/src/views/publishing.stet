@@ -48,7 +48,11 @@ pub view Bulletin() {
     }
     <footer>
       <button class="primary" on.click={move_on()}>
-        if basket.month_names.get(at + 1) is some(next) { "On to {next}" } else { "Finish" }
+        if basket.month_names.get(at + 1) is some(next) {
+          "On to {next}"
+        } else {
+          "See your report"
+        }
       </button>
     </footer>
   </dialog.Dialog>
@@ -61,4 +65,5 @@ fn headline(month: Month) -> Text {
 fn move_on() {
   @announced = none
   desk.show_month(desk.newest_at)
+  if desk.survey.is_finished() { desk.show_screen(:report) }
 }

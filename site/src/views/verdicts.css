@@ -34,6 +34,7 @@
   color: var(--tone);
   font-size: 0.8rem;
   font-weight: 600;
+  vertical-align: middle;
   white-space: nowrap;
 }
 

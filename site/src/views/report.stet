@@ -1,0 +1,100 @@
+// What the published months add up to, and how much of that came down to judgment.
+import extra/data_table
+import ../alternatives
+import ../basket/basket
+import ../desk
+import ../review { Ruling }
+import ../words
+import ./chart { Chart }
+import ./verdicts { VerdictBadge }
+
+pub view Report() {
+  if desk.survey.published == 0 {
+    <section class="sheet empty">
+      <h2>"Nothing is published yet"</h2>
+      <p>"Rule on January's cases and publish the month. Your report begins there."</p>
+      <button class="primary" on.click={desk.show_screen(:cases)}>"Go to the cases"</button>
+    </section>
+  } else {
+    rulings = review.rulings(desk.survey)
+    <div class="stack">
+      <Summary
+        levels={desk.survey.months[..desk.survey.published].map(it => it.index())}
+        rulings={rulings}
+      />
+      <Rulings rulings={rulings}/>
+    </div>
+  }
+}
+
+view Summary(levels: List<Int>, rulings: List<Ruling>) {
+  last = levels.size - 1
+  agreed = rulings.count(it => it.verdict == it.opinion)
+
+  <section class="sheet summary">
+    <div class="stack">
+      <h2 class="eyebrow">
+        "Your inflation, {basket.base_month} to {basket.month_names[last]} {basket.year}"
+      </h2>
+      <p class="total">{since_base(levels[last])}</p>
+      <p class="spread">
+        "The very same prices could have given anything from "
+        <b>{since_base(alternatives.lowest[last])}</b> " to "
+        <b>{since_base(alternatives.highest[last])}</b> ". The difference is all in the verdicts."
+      </p>
+      <dl>
+        <div>
+          <dt>"By the price tags alone"</dt><dd>{since_base(alternatives.tags_alone[last])}</dd>
+        </div>
+        <div>
+          <dt>"By the reviewer's verdicts"</dt><dd>{since_base(alternatives.reviewers[last])}</dd>
+        </div>
+        <div><dt>"Cases where you two agree"</dt><dd>"{agreed} of {rulings.size}"</dd></div>
+      </dl>
+    </div>
+    <Chart levels={levels} published={levels.size} width={560} height={260} shows_reviewer={true}/>
+  </section>
+}
+
+fn since_base(level: Int) -> Text { words.inflation(basket.base_level, level) }
+
+view Rulings(rulings: List<Ruling>) {
+  live columns = [
+    data_table.column("item", "Item"),
+    data_table.column("verdict", "Your verdict"),
+    data_table.column("opinion", "The reviewer's"),
+    data_table.column("month", "Month"),
+    data_table.column("tag_change", "Tag moved"),
+    data_table.column("counted", "Counted"),
+    data_table.column("contribution", "Index points"),
+  ]
+  live table = data_table.table(rulings, it => "{it.month} {it.item}", @columns)
+
+  <section class="sheet stack">
+    <h2>"Every verdict"</h2>
+    <data_table.Table table={@table} label="Verdicts">
+      view cell(ruling, field) { <Cell ruling={ruling} field={field}/> }
+    </data_table.Table>
+  </section>
+}
+
+view Cell(ruling: Ruling, field: Text) {
+  month = basket.month_names[ruling.month]
+
+  match field {
+    "item" => <button
+      class="link"
+      aria-label="{ruling.item} in {month}"
+      on.click={desk.show_case(ruling.month, ruling.position)}
+    >
+      {ruling.item}
+    </button>
+    "verdict" => <VerdictBadge verdict={ruling.verdict}/>
+    "opinion" if ruling.opinion == ruling.verdict => <span class="muted">"Agrees"</span>
+    "opinion" => <VerdictBadge verdict={ruling.opinion}/>
+    "month" => "{month}"
+    "tag_change" => "{words.percent(ruling.tag_change)}"
+    "counted" => "{words.percent(ruling.counted)}"
+    else => <b class={words.direction(ruling.contribution)}>{words.points(ruling.contribution)}</b>
+  }
+}
