@@ -10,6 +10,7 @@ import ./views/month_picker { MonthPicker }
 import ./views/publishing { Bulletin }
 import ./views/queue { Queue }
 import ./views/report { Report }
+import ./views/workbench { Workbench }
 
 view Page() {
   <div class="page">
@@ -37,6 +38,7 @@ view Page() {
           :cases => <Desk/>
           :links => <Links/>
           :report => <Report/>
+          :workbench => <Workbench/>
         }
       </tabs.Panel>
     </main>

@@ -11,6 +11,7 @@ pub table Screen | label: Str {
   cases          | "Cases"
   links          | "Price links"
   report         | "Report"
+  workbench      | "Try your own"
 }
 
 pub var screen = Screen.cases

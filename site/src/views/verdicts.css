@@ -1,4 +1,4 @@
-.choices { display: grid; grid-template-columns: repeat(3, 1fr); gap: 0.6rem; }
+.choices { display: grid; grid-template-columns: repeat(3, minmax(0, 1fr)); gap: 0.6rem; }
 
 .choice {
   display: flex;
@@ -22,7 +22,7 @@
 .title { display: flex; align-items: center; gap: 0.4rem; color: var(--tone); font-size: 1.05rem; font-weight: 700; }
 .meaning, .working { color: var(--muted-foreground); font-size: 0.8rem; font-weight: 400; }
 .result { display: grid; margin-top: 0.2rem; }
-.change { font-size: 1.35rem; line-height: 1.25; font-variant-numeric: tabular-nums; }
+.change { overflow-wrap: anywhere; font-size: 1.35rem; line-height: 1.25; font-variant-numeric: tabular-nums; }
 
 .choice[aria-pressed="true"] { background: var(--tone); border-color: var(--tone); opacity: 1; }
 .choice[aria-pressed="true"] :is(span, b) { color: var(--card); }

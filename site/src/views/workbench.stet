@@ -1,0 +1,99 @@
+// A replacement of the visitor's own, which is worked out like any other but never enters the
+// index.
+import icons
+import ../basket/item { Pack, Product }
+import ../desk
+import ../rules/estimate { Group, Pair }
+import ../rules/link { Verdict }
+import ../rules/quote { Amount, Price, Quote, Unit }
+import ../words
+import ./comparison { Comparison, Offer }
+import ./outcome { Donors }
+import ./verdicts { VerdictChoices }
+
+// A field that's blank or unreadable holds none.
+data Entry { size: Amount?, price: Price? }
+
+var old_entry = Entry { size: 500, price: 60.00 }
+var new_entry = Entry { size: 450, price: 60.00 }
+var unit = Unit.grams
+var group = Group.pantry
+var chosen = Verdict.quantity
+
+fn Entry.quote(self, measured_in: Unit) -> Quote? {
+  Quote { size: try @size, price: try @price, unit: measured_in }
+}
+
+table pack_for(measured_in: Unit) -> Pack {
+  :grams       => :bag
+  :milliliters => :bottle
+  :sheets      => :rolls
+  :pieces      => :box
+}
+
+pub view Workbench() {
+  <div class="desk">
+    <section class="sheet stack">
+      <header>
+        <h2>"Has something shrunk at your own shop?"</h2>
+        <p class="muted">"See what each verdict would make of it. Your survey isn't affected."</p>
+      </header>
+      if @old_entry.quote(@unit) is some(before) and @new_entry.quote(@unit) is some(after) {
+        <Trial pair={Pair { item: 0, group: @group, before, after, is_replaced: true }}/>
+      } else {
+        <p class="empty" role="status">
+          "Give both products a size, as a whole number from 1 to 100,000, and a price from $0.01 "
+          "to $100,000."
+        </p>
+      }
+    </section>
+    <Fields/>
+  </div>
+}
+
+view Fields() {
+  <div class="sheet fields">
+    <label>"Old size" <input inputmode="numeric" value={edit @old_entry.size}/></label>
+    <label>"New size" <input inputmode="numeric" value={edit @new_entry.size}/></label>
+    <label>"Old price" <input inputmode="decimal" value={edit @old_entry.price}/></label>
+    <label>"New price" <input inputmode="decimal" value={edit @new_entry.price}/></label>
+    <label>
+      "Sizes are in"
+      <select value={edit @unit}>
+        for choice in Unit.all { <option value={choice.name}>{choice.name}</option> }
+      </select>
+    </label>
+    <label>
+      "Similar goods"
+      <select value={edit @group}>
+        for choice in Group.all { <option value={choice.name}>{choice.label}</option> }
+      </select>
+    </label>
+    <small class="muted">"The similar goods' changes are from {desk.month_name}."</small>
+  </div>
+}
+
+view Trial(pair: Pair) {
+  product = Product { brand: "Tu marca", name: "", pack: pack_for(pair.before.unit), tint: :pink }
+
+  <Comparison
+    before={Offer { product: Product { ..product, name: "as it was" }, quote: pair.before }}
+    after={Offer { product: Product { ..product, name: "as it is" }, quote: pair.after }}
+    emblem={icons.star}
+  />
+  <VerdictChoices
+    pair={pair}
+    month={desk.month.pairs}
+    chosen={@chosen}
+    on.choose={@chosen = value}
+  />
+  <div role="status">
+    if link.factor_if(@chosen, pair, desk.month.pairs) is some(change) {
+      <p class="effect">
+        "The tag moved " <b>{words.change(pair.shelf_factor())}</b> ", and "
+        <b>{words.change(change)}</b> " would count as inflation."
+      </p>
+    }
+    if @chosen == :different { <Donors pair={pair} month={desk.month.pairs}/> }
+  </div>
+}

@@ -1,0 +1,53 @@
+import test_tabs { BrowserTab, css, open_tab }
+
+with test_tabs
+
+fn open_workbench() -> BrowserTab {
+  tab = open_tab("/")
+  tab.click("Try your own")
+  tab
+}
+
+test "a replacement of one's own gets all three figures, and leaves the survey alone" {
+  tab = open_workbench()
+  tab.type("Old size", "1000")
+  tab.type("New size", "800")
+  tab.type("Old price", "40")
+  tab.type("New price", "36.00")
+  tab.type("Sizes are in", "milliliters")
+  tab.type("Similar goods", "Appliances")
+  expect tab.texts(css(".choice .change")) == ["−10.00%", "+12.50%", "+0.67%"]
+  expect tab.texts(css("mark")) == ["800 ml", "$4.50 per 100 ml"]
+  tab.click("Too different")
+  expect tab.texts(css(".effect b")) == ["−10.00%", "+0.67%"]
+  expect tab.texts(css(".donors")) == ["Averaged from: Blender +0.67%."]
+
+  tab.click("Cases")
+  expect tab.count(css(".queue .waiting")) == 3 and tab.texts(css(".figure")) == ["100.27"]
+}
+
+test "the slightest shrinking shows as a rise, and the wildest entry still has an answer" {
+  tab = open_workbench()
+  tab.type("Old size", "100000")
+  tab.type("New size", "99999")
+  expect tab.texts(css(".effect b")) == ["0.00%", "+0.0011%"]
+  tab.type("New size", "1")
+  tab.type("Old price", "0.01")
+  tab.type("New price", "100000")
+  expect tab.texts(css(".effect b")) == ["+999,999,900.00%", "+99,999,999,999,900.00%"]
+}
+
+test "a blank or impossible entry gets advice in place of figures" {
+  tab = open_workbench()
+  (field, entry) = each(
+    ("New size", ""),
+    ("Old size", "0"),
+    ("New size", "1.5"),
+    ("Old price", "-3"),
+    ("New price", "free"),
+  )
+  tab.type(field, entry)
+  expect tab.count(css(".choice")) == 0 and tab.has_text(css(".empty"), "Give both products a size")
+  tab.type(field, "50")
+  expect tab.count(css(".choice")) == 3
+}
