@@ -23,12 +23,6 @@ h2 { font: 700 1.45rem var(--font-heading); }
 
 .page { max-width: 78rem; margin: 0 auto; padding: 0 1.25rem 2rem; }
 
-.masthead { display: flex; align-items: center; gap: 1rem; padding: 1rem 0 0.6rem; }
-.masthead hgroup { flex: 1; }
-.masthead h1 { font-size: 2rem; line-height: 1.15; }
-.masthead h1 em { color: var(--primary-text); }
-.masthead p { color: var(--muted-foreground); }
-
 .page > .alert { margin-bottom: 0.7rem; }
 
 .toolbar {
@@ -76,5 +70,4 @@ h2 { font: 700 1.45rem var(--font-heading); }
 @media (max-width: 40rem) {
   .page { padding-inline: 0.6rem; }
   .sheet { padding-inline: 0.7rem; }
-  .masthead h1 { font-size: 1.6rem; }
 }

@@ -1,11 +1,12 @@
-import icons { Icon }
 import widgets/dialog
 import widgets/tabs
 import widgets/toasts
 import ./desk
+import ./keys
 import ./views/case_file { CaseFile }
 import ./views/index_panel { IndexPanel }
 import ./views/links { Links }
+import ./views/masthead { Masthead }
 import ./views/month_picker { MonthPicker }
 import ./views/publishing { Bulletin }
 import ./views/queue { Queue }
@@ -13,19 +14,8 @@ import ./views/report { Report }
 import ./views/workbench { Workbench }
 
 view Page() {
-  <div class="page">
-    <header class="masthead">
-      <hgroup>
-        <h1>"Comparable " <em>"or"</em> " different?"</h1>
-        <p>
-          "A shop dropped a product that Mexico's price survey follows. You decide how much of "
-          "the substitute's price is inflation."
-        </p>
-      </hgroup>
-      <button class="ghost" on.click={start_over()}>
-        <Icon name={icons.rotate_ccw}/>"Start over"
-      </button>
-    </header>
+  <div class="page" on.keydown={keys.press(event)}>
+    <Masthead/>
     if desk.is_save_unreadable {
       <p class="alert warning" role="alert">
         "Your saved verdicts couldn't be read, so this is a new survey."
@@ -46,18 +36,6 @@ view Page() {
     <dialog.ConfirmDialog/>
     <toasts.ToastList/>
   </div>
-}
-
-action start_over() {
-  skip if running
-
-  is_sure = await dialog.confirm(
-    "Throw this survey away?",
-    detail: "All of your verdicts and published months will go, and January will begin afresh.",
-    accept: "Throw it away",
-    is_destructive: true,
-  )
-  if is_sure { desk.start_over() }
 }
 
 view Toolbar() {

@@ -44,6 +44,7 @@ pub fn show_item(item: Size) { (@chosen_month, @chosen_item) = (@month_at, item)
 
 pub fn show_case(at: Size, item: Size) {
   (@screen, @chosen_month, @chosen_item) = (:cases, at, item)
+  Window.focus("case-title")
 }
 
 // Gives a replacement its verdict, or withdraws it. The case stays on the desk, so that a double
@@ -59,6 +60,12 @@ pub live next_waiting: Pair? = {
   waiting = @queue.filter(pair => @month.links[pair.item].basis == :waiting)
   after = @current?.item else 0
   waiting.first_where(pair => pair.item > after) else waiting.first_where(pair => pair.item < after)
+}
+
+pub fn show_next_case() {
+  next = @next_waiting else return
+  show_item(next.item)
+  Window.focus("case-title")
 }
 
 // Publishes a month if it's still just as it was `seen`, and says whether it did. The month stays

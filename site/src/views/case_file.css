@@ -1,6 +1,7 @@
 .case { display: grid; gap: 0.8rem; }
 
 header { display: flex; flex-wrap: wrap; align-items: baseline; gap: 0 0.8rem; }
+h2 { outline: none; scroll-margin-top: 7rem; }
 header p { font-size: 0.85rem; }
 
 .note {

@@ -14,7 +14,7 @@ pub view CaseFile(pair: Pair) {
 
   <article class="case sheet">
     <header>
-      <h2>{item.name}</h2>
+      <h2 id="case-title" tabindex="-1">{item.name}</h2>
       <p class="muted">"{item.shop} · {item.group.label} · {item.weight}% of the basket"</p>
     </header>
     <Comparison

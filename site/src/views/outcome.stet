@@ -27,8 +27,8 @@ pub view Outcome(pair: Pair, link: Link, verdict: Verdict) {
     if desk.is_open {
       <div class="buttons">
         <button class="ghost" on.click={desk.rule(pair.item, none)}>"Withdraw"</button>
-        if desk.next_waiting is some(next) {
-          <button class="primary" on.click={desk.show_item(next.item)}>"Next case"</button>
+        if desk.next_waiting is not none {
+          <button class="primary" on.click={desk.show_next_case()}>"Next case"</button>
         } else {
           <PublishButton/>
         }

@@ -66,4 +66,5 @@ fn move_on() {
   @announced = none
   desk.show_month(desk.newest_at)
   if desk.survey.is_finished() { desk.show_screen(:report) }
+  Window.focus("title")
 }
