@@ -16,7 +16,8 @@
   --fall: light-dark(#0b6f66, #5fd6c6);
 }
 
-html, body { background: var(--paper); }
+html { background: var(--paper); }
+body { padding-top: 1.3rem; background: url(/papel-picado.svg) top / auto 1.4rem repeat-x; }
 
 h1, h2, h3, p { margin: 0; }
 h2 { font: 700 1.45rem var(--font-heading); }

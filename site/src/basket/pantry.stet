@@ -32,7 +32,7 @@ const packaged_tortillas = Substitute {
   product: Product {
     brand: "Milpa Real",
     name: "Tortillas de maíz",
-    pack: :bag,
+    pack: :stack,
     tint: :green,
     features: [
       ("Made from", "Corn flour, with preservatives"),

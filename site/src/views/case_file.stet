@@ -23,6 +23,9 @@ pub view CaseFile(pair: Pair) {
       emblem={item.emblem}
     />
     <p class="note"><b>"Collector's note"</b> " " <span>{substitute.note}</span></p>
+    if desk.is_open {
+      <h3 class="eyebrow">"Your verdict: which change counts as inflation?"</h3>
+    }
     <VerdictChoices
       pair={pair}
       month={desk.month.pairs}

@@ -1,6 +1,7 @@
 .chart { margin: 0; }
+.chart:not(.large) { max-width: 26rem; }
 
-svg { display: block; width: 100%; height: auto; }
+svg { display: block; width: 100%; height: auto; overflow: visible; }
 
 line { stroke: var(--border); }
 line.base { stroke: var(--muted-foreground); }
@@ -9,7 +10,7 @@ text { fill: var(--muted-foreground); font-size: 11px; }
 .tick { text-anchor: end; dominant-baseline: middle; }
 .month { text-anchor: middle; }
 
-.range { fill: var(--primary); opacity: 0.16; }
+.range { fill: var(--primary-text); opacity: 0.18; }
 .yours { fill: none; stroke: var(--primary-text); stroke-width: 2.5; stroke-linejoin: round; }
 .reviewers { fill: none; stroke: var(--foreground); stroke-width: 1.5; stroke-dasharray: 5 4; }
 
@@ -27,10 +28,10 @@ figcaption span::before {
 }
 
 .key-yours::before { height: 3px; background: var(--primary-text); }
-.key-range::before { height: 0.7rem; background: var(--primary); opacity: 0.2; }
+.key-range::before { height: 0.7rem; background: var(--primary-text); opacity: 0.2; }
 .key-reviewers::before { border-top: 2px dashed var(--foreground); }
 
 /* A large chart is scaled down on a phone, and its words would be too. */
 @media (max-width: 40rem) {
-  .large text { font-size: 16px; }
+  .large text { font-size: 15px; }
 }

@@ -1,6 +1,7 @@
 .comparison { display: grid; grid-template-columns: 1fr 1fr; }
 
-.offer { min-width: 0; }
+/* The two cards share their rows, so the facts stay side by side when one of them wraps. */
+.offer { display: grid; grid-template-rows: subgrid; grid-row: span 7; min-width: 0; }
 
 .shelf {
   position: relative;
@@ -35,11 +36,13 @@
 h3 { margin: 0.7rem 0.8rem 0.3rem; font-size: 1rem; }
 h3 span { font-weight: 400; }
 
-dl { display: block; margin: 0 0.8rem; font-size: 0.875rem; }
+dl { display: grid; grid-template: subgrid / 1fr; grid-row: span 5; gap: 0; margin: 0 0.8rem; font-size: 0.875rem; }
 
 dl div {
   display: grid;
   grid-template-columns: 5.6rem 1fr;
+  align-content: start;
+  align-items: baseline;
   padding: 0.15rem 0;
   border-top: 1px solid var(--border);
 }
@@ -48,6 +51,12 @@ dt { color: var(--muted-foreground); font-weight: 400; }
 dd { margin: 0; }
 
 mark { margin: 0 -0.25rem; padding: 0 0.25rem; background: var(--highlight); color: inherit; }
+
+/* On a laptop, this keeps the verdicts in sight. */
+@media (max-height: 55rem) {
+  .shelf { height: 9rem; }
+  dl div { padding: 0; }
+}
 
 @media (max-width: 40rem) {
   .shelf { height: 10rem; }

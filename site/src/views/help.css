@@ -3,5 +3,6 @@
 
 h2 { outline: none; }
 
-.methods { display: grid; grid-template-columns: auto 1fr; gap: 0.4rem 1rem; }
+.methods { display: grid; grid-template-columns: auto 1fr; gap: 0.4rem 1rem; margin-top: 0.8rem; }
+.wide-only { margin-top: 0.8rem; }
 .methods dd { margin: 0; }

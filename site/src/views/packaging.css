@@ -16,6 +16,8 @@
 .body { fill: var(--tint); stroke: color-mix(in srgb, var(--tint), black 25%); stroke-width: 0.8; }
 .shade { fill: #0004; }
 .shine { fill: #fffb; }
+.pack-stack .shine { fill: #f3d98b; }
+.pack-tray .shine { fill: #e8c49a; }
 .label { fill: #fffcf2; }
 .emblem { width: 20px; height: 20px; font-size: 20px; }
 

@@ -11,7 +11,7 @@ table outline(pack: Pack) -> Literal {
   :jar     => "M32 14H88V32Q95 36 95 46V110Q95 120 85 120H35Q25 120 25 110V46Q25 36 32 32Z"
   :box     => "M20 22L30 10H102V108L92 120H20Z"
   :rolls   => "M12 26Q12 14 36 14T60 24Q60 14 84 14T108 26V110Q108 120 84 120T60 113Q60 120 36 120T12 110Z"
-  :stack   => "M8 62Q60 30 112 62V108Q60 132 8 108Z"
+  :stack   => "M8 48Q60 16 112 48V108Q60 132 8 108Z"
   :tray    => "M6 72Q8 44 24 44T42 66Q44 44 60 44T78 66Q80 44 96 44T114 72L106 120H14Z"
   :phone   => "M39 4H81Q90 4 90 13V111Q90 120 81 120H39Q30 120 30 111V13Q30 4 39 4Z"
   :blender => "M36 2H84V9L75 62H81L92 120H28L39 62H45L36 9Z"
@@ -41,7 +41,7 @@ table lighting(pack: Pack) -> Literal {
   :jar     => "M30 44H34V108H30Z"
   :box     => "M20 22L30 10H102L92 22Z"
   :rolls   => "M15 26a21 8 0 0 0 42 0a21 8 0 0 0-42 0M29 26a7 3 0 0 1 14 0a7 3 0 0 1-14 0"
-  :stack   => "M8 62Q60 30 112 62Q60 80 8 62Z"
+  :stack   => "M8 48Q60 16 112 48Q60 68 8 48ZM8 50Q60 70 112 50V54Q60 74 8 54ZM8 56Q60 76 112 56V60Q60 80 8 60Z"
   :tray    => "M6 72Q8 44 24 44T42 66Q44 44 60 44T78 66Q80 44 96 44T114 72Z"
   :phone   => "M53 12H67V15H53Z"
   :blender => "M36 9H84L75 62H45Z"
@@ -68,7 +68,12 @@ pub view Package(
   ghost: F64? = none,
   ...svg,
 ) {
-  <svg class="package tint-{product.tint.name}" viewBox="0 -2 120 124" aria-hidden="true" ...>
+  <svg
+    class="package tint-{product.tint.name} pack-{product.pack.name}"
+    viewBox="0 -2 120 124"
+    aria-hidden="true"
+    ...
+  >
     <g class="scaled solid" style.scale="{scale.round_to(3)}">
       <path class="body" d={outline(product.pack)}/>
       <path class="shade" d={shading(product.pack)}/>

@@ -43,6 +43,9 @@
 @media (max-width: 40rem) {
   .choices { grid-template-columns: 1fr; gap: 0.4rem; }
   .choice { display: grid; grid-template-columns: auto 1fr; align-items: center; column-gap: 0.5rem; }
-  .result { grid-area: 1 / 2 / 3; margin: 0; text-align: end; }
+  .result { display: contents; text-align: end; }
+  .change { grid-area: 1 / 2; }
+  .working { grid-column: 1 / -1; text-align: start; }
+  .meaning { grid-column: 1 / -1; }
   .ruling { font-size: 0.72rem; }
 }
