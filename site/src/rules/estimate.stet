@@ -17,7 +17,11 @@ pub data Pair { item: Size, group: Group, before: Quote, after: Quote, is_replac
 // never feeds an estimate, whatever its verdict, and one verdict can't alter another's effect.
 pub fn Pair.is_observed(self) -> Bool { not @is_replaced }
 
-pub fn Pair.shelf_factor(self) -> Factor { factor.by_shelf_price(@before, @after) }
+pub fn Pair.shelf_factor(self) -> Factor {
+  claim factor.is_ratio(result, @before.price.units, @after.price.units)
+
+  factor.by_shelf_price(@before, @after)
+}
 
 // The pairs that an estimate for `group` is drawn from. These are the group's observed ones, or
 // the whole basket's if the group has none.

@@ -40,7 +40,7 @@ pub fn Month.rule(edit self, item: Size, verdict: Verdict?) {
   claim if fails { identical(self, old self) } else { @links[item].verdict() == verdict }
   claim every other in 0..@links.size { @links[other].opening == old @links[other].opening }
   claim every other in 0..@links.size { other == item or @links[other] == old @links[other] }
-  claim succeeds == (item < @pairs.size and can_rule(@pairs[item], verdict, @pairs))
+  claim succeeds == @can_rule(item, verdict)
 
   if item >= @pairs.size or not @pairs[item].is_replaced { fail Refusal.not_a_replacement }
   @links[item] = match verdict {
@@ -49,17 +49,23 @@ pub fn Month.rule(edit self, item: Size, verdict: Verdict?) {
   }
 }
 
-spec fn can_rule(pair: Pair, verdict: Verdict?, month: [Pair]) -> Bool {
-  pair.is_replaced and match verdict {
-    some(:quantity) => pair.before.unit == pair.after.unit
-    some(:different) => month.any(other => not other.is_replaced)
+// Any replacement can have any verdict, so long as there's something to work its change out from.
+pub spec fn Month.can_rule(self, item: Size, verdict: Verdict?) -> Bool {
+  item < @pairs.size and @pairs[item].is_replaced and match verdict {
+    some(:quantity) => @pairs[item].before.unit == @pairs[item].after.unit
+    some(:different) => @pairs.any(other => not other.is_replaced)
     else => true
   }
 }
 
 pub fn Month.replacements(self) -> List<Pair> { @pairs.filter(pair => pair.is_replaced) }
 
-pub fn Month.waiting(self) -> Size { @links.count(it => it.basis == :waiting) }
+pub fn Month.waiting(self) -> Size {
+  claim (result == 0)
+    == every item, pair in @pairs { not pair.is_replaced or @links[item].basis is :ruled(_) }
+
+  @links.count(it => it.basis == :waiting)
+}
 
 pub fn Month.opening(self) -> Int { @links.sum(it => it.opening) }
 

@@ -21,6 +21,12 @@ pub type Survey {
   // Every month has each item of the basket once, and takes it up where the last month left it.
   claim every each_month in @months { has_each_item(each_month, @basket.size) }
   claim every at in 1..@months.size { follows(@months[at - 1], @months[at]) }
+  // Each pair says what the collector found, so no substitute can pass for an observed price.
+  claim every at, each_month in @months {
+    every item, series in @basket {
+      at < series.visits.size and is_record_of(each_month.pairs[item], series, at)
+    }
+  }
   // Nothing is published with a verdict missing.
   claim every at in 0..@published { @months[at].waiting() == 0 }
   // A month that has been published stays published, and never changes.
@@ -33,6 +39,16 @@ spec fn has_each_item(month: Month, count: Int) -> Bool {
   month.pairs.size == count and every item in 0..count { month.pairs[item].item == item }
 }
 
+spec fn is_record_of(pair: Pair, series: Series, at: Int) -> Bool {
+  pair.group == series.group and match series.visits[at] {
+    :same(price) => not pair.is_replaced
+      and pair.after.price == price
+      and pair.after.size == pair.before.size
+      and pair.after.unit == pair.before.unit
+    :replaced(substitute) => pair.is_replaced and pair.after == substitute
+  }
+}
+
 spec fn follows(earlier: Month, later: Month) -> Bool {
   earlier.pairs.size == later.pairs.size and every item in 0..later.pairs.size {
     later.pairs[item].before == earlier.pairs[item].after
@@ -42,6 +58,11 @@ spec fn follows(earlier: Month, later: Month) -> Bool {
 
 pub fn Survey.new(take basket: List<Series>) -> Survey {
   require has_visits(basket, 0)
+  claim result.published == 0
+  claim every item, series in result.basket {
+    result.months[0].pairs[item].before == series.first
+      and result.months[0].links[item].opening == series.weight
+  }
 
   pairs = List.filled_by(basket.size, item => pair_for(item, basket[item], 0, basket[item].first))
   first = Month.open(pairs, basket.map(series => series.weight))
@@ -64,8 +85,9 @@ fn pair_for(item: Size, series: Series, at: Size, before: Quote) -> Pair {
 }
 
 fn month_after(last: Month, basket: [Series], at: Size) -> Month {
-  require last.pairs.size == basket.size
+  require last.pairs.size == basket.size and has_visits(basket, at)
   claim follows(last, result) and has_each_item(result, basket.size)
+  claim every item, series in basket { is_record_of(result.pairs[item], series, at) }
 
   pairs =
     List.filled_by(basket.size, item => pair_for(item, basket[item], at, last.pairs[item].after))
@@ -80,6 +102,7 @@ pub fn Survey.is_finished(self) -> Bool { @published == @months.size }
 pub fn Survey.rule(edit self, at: Size, item: Size, verdict: Verdict?) {
   claim if fails { identical(self, old self) } else { @months[at].links[item].verdict() == verdict }
   claim @published == old @published and @months.size == old @months.size
+  claim succeeds == (at == @published and at < @months.size and @months[at].can_rule(item, verdict))
 
   if not @is_open(at) { fail Refusal.month_is_closed }
   @months[at].rule(item, verdict)
