@@ -14,6 +14,8 @@ test "the first replacement is on the desk, with its differences marked" {
 test "another replacement can be picked from the queue" {
   tab = open_tab("/")
   tab.click("Smartphone")
+  expect tab.texts(css(".case header p"))
+    == ["Electronics store, Monterrey · Appliances · 6% of the basket"]
   expect tab.texts(css(".offer h3")) == ["Quetzal Q12", "Quetzal Q14"]
   expect tab.texts(css(".price-tag")) == ["$3,499.00", "$4,299.00"]
   expect tab.texts(css("mark")) == ["$4,299.00 each", "128 GB", "5G", "50 MP"]

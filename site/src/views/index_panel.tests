@@ -1,4 +1,5 @@
 import test_tabs { css, open_tab }
+import ./steps { finish_month, reviewers_verdicts }
 
 with test_tabs
 
@@ -24,4 +25,14 @@ test "the index follows each verdict, and lists what it adds" {
 
   tab.click("Comparable")
   expect tab.texts(css(".headline b")) == ["102.45", "+2.45%"]
+}
+
+test "rises and falls are told apart by their color" {
+  tab = open_tab("/")
+  expect tab.texts(css(".headline .rise")) == ["+0.27%"]
+  finish_month(tab, reviewers_verdicts[0])
+  tab.click("Oaxaca cheese")
+  tab.click("Comparable")
+  expect tab.texts(css(".index .fall")) == ["−0.57%", "−1.00"]
+  expect tab.texts(css(".index .rise")) == ["+0.42"]
 }

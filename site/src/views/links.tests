@@ -24,6 +24,7 @@ test "the table follows the month that's picked" {
   tab.click("Price links")
   expect tab.texts(css("tbody tr:nth-child(1) > *"))[2..]
     == ["$48.00 for 150 g", "$48.00 for 150 g", "Observed", "0.00%", "0.00"]
+  expect tab.has_text(css(".sheet header p"), "from 101.12 to 101.54.")
   tab.click("January")
   expect tab.texts(css("tbody tr:nth-child(1) > *"))[4..] == ["Quantity change", "+13.33%", "+0.53"]
 }
@@ -41,4 +42,14 @@ test "the download has every link, and marks the open month's as provisional" {
   expect lines[23]
     == "2026,February,provisional,Cola,Drinks and snacks,milliliters,600,20.00,milliliters,600,22.00,"
       + "Needs a verdict,1.000000,0.000000000"
+}
+
+test "the download keeps a change of unit" {
+  tab = open_tab("/")
+  for verdicts in reviewers_verdicts[..2] { finish_month(tab, verdicts) }
+  tab.click("Price links")
+  tab.click("Download every month")
+  eggs = csv.rows(tab.downloads()[0].text(), ',')[2 * 21 + 7]
+  expect eggs[1..11].join(",")
+    == "March,provisional,Eggs,Dairy and eggs,grams,1000,47.00,pieces,12,58.00"
 }

@@ -28,6 +28,7 @@ test "the report covers the published months, and leaves out the open one" {
 
   // Each point of the index is 76 units high, from 238 at the bottom.
   expect tab.attribute(css(".yours"), "points") == "30,238 115,91.5"
+  expect tab.count(css(".chart .open")) == 0
   expect tab.attribute(css(".reviewers"), "points") == "30,238 115,152.9"
 }
 
