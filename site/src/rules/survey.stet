@@ -103,6 +103,9 @@ pub fn Survey.rule(edit self, at: Size, item: Size, verdict: Verdict?) {
   claim if fails { identical(self, old self) } else { @months[at].links[item].verdict() == verdict }
   claim @published == old @published and @months.size == old @months.size
   claim succeeds == (at == @published and at < @months.size and @months[at].can_rule(item, verdict))
+  claim if succeeds {
+    every other, kept in old @months[at].links { other == item or @months[at].links[other] == kept }
+  }
 
   if not @is_open(at) { fail Refusal.month_is_closed }
   @months[at].rule(item, verdict)
