@@ -113,7 +113,8 @@ pub fn Survey.rule(edit self, at: Size, item: Size, verdict: Verdict?) {
 
 // Closes the open month just as it stands, and opens the next if there's fieldwork for it.
 pub fn Survey.publish(edit self, at: Size) {
-  claim succeeds == (old @is_open(at) and old @months[at].waiting() == 0)
+  claim succeeds
+    == (at == old @published and at < old @months.size and old @months[at].waiting() == 0)
   claim if fails {
     identical(self, old self)
   } else {
