@@ -1,3 +1,5 @@
+import ./model { Choices, Entry }
+
 type Step = rule(case: u8, verdict: Verdict?) | rule_rest(Verdict) | publish
 
 fn take_step(edit survey: Survey, step: Step) {
@@ -38,4 +40,68 @@ test "a logbook that breaks the rules isn't loaded" {
     `{"verdicts":[],"published":3}`,
   )
   expect json.try_decode<Work>(broken) is none
+}
+
+test "every month agrees with the plain model, though it's reloaded at each step" (
+  choices: Choices,
+) {
+  set_time_limit(120s)
+  expected = model.entries(choices)
+  var work = Work.fresh()
+  for at in 0..expected.size {
+    for pair in work.survey.months[at].replacements() {
+      work.survey.rule(at, pair.item, model.verdict_on(choices, at, pair.item))
+    }
+
+    work = reloaded(work)
+    work.survey.publish(at)
+    work = reloaded(work)
+    for earlier in 0..=at {
+      links = work.survey.months[earlier].links
+      expect links.map(it => Entry { factor: it.factor, points: it.closing }) == expected[earlier]
+    }
+  }
+
+  expect work.survey.is_finished()
+}
+
+fn reloaded(work: Work) -> Work {
+  json.try_decode<Work>(json.encode(work)) else panic("what was saved should load")
+}
+
+// Every case, under the name that people's saves have for it.
+const saved_cases: List<List<Text>> = [
+  ["Potato chips", "Whole milk", "Smartphone"],
+  ["Cola", "Oaxaca cheese", "Toilet paper"],
+  ["Eggs", "Black beans", "Cooking oil"],
+  ["Instant coffee", "Canned tuna", "Laundry detergent"],
+  ["Shampoo", "Smartphone", "Blender"],
+  ["Drinking chocolate", "Corn tortillas", "Sliced bread"],
+]
+
+// The indexes in a finished save that gives every case the same verdict. Eggs changed their unit,
+// so they're comparable in place of a quantity change.
+fn saved_levels(verdict: Str) -> List<Int> {
+  months = saved_cases.map(names => names.map(name => "\"{name}\":\"{verdict}\"").join(","))
+  verdicts = months.join("\},\{").replace(`"Eggs":"quantity"`, `"Eggs":"comparable"`)
+  work = json.try_decode<Work>("\{\"verdicts\":[\{{verdicts}\}],\"published\":6\}")
+    else panic("an old save should load")
+  work.survey.months.map(it => it.index())
+}
+
+// These are the figures that the first release gave. If one changes, so do months that people have
+// published, and the save needs a new name.
+test "a save from the first release gives the same indexes, to the last digit" {
+  expect saved_levels("comparable") == [
+    101_918_562_000, 101_790_163_867, 103_071_487_104, 104_074_415_457, 102_430_740_050,
+    103_602_263_685,
+  ]
+  expect saved_levels("quantity") == [
+    102_451_898_000, 103_273_499_867, 105_377_016_524, 105_631_326_914, 104_484_780_351,
+    108_946_227_504,
+  ]
+  expect saved_levels("different") == [
+    100_361_570_000, 100_891_143_657, 101_107_248_060, 101_602_950_648, 101_891_169_850,
+    102_388_131_368,
+  ]
 }
