@@ -12,12 +12,16 @@ pub type Visit = same(Price) | replaced(Quote)
 pub data Series { group: Group, weight: Points, first: Quote, visits: List<Visit> }
 
 pub type Survey {
-  basket: List<Series>,
+  pub readonly basket: List<Series>,
   pub readonly months: List<Month>,
   // This many of the months, from the first on, have been published.
   pub readonly published: Size,
 }
   claim @months.size >= 1 and @published <= @months.size <= @published + 1
+  // No fieldwork is left out: the survey ends only when some item has no visit left.
+  claim @months.size == @published + 1 or any series in @basket { series.visits.size == @published }
+  // The first month starts from the basket's own quotes and weights.
+  claim every item, series in @basket { starts_from(@months[0], item, series) }
   // Every month has each item of the basket once, and takes it up where the last month left it.
   claim every each_month in @months { has_each_item(each_month, @basket.size) }
   claim every at in 1..@months.size { follows(@months[at - 1], @months[at]) }
@@ -34,6 +38,20 @@ pub type Survey {
     @published >= old @published
       and every at in 0..old @published { @months[at] == old @months[at] }
   }
+  // The fieldwork never changes either.
+  claim every method { @basket == old @basket }
+
+spec fn starts_from(month: Month, item: Int, series: Series) -> Bool {
+  item >= 0
+    and item < month.pairs.size
+    and month.pairs[item].before == series.first
+    and month.links[item].opening == series.weight
+}
+
+// Whether every replacement is waiting for its verdict.
+pub spec fn is_unruled(month: Month) -> Bool {
+  every item, pair in month.pairs { not pair.is_replaced or month.links[item].basis == :waiting }
+}
 
 spec fn has_each_item(month: Month, count: Int) -> Bool {
   month.pairs.size == count and every item in 0..count { month.pairs[item].item == item }
@@ -58,11 +76,8 @@ spec fn follows(earlier: Month, later: Month) -> Bool {
 
 pub fn Survey.new(take basket: List<Series>) -> Survey {
   require has_visits(basket, 0)
-  claim result.published == 0
-  claim every item, series in result.basket {
-    result.months[0].pairs[item].before == series.first
-      and result.months[0].links[item].opening == series.weight
-  }
+  claim result.basket == old basket
+  claim result.published == 0 and result.months.size == 1 and is_unruled(result.months[0])
 
   pairs = List.filled_by(basket.size, item => pair_for(item, basket[item], 0, basket[item].first))
   first = Month.open(pairs, basket.map(series => series.weight))
@@ -86,7 +101,7 @@ fn pair_for(item: Size, series: Series, at: Size, before: Quote) -> Pair {
 
 fn month_after(last: Month, basket: [Series], at: Size) -> Month {
   require last.pairs.size == basket.size and has_visits(basket, at)
-  claim follows(last, result) and has_each_item(result, basket.size)
+  claim follows(last, result) and has_each_item(result, basket.size) and is_unruled(result)
   claim every item, series in basket { is_record_of(result.pairs[item], series, at) }
 
   pairs =
@@ -96,7 +111,11 @@ fn month_after(last: Month, basket: [Series], at: Size) -> Month {
 
 pub fn Survey.is_open(self, at: Size) -> Bool { at == @published and at < @months.size }
 
-pub fn Survey.is_finished(self) -> Bool { @published == @months.size }
+pub fn Survey.is_finished(self) -> Bool {
+  claim result == any series in @basket { series.visits.size <= @published }
+
+  @published == @months.size
+}
 
 // The caller names the month that it means, so that a late click can't land on the next one.
 pub fn Survey.rule(edit self, at: Size, item: Size, verdict: Verdict?) {
@@ -119,6 +138,10 @@ pub fn Survey.publish(edit self, at: Size) {
     identical(self, old self)
   } else {
     @published == at + 1 and @months[at] == old @months[at]
+  }
+
+  claim if succeeds and every series in @basket { at + 1 < series.visits.size } {
+    @months.size == at + 2 and is_unruled(@months[at + 1])
   }
 
   if not @is_open(at) { fail Refusal.month_is_closed }

@@ -1,5 +1,5 @@
 import ./link { one_point }
-import ./samples { two_items }
+import ./samples { grams, two_items }
 
 test "the months chain, and a substitute's own price is the base for its next change" {
   var survey = Survey(two_items())
@@ -24,4 +24,20 @@ test "a month can't be published early or twice, or ruled on afterward" {
   expect survey.publish(0) fails :month_is_closed
   expect survey.rule(0, 1, :comparable) fails :month_is_closed
   expect survey.rule(0, 1, none) fails :month_is_closed
+}
+
+test "a survey runs for just as long as every item has fieldwork" {
+  count = each(1, 12, 13, 40)
+  var basket = two_items()
+  basket[0].visits = List.filled(count + 2, Visit.same(10.00))
+  basket[1].visits = List.filled(count, Visit.replaced(grams(100, 20.00)))
+
+  var survey = Survey(basket)
+  for at in 0..count {
+    expect survey.is_open(at) and survey.months[at].waiting() == 1
+    survey.rule(at, 1, :comparable)
+    survey.publish(at)
+  }
+
+  expect survey.is_finished() and survey.months.size == count
 }
