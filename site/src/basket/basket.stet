@@ -1,6 +1,6 @@
 // The goods that the survey follows. The brands, shops, prices and weights are all made up.
 import ../rules/link { Verdict, one_point }
-import ../rules/survey { Survey }
+import ../rules/survey { Series, Survey }
 import ./appliances
 import ./dairy
 import ./household
@@ -16,7 +16,18 @@ pub const base_month = "December 2025"
 pub const base_level = 100 * one_point
 pub const month_names: List<Text> = ["January", "February", "March", "April", "May", "June"]
 
-pub fn new_survey() -> Survey { Survey(items.map(it => it.series())) }
+pub const fieldwork: List<Series> = items.map(it => it.series())
+
+// The survey is given every item, in order, just as the collector wrote it down.
+claim fieldwork.size == items.size
+  and every at, it in items { item.is_series_of(fieldwork[at], it) }
+
+pub fn new_survey() -> Survey {
+  claim result.basket == fieldwork
+  claim result.published == 0 and result.months.size == 1 and survey.is_unruled(result.months[0])
+
+  Survey(fieldwork)
+}
 
 // The reviewer's verdict on an item that was replaced in a month.
 pub fn opinion_on(month: Size, item: Size) -> Verdict {

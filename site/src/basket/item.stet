@@ -60,10 +60,26 @@ pub fn Item.product_before(self, month: Size) -> Product {
 
 // The part of an item that the index is worked out from.
 pub fn Item.series(self) -> Series {
+  claim is_series_of(result, self)
+
   visits = @findings.map(finding => match finding {
     :same(price) => survey.Visit.same(price)
     :replaced(substitute) => :replaced(substitute.quote)
   })
 
   Series { group: @group, weight: @weight * one_point, first: @quote, visits }
+}
+
+// Whether a series says just what the collector wrote down for an item.
+pub spec fn is_series_of(series: Series, item: Item) -> Bool {
+  series.group == item.group
+    and series.weight == item.weight * one_point
+    and series.first == item.quote
+    and series.visits.size == item.findings.size
+    and every at, finding in item.findings {
+      match finding {
+        :same(price) => series.visits[at] == :same(price)
+        :replaced(substitute) => series.visits[at] == :replaced(substitute.quote)
+      }
+    }
 }
