@@ -13,6 +13,17 @@ import ./views/queue { Queue }
 import ./views/report { Report }
 import ./views/workbench { Workbench }
 
+// Whichever handler asks for it, what's saved changes only by a step that the rules allow, or by
+// starting over.
+claim never uses Storage.set except [desk.save, desk.start_over]
+
+// The two things that can't be undone each need a yes to their own question.
+claim before desk.start_over() { dialog.confirm(accept: "Throw it away") returned true }
+
+claim before desk.save(step) {
+  step is :rule(_, _, _) or dialog.confirm(accept: "Publish") returned true
+}
+
 view Page() {
   <div class="page" on.keydown={keys.press(event)}>
     <Masthead/>

@@ -2,7 +2,7 @@
 import storage
 import widgets/toasts
 import ./basket/basket
-import ./logbook { Work }
+import ./logbook { Step, Work }
 import ./rules/estimate { Pair }
 import ./rules/link { Verdict }
 import ./rules/month { Month }
@@ -51,8 +51,7 @@ pub fn show_case(at: Size, item: Size) {
 // click can't rule on the next one too.
 pub fn rule(item: Size, verdict: Verdict?) {
   show_item(item)
-  at = @month_at
-  @store.change(work => work.survey.rule(at, item, verdict)) catch _ { report_stale_view() }
+  _ = save(:rule(@month_at, item, verdict))
 }
 
 // The replacement that should be looked at after the current one.
@@ -72,19 +71,18 @@ pub fn show_next_case() {
 // on the desk, so that its bulletin can be read before the next one begins.
 pub fn publish(at: Size, seen: Month) -> Bool {
   @chosen_month = at
-  is_published = @store.change(work => {
-    if work.survey.months.get(at) != seen { return false }
-    work.survey.publish(at) catch _ { return false }
-    true
-  })
-
-  if not is_published { report_stale_view() }
-  is_published
+  save(:publish(at, seen))
 }
 
-// The page offers only what the rules allow, so a refusal means that another tab got there first.
-fn report_stale_view() {
-  toasts.show("That wasn't done, because this month was changed in another tab.", kind: :warning)
+// Takes a step in the saved survey, and says whether it did. The page offers only what the rules
+// allow, so a refusal means that another tab got there first.
+fn save(step: Step) -> Bool {
+  is_done = @store.change(work => work.apply(step))
+  if not is_done {
+    toasts.show("That wasn't done, because this month was changed in another tab.", kind: :warning)
+  }
+
+  is_done
 }
 
 pub fn start_over() {

@@ -10,10 +10,45 @@ import ./rules/survey { Survey }
 pub data Logbook { verdicts: List<Map<Text, Verdict>>, published: Size }
 Logbook is Json
 
-pub data Work { survey: Survey }
+pub type Work { pub readonly survey: Survey }
+  claim @survey.basket == basket.fieldwork
+
 pub Work is Json
 
 pub fn Work.fresh() -> Work { Work { survey: basket.new_survey() } }
+
+// All that the analyst can do to a survey. `seen` is the month as they agreed to publish it.
+pub type Step = rule(at: Size, item: Size, verdict: Verdict?) | publish(at: Size, seen: Month)
+
+// Takes a step if the rules allow it, and says whether it did.
+pub fn Work.apply(edit self, step: Step) -> Bool {
+  claim keeps_published(old self, self)
+  claim result or identical(self, old self)
+  claim match step {
+    :rule(at, item, verdict) => @survey.published == old @survey.published
+      and result == (old @survey.is_open(at) and old @survey.months[at].can_rule(item, verdict))
+      and (not result or @survey.months[at].links[item].verdict() == verdict)
+    :publish(at, seen) => result
+        == (old @survey.is_open(at) and old @survey.months[at] == seen and seen.waiting() == 0)
+      and (not result or (@survey.published == at + 1 and @survey.months[at] == seen))
+  }
+
+  match step {
+    :rule(at, item, verdict) => @survey.rule(at, item, verdict) catch _ { return false }
+    :publish(at, seen) => {
+      if @survey.months.get(at) != seen { return false }
+      @survey.publish(at) catch _ { return false }
+    }
+  }
+
+  true
+}
+
+// Whether every month that had been published still is, just as it was.
+pub spec fn keeps_published(was: Work, now: Work) -> Bool {
+  now.survey.published >= was.survey.published
+    and every at in 0..was.survey.published { now.survey.months[at] == was.survey.months[at] }
+}
 
 pub Work is StandIn {
   fn stand_in(self) -> Logbook {

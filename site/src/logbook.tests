@@ -1,11 +1,11 @@
 import ./model { Choices, Entry }
 
-type Step = rule(case: u8, verdict: Verdict?) | rule_rest(Verdict) | publish
+type Move = rule(case: u8, verdict: Verdict?) | rule_rest(Verdict) | publish
 
-fn take_step(edit survey: Survey, step: Step) {
+fn make_move(edit survey: Survey, move: Move) {
   at = survey.months.size - 1
   queue = survey.months[at].replacements()
-  match step {
+  match move {
     :rule(case, verdict) => survey.rule(at, queue[case % queue.size].item, verdict)
     :rule_rest(verdict) => for pair in queue {
       if survey.months[at].links[pair.item].basis == :waiting {
@@ -16,13 +16,13 @@ fn take_step(edit survey: Survey, step: Step) {
   }
 }
 
-test "whatever has been done comes back exactly as it was saved" (steps: List<Step>) {
+test "whatever has been done comes back exactly as it was saved" (moves: List<Move>) {
   set_time_limit(120s)
   var work = Work.fresh()
 
-  // A step that's refused changes nothing, and the rest go on.
-  for step in steps {
-    take_step(edit work.survey, step) catch _ {}
+  // A move that's refused changes nothing, and the rest go on.
+  for move in moves {
+    make_move(edit work.survey, move) catch _ {}
   }
 
   expect json.try_decode<Work>(json.encode(work)) == work
@@ -104,4 +104,17 @@ test "a save from the first release gives the same indexes, to the last digit" {
     100_361_570_000, 100_891_143_657, 101_107_248_060, 101_602_950_648, 101_891_169_850,
     102_388_131_368,
   ]
+}
+
+test "a step from a tab that's out of date is refused" {
+  var work = Work.fresh()
+  for pair in work.survey.months[0].replacements() {
+    expect work.apply(:rule(0, pair.item, :comparable))
+  }
+
+  seen = copy work.survey.months[0]
+  expect work.apply(:rule(0, 0, :quantity)) and not work.apply(:publish(0, seen))
+  expect work.apply(:rule(0, 0, :comparable)) and work.apply(:publish(0, seen))
+  expect not work.apply(:publish(0, seen)) and not work.apply(:rule(0, 0, :quantity))
+  expect work.survey.published == 1 and work.survey.months[0] == seen
 }
