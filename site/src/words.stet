@@ -1,42 +1,70 @@
 // How the page writes its figures.
+import ./figures
+import ./rules/estimate { Pair }
 import ./rules/factor { Factor, unchanged }
 import ./rules/link { one_point }
+import ./rules/month { Month }
 import ./rules/quote { Price, Quote, Unit }
 
-// Writes `value / one`, which isn't negative, rounded half up to `places` decimals.
-fn decimal(value: Int, one: Int, places: Size) -> Text {
-  scale = 10.pow(places)
-  rounded = Int((i128(value) * scale + one / 2) / one)
-  "{(rounded / scale).with_commas()}.{(rounded % scale).zero_pad(places)}"
-}
-
-// A change has its sign and two decimals, or four if two would make it look like no change.
-fn signed(value: Int, one: Int) -> Text {
-  sign = if value > 0 { "+" } else if value < 0 { "−" } else { "" }
-  is_tiny = value != 0 and value.abs() < one / 200
-  sign + decimal(value.abs(), one, if is_tiny { 4 } else { 2 })
-}
+// A level of the index. The limit, of ten million points, keeps a change in percent within an Int.
+pub type Level = Int where 1 <= it <= 10_000_000 * one_point
 
 // A change that's given in millionths.
-pub fn percent(millionths: Int) -> Text { signed(millionths, unchanged / 100) + "%" }
+pub fn percent(millionths: Int) -> Text {
+  claim never panics
+  claim result == figures.as_change(100 * millionths, unchanged) + "%"
+  claim figures.shows_direction(result, millionths)
 
-pub fn change(factor: Factor) -> Text { percent(factor - unchanged) }
+  figures.signed(millionths, unchanged / 100) + "%"
+}
+
+pub fn change(factor: Factor) -> Text {
+  claim never panics
+  claim result == figures.as_change(100 * (factor - unchanged), unchanged) + "%"
+  claim figures.shows_direction(result, factor - unchanged)
+
+  percent(factor - unchanged)
+}
 
 // The change from one level of the index to another.
-pub fn inflation(from: Int, to: Int) -> Text { percent(Int(i128(to - from) * unchanged / from)) }
+pub fn inflation(from: Level, to: Level) -> Text {
+  claim never panics
+  claim result == figures.as_change(100 * (to - from), from) + "%"
+  claim figures.shows_direction(result, to - from)
 
-pub fn points(contribution: Int) -> Text { signed(contribution, one_point) }
+  figures.signed(100 * (to - from), from) + "%"
+}
 
-pub fn level(index: Int) -> Text { decimal(index, one_point, 2) }
+pub fn points(contribution: Int) -> Text {
+  claim never panics
+  claim result == figures.as_change(contribution, one_point)
+  claim figures.shows_direction(result, contribution)
+
+  figures.signed(contribution, one_point)
+}
+
+pub fn level(index: Level) -> Text {
+  claim never panics
+  claim result == figures.as_amount(index, one_point)
+
+  figures.plain(index, one_point)
+}
 
 // The class that colors a change.
 pub fn direction(change: Int) -> Literal {
   if change > 0 { "rise" } else if change < 0 { "fall" } else { "level" }
 }
 
-pub fn pesos(price: Price) -> Text { "$" + decimal(price.units, 100, 2) }
+pub fn pesos(price: Price) -> Text {
+  claim never panics
+  claim result == "$" + figures.as_amount(price.units, 100)
+
+  "$" + figures.plain(price.units, 100)
+}
 
 pub fn size(quote: Quote) -> Text {
+  claim never panics
+
   match quote.unit {
     :grams => "{quote.size.with_commas()} g"
     :milliliters => "{quote.size.with_commas()} ml"
@@ -47,8 +75,15 @@ pub fn size(quote: Quote) -> Text {
 
 // The price of the amount that `per` names.
 pub fn unit_price(quote: Quote) -> Text {
+  claim never panics
+  claim result
+    == "$" + match quote.unit {
+      :pieces => figures.as_amount(quote.price.units, 100 * quote.size)
+      else => figures.as_amount(quote.price.units, quote.size)
+    }
+
   amount = if quote.unit == :pieces { 1 } else { 100 }
-  "$" + decimal(quote.price.units * amount, quote.size * 100, 2)
+  "$" + figures.plain(quote.price.units * amount, quote.size * 100)
 }
 
 pub table per(unit: Unit) -> Str {
@@ -56,4 +91,23 @@ pub table per(unit: Unit) -> Str {
   :milliliters => "per 100 ml"
   :sheets      => "per 100 sheets"
   :pieces      => "each"
+}
+
+// A smaller package at the same price, or a higher one, is written as a rise when it's ruled a
+// quantity change. This is the figure on the verdict's button, in the calculator too.
+pub proof fn shrinking_is_offered_as_a_rise(pair: Pair, others: [Pair]) {
+  require quote.is_shrunk(pair.before, pair.after)
+  claim link.factor_if(:quantity, pair, others) is some(counted)
+    and figures.is_rise(change(counted))
+}
+
+// Once that verdict is given, its link and its contribution are written as rises too.
+pub proof fn shrinking_is_written_as_a_rise(ruled: Month, item: Size) {
+  require item < ruled.pairs.size
+  require quote.is_shrunk(ruled.pairs[item].before, ruled.pairs[item].after)
+  require ruled.links[item].basis == :ruled(:quantity)
+  claim figures.is_rise(change(ruled.links[item].factor))
+  claim figures.is_rise(points(ruled.links[item].contribution()))
+
+  month.shrinking_is_a_rise(ruled, item)
 }

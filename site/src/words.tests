@@ -1,3 +1,4 @@
+import decimal
 import ./rules/samples { grams, pieces }
 
 expect [1_133_334, 1_000_000, 956_550].map(change) == ["+13.33%", "0.00%", "−4.35%"]
@@ -10,4 +11,33 @@ expect (unit_price(grams(170, 48.00)), unit_price(pieces(12, 58.00))) == ("$28.2
 
 test "the smallest rise is never written as zero" {
   expect [1_000_001, 1_000_049, 1_000_050].map(change) == ["+0.0001%", "+0.0049%", "+0.01%"]
+}
+
+test "a move of the index is rounded once, like any other figure" {
+  from = 100 * one_point
+  expect inflation(from, from - 1_760_000) == "−0.0018%"
+  expect inflation(from, from + 1_760_000) == "+0.0018%"
+  expect inflation(from, from + 1_740_000) == "+0.0017%"
+  expect inflation(from, from + 14_960_000) == "+0.01%"
+  expect inflation(from, from + 15_000_000) == "+0.02%"
+  expect inflation(from, from) == "0.00%"
+}
+
+test "a change that's too small for four decimals still shows in the last" {
+  from = 100 * one_point
+  expect [from + 1, from - 1].map(to => inflation(from, to)) == ["+0.0001%", "−0.0001%"]
+  expect [1, -49_999].map(points) == ["+0.0001", "−0.0001"]
+}
+
+test "a change reads back as its value, to within its last digit" (value: i32, shift: u8) {
+  billionths = Int(value) << (shift % 20)
+  text = points(billionths).replace("−", "-").replace("+", "").replace(",", "")
+  places = (text.cut('.').1 else "").size
+  read = decimal.read(text, 9) else panic("a figure is a number")
+  expect places == if 0 < billionths.abs() < 5_000_000 { 4 } else { 2 }
+  if 0 < billionths.abs() < 50_000 {
+    expect read == if billionths > 0 { 100_000 } else { -100_000 }
+  } else {
+    expect 2 * (read - billionths).abs() <= 10.pow(9 - places)
+  }
 }
