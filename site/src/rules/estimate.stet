@@ -18,6 +18,7 @@ pub data Pair { item: Size, group: Group, before: Quote, after: Quote, is_replac
 pub fn Pair.is_observed(self) -> Bool { not @is_replaced }
 
 pub fn Pair.shelf_factor(self) -> Factor {
+  claim never panics
   claim factor.is_ratio(result, @before.price.units, @after.price.units)
 
   factor.by_shelf_price(@before, @after)
@@ -26,6 +27,7 @@ pub fn Pair.shelf_factor(self) -> Factor {
 // The pairs that an estimate for `group` is drawn from. These are the group's observed ones, or
 // the whole basket's if the group has none.
 pub fn donors(pairs: [Pair], group: Group) -> List<Pair> {
+  claim never panics
   claim every donor in result { pairs.has(donor) and not donor.is_replaced }
   claim result.is_empty() == pairs.all(pair => pair.is_replaced)
   claim if pairs.any(pair => not pair.is_replaced and pair.group == group) {
@@ -41,6 +43,7 @@ pub fn donors(pairs: [Pair], group: Group) -> List<Pair> {
 
 // The plain average of the donors' changes. There's none if nothing at all was observed.
 pub fn for_group(pairs: [Pair], group: Group) -> Factor? {
+  claim never panics
   spec changes = donors(pairs, group).map(donor => donor.shelf_factor())
   claim (result is none) == pairs.all(pair => pair.is_replaced)
   claim if result is some(mean) {
@@ -62,7 +65,8 @@ fn average(factors: [Factor]) -> Factor {
   claim (result - 1) * factors.size < factors.sum() <= result * factors.size
   claim factors.any(change => change <= result) and factors.any(change => change >= result)
 
-  factors.sum(change => change).ceil_div(factors.size)
+  total = factors.sum(change => i128(change))
+  Int((total + factors.size - 1) / factors.size)
 }
 
 // Two months that agree on what was observed get the same estimates, whatever was replaced in them

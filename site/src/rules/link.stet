@@ -44,6 +44,8 @@ pub fn Link.verdict(self) -> Verdict? {
 
 // The change that a verdict would give one of a month's pairs, or none if it can't be worked out.
 pub fn factor_if(verdict: Verdict, pair: Pair, month: [Pair]) -> Factor? {
+  claim never panics
+
   match verdict {
     :comparable => pair.shelf_factor()
     :quantity => factor.by_unit_price(pair.before, pair.after)

@@ -85,7 +85,9 @@ pub fn Month.index(self) -> Int {
 // The observed prices and the verdicts add up to the month's move, as the page lists them.
 pub proof fn contributions_add_up(month: Month) {
   spec ruled = month.links.filter(it => it.basis is :ruled(_)).sum(it => it.contribution())
-  claim month.index() == month.links.sum(it => it.opening) + month.observed_contribution() + ruled
+  claim if month.index() returns index and month.observed_contribution() returns observed {
+    index == month.links.sum(it => it.opening) + observed + ruled
+  }
 
   splits_by_basis(month.links)
 }

@@ -47,6 +47,8 @@ view OfferCard(offer: Offer, other: Offer, emblem: icons.Drawing, is_substitute:
 }
 
 fn facts(offer: Offer) -> List<(Text, Text)> {
+  claim never panics
+
   quote = offer.quote
   measures: List<(Text, Text)> = [
     ("Size", words.size(quote)),

@@ -56,6 +56,8 @@ table label_y(pack: Pack) -> Int {
 
 // The scale at which `quote` is drawn beside `other`, so that their areas go by their sizes.
 pub fn scale_beside(quote: Quote, other: Quote) -> F64 {
+  claim never panics
+
   if quote.unit != other.unit { return 1.0 }
   (F64(quote.size) / F64(max(quote.size, other.size))).sqrt()
 }

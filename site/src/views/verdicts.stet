@@ -48,6 +48,8 @@ pub view VerdictChoices(
 
 // Where a verdict's figure comes from.
 fn working(verdict: Verdict, pair: Pair, month: [Pair]) -> Text {
+  claim never panics
+
   (before, after) = (pair.before, pair.after)
   match verdict {
     :comparable => "{words.pesos(before.price)} → {words.pesos(after.price)} on the tag"

@@ -51,3 +51,40 @@ test "a blank or impossible entry gets advice in place of figures" {
   tab.type(field, "50")
   expect tab.count(css(".choice")) == 3
 }
+
+test "every corner of the calculator's range is drawn, in every unit" {
+  set_time_limit(120s)
+  tab = open_workbench()
+  tab.type("Sizes are in", each("grams", "milliliters", "sheets", "pieces"))
+  fields = ["Old size", "New size", "Old price", "New price"]
+  for corner in 0..16 {
+    for at, field in fields {
+      least = if at < 2 { "1" } else { "0.01" }
+      tab.type(field, if ((corner >> at) & 1) == 1 { "100000" } else { least })
+    }
+
+    expect tab.texts(css(".choice .change")) == corner_changes(corner)
+    expect tab.count(css(".offer")) == 2 and tab.count(css(".effect")) == 1
+  }
+}
+
+// Bits 0 to 3 of `corner` say which of the four fields are at their highest.
+fn corner_changes(corner: Int) -> List<Text> {
+  (old_size, new_size) = (corner & 1, (corner >> 1) & 1)
+  (old_price, new_price) = ((corner >> 2) & 1, corner >> 3)
+  tag = 7 * (new_price - old_price)
+
+  // One of the pantry's five goods rose in January, by 1%.
+  [tenfold(tag), tenfold(tag + 5 * (old_size - new_size)), "+0.20%"]
+}
+
+// The change when a price is multiplied by ten to this power. A link is at least a millionth.
+table tenfold(power: Int) -> Text {
+  12   => "+99,999,999,999,900.00%"
+  7    => "+999,999,900.00%"
+  5    => "+9,999,900.00%"
+  2    => "+9,900.00%"
+  0    => "0.00%"
+  -2   => "−99.00%"
+  else => "−100.00%"
+}
