@@ -2,9 +2,11 @@
 // one, so a saved survey that breaks the rules can't be loaded.
 import json { Json }
 import ./basket/basket
+import ./rules/headroom
 import ./rules/link { Verdict }
 import ./rules/month { Month }
 import ./rules/survey { Survey }
+import ./words
 
 // Each month's verdicts are kept under the names of their items.
 pub data Logbook { verdicts: List<Map<Text, Verdict>>, published: Size }
@@ -22,6 +24,7 @@ pub type Step = rule(at: Size, item: Size, verdict: Verdict?) | publish(at: Size
 
 // Takes a step if the rules allow it, and says whether it did.
 pub fn Work.apply(edit self, step: Step) -> Bool {
+  claim never panics
   claim keeps_published(old self, self)
   claim result or identical(self, old self)
   claim match step {
@@ -33,10 +36,19 @@ pub fn Work.apply(edit self, step: Step) -> Bool {
       and (not result or (@survey.published == at + 1 and @survey.months[at] == seen))
   }
 
+  proof basket.fieldwork_is_moderate()
+  proof headroom.every_month_has_room(@survey)
   match step {
-    :rule(at, item, verdict) => @survey.rule(at, item, verdict) catch _ { return false }
+    :rule(at, item, verdict) => {
+      proof if at < @survey.months.size and item < @survey.months[at].pairs.size {
+        headroom.any_verdict_is_mild(@survey.months[at].pairs, @survey.months[at].pairs[item])
+      }
+
+      @survey.rule(at, item, verdict) catch _ { return false }
+    }
     :publish(at, seen) => {
       if @survey.months.get(at) != seen { return false }
+      proof headroom.next_month_has_room(@survey, at)
       @survey.publish(at) catch _ { return false }
     }
   }
@@ -50,25 +62,50 @@ pub spec fn keeps_published(was: Work, now: Work) -> Bool {
     and every at in 0..was.survey.published { now.survey.months[at] == was.survey.months[at] }
 }
 
+// Nothing calls this. It proves that each month's totals can be worked out and written.
+pub fn Work.written_totals(self, at: Size) -> List<Text> {
+  require at < @survey.months.size
+  claim never panics
+
+  month = @survey.months[at]
+  proof basket.fieldwork_is_moderate()
+  proof headroom.every_month_has_room(@survey)
+  proof headroom.sums_fit(month)
+  (opening, observed, index) = (month.opening(), month.observed_contribution(), month.index())
+  [
+    words.level(opening),
+    words.points(observed),
+    words.level(index),
+    words.inflation(opening, index),
+    words.inflation(basket.base_level, index),
+  ]
+}
+
 pub Work is StandIn {
   fn stand_in(self) -> Logbook {
+    claim never panics
+
     Logbook { verdicts: @survey.months.map(it => verdicts_in(it)), published: @survey.published }
   }
 
   fn from_stand_in(take logbook: Logbook) -> Work? {
-    var survey = basket.new_survey()
+    claim never panics
+    claim if result is some(work) { work.survey.published == old logbook.published }
+
+    var work = Work.fresh()
     for at, verdicts in logbook.verdicts {
       for name, verdict in verdicts {
         item = try basket.items.find_where(it => it.name == name)
-        survey.rule(at, item, verdict) catch _ { return none }
+        if not work.apply(:rule(at, item, verdict)) { return none }
       }
 
       if at < logbook.published {
-        survey.publish(at) catch _ { return none }
+        month = try work.survey.months.get(at)
+        if not work.apply(:publish(at, month)) { return none }
       }
     }
 
-    if survey.published == logbook.published { Work { survey } } else { none }
+    if work.survey.published == logbook.published { work } else { none }
   }
 }
 

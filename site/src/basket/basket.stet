@@ -1,4 +1,5 @@
 // The goods that the survey follows. The brands, shops, prices and weights are all made up.
+import ../rules/headroom
 import ../rules/link { Verdict, one_point }
 import ../rules/survey { Series, Survey }
 import ./appliances
@@ -22,7 +23,10 @@ pub const fieldwork: List<Series> = items.map(it => it.series())
 claim fieldwork.size == items.size
   and every at, it in items { item.is_series_of(fieldwork[at], it) }
 
+pub proof fn fieldwork_is_moderate() { claim headroom.is_moderate(fieldwork) }
+
 pub fn new_survey() -> Survey {
+  claim never panics
   claim result.basket == fieldwork
   claim result.published == 0 and result.months.size == 1 and survey.is_unruled(result.months[0])
 

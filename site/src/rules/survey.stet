@@ -87,6 +87,9 @@ pub fn Survey.new(take basket: List<Series>) -> Survey {
 fn has_visits(basket: [Series], at: Size) -> Bool { basket.all(series => at < series.visits.size) }
 
 fn pair_for(item: Size, series: Series, at: Size, before: Quote) -> Pair {
+  proved require at < series.visits.size
+  claim never panics
+
   match series.visits[at] {
     :same(price) => Pair {
       item,
