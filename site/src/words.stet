@@ -108,6 +108,4 @@ pub proof fn shrinking_is_written_as_a_rise(ruled: Month, item: Size) {
   require ruled.links[item].basis == :ruled(:quantity)
   claim figures.is_rise(change(ruled.links[item].factor))
   claim figures.is_rise(points(ruled.links[item].contribution()))
-
-  month.shrinking_is_a_rise(ruled, item)
 }

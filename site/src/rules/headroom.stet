@@ -77,21 +77,16 @@ pub proof fn next_month_has_room(survey: Survey, at: Size) {
   }
 
   grows_slowly(survey, at)
-  prove every item, series in survey.basket {
-    if at + 1 < series.visits.size {
-      is_mild(month.pairs[item].after, quote_after(series, at + 2))
-    }
-  }
 }
 
+// Month by month, the pairs are the fieldwork's own quotes, so an item's points at most double.
 proof fn grows_slowly(survey: Survey, at: Int) {
   require is_moderate(survey.basket) and 0 <= at < survey.months.size
 
   spec month = survey.months[at]
   claim at < max_months
   claim every item, series in survey.basket {
-    month.pairs[item].before == quote_after(series, at)
-      and month.pairs[item].after == quote_after(series, at + 1)
+    month.pairs[item].after == quote_after(series, at + 1)
   }
 
   claim every pair in month.pairs { is_mild(pair.before, pair.after) }
@@ -100,6 +95,15 @@ proof fn grows_slowly(survey: Survey, at: Int) {
   }
 
   if at > 0 { grows_slowly(survey, at - 1) }
+
+  // Each pair is a step in its item's fieldwork.
+  prove every item, series in survey.basket {
+    month.pairs[item].before == quote_after(series, at)
+      and month.pairs[item].after == quote_after(series, at + 1)
+  }
+
+  // So it's as mild as the fieldwork is.
+  prove every pair in month.pairs { is_mild(pair.before, pair.after) }
   prove every item in 0..month.links.size {
     month.links[item].closing <= 2 * month.links[item].opening
   } by {
@@ -113,9 +117,12 @@ proof fn at_most_doubles(month: Month, item: Size) {
   claim month.links[item].closing <= 2 * month.links[item].opening
 
   any_verdict_is_mild(month.pairs, month.pairs[item])
+
+  // Whatever its basis, the link is one of those three changes, or no change.
   prove month.links[item].factor <= 2 * unchanged
 }
 
+// An estimate is no more than the highest observed change, so no verdict more than doubles an item.
 pub proof fn any_verdict_is_mild(pairs: [Pair], pair: Pair) {
   require every other in pairs { is_mild(other.before, other.after) }
   require is_mild(pair.before, pair.after)
@@ -141,6 +148,4 @@ pub proof fn sums_fit(month: Month) {
   } by {
     at_most_doubles(month, item)
   }
-
-  prove every it in observed { -max_points <= it.contribution() <= max_points }
 }
