@@ -24,7 +24,7 @@ h2 { font: 700 1.45rem var(--font-heading); }
 
 .page { max-width: 78rem; margin: 0 auto; padding: 0 1.25rem 2rem; }
 
-.page > .alert { margin-bottom: 0.7rem; }
+.page > .alert, dialog .alert { margin-bottom: 0.7rem; }
 
 .toolbar {
   display: flex;

@@ -11,6 +11,7 @@ import ./views/month_picker { MonthPicker }
 import ./views/publishing { Bulletin }
 import ./views/queue { Queue }
 import ./views/report { Report }
+import ./views/save_warning { SaveWarning }
 import ./views/workbench { Workbench }
 
 // Whichever handler asks for it, what's saved changes only by a step that the rules allow, or by
@@ -32,6 +33,7 @@ view Page() {
         "Your saved verdicts couldn't be read, so this is a new survey."
       </p>
     }
+    <SaveWarning/>
     <Toolbar/>
     <main>
       <tabs.Panel id="screens">

@@ -20,6 +20,7 @@ live store = storage.slot("survey", Work.fresh())
 
 pub live survey = @store.value.survey
 pub live is_save_unreadable = @store.is_unreadable
+pub live is_unsaved = @store.has_failed
 
 var chosen_month: Size? = none
 var chosen_item: Size? = none

@@ -5,6 +5,9 @@ with test_tabs
 
 const stale = "That wasn't done, because this month was changed in another tab."
 
+const unsaved = "Your latest work couldn't be saved in this browser. Closing or reloading this tab "
+  + "will undo it, even if it's a month that you've published."
+
 test "a reload keeps the published months and the half-done one" {
   tab = open_tab("/")
   finish_month(tab, reviewers_verdicts[0])
@@ -67,4 +70,58 @@ test "a damaged save is reported, and work can go on" {
   expect tab.is_visible(warning)
   tab.click("Quantity change")
   expect not tab.is_visible(warning) and tab.texts(css(".figure")) == ["100.80"]
+}
+
+test "with storage full, work goes on under a warning, and is all saved once there's room" {
+  tab = open_tab("/")
+  tab.set_storage_full(true)
+  expect not tab.is_visible(unsaved)
+  tab.click("Comparable")
+
+  // Stet's own notice comes only once, so the warning has to outlast it.
+  tab.click("Dismiss")
+  rule_all(tab, reviewers_verdicts[0])
+  expect tab.is_visible(unsaved)
+  tab.click("Publish January")
+  tab.click("Publish")
+  expect tab.texts(css(".bulletin .alert")) == [unsaved]
+  tab.click("On to February")
+  expect tab.is_visible(unsaved) and tab.stored(:local, "survey") is none
+
+  tab.set_storage_full(false)
+  tab.click("Comparable")
+  expect not tab.is_visible(unsaved)
+  tab.reload()
+  expect tab.texts(css(".contributions b"))
+    == ["101.12", "+0.42", "+0.70", "0.00", "0.00", "102.24"]
+}
+
+test "a save that fails leaves the last good one as it was" {
+  tab = open_tab("/")
+  finish_month(tab, reviewers_verdicts[0])
+  tab.set_storage_full(true)
+  finish_month(tab, reviewers_verdicts[1])
+  if each(false, true) {
+    tab.click("Start over")
+    tab.click("Throw it away")
+  }
+
+  expect tab.is_visible(unsaved)
+  tab.reload()
+  expect tab.texts(css(".contributions b")) == ["101.12", "+0.42", "0.00", "0.00", "0.00", "101.54"]
+  expect not tab.is_visible(unsaved)
+}
+
+test "a tab whose save failed doesn't overwrite a month that another tab has published since" {
+  (tab, other) = (open_tab("/"), open_tab("/"))
+  tab.set_storage_full(true)
+  tab.click("Comparable")
+  tab.set_storage_full(false)
+  finish_month(other, reviewers_verdicts[0])
+  saved = other.stored(:local, "survey")
+
+  finish_month(tab, ["Too different", "Too different", "Too different"])
+  expect tab.is_visible(unsaved) and other.stored(:local, "survey") == saved
+  tab.reload()
+  expect tab.texts(css(".contributions b"))[0] == "101.12"
 }

@@ -5,6 +5,7 @@ import ../desk
 import ../rules/month { Month }
 import ../words
 import ./opinion { Opinion }
+import ./save_warning { SaveWarning }
 import ./verdicts { VerdictBadge }
 
 // The month whose bulletin is showing, and its position in the survey.
@@ -33,6 +34,7 @@ pub view Bulletin() {
   <dialog.Dialog class="bulletin" aria-labelledby="bulletin-title" on.close={move_on()}>
     <p class="eyebrow">"Bulletin · {basket.month_names[at]} {basket.year}"</p>
     <h2 id="bulletin-title" tabindex="-1" autofocus>{headline(month)}</h2>
+    <SaveWarning/>
     for pair in month.replacements() key pair.item {
       item = basket.items[pair.item]
       link = month.links[pair.item]
