@@ -17,7 +17,11 @@ pub type Work { pub readonly survey: Survey }
 
 pub Work is Json
 
-pub fn Work.fresh() -> Work { Work { survey: basket.new_survey() } }
+pub fn Work.fresh() -> Work {
+  claim result.survey.published == 0 and survey.is_unruled(result.survey.months[0])
+
+  Work { survey: basket.new_survey() }
+}
 
 // All that the analyst can do to a survey. `seen` is the month as they agreed to publish it.
 pub type Step = rule(at: Size, item: Size, verdict: Verdict?) | publish(at: Size, seen: Month)
@@ -34,6 +38,17 @@ pub fn Work.apply(edit self, step: Step) -> Bool {
     :publish(at, seen) => result
         == (old @survey.is_open(at) and old @survey.months[at] == seen and seen.waiting() == 0)
       and (not result or (@survey.published == at + 1 and @survey.months[at] == seen))
+  }
+
+  // A verdict leaves every other link alone, and a month that opens has none yet.
+  claim if result and step is :rule(at, item, _) {
+    every other, kept in old @survey.months[at].links {
+      other == item or @survey.months[at].links[other] == kept
+    }
+  }
+
+  claim if result and step is :publish(at, _) and at + 1 < @survey.months.size {
+    survey.is_unruled(@survey.months[at + 1])
   }
 
   proof basket.fieldwork_is_moderate()

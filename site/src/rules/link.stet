@@ -39,6 +39,8 @@ pub fn Link.contribution(self) -> Int {
 }
 
 pub fn Link.verdict(self) -> Verdict? {
+  claim every given: Verdict { (result == given) == (@basis == :ruled(given)) }
+
   if @basis is :ruled(verdict) { verdict } else { none }
 }
 

@@ -58,7 +58,13 @@ pub spec fn Month.can_rule(self, item: Size, verdict: Verdict?) -> Bool {
   }
 }
 
-pub fn Month.replacements(self) -> List<Pair> { @pairs.filter(pair => pair.is_replaced) }
+// The month's queue. A case that was left out could never be ruled on.
+pub fn Month.replacements(self) -> List<Pair> {
+  claim every pair in @pairs { result.has(pair) == pair.is_replaced }
+  claim result.size == @pairs.count(pair => pair.is_replaced)
+
+  @pairs.filter(pair => pair.is_replaced)
+}
 
 pub fn Month.waiting(self) -> Size {
   claim (result == 0)

@@ -152,3 +152,12 @@ pub fn Survey.publish(edit self, at: Size) {
   if has_visits(@basket, at + 1) { @months.push(month_after(@months[at], @basket, at + 1)) }
   @published += 1
 }
+
+// Each month begins at the index that the one before ended with.
+pub proof fn the_index_is_chained(survey: Survey, at: Size) {
+  require at + 1 < survey.months.size
+  claim if survey.months[at].index() returns index
+      and survey.months[at + 1].opening() returns opening {
+    opening == index
+  }
+}
