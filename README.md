@@ -44,41 +44,82 @@ The brief left these open, so they were decided here:
   is Start over, which throws the whole survey away.
 - Links are rounded up to a millionth, so that no rise rounds away. The screen rounds further, so a
   total can seem to be off in its last digits. The download has the figures in full.
+- A change is written with two decimals, or four if two would show zero. One that's too small even
+  for those is written as 0.0001.
+- If the browser can't save, work goes on under a warning, and is saved with the next change once
+  there's room. Until then a reload undoes it, even a published month. If another tab saves first,
+  its work is kept, and this tab stays unsaved until it's reloaded.
 
 ## What's proved
 
-These hold of the code in site/src/rules, for any basket and any order of verdicts. They're about
-calls that return: prices absurd enough to overflow the index would stop with a panic.
+**The index,** for any basket and any order of verdicts. These are about calls that return, since
+absurd prices would overflow the index and panic. The page's own never do, as is proved below.
 
 - **A smaller package at the same price is a rise.** When it's ruled a quantity change, its link is
   above 1 and it raises the index. The same goes for a higher price.
 - **Estimates come only from observed changes.** An estimate is the average of those that are named
   above, and lies between the lowest and the highest of them. No substitute's price can affect it,
   and a substitute is never recorded as an observed price.
+- **A survey follows the basket that it was given,** and never changes it. It starts from that
+  basket's quotes and weights. The page's basket has each item of site/src/basket's list, just as
+  it's written there.
 - **Each item has exactly one link a month.** It's the one that its basis calls for, and it starts
   from the quote and the points that the month before ended with.
-- **Earlier months stay untouched.** No operation on a survey changes or reopens a published month.
+- **No month is left out.** Publishing opens the next month whenever every item has a visit for it.
+  Each month opens with all of its replacements waiting.
+- **Earlier months stay untouched.** No method of a survey changes or reopens a published month.
   A month can be published just when it's open and every case has a verdict.
 - **The contributions add up.** Before they're rounded for the screen, the observed prices and the
   verdicts account for exactly the month's move.
 - **A verdict changes one link.** In the open month, it's accepted for any replacement whose change
   can be worked out, and one that's refused changes nothing.
 
+**The figures as they're written,** by site/src/words.stet. That a view passes it the right number
+is only tested.
+
+- A change, a contribution, an index or a price is the number given, rounded once to its last digit,
+  apart from the 0.0001 above.
+- A rise has a plus sign and a digit that isn't zero, and a fall has a minus sign and such a digit.
+  So the quantity change for a smaller package at the same price is never written as 0.00% or as a
+  fall, and nor is its contribution. The two unit prices beside it can still round to the same
+  centavo, and a fall of less than a millionth is rounded away in the link itself.
+
+**What any handler may do,** including one that's added later. These rest on Stet's experimental
+model of a page.
+
+- Only `desk.save` and `desk.start_over` write to the browser's storage.
+- Starting over needs a yes to "Throw it away", and publishing a yes to "Publish".
+- The steps that `desk.save` takes keep every published month, and publish a month only if it's
+  still as it was passed in. The proof stops at the few lines of those two functions: that `save`
+  does nothing but take its step is only tested. So is that the question names the right figure.
+
+**Nothing overflows or panics** in the following. The views that draw the results are only tested.
+
+- Starting the page's survey, giving any verdict, publishing, turning the work into a list of
+  verdicts, loading any such list, and working out and writing each month's totals. The proof is for
+  up to six months in which no price more than doubles at once, and the fieldwork is proved to be
+  like that. Its limits are in site/src/rules/headroom.stet.
+- The calculator's three changes, their working and its unit prices, for every entry that it accepts.
+
 ## What's only tested
 
-- All that the page shows and does, including its figures, tables, chart, drawings and download.
-  The expected figures were worked out separately, in exact fractions.
-- Turning the fieldwork in site/src/basket into a survey.
-- Saving and loading, and two tabs at work together. Only the verdicts are saved, and loading gives
-  them again through the proved rules. So to change the fieldwork would change people's published
-  months. A test pins its figures, and such a change should come with a new storage key.
+- What the page shows, including its tables, chart, drawings and download. Every case is drawn with
+  each verdict that it can have, and the calculator at each corner of its range.
+- That the rules are the ones described here. Every link is compared with a plain model,
+  site/src/model.tests, on generated verdicts.
+- That a survey loads just as it was saved. Only the verdicts are saved, and loading gives them
+  again through the proved rules. So to change the fieldwork would change people's published months.
+  A test pins the first release's saves to the last digit, and such a change should come with a new
+  storage key.
+- Full storage, damaged saves, and two tabs at work together. A browser has no lock on its storage,
+  so of two tabs that save within a few milliseconds, one may lose its change.
 - That no set of verdicts leaves the chart's shaded range. An open month's dot can be outside it
   while cases are waiting.
 
 ## The code
 
-In site/src, rules/ has the proved arithmetic, basket/ the fieldwork, desk.stet the state, and
-views/ what's drawn.
+In site/src, rules/ has the proved arithmetic, basket/ the fieldwork, logbook.stet what's saved,
+desk.stet the state, and views/ what's drawn. The claims about handlers are at the top of app.stet.
 
 It uses Stet's look, data_table, icons, dialog, toasts, tabs and shortcuts. These parts were left:
 
