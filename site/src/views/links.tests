@@ -29,6 +29,18 @@ test "the table follows the month that's picked" {
   expect tab.texts(css("tbody tr:nth-child(1) > *"))[4..] == ["Quantity change", "+13.33%", "+0.53"]
 }
 
+test "May's cheese rose by 0.88496%, which is written as 0.88% wherever it shows" {
+  tab = open_tab("/")
+  for verdicts in reviewers_verdicts[..4] { finish_month(tab, verdicts) }
+  tab.click("Price links")
+  expect tab.texts(css("tbody tr:nth-child(8) > *"))[2..6]
+    == ["$56.50 for 400 g", "$57.00 for 400 g", "Observed", "+0.88%"]
+  tab.click("Cases")
+  tab.click("Blender")
+  tab.click("Too different")
+  expect tab.has_text(css(".donors"), "Oaxaca cheese +0.88%")
+}
+
 test "the download has every link, and marks the open month's as provisional" {
   tab = open_tab("/")
   finish_month(tab, reviewers_verdicts[0])

@@ -37,6 +37,19 @@ test "the slightest shrinking shows as a rise, and the wildest entry still has a
   expect tab.texts(css(".effect b")) == ["+999,999,900.00%", "+99,999,999,999,900.00%"]
 }
 
+test "a rise of 1.69492% is written as 1.69%, and one of just 3.125% as 3.13%" {
+  (less, more, written) = each(("59", "60", "+1.69%"), ("32", "33", "+3.13%"))
+  tab = open_workbench()
+  tab.type("Old size", more)
+  tab.type("New size", less)
+  expect tab.texts(css(".effect b")) == ["0.00%", written]
+  tab.type("New size", more)
+  tab.type("Old price", less)
+  tab.type("New price", more)
+  expect tab.texts(css(".choice .change"))[..2] == [written, written]
+  expect tab.texts(css(".effect b")) == [written, written]
+}
+
 test "a blank or impossible entry gets advice in place of figures" {
   tab = open_workbench()
   (field, entry) = each(
