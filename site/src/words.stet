@@ -93,6 +93,24 @@ pub table per(unit: Unit) -> Str {
   :pieces      => "each"
 }
 
+// Whoever works out a change from the prices and sizes on the screen gets the figure that's there.
+pub proof fn changes_are_written_from_the_quotes(pair: Pair, others: [Pair]) {
+  spec was = pair.before.price.units
+  spec now = pair.after.price.units
+  claim change(pair.shelf_factor()) == as_percent(was, now)
+  claim link.factor_if(:comparable, pair, others) is some(counted)
+    and change(counted) == as_percent(was, now)
+  claim if link.factor_if(:quantity, pair, others) is some(counted) {
+    change(counted) == as_percent(was * pair.after.size, now * pair.before.size)
+  }
+}
+
+spec fn as_percent(from: Int, to: Int) -> [u8] {
+  require from > 0
+
+  figures.as_change(100 * (to - from), from) + "%"
+}
+
 // A smaller package at the same price, or a higher one, is written as a rise when it's ruled a
 // quantity change. This is the figure on the verdict's button, in the calculator too.
 pub proof fn shrinking_is_offered_as_a_rise(pair: Pair, others: [Pair]) {
