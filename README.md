@@ -42,8 +42,9 @@ The brief left these open, so they were decided here:
 - A quantity change can't be ruled between different units, such as grams and pieces.
 - A verdict can be changed or withdrawn until its month is published. After that, the only way back
   is Start over, which throws the whole survey away.
-- Links are rounded up to a millionth, so that no rise rounds away. The screen rounds further, so a
-  total can seem to be off in its last digits. The download has the figures in full.
+- Links are rounded up to a millionth, so that no rise rounds away, and the index is worked out from
+  those. The download has them in full. The screen rounds further, so a total can seem to be off in
+  its last digits.
 - A change is written with two decimals, or four if two would show zero. One that's too small even
   for those is written as 0.0001.
 - If the browser can't save, work goes on under a warning, and is saved with the next change once
@@ -79,10 +80,12 @@ is only tested.
 
 - A change, a contribution, an index or a price is the number given, rounded once to its last digit,
   apart from the 0.0001 above.
+- A change in a tag or a unit price is written from the prices and sizes themselves, and it's the
+  one that the link rounds up. An estimate is written from its link.
 - A rise has a plus sign and a digit that isn't zero, and a fall has a minus sign and such a digit.
   So the quantity change for a smaller package at the same price is never written as 0.00% or as a
   fall, and nor is its contribution. The two unit prices beside it can still round to the same
-  centavo, and a fall of less than a millionth is rounded away in the link itself.
+  centavo.
 
 **What any handler may do,** including one that's added later. These rest on Stet's experimental
 model of a page.

@@ -7,6 +7,7 @@ import ./rules/factor
 import ./rules/link { Basis }
 import ./rules/month { Month }
 import ./rules/quote { Pesos }
+import ./rules/ratio
 import ./rules/survey { Survey }
 import ./words
 
@@ -20,6 +21,7 @@ pub data Row {
   // This is in millionths, and the contribution is in billionths of a point.
   change: Int,
   contribution: Int,
+  written_change: Text,
 }
 
 pub Row is fields.Fields
@@ -36,6 +38,7 @@ pub fn rows(month: Month) -> List<Row> {
       basis: describe(link.basis),
       change: link.factor - factor.unchanged,
       contribution: link.contribution(),
+      written_change: words.change(ratio.of_link(month, pair.item)),
     }
   })
 }

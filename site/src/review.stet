@@ -3,9 +3,12 @@ import fields
 import ./basket/basket
 import ./rules/factor { unchanged }
 import ./rules/link { Verdict }
+import ./rules/ratio
 import ./rules/survey { Survey }
+import ./words
 
-// The two changes are in millionths, and the contribution is in billionths of a point.
+// The table sorts by the two changes in millionths, and by the contribution in billionths of a
+// point.
 pub data Ruling {
   month: Size,
   position: Size,
@@ -15,6 +18,8 @@ pub data Ruling {
   tag_change: Int,
   counted: Int,
   contribution: Int,
+  written_tag_change: Text,
+  written_counted: Text,
 }
 
 pub Ruling is fields.Fields
@@ -33,6 +38,8 @@ pub fn rulings(survey: Survey) -> List<Ruling> {
         tag_change: pair.shelf_factor() - unchanged,
         counted: link.factor - unchanged,
         contribution: link.contribution(),
+        written_tag_change: words.change(ratio.of_tags(pair)),
+        written_counted: words.change(ratio.of_link(month, pair.item)),
       })
     }
   }

@@ -1,35 +1,26 @@
 // How the page writes its figures.
 import ./figures
 import ./rules/estimate { Pair }
-import ./rules/factor { Factor, unchanged }
 import ./rules/link { one_point }
 import ./rules/month { Month }
 import ./rules/quote { Price, Quote, Unit }
+import ./rules/ratio { Ratio }
 
 // A level of the index. The limit, of ten million points, keeps a change in percent within an Int.
 pub type Level = Int where 1 <= it <= 10_000_000 * one_point
 
-// A change that's given in millionths.
-pub fn percent(millionths: Int) -> Text {
+pub fn change(exact: Ratio) -> Text {
   claim never panics
-  claim result == figures.as_change(100 * millionths, unchanged) + "%"
-  claim figures.shows_direction(result, millionths)
+  claim result == as_percent(exact.before, exact.after)
+  claim figures.shows_direction(result, exact.after - exact.before)
 
-  figures.signed(millionths, unchanged / 100) + "%"
-}
-
-pub fn change(factor: Factor) -> Text {
-  claim never panics
-  claim result == figures.as_change(100 * (factor - unchanged), unchanged) + "%"
-  claim figures.shows_direction(result, factor - unchanged)
-
-  percent(factor - unchanged)
+  inflation(exact.before, exact.after)
 }
 
 // The change from one level of the index to another.
 pub fn inflation(from: Level, to: Level) -> Text {
   claim never panics
-  claim result == figures.as_change(100 * (to - from), from) + "%"
+  claim result == as_percent(from, to)
   claim figures.shows_direction(result, to - from)
 
   figures.signed(100 * (to - from), from) + "%"
@@ -97,11 +88,25 @@ pub table per(unit: Unit) -> Str {
 pub proof fn changes_are_written_from_the_quotes(pair: Pair, others: [Pair]) {
   spec was = pair.before.price.units
   spec now = pair.after.price.units
-  claim change(pair.shelf_factor()) == as_percent(was, now)
-  claim link.factor_if(:comparable, pair, others) is some(counted)
+  claim change(ratio.of_tags(pair)) == as_percent(was, now)
+  claim ratio.under(:comparable, pair, others) is some(counted)
     and change(counted) == as_percent(was, now)
-  claim if link.factor_if(:quantity, pair, others) is some(counted) {
+  claim if ratio.under(:quantity, pair, others) is some(counted) {
     change(counted) == as_percent(was * pair.after.size, now * pair.before.size)
+  }
+}
+
+// A link is written with the same figure as its tag or its verdict's button.
+pub proof fn links_are_written_as_offered(month: Month, item: Size) {
+  require item < month.pairs.size
+
+  spec pair = month.pairs[item]
+  spec written = change(ratio.of_link(month, item))
+  claim match month.links[item].basis {
+    :observed => written == change(ratio.of_tags(pair))
+    :waiting => written == "0.00%"
+    :ruled(verdict) =>
+      ratio.under(verdict, pair, month.pairs) is some(offered) and written == change(offered)
   }
 }
 
@@ -115,8 +120,7 @@ spec fn as_percent(from: Int, to: Int) -> [u8] {
 // quantity change. This is the figure on the verdict's button, in the calculator too.
 pub proof fn shrinking_is_offered_as_a_rise(pair: Pair, others: [Pair]) {
   require quote.is_shrunk(pair.before, pair.after)
-  claim link.factor_if(:quantity, pair, others) is some(counted)
-    and figures.is_rise(change(counted))
+  claim ratio.under(:quantity, pair, others) is some(counted) and figures.is_rise(change(counted))
 }
 
 // Once that verdict is given, its link and its contribution are written as rises too.
@@ -124,6 +128,6 @@ pub proof fn shrinking_is_written_as_a_rise(ruled: Month, item: Size) {
   require item < ruled.pairs.size
   require quote.is_shrunk(ruled.pairs[item].before, ruled.pairs[item].after)
   require ruled.links[item].basis == :ruled(:quantity)
-  claim figures.is_rise(change(ruled.links[item].factor))
+  claim figures.is_rise(change(ratio.of_link(ruled, item)))
   claim figures.is_rise(points(ruled.links[item].contribution()))
 }

@@ -1,7 +1,15 @@
 import decimal
 import ./rules/samples { grams, pieces }
 
-expect [1_133_334, 1_000_000, 956_550].map(change) == ["+13.33%", "0.00%", "−4.35%"]
+// How it's written when a tag goes from $10,000 to this price.
+fn tag_moving_to(price: Price) -> Text {
+  (before, after) = (pieces(1, 10_000.00), pieces(1, price))
+  change(ratio.of_tags(Pair { item: 0, group: :pantry, before, after, is_replaced: true }))
+}
+
+expect tag_moving_to(11_333.34) == "+13.33%"
+expect tag_moving_to(10_000.00) == "0.00%"
+expect tag_moving_to(9_565.50) == "−4.35%"
 expect [533_336_000, 0, -1_995_000_000].map(points) == ["+0.53", "0.00", "−2.00"]
 expect level(100_995_000_000) == "101.00"
 expect inflation(104 * one_point, 130 * one_point) == "+25.00%"
@@ -10,7 +18,8 @@ expect (size(grams(1200, 1.00)), size(pieces(1, 1.00))) == ("1,200 g", "1 piece"
 expect (unit_price(grams(170, 48.00)), unit_price(pieces(12, 58.00))) == ("$28.24", "$4.83")
 
 test "the smallest rise is never written as zero" {
-  expect [1_000_001, 1_000_049, 1_000_050].map(change) == ["+0.0001%", "+0.0049%", "+0.01%"]
+  prices: List<Price> = [10_000.01, 10_000.49, 10_000.50]
+  expect prices.map(tag_moving_to) == ["+0.0001%", "+0.0049%", "+0.01%"]
 }
 
 test "a move of the index is rounded once, like any other figure" {

@@ -37,7 +37,7 @@ pub view Links() {
           "basis" if desk.month.pairs[row.position].is_replaced => <VerdictBadge
             verdict={desk.month.links[row.position].verdict()}
           />
-          "change" => <span class={words.direction(row.change)}>{words.percent(row.change)}</span>
+          "change" => <span class={words.direction(row.change)}>{row.written_change}</span>
           "contribution" => <b class={words.direction(row.contribution)}>
             {words.points(row.contribution)}
           </b>

@@ -3,6 +3,7 @@ import ../basket/basket
 import ../desk
 import ../rules/estimate { Pair }
 import ../rules/link { Link, Verdict }
+import ../rules/ratio
 import ../words
 import ./publishing { PublishButton }
 
@@ -10,8 +11,9 @@ pub view Outcome(pair: Pair, link: Link, verdict: Verdict) {
   <div class="outcome">
     <div role="status">
       <p class="effect">
-        "The tag moved " <b>{words.change(pair.shelf_factor())}</b> ", and "
-        <b>{words.change(link.factor)}</b> " counts as inflation. That moves the index by "
+        "The tag moved " <b>{words.change(ratio.of_tags(pair))}</b> ", and "
+        <b>{words.change(ratio.of_link(desk.month, pair.item))}</b>
+        " counts as inflation. That moves the index by "
         <b class={words.direction(link.contribution())}>
           "{words.points(link.contribution())} points"
         </b>
@@ -40,7 +42,7 @@ pub view Outcome(pair: Pair, link: Link, verdict: Verdict) {
 // The observed changes that an estimate for `pair` is the average of.
 pub view Donors(pair: Pair, month: List<Pair>) {
   changes = estimate.donors(month, pair.group)
-    .map(donor => "{basket.items[donor.item].name} {words.change(donor.shelf_factor())}")
+    .map(donor => "{basket.items[donor.item].name} {words.change(ratio.of_tags(donor))}")
 
   <p class="aside donors">"Averaged from: {changes.join(", ")}."</p>
 }

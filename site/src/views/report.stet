@@ -93,8 +93,8 @@ view Cell(ruling: Ruling, field: Text) {
     "opinion" if ruling.opinion == ruling.verdict => <span class="muted">"Agrees"</span>
     "opinion" => <VerdictBadge verdict={ruling.opinion}/>
     "month" => "{month}"
-    "tag_change" => "{words.percent(ruling.tag_change)}"
-    "counted" => "{words.percent(ruling.counted)}"
+    "tag_change" => "{ruling.written_tag_change}"
+    "counted" => "{ruling.written_counted}"
     else => <b class={words.direction(ruling.contribution)}>{words.points(ruling.contribution)}</b>
   }
 }

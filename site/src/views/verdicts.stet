@@ -2,6 +2,7 @@
 import icons { Icon }
 import ../rules/estimate { Pair }
 import ../rules/link { Verdict }
+import ../rules/ratio
 import ../words
 
 table meaning(verdict: Verdict) -> Str {
@@ -26,7 +27,7 @@ pub view VerdictChoices(
 ) {
   <div class="choices" role="group" aria-label="Your verdict">
     for verdict in Verdict.all {
-      change = link.factor_if(verdict, pair, month)
+      change = ratio.under(verdict, pair, month)
       <button
         class="plain choice verdict-{verdict.name}"
         aria-label={verdict.label}
@@ -38,7 +39,7 @@ pub view VerdictChoices(
         <span class="title"><Icon name={symbol(verdict)}/>{verdict.label}</span>
         <span class="meaning">{meaning(verdict)}</span>
         <span class="result" id="working-{verdict.name}">
-          <b class="change">{change.map(factor => words.change(factor)) else "—"}</b>
+          <b class="change">{change.map(it => words.change(it)) else "—"}</b>
           <span class="working">{working(verdict, pair, month)}</span>
         </span>
       </button>

@@ -6,6 +6,7 @@ import ../desk
 import ../rules/estimate { Group, Pair }
 import ../rules/link { Verdict }
 import ../rules/quote { Amount, Price, Quote, Unit }
+import ../rules/ratio
 import ../words
 import ./comparison { Comparison, Offer }
 import ./outcome { Donors }
@@ -88,9 +89,9 @@ view Trial(pair: Pair) {
     on.choose={@chosen = value}
   />
   <div role="status">
-    if link.factor_if(@chosen, pair, desk.month.pairs) is some(change) {
+    if ratio.under(@chosen, pair, desk.month.pairs) is some(change) {
       <p class="effect">
-        "The tag moved " <b>{words.change(pair.shelf_factor())}</b> ", and "
+        "The tag moved " <b>{words.change(ratio.of_tags(pair))}</b> ", and "
         <b>{words.change(change)}</b> " would count as inflation."
       </p>
     }

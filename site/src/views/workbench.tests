@@ -30,7 +30,7 @@ test "the slightest shrinking shows as a rise, and the wildest entry still has a
   tab = open_workbench()
   tab.type("Old size", "100000")
   tab.type("New size", "99999")
-  expect tab.texts(css(".effect b")) == ["0.00%", "+0.0011%"]
+  expect tab.texts(css(".effect b")) == ["0.00%", "+0.0010%"]
   tab.type("New size", "1")
   tab.type("Old price", "0.01")
   tab.type("New price", "100000")
@@ -48,6 +48,13 @@ test "a rise of 1.69492% is written as 1.69%, and one of just 3.125% as 3.13%" {
   tab.type("New price", more)
   expect tab.texts(css(".choice .change"))[..2] == [written, written]
   expect tab.texts(css(".effect b")) == [written, written]
+}
+
+test "a fall that's too small for a link is still written as a fall" {
+  tab = open_workbench()
+  tab.type("Old price", "15000")
+  tab.type("New price", "14999.99")
+  expect tab.texts(css(".effect b"))[0] == "−0.0001%"
 }
 
 test "a blank or impossible entry gets advice in place of figures" {
@@ -91,7 +98,7 @@ fn corner_changes(corner: Int) -> List<Text> {
   [tenfold(tag), tenfold(tag + 5 * (old_size - new_size)), "+0.20%"]
 }
 
-// The change when a price is multiplied by ten to this power. A link is at least a millionth.
+// The change when a price is multiplied by ten to this power.
 table tenfold(power: Int) -> Text {
   12   => "+99,999,999,999,900.00%"
   7    => "+999,999,900.00%"
