@@ -57,6 +57,17 @@ test "a fall that's too small for a link is still written as a fall" {
   expect tab.texts(css(".effect b"))[0] == "−0.0001%"
 }
 
+test "a jug of water that shrinks at the same price is shown to cost more by the unit" {
+  tab = open_workbench()
+  tab.type("Sizes are in", "milliliters")
+  tab.type("Old size", "20000")
+  tab.type("New size", "19600")
+  for field in ["Old price", "New price"] { tab.type(field, "46") }
+  expect tab.texts(css(".verdict-quantity .result > *")) == ["+2.04%", "$2.30 → $2.35 per 1,000 ml"]
+  expect tab.texts(css("[aria-label=Dropped] dd")) == ["20,000 ml", "$2.30 per 1,000 ml"]
+  expect tab.texts(css("mark")) == ["19,600 ml", "$2.35 per 1,000 ml"]
+}
+
 test "a blank or impossible entry gets advice in place of figures" {
   tab = open_workbench()
   (field, entry) = each(
