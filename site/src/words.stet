@@ -84,6 +84,13 @@ pub table per(unit: Unit) -> Str {
   :pieces      => "each"
 }
 
+// Two unit prices read the same only if they are the same.
+pub proof fn unit_prices_are_told_apart(one: Quote, other: Quote) {
+  require one.unit == other.unit
+  claim (unit_price(one) == unit_price(other))
+    == (one.price.units * other.size == other.price.units * one.size)
+}
+
 // Whoever works out a change from the prices and sizes on the screen gets the figure that's there.
 pub proof fn changes_are_written_from_the_quotes(pair: Pair, others: [Pair]) {
   spec was = pair.before.price.units
