@@ -47,6 +47,8 @@ The brief left these open, so they were decided here:
   its last digits.
 - A change is written with two decimals, or four if two would show zero. One that's too small even
   for those is written as 0.0001.
+- A unit price is for one piece, or for 100 of another unit. If two that differ would then read the
+  same, both are for ten times as much, or more if need be.
 - If the browser can't save, work goes on under a warning, and is saved with the next change once
   there's room. Until then a reload undoes it, even a published month. If another tab saves first,
   its work is kept, and this tab stays unsaved until it's reloaded.
@@ -84,8 +86,9 @@ is only tested.
   one that the link rounds up. An estimate is written from its link.
 - A rise has a plus sign and a digit that isn't zero, and a fall has a minus sign and such a digit.
   So the quantity change for a smaller package at the same price is never written as 0.00% or as a
-  fall, and nor is its contribution. The two unit prices beside it can still round to the same
-  centavo.
+  fall, and nor is its contribution.
+- Two unit prices in the same unit are for the same amount, and read the same only if they are the
+  same. The words that name the amount are only tested.
 
 **What any handler may do,** including one that's added later. These rest on Stet's experimental
 model of a page.

@@ -69,6 +69,27 @@ pub spec fn as_amount(value: Int, one: Int) -> [u8] {
   spelled(nearest(100 * value, one), 100, 2)
 }
 
+// Two amounts that read the same are less than a hundredth apart.
+pub proof fn alike_amounts_are_close(value: Int, one: Int, other_value: Int, other_one: Int) {
+  require value >= 0 and one > 0 and other_value >= 0 and other_one > 0
+  require as_amount(value, one) == as_amount(other_value, other_one)
+  claim 100 * (value * other_one - other_value * one).abs() < one * other_one
+
+  spelled_once(nearest(100 * value, one), nearest(100 * other_value, other_one))
+}
+
+proof fn spelled_once(count: Int, other: Int) {
+  require count >= 0 and other >= 0 and spelled(count, 100, 2) == spelled(other, 100, 2)
+  claim count == other
+
+  prove decimal_with_commas(count / 100) == decimal_with_commas(other / 100)
+  prove zero_padded(count % 100, 2) == zero_padded(other % 100, 2)
+
+  decimal_without_commas(count / 100)
+  decimal_without_commas(other / 100)
+  distinct_ints_print_differently(count / 100, other / 100)
+}
+
 pub spec fn as_change(value: Int, one: Int) -> [u8] {
   require one > 0
 

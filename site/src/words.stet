@@ -56,39 +56,69 @@ pub fn pesos(price: Price) -> Text {
 pub fn size(quote: Quote) -> Text {
   claim never panics
 
-  match quote.unit {
-    :grams => "{quote.size.with_commas()} g"
-    :milliliters => "{quote.size.with_commas()} ml"
-    :sheets => quote.size.with_noun("sheet", "sheets")
-    :pieces => quote.size.with_noun("piece", "pieces")
+  measured(quote.size, quote.unit)
+}
+
+fn measured(amount: Int, unit: Unit) -> Text {
+  match unit {
+    :grams => "{amount.with_commas()} g"
+    :milliliters => "{amount.with_commas()} ml"
+    :sheets => amount.with_noun("sheet", "sheets")
+    :pieces => amount.with_noun("piece", "pieces")
   }
 }
 
-// The price of the amount that `per` names.
-pub fn unit_price(quote: Quote) -> Text {
+// The price of the amount that `per` names, for a quote that's shown beside another.
+pub fn unit_price(quote: Quote, beside: Quote) -> Text {
   claim never panics
   claim result
-    == "$" + match quote.unit {
-      :pieces => figures.as_amount(quote.price.units, 100 * quote.size)
-      else => figures.as_amount(quote.price.units, quote.size)
-    }
+    == "$" + figures.as_amount(quote.price.units * lot_for(quote, beside), 100 * quote.size)
 
-  amount = if quote.unit == :pieces { 1 } else { 100 }
-  "$" + figures.plain(quote.price.units * amount, quote.size * 100)
+  price_of(quote, lot_for(quote, beside))
 }
 
-pub table per(unit: Unit) -> Str {
-  :grams       => "per 100 g"
-  :milliliters => "per 100 ml"
-  :sheets      => "per 100 sheets"
-  :pieces      => "each"
+pub fn per(quote: Quote, beside: Quote) -> Text {
+  claim never panics
+
+  lot = lot_for(quote, beside)
+  if lot == 1 { "each" } else { "per {measured(lot, quote.unit)}" }
 }
 
-// Two unit prices read the same only if they are the same.
+// An amount to give a unit price for.
+type Lot = Int where 1 <= it <= largest_lot
+
+// For this much, any two unit prices that differ are at least a centavo apart.
+const largest_lot = 10_000_000_000
+const lots: List<Lot> = List.filled_by(11, power => 10.pow(power))
+
+// A unit price is for one piece, or 100 of any other unit. If that would hide a difference, it's
+// for the first tenfold amount that shows it.
+fn lot_for(quote: Quote, beside: Quote) -> Lot {
+  usual = if quote.unit == :pieces { 1 } else { 100 }
+  if quote.unit != beside.unit { return usual }
+  lots.first_where(lot => lot >= usual and price_of(quote, lot) != price_of(beside, lot)) else usual
+}
+
+fn price_of(quote: Quote, lot: Lot) -> Text {
+  "$" + figures.plain(quote.price.units * lot, 100 * quote.size)
+}
+
+// Two unit prices are for the same amount, and read the same only if they are the same.
 pub proof fn unit_prices_are_told_apart(one: Quote, other: Quote) {
   require one.unit == other.unit
-  claim (unit_price(one) == unit_price(other))
+  claim lot_for(one, other) == lot_for(other, one)
+  claim (unit_price(one, other) == unit_price(other, one))
     == (one.price.units * other.size == other.price.units * one.size)
+
+  // If even the largest lot doesn't tell them apart, they're too close to differ.
+  if price_of(one, largest_lot) == price_of(other, largest_lot) {
+    figures.alike_amounts_are_close(
+      one.price.units * largest_lot,
+      100 * one.size,
+      other.price.units * largest_lot,
+      100 * other.size,
+    )
+  }
 }
 
 // Whoever works out a change from the prices and sizes on the screen gets the figure that's there.

@@ -15,7 +15,18 @@ expect level(100_995_000_000) == "101.00"
 expect inflation(104 * one_point, 130 * one_point) == "+25.00%"
 expect pesos(4299.05) == "$4,299.05"
 expect (size(grams(1200, 1.00)), size(pieces(1, 1.00))) == ("1,200 g", "1 piece")
-expect (unit_price(grams(170, 48.00)), unit_price(pieces(12, 58.00))) == ("$28.24", "$4.83")
+
+fn priced(quote: Quote, beside: Quote) -> Text {
+  "{unit_price(quote, beside)} {per(quote, beside)}"
+}
+
+test "a unit price is for the usual amount, unless that would hide a difference" {
+  expect priced(grams(170, 48.00), pieces(12, 58.00)) == "$28.24 per 100 g"
+  expect priced(pieces(12, 58.00), grams(170, 48.00)) == "$4.83 each"
+  expect priced(grams(170, 48.00), grams(340, 96.00)) == "$28.24 per 100 g"
+  expect priced(pieces(490, 25.00), pieces(500, 25.00)) == "$0.51 per 10 pieces"
+  expect priced(grams(99_999, 0.01), grams(100_000, 0.01)) == "$1,000.01 per 10,000,000,000 g"
+}
 
 test "the smallest rise is never written as zero" {
   prices: List<Price> = [10_000.01, 10_000.49, 10_000.50]

@@ -33,8 +33,8 @@ view OfferCard(offer: Offer, other: Offer, emblem: icons.Drawing, is_substitute:
     </div>
     <h3>{offer.product.brand} " " <span>{offer.product.name}</span></h3>
     <dl>
-      for fact in facts(offer) key fact.0 {
-        is_changed = is_substitute and not facts(other).has(fact)
+      for fact in facts(offer, other.quote) key fact.0 {
+        is_changed = is_substitute and not facts(other, offer.quote).has(fact)
         <div>
           <dt>{fact.0}</dt>
           <dd>
@@ -46,13 +46,13 @@ view OfferCard(offer: Offer, other: Offer, emblem: icons.Drawing, is_substitute:
   </section>
 }
 
-fn facts(offer: Offer) -> List<(Text, Text)> {
+fn facts(offer: Offer, beside: Quote) -> List<(Text, Text)> {
   claim never panics
 
   quote = offer.quote
   measures: List<(Text, Text)> = [
     ("Size", words.size(quote)),
-    ("Unit price", "{words.unit_price(quote)} {words.per(quote.unit)}"),
+    ("Unit price", "{words.unit_price(quote, beside)} {words.per(quote, beside)}"),
   ]
   measures + offer.product.features
 }

@@ -55,7 +55,10 @@ fn working(verdict: Verdict, pair: Pair, month: [Pair]) -> Text {
   match verdict {
     :comparable => "{words.pesos(before.price)} → {words.pesos(after.price)} on the tag"
     :quantity if before.unit != after.unit => "Can't turn {before.unit.name} into {after.unit.name}"
-    :quantity => "{words.unit_price(before)} → {words.unit_price(after)} {words.per(after.unit)}"
+    :quantity => {
+      (was, now) = (words.unit_price(before, after), words.unit_price(after, before))
+      "{was} → {now} {words.per(after, before)}"
+    }
     :different => {
       donors = estimate.donors(month, pair.group)
       is_from_group = donors.all(donor => donor.group == pair.group)
