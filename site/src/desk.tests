@@ -1,4 +1,4 @@
-import test_tabs { css, open_blank_tab, open_tab }
+import test_tabs { css, open_blank_tab, open_tab, wait }
 import ./views/steps { finish_month, reviewers_verdicts, rule_all }
 
 with test_tabs
@@ -94,6 +94,22 @@ test "with storage full, work goes on under a warning, and is all saved once the
   tab.reload()
   expect tab.texts(css(".contributions b"))
     == ["101.12", "+0.42", "+0.70", "0.00", "0.00", "102.24"]
+}
+
+test "June is saved once there's room, though there's nothing left to change" {
+  set_time_limit(120s)
+  tab = open_tab("/")
+  for verdicts in reviewers_verdicts[..5] { finish_month(tab, verdicts) }
+  tab.set_storage_full(true)
+  finish_month(tab, reviewers_verdicts[5])
+  wait(1m)
+  expect tab.is_visible(unsaved)
+
+  tab.set_storage_full(false)
+  wait(5s)
+  expect not tab.is_visible(unsaved)
+  tab.reload()
+  expect tab.is_visible("June is published, and can't be changed.")
 }
 
 test "a save that fails leaves the last good one as it was" {
