@@ -1,4 +1,4 @@
-import test_tabs { css, open_blank_tab, open_tab, wait }
+import test_tabs { BrowserTab, css, open_blank_tab, open_tab, wait }
 import ./views/steps { finish_month, reviewers_verdicts, rule_all }
 
 with test_tabs
@@ -110,6 +110,56 @@ test "June is saved once there's room, though there's nothing left to change" {
   expect not tab.is_visible(unsaved)
   tab.reload()
   expect tab.is_visible("June is published, and can't be changed.")
+}
+
+type Move = press(Key) | finish_month | start_over | set_full(Bool)
+type Moves = List<Move> where it.size <= 6
+
+table Key    | name_on_keyboard: Str {
+  comparable | "1"
+  quantity   | "2"
+  different  | "3"
+  withdraw   | "0"
+  next_case  | "n"
+}
+
+fn make_move(tab: BrowserTab, move: Move) {
+  match move {
+    :press(key) => tab.press(key.name_on_keyboard)
+    :finish_month => {
+      for key in ["1", "n", "3", "n", "1"] { tab.press(key) }
+      tab.click(css(".outcome .primary"))
+      tab.click("Publish")
+      tab.click(css(".bulletin .primary"))
+    }
+    :start_over => {
+      tab.click("Start over")
+      tab.click("Throw it away")
+    }
+    :set_full(is_full) => tab.set_storage_full(is_full)
+  }
+}
+
+// The download has every link, and says which are published.
+fn all_work(tab: BrowserTab) -> Text {
+  tab.click("Price links")
+  tab.click("Download every month")
+  tab.downloads().last()?.text() else panic("there's a download")
+}
+
+test "whatever was done with storage full outlasts a reload, once there's room" (moves: Moves) {
+  set_time_limit(120s)
+  tab = open_tab("/")
+  tab.click("Too different")
+  tab.set_storage_full(true)
+  for move in moves { make_move(tab, move) }
+  done = all_work(tab)
+
+  tab.set_storage_full(false)
+  wait(5s)
+  expect not tab.is_visible(unsaved)
+  tab.reload()
+  expect all_work(tab) == done
 }
 
 test "a save that fails leaves the last good one as it was" {
