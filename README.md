@@ -49,9 +49,9 @@ The brief left these open, so they were decided here:
   for those is written as 0.0001.
 - A unit price is for one piece, or for 100 of another unit. If two that differ would then read the
   same, both are for ten times as much, or more if need be.
-- If the browser can't save, work goes on under a warning, and is saved with the next change once
-  there's room. Until then a reload undoes it, even a published month. If another tab saves first,
-  its work is kept, and this tab stays unsaved until it's reloaded.
+- If the browser can't save, work goes on under a warning, and the page tries again every second.
+  Until that works, a reload undoes it, even a published month. If another tab saves first, its work
+  is kept, and this tab stays unsaved until it's reloaded.
 
 ## What's proved
 

@@ -22,7 +22,7 @@ claim never uses Storage.set except [desk.save, desk.start_over]
 claim before desk.start_over() { dialog.confirm(accept: "Throw it away") returned true }
 
 claim before desk.save(step) {
-  step is :rule(_, _, _) or dialog.confirm(accept: "Publish") returned true
+  step is none | some(:rule(_, _, _)) or dialog.confirm(accept: "Publish") returned true
 }
 
 view Page() {

@@ -76,14 +76,24 @@ pub fn publish(at: Size, seen: Month) -> Bool {
 }
 
 // Takes a step in the saved survey, and says whether it did. The page offers only what the rules
-// allow, so a refusal means that another tab got there first.
-fn save(step: Step) -> Bool {
-  is_done = @store.change(work => work.apply(step))
+// allow, so a refusal means that another tab got there first. With none, it only saves.
+fn save(step: Step?) -> Bool {
+  is_done = @store.change(work => step is not some(given) or work.apply(given))
   if not is_done {
     toasts.show("That wasn't done, because this month was changed in another tab.", kind: :warning)
   }
 
   is_done
+}
+
+// A browser doesn't say when it has room again, and there may be no next change to try with.
+task save_what_failed {
+  run while @is_unsaved
+
+  loop {
+    await sleep(1s)
+    _ = save(none)
+  }
 }
 
 pub fn start_over() {

@@ -80,6 +80,8 @@ test "with storage full, work goes on under a warning, and is all saved once the
 
   // Stet's own notice comes only once, so the warning has to outlast it.
   tab.click("Dismiss")
+  wait(1m)
+  expect not tab.is_visible("Dismiss")
   rule_all(tab, reviewers_verdicts[0])
   expect tab.is_visible(unsaved)
   tab.click("Publish January")
@@ -187,6 +189,7 @@ test "a tab whose save failed doesn't overwrite a month that another tab has pub
   saved = other.stored(:local, "survey")
 
   finish_month(tab, ["Too different", "Too different", "Too different"])
+  wait(1m)
   expect tab.is_visible(unsaved) and other.stored(:local, "survey") == saved
   tab.reload()
   expect tab.texts(css(".contributions b"))[0] == "101.12"
