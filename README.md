@@ -18,7 +18,7 @@ reviewer are made up, and this is a small model and not INEGI's method.
 It's written in Stet, whose pages are experimental. It has only been tried in Chromium.
 
     stet run --watch    # serves it at http://127.0.0.1:8080, and needs Node 22.15 or later
-    stet test           # runs the tests, some of them in Chromium
+    stet test           # runs the tests, some of them in Chromium; --scripts adds test/
     stet prove          # proves the claims
     stet release        # writes the site to site/dist
 
@@ -117,6 +117,8 @@ model of a page.
   again through the proved rules. So to change the fieldwork would change people's published months.
   A test pins the first release's saves to the last digit, and such a change should come with a new
   storage key.
+- That work outlasts a killed browser, by test/killed_browser.py, and that a save from before it did
+  is carried on.
 - Full storage, damaged saves, and two tabs at work together. A browser has no lock on its storage,
   so of two tabs that save within a few milliseconds, one may lose its change.
 - That no set of verdicts leaves the chart's shaded range. An open month's dot can be outside it

@@ -16,10 +16,16 @@ pub table Screen | label: Str {
 
 pub var screen = Screen.cases
 
-live store = storage.slot("survey", Work.fresh())
+// Work is saved in :unsent, since that area outlasts a crash. Earlier releases saved it in :local,
+// which is only read now, and stands in until there's a newer save.
+live earlier_store = storage.slot("survey", Work.fresh())
+live store = storage.slot("survey", @earlier_store.value, area: :unsent)
 
 pub live survey = @store.value.survey
-pub live is_save_unreadable = @store.is_unreadable
+
+pub live is_save_unreadable =
+  @store.is_unreadable or (@store.found is none and @earlier_store.is_unreadable)
+
 pub live is_unsaved = @store.has_failed
 
 var chosen_month: Size? = none

@@ -1,4 +1,4 @@
-import test_tabs { BrowserTab, css, open_blank_tab, open_tab, wait }
+import test_tabs { BrowserTab, TabStorageArea, css, open_blank_tab, open_tab, wait }
 import ./views/steps { finish_month, reviewers_verdicts, rule_all }
 
 with test_tabs
@@ -65,11 +65,41 @@ test "two tabs that publish at once publish one month" {
 test "a damaged save is reported, and work can go on" {
   warning = "Your saved verdicts couldn't be read, so this is a new survey."
   tab = open_tab("/")
-  tab.store(:local, "survey", `{"verdicts":[],"published":3}`)
+  tab.store(each(TabStorageArea.unsent, :local), "survey", `{"verdicts":[],"published":3}`)
   tab.reload()
   expect tab.is_visible(warning)
   tab.click("Quantity change")
   expect not tab.is_visible(warning) and tab.texts(css(".figure")) == ["100.80"]
+  tab.reload()
+  expect not tab.is_visible(warning) and tab.texts(css(".figure")) == ["100.80"]
+}
+
+const earlier_save = `{"verdicts":[{"Potato chips":"quantity","Whole milk":"comparable",`
+  + `"Smartphone":"different"},{"Cola":"comparable"}],"published":1}`
+
+fn open_with_earlier_save() -> BrowserTab {
+  tab = open_blank_tab()
+  tab.store(:local, "survey", earlier_save)
+  tab.visit("/")
+  tab
+}
+
+test "a survey that an earlier release saved is carried on, and its save is left as it was" {
+  tab = open_with_earlier_save()
+  expect tab.texts(css(".contributions b"))
+    == ["101.12", "+0.42", "+0.70", "0.00", "0.00", "102.24"]
+  tab.click("Too different")
+  tab.reload()
+  expect tab.texts(css(".contributions b"))[..5] == ["101.12", "+0.42", "+0.70", "+0.03", "0.00"]
+  expect tab.stored(:local, "survey") == earlier_save
+}
+
+test "a survey that an earlier release saved doesn't come back after starting over" {
+  tab = open_with_earlier_save()
+  tab.click("Start over")
+  tab.click("Throw it away")
+  tab.reload()
+  expect tab.texts(css(".headline b")) == ["100.27", "+0.27%"]
 }
 
 test "with storage full, work goes on under a warning, and is all saved once there's room" {
@@ -88,7 +118,7 @@ test "with storage full, work goes on under a warning, and is all saved once the
   tab.click("Publish")
   expect tab.texts(css(".bulletin .alert")) == [unsaved]
   tab.click("On to February")
-  expect tab.is_visible(unsaved) and tab.stored(:local, "survey") is none
+  expect tab.is_visible(unsaved) and tab.stored(:unsent, "survey") is none
 
   tab.set_storage_full(false)
   tab.click("Comparable")
@@ -186,11 +216,11 @@ test "a tab whose save failed doesn't overwrite a month that another tab has pub
   tab.click("Comparable")
   tab.set_storage_full(false)
   finish_month(other, reviewers_verdicts[0])
-  saved = other.stored(:local, "survey")
+  saved = other.stored(:unsent, "survey") else panic("January was saved")
 
   finish_month(tab, ["Too different", "Too different", "Too different"])
   wait(1m)
-  expect tab.is_visible(unsaved) and other.stored(:local, "survey") == saved
+  expect tab.is_visible(unsaved) and other.stored(:unsent, "survey") == saved
   tab.reload()
   expect tab.texts(css(".contributions b"))[0] == "101.12"
 }
