@@ -96,8 +96,9 @@ model of a page.
 - Only `desk.save` and `desk.start_over` write to the browser's storage.
 - Starting over needs a yes to "Throw it away", and publishing a yes to "Publish".
 - The steps that `desk.save` takes keep every published month, and publish a month only if it's
-  still as it was passed in. The proof stops at the few lines of those two functions: that `save`
-  does nothing but take its step is only tested. So is that the question names the right figure.
+  still as it was passed in. The proof stops at `save`'s one line. That can't call `Work.fresh`
+  itself, but that it does nothing besides its step is only tested. So is that the question names
+  the right figure.
 
 **Nothing overflows or panics** in the following. The views that draw the results are only tested.
 

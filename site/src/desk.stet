@@ -18,8 +18,10 @@ pub var screen = Screen.cases
 
 // Work is saved in :unsent, since that area outlasts a crash. Earlier releases saved it in :local,
 // which is only read now, and stands in until there's a newer save.
-live earlier_store = storage.slot("survey", Work.fresh())
+live earlier_store = storage.slot("survey", first_visit())
 live store = storage.slot("survey", @earlier_store.value, area: :unsent)
+
+fn first_visit() -> Work { Work.fresh() }
 
 pub live survey = @store.value.survey
 
@@ -58,7 +60,7 @@ pub fn show_case(at: Size, item: Size) {
 // click can't rule on the next one too.
 pub fn rule(item: Size, verdict: Verdict?) {
   show_item(item)
-  _ = save(:rule(@month_at, item, verdict))
+  _ = take_step(:rule(@month_at, item, verdict))
 }
 
 // The replacement that should be looked at after the current one.
@@ -78,18 +80,27 @@ pub fn show_next_case() {
 // on the desk, so that its bulletin can be read before the next one begins.
 pub fn publish(at: Size, seen: Month) -> Bool {
   @chosen_month = at
-  save(:publish(at, seen))
+  take_step(:publish(at, seen))
 }
 
-// Takes a step in the saved survey, and says whether it did. The page offers only what the rules
-// allow, so a refusal means that another tab got there first. With none, it only saves.
-fn save(step: Step?) -> Bool {
-  is_done = @store.change(work => step is not some(given) or work.apply(given))
+// Takes a step, and says whether it did. The page offers only what the rules allow, so a refusal
+// means that another tab got there first.
+fn take_step(take step: Step) -> Bool {
+  is_done = save(step)
   if not is_done {
     toasts.show("That wasn't done, because this month was changed in another tab.", kind: :warning)
   }
 
   is_done
+}
+
+// Saves the survey, after `step` if there is one. The claim on who may write to storage lets this
+// function off, so it should do nothing else.
+fn save(step: Step?) -> Bool {
+  // It begins a survey only to load a save into it, or because there's none.
+  claim never uses Work.fresh except [Work.from_stand_in, first_visit]
+
+  @store.change(work => step is not some(given) or work.apply(given))
 }
 
 // A browser doesn't say when it has room again, and there may be no next change to try with.
