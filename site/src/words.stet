@@ -5,6 +5,7 @@ import ./rules/link { one_point }
 import ./rules/month { Month }
 import ./rules/quote { Price, Quote, Unit }
 import ./rules/ratio { Ratio }
+import ./rules/factor
 
 // A level of the index. The limit, of ten million points, keeps a change in percent within an Int.
 pub type Level = Int where 1 <= it <= 10_000_000 * one_point
@@ -94,6 +95,10 @@ const lots: List<Lot> = List.filled_by(11, power => 10.pow(power))
 // A unit price is for one piece, or 100 of any other unit. If that would hide a difference, it's
 // for the first tenfold amount that shows it.
 fn lot_for(quote: Quote, beside: Quote) -> Lot {
+  spec plain_lot = if quote.unit == :pieces { 1 } else { 100 }
+  claim result == plain_lot
+    or (quote.unit == beside.unit and price_of(quote, plain_lot) == price_of(beside, plain_lot))
+
   usual = if quote.unit == :pieces { 1 } else { 100 }
   if quote.unit != beside.unit { return usual }
   lots.first_where(lot => lot >= usual and price_of(quote, lot) != price_of(beside, lot)) else usual
@@ -130,6 +135,12 @@ pub proof fn changes_are_written_from_the_quotes(pair: Pair, others: [Pair]) {
     and change(counted) == as_percent(was, now)
   claim if ratio.under(:quantity, pair, others) is some(counted) {
     change(counted) == as_percent(was * pair.after.size, now * pair.before.size)
+  }
+
+  // An estimate is an average of links, so it's a link itself and is written as one.
+  claim if estimate.for_group(others, pair.group) is some(mean) {
+    ratio.under(:different, pair, others) is some(counted)
+      and change(counted) == as_percent(factor.unchanged, mean)
   }
 }
 
