@@ -22,6 +22,19 @@ It's written in Stet, whose pages are experimental. It has only been tried in Ch
     stet prove          # proves the claims
     stet release        # writes the site to site/dist
 
+## Questions for the owner
+
+- **Should Publish be refused while the browser can't save?** Today it goes ahead under a warning.
+  A reload before there's room then reopens the month, which bends "earlier months stay untouched".
+  To refuse would keep that rule, but would stop anyone without storage at January.
+- **Should a tab give way if another saves while its own work is unsaved?** Today it keeps that work
+  on the screen and never saves again, so it can publish a second January under the warning. To give
+  way would end that, but would throw its unsaved months away at once.
+- **Should the calculator accept "$60"?** Today it takes only "60", though its advice writes prices
+  with the sign.
+- **Should the chart hide an open month's dot while cases are waiting?** They count as no change,
+  which may be lower or higher than any verdict. So the first screen's dot is below the shaded range.
+
 ## How the index works
 
 The 21 items share 100 points in December 2025. Each month, an item's points are multiplied by its
@@ -118,8 +131,8 @@ model of a page.
   again through the proved rules. So to change the fieldwork would change people's published months.
   A test pins the first release's saves to the last digit, and such a change should come with a new
   storage key.
-- That work outlasts a killed browser, by test/killed_browser.py, and that a save from before it did
-  is carried on.
+- That work outlasts a killed browser, by test/killed_browser.py, and that a survey which an earlier
+  release saved is carried on. That save is left as it was, so it's what a rollback would show.
 - Full storage, damaged saves, and two tabs at work together. A browser has no lock on its storage,
   so of two tabs that save within a few milliseconds, one may lose its change.
 - That no set of verdicts leaves the chart's shaded range. An open month's dot can be outside it
