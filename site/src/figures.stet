@@ -69,6 +69,15 @@ pub spec fn as_amount(value: Int, one: Int) -> [u8] {
   spelled(nearest(100 * value, one), 100, 2)
 }
 
+pub proof fn equal_amounts_are_alike(value: Int, one: Int, other_value: Int, other_one: Int) {
+  require value >= 0 and one > 0 and other_value >= 0 and other_one > 0
+  require value * other_one == other_value * one
+  claim as_amount(value, one) == as_amount(other_value, other_one)
+
+  // Both round to the same count of hundredths.
+  prove nearest(100 * value, one) == nearest(100 * other_value, other_one)
+}
+
 // Two amounts that read the same are less than a hundredth apart.
 pub proof fn alike_amounts_are_close(value: Int, one: Int, other_value: Int, other_one: Int) {
   require value >= 0 and one > 0 and other_value >= 0 and other_one > 0

@@ -115,6 +115,17 @@ pub proof fn unit_prices_are_told_apart(one: Quote, other: Quote) {
   claim (unit_price(one, other) == unit_price(other, one))
     == (one.price.units * other.size == other.price.units * one.size)
 
+  // Equal unit prices are equal for any lot.
+  if one.price.units * other.size == other.price.units * one.size {
+    lot = lot_for(one, other)
+    figures.equal_amounts_are_alike(
+      one.price.units * lot,
+      100 * one.size,
+      other.price.units * lot,
+      100 * other.size,
+    )
+  }
+
   // If even the largest lot doesn't tell them apart, they're too close to differ.
   if price_of(one, largest_lot) == price_of(other, largest_lot) {
     figures.alike_amounts_are_close(
