@@ -8,6 +8,8 @@ const stale = "That wasn't done, because this month was changed in another tab."
 const unsaved = "Your latest work couldn't be saved in this browser. Closing or reloading this tab "
   + "will undo it, even if it's a month that you've published."
 
+const dropped = "Another tab saved first, so this tab's unsaved work was dropped."
+
 test "a reload keeps the published months and the half-done one" {
   tab = open_tab("/")
   finish_month(tab, reviewers_verdicts[0])
@@ -223,4 +225,45 @@ test "a tab whose save failed doesn't overwrite a month that another tab has pub
   expect tab.is_visible(unsaved) and other.stored(:unsent, "survey") == saved
   tab.reload()
   expect tab.texts(css(".contributions b"))[0] == "101.12"
+}
+
+test "a month that another tab has published can't be published again from an unsaved verdict" {
+  (tab, other) = (open_tab("/"), open_tab("/"))
+  tab.set_storage_full(true)
+  tab.click("Comparable")
+  tab.set_storage_full(false)
+  finish_month(other, reviewers_verdicts[0])
+  wait(5s)
+  expect tab.is_visible("January is published, and can't be changed.")
+  expect tab.texts(css(".figure")) == ["101.12"] and tab.count(css(".choice:disabled")) == 3
+  expect tab.is_visible(dropped) and not other.is_visible(dropped)
+  expect not tab.screen().contains("couldn't be saved")
+
+  tab.click("February")
+  tab.click("Comparable")
+  for each_tab in [tab, other] {
+    expect each_tab.texts(css(".figure")) == ["102.24"]
+    each_tab.reload()
+    expect each_tab.texts(css(".figure")) == ["102.24"]
+  }
+}
+
+test "an unsaved month gives way to one saved verdict, and the notice stays until it's dismissed" {
+  (tab, other) = (open_tab("/"), open_tab("/"))
+  tab.set_storage_full(true)
+  finish_month(tab, ["Comparable", "Comparable", "Comparable"])
+  expect tab.texts(css(".contributions b"))[0] == "101.92"
+  tab.set_storage_full(false)
+  other.click("Whole milk")
+  other.click("Comparable")
+  saved = other.stored(:unsent, "survey") else panic("the verdict was saved")
+  wait(5s)
+  expect tab.is_visible("Price index, January 2026") and tab.texts(css(".figure")) == ["100.55"]
+  expect tab.count(css(".queue .waiting")) == 2 and tab.is_visible(dropped)
+
+  wait(1m)
+  expect tab.is_visible(dropped) and other.stored(:unsent, "survey") == saved
+  tab.click("Dismiss")
+  wait(1s)
+  expect not tab.is_visible(dropped)
 }
