@@ -1,14 +1,9 @@
 import test_tabs { BrowserTab, TabStorageArea, css, open_blank_tab, open_tab, wait }
-import ./views/steps { finish_month, reviewers_verdicts, rule_all }
+import ./views/steps { all_work, dropped, finish_month, reviewers_verdicts, rule_all, unsaved }
 
 with test_tabs
 
 const stale = "That wasn't done, because this month was changed in another tab."
-
-const unsaved = "Your latest work couldn't be saved in this browser. Closing or reloading this tab "
-  + "will undo it, even if it's a month that you've published."
-
-const dropped = "Another tab saved first, so this tab's unsaved work was dropped."
 
 test "a reload keeps the published months and the half-done one" {
   tab = open_tab("/")
@@ -172,13 +167,6 @@ fn make_move(tab: BrowserTab, move: Move) {
     }
     :set_full(is_full) => tab.set_storage_full(is_full)
   }
-}
-
-// The download has every link, and says which are published.
-fn all_work(tab: BrowserTab) -> Text {
-  tab.click("Price links")
-  tab.click("Download every month")
-  tab.downloads().last()?.text() else panic("there's a download")
 }
 
 test "whatever was done with storage full outlasts a reload, once there's room" (moves: Moves) {

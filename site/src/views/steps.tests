@@ -1,4 +1,4 @@
-// Steps that several page tests take.
+// Steps that several page tests take, and words that they look for.
 import test_tabs { BrowserTab, css }
 
 // The reviewer's verdicts, month by month, in the order of the queue.
@@ -10,6 +10,11 @@ pub const reviewers_verdicts: List<List<Text>> = [
   ["Quantity change", "Too different", "Comparable"],
   ["Comparable", "Too different", "Quantity change"],
 ]
+
+pub const unsaved = "Your latest work couldn't be saved in this browser. Closing or reloading this "
+  + "tab will undo it, even if it's a month that you've published."
+
+pub const dropped = "Another tab saved first, so this tab's unsaved work was dropped."
 
 pub fn rule_all(tab: BrowserTab, verdicts: [Text]) {
   for at, verdict in verdicts {
@@ -24,4 +29,11 @@ pub fn finish_month(tab: BrowserTab, verdicts: [Text]) {
   tab.click(css(".outcome .primary"))
   tab.click("Publish")
   tab.click(css(".bulletin .primary"))
+}
+
+// The download has every link, and says which are published.
+pub fn all_work(tab: BrowserTab) -> Text {
+  tab.click("Price links")
+  tab.click("Download every month")
+  tab.downloads().last()?.text() else panic("there's a download")
 }

@@ -1,0 +1,70 @@
+// Two tabs of one browser, whose storage fills and empties.
+import test_tabs { BrowserTab, css, open_tab, wait }
+import ./views/steps { all_work, dropped, finish_month, unsaved }
+
+with test_tabs
+
+type Move = rule(Choice) | publish(Choice) | start_over
+type Moves = List<Move> where it.size <= 2
+
+table Choice | label: Str {
+  comparable | "Comparable"
+  different  | "Too different"
+}
+
+// One tab works with storage full. Then there's room, and the other moves before that one retries.
+data Round { is_first_behind: Bool, while_full: Moves, with_room: Move }
+
+fn make_move(tab: BrowserTab, move: Move) {
+  tab.click("Cases")
+  tab.click(css(".months button:enabled:not(:has(~ :enabled))"))
+  match move {
+    :rule(choice) => tab.click(choice.label)
+    :publish(choice) => {
+      for case in 1..=3 {
+        tab.click(css(".queue button:nth-child({case})"))
+        tab.click(choice.label)
+      }
+
+      finish_month(tab, [])
+    }
+    :start_over => {
+      tab.click("Start over")
+      tab.click("Throw it away")
+    }
+  }
+}
+
+test "the first survey to be saved is every tab's, and just a tab that lost work says so" (
+  rounds: [Round; 2],
+) {
+  set_time_limit(120s)
+  (first, second) = (open_tab("/"), open_tab("/"))
+  var agreed = all_work(first)
+  for round in rounds {
+    (behind, ahead) = if round.is_first_behind { (first, second) } else { (second, first) }
+    behind.set_storage_full(true)
+    for move in round.while_full { make_move(behind, move) }
+    waiting = all_work(behind)
+    has_unsaved_work = waiting != agreed
+
+    behind.set_storage_full(false)
+    before = ahead.stored(:unsent, "survey")
+    make_move(ahead, round.with_room)
+    has_saved = ahead.stored(:unsent, "survey") != before
+    agreed = if has_saved { all_work(ahead) } else { waiting }
+
+    wait(5s)
+    for tab in [behind, ahead] {
+      expect all_work(tab) == agreed
+      expect not tab.is_visible(unsaved)
+    }
+
+    expect behind.is_visible(dropped) == (has_saved and has_unsaved_work)
+    expect not ahead.is_visible(dropped)
+    if behind.is_visible(dropped) { behind.click("Dismiss") }
+  }
+
+  first.reload()
+  expect all_work(first) == agreed
+}
