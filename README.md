@@ -27,9 +27,6 @@ It's written in Stet, whose pages are experimental. It has only been tried in Ch
 - **Should Publish be refused while the browser can't save?** Today it goes ahead under a warning.
   A reload before there's room then reopens the month, which bends "earlier months stay untouched".
   To refuse would keep that rule, but would stop anyone without storage at January.
-- **Should a tab give way if another saves while its own work is unsaved?** Today it keeps that work
-  on the screen and never saves again, so it can publish a second January under the warning. To give
-  way would end that, but would throw its unsaved months away at once.
 - **Should the calculator accept "$60"?** Today it takes only "60", though its advice writes prices
   with the sign.
 - **Should the chart hide an open month's dot while cases are waiting?** They count as no change,
@@ -63,8 +60,11 @@ The brief left these open, so they were decided here:
 - A unit price is for one piece, or for 100 of another unit. If two that differ would then read the
   same, both are for ten times as much, or more if need be.
 - If the browser can't save, work goes on under a warning, and the page tries again every second.
-  Until that works, a reload undoes it, even a published month. If another tab saves first, its work
-  is kept, and this tab stays unsaved until it's reloaded.
+  Until that works, a reload undoes it, even a published month.
+- The saved survey wins. When another tab saves, a tab with unsaved work drops it, even published
+  months, and shows the saved survey. A notice says so until it's dismissed. Storage that's only
+  been emptied drops nothing.
+- A bulletin closes if another tab's save takes its month away.
 
 ## What's proved
 
@@ -109,9 +109,9 @@ model of a page.
 - Only `desk.save` and `desk.start_over` write to the browser's storage.
 - Starting over needs a yes to "Throw it away", and publishing a yes to "Publish".
 - The steps that `desk.save` takes keep every published month, and publish a month only if it's
-  still as it was passed in. The proof stops at `save`'s one line. That can't call `Work.fresh`
-  itself, but that it does nothing besides its step is only tested. So is that the question names
-  the right figure.
+  still as it was passed in. The proof stops at `save` itself. That can't call `Work.fresh`, but
+  that it takes its step on the newest work, and writes just the result, is only tested. So is that
+  the question names the right figure.
 
 **Nothing overflows or panics** in the following. The views that draw the results are only tested.
 
@@ -133,8 +133,10 @@ model of a page.
   storage key.
 - That work outlasts a killed browser, by test/killed_browser.py, and that a survey which an earlier
   release saved is carried on. That save is left as it was, so it's what a rollback would show.
-- Full storage, damaged saves, and two tabs at work together. A browser has no lock on its storage,
-  so of two tabs that save within a few milliseconds, one may lose its change.
+- Full storage, damaged saves, and two tabs at work together. site/src/two_tabs.tests pairs their
+  moves, and expects both to show the survey that was saved first, with a notice just where work was
+  dropped. A browser has no lock on its storage, so of two tabs that save within a few milliseconds,
+  one may lose its change.
 - That no set of verdicts leaves the chart's shaded range. An open month's dot can be outside it
   while cases are waiting.
 

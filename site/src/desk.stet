@@ -18,17 +18,34 @@ pub var screen = Screen.cases
 
 // Work is saved in :unsent, since that area outlasts a crash. Earlier releases saved it in :local,
 // which is only read now, and stands in until there's a newer save.
-live earlier_store = storage.slot("survey", first_visit())
-live store = storage.slot("survey", @earlier_store.value, area: :unsent)
+live earlier_store =
+  storage.slot("survey", first_visit(), on.outside_change: if not @has_save { give_way() })
+
+// Storage that was only emptied has no survey to give way to.
+live store = storage.slot(
+  "survey",
+  @earlier_store.value,
+  area: :unsent,
+  on.outside_change: if @has_save { give_way() },
+)
+
+// A slot whose save has failed stops following other tabs. So `store` is only read, and saves go
+// through this one, whose own value is never used.
+live writer = storage.slot("survey", first_visit(), area: :unsent, shows_notice: false)
 
 fn first_visit() -> Work { Work.fresh() }
 
-pub live survey = @store.value.survey
+live has_save: Bool = @store.found is not none or @store.is_unreadable
+
+// What this tab has made of the saved work, while the browser can't save that.
+var unsaved_work: Work? = none
+
+live work = @unsaved_work else @store.value
+pub live survey = @work.survey
+pub live is_unsaved = @unsaved_work is not none
 
 pub live is_save_unreadable =
-  @store.is_unreadable or (@store.found is none and @earlier_store.is_unreadable)
-
-pub live is_unsaved = @store.has_failed
+  @store.is_unreadable or (not @has_save and @earlier_store.is_unreadable)
 
 var chosen_month: Size? = none
 var chosen_item: Size? = none
@@ -94,13 +111,37 @@ fn take_step(take step: Step) -> Bool {
   is_done
 }
 
-// Saves the survey, after `step` if there is one. The claim on who may write to storage lets this
-// function off, so it should do nothing else.
+// Saves the survey after `step`, or with none, tries the unsaved work again. The claim on who may
+// write to storage lets this function off, so it should do nothing else.
 fn save(step: Step?) -> Bool {
   // It begins a survey only to load a save into it, or because there's none.
   claim never uses Work.fresh except [Work.from_stand_in, first_visit]
 
-  @store.change(work => step is not some(given) or work.apply(given))
+  // A tab that was frozen may not have heard of another's save.
+  @store.read_again()
+  var next = copy @work
+  is_due = if step is some(given) { next.apply(given) } else { @is_unsaved }
+  if is_due { write(next) }
+  is_due
+}
+
+fn write(next: Work) {
+  // `store` hears of this save as it would of another tab's, and mustn't find work to drop.
+  @unsaved_work = none
+  @writer.set(next)
+  @store.read_again()
+  if @store.value != next { @unsaved_work = next }
+}
+
+// Another tab has saved, and the saved survey wins.
+fn give_way() {
+  if not @is_unsaved { return }
+  @unsaved_work = none
+  toasts.show(
+    "Another tab saved first, so this tab's unsaved work was dropped.",
+    kind: :warning,
+    duration: 0s,
+  )
 }
 
 // A browser doesn't say when it has room again, and there may be no next change to try with.
@@ -114,7 +155,7 @@ task save_what_failed {
 }
 
 pub fn start_over() {
-  @store.set(Work.fresh())
+  write(Work.fresh())
   show_month(0)
   show_screen(:cases)
 }

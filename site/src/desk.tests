@@ -104,9 +104,6 @@ test "with storage full, work goes on under a warning, and is all saved once the
   tab.set_storage_full(true)
   expect not tab.is_visible(unsaved)
   tab.click("Comparable")
-
-  // Stet's own notice comes only once, so the warning has to outlast it.
-  tab.click("Dismiss")
   wait(1m)
   expect not tab.is_visible("Dismiss")
   rule_all(tab, reviewers_verdicts[0])
@@ -208,9 +205,8 @@ test "a tab whose save failed doesn't overwrite a month that another tab has pub
   finish_month(other, reviewers_verdicts[0])
   saved = other.stored(:unsent, "survey") else panic("January was saved")
 
-  finish_month(tab, ["Too different", "Too different", "Too different"])
   wait(1m)
-  expect tab.is_visible(unsaved) and other.stored(:unsent, "survey") == saved
+  expect tab.is_visible(dropped) and other.stored(:unsent, "survey") == saved
   tab.reload()
   expect tab.texts(css(".contributions b"))[0] == "101.12"
 }
@@ -254,4 +250,61 @@ test "an unsaved month gives way to one saved verdict, and the notice stays unti
   tab.click("Dismiss")
   wait(1s)
   expect not tab.is_visible(dropped)
+}
+
+const usual_january = `{"verdicts":[{"Potato chips":"quantity","Whole milk":"comparable",`
+  + `"Smartphone":"different"},{}],"published":1}`
+
+test "a tab that missed the news gives way at its next try, or before it can publish" {
+  tab = open_tab("/")
+  tab.set_storage_full(true)
+  rule_all(tab, ["Comparable", "Comparable", "Comparable"])
+  tab.click("Publish January")
+  tab.set_storage_full(false)
+  tab.store(:unsent, "survey", usual_january, is_heard: false)
+  if each(false, true) { wait(5s) }
+  tab.click("Publish")
+  expect tab.is_visible(dropped) and tab.is_visible(stale) and tab.count(css(".bulletin")) == 0
+  expect tab.texts(css(".figure")) == ["101.12"] and tab.stored(:unsent, "survey") == usual_january
+}
+
+test "a dropped month's bulletin goes with it, even if storage is full again" {
+  (saved, figure) = each(
+    (usual_january, "101.12"),
+    (`{"verdicts":[{"Whole milk":"comparable"}],"published":0}`, "100.55"),
+  )
+  tab = open_tab("/")
+  tab.set_storage_full(true)
+  rule_all(tab, ["Comparable", "Comparable", "Comparable"])
+  tab.click("Publish January")
+  tab.click("Publish")
+  expect tab.count(css(".bulletin")) == 1
+  tab.store(:unsent, "survey", saved)
+  wait(5s)
+  expect tab.count(css(".bulletin")) == 0 and tab.texts(css(".figure")) == [figure]
+  expect tab.is_visible(dropped) and not tab.is_visible(unsaved)
+}
+
+test "a save from an earlier release's tab wins only while it's the saved survey" {
+  has_newer_save = each(false, true)
+  tab = open_tab("/")
+  if has_newer_save { tab.click("Too different") }
+  tab.set_storage_full(true)
+  tab.click("Quantity change")
+  tab.store(:local, "survey", usual_january)
+  expect tab.is_visible(dropped) == not has_newer_save
+  expect tab.texts(css(".figure")) == [if has_newer_save { "100.80" } else { "101.12" }]
+}
+
+test "emptying storage to make room doesn't drop the unsaved work" {
+  tab = open_tab("/")
+  tab.click("Too different")
+  tab.set_storage_full(true)
+  tab.click("Quantity change")
+  tab.store(:unsent, "survey", none)
+  tab.set_storage_full(false)
+  wait(5s)
+  expect not tab.is_visible(dropped)
+  tab.reload()
+  expect tab.texts(css(".figure")) == ["100.80"]
 }

@@ -5,7 +5,6 @@ import ./views/steps { all_work, dropped, finish_month, unsaved }
 with test_tabs
 
 type Move = rule(Choice) | publish(Choice) | start_over
-type Moves = List<Move> where it.size <= 2
 
 table Choice | label: Str {
   comparable | "Comparable"
@@ -13,7 +12,7 @@ table Choice | label: Str {
 }
 
 // One tab works with storage full. Then there's room, and the other moves before that one retries.
-data Round { is_first_behind: Bool, while_full: Moves, with_room: Move }
+data Round { is_first_behind: Bool, while_full: List<Move>, with_room: Move }
 
 fn make_move(tab: BrowserTab, move: Move) {
   tab.click("Cases")
@@ -35,10 +34,29 @@ fn make_move(tab: BrowserTab, move: Move) {
   }
 }
 
-test "the first survey to be saved is every tab's, and just a tab that lost work says so" (
-  rounds: [Round; 2],
-) {
+test "the first survey to be saved is every tab's, and just a tab that lost work says so" {
   set_time_limit(120s)
+  while_full: List<Move> = each(
+    [],
+    [:rule(:comparable)],
+    [:publish(:comparable)],
+    [:publish(:comparable), :rule(:comparable)],
+    [:start_over],
+  )
+  with_room: Move = each(:rule(:different), :publish(:different), :start_over)
+  tried = Round { is_first_behind: true, while_full, with_room }
+
+  // The round is tried on an empty browser, and after January in a tab that has given way before.
+  // Then the tabs change places.
+  january = Round {
+    is_first_behind: true,
+    while_full: [:rule(:comparable)],
+    with_room: :publish(:different),
+  }
+
+  rounds: List<Round> =
+    each([tried], [january, tried]) + [Round { ..tried, is_first_behind: false }]
+
   (first, second) = (open_tab("/"), open_tab("/"))
   var agreed = all_work(first)
   for round in rounds {

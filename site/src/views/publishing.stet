@@ -11,6 +11,14 @@ import ./verdicts { VerdictBadge }
 // The month whose bulletin is showing, and its position in the survey.
 var announced: (Size, Month)? = none
 
+// Another tab's save can take the month away, and then its bulletin is no longer true.
+task withdraw_bulletin {
+  run while @announced is some((at, month))
+    and (at >= desk.survey.published or desk.survey.months[at] != month)
+
+  @announced = none
+}
+
 action publish() {
   skip if running
 
