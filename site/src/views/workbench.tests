@@ -83,6 +83,29 @@ test "a blank or impossible entry gets advice in place of figures" {
   expect tab.count(css(".choice")) == 3
 }
 
+test "prices can be typed with the peso sign" {
+  (old_price, new_price, changes) = each(
+    ("$60", "$ 60.00", "0.00% +11.11% +0.20%"),
+    ("$1,250.50", "$1,300", "+3.96% +15.51% +0.20%"),
+    ("$0.01", "$100,000", "+999,999,900.00% +1,111,111,011.11% +0.20%"),
+  )
+  tab = open_workbench()
+  tab.type("Old price", old_price)
+  tab.type("New price", new_price)
+  expect tab.texts(css(".choice .change")).join(" ") == changes
+  expect tab.value("Old price") == old_price and tab.value("New price") == new_price
+}
+
+test "a peso sign is refused anywhere but before a price, and doesn't make a price possible" {
+  tab = open_workbench()
+  (field, entry) = each(
+    (each("Old price", "New price"), each("$", "$0", "$$60", "$ $60", "60$", "6$0", "$100,000.01")),
+    (each("Old size", "New size"), "$500"),
+  )
+  tab.type(field, entry)
+  expect tab.count(css(".choice")) == 0 and tab.has_text(css(".empty"), "Give both products a size")
+}
+
 test "every corner of the calculator's range is drawn, in every unit" {
   set_time_limit(120s)
   tab = open_workbench()
