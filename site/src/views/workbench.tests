@@ -1,4 +1,4 @@
-import test_tabs { BrowserTab, css, open_tab }
+import test_tabs { BrowserTab, css, open_blank_tab, open_tab }
 
 with test_tabs
 
@@ -104,6 +104,41 @@ test "a peso sign is refused anywhere but before a price, and doesn't make a pri
   )
   tab.type(field, entry)
   expect tab.count(css(".choice")) == 0 and tab.has_text(css(".empty"), "Give both products a size")
+}
+
+test "any price can be typed just as the page writes it" (price: Price, is_old: Bool) {
+  tab = open_workbench()
+  written = words.pesos(price)
+  tab.type(if is_old { "Old price" } else { "New price" }, written)
+  expect tab.texts(css(".price-tag"))
+    == if is_old { [written, "$60.00"] } else { ["$60.00", written] }
+}
+
+// A browser's language, an entry, and the price that it's read as.
+const spellings: List<(Text, Text, Text?)> = [
+  ("en-US", "1,300", "$1,300.00"),
+  ("en-US", ".5", "$0.50"),
+  ("en-US", "٦٠٫٥", "$60.50"),
+  ("en-US", "60,5", none),
+  ("en-US", "1.300", none),
+  ("en-US", "60.005", none),
+  ("de-DE", "60,5", "$60.50"),
+  ("de-DE", "60.5", "$60.50"),
+  ("de-DE", "1,300", none),
+]
+
+test "an entry is read in the person's language, and alike with or without a peso sign" {
+  set_time_limit(120s)
+  (language, entry, price) = spellings[each(0..spellings.size)]
+  tab = open_blank_tab()
+  tab.set_language(language)
+  tab.visit("/")
+  tab.click("Try your own")
+  for sign in ["", "$", " $", "$ ", "  $  ", "\u{a0}$\u{a0}"] {
+    for field in ["Old price", "New price"] { tab.type(field, sign + entry) }
+    expect tab.texts(css(".price-tag"))
+      == if price is some(read_as) { [read_as, read_as] } else { [] }
+  }
 }
 
 test "every corner of the calculator's range is drawn, in every unit" {
