@@ -27,8 +27,6 @@ It's written in Stet, whose pages are experimental. It has only been tried in Ch
 - **Should Publish be refused while the browser can't save?** Today it goes ahead under a warning.
   A reload before there's room then reopens the month, which bends "earlier months stay untouched".
   To refuse would keep that rule, but would stop anyone without storage at January.
-- **Should the calculator accept "$60"?** Today it takes only "60", though its advice writes prices
-  with the sign.
 - **Should the chart hide an open month's dot while cases are waiting?** They count as no change,
   which may be lower or higher than any verdict. So the first screen's dot is below the shaded range.
 
@@ -59,6 +57,8 @@ The brief left these open, so they were decided here:
   for those is written as 0.0001.
 - A unit price is for one piece, or for 100 of another unit. If two that differ would then read the
   same, both are for ten times as much, or more if need be.
+- In the calculator, a price may have one "$" before it, with or without spaces. A "$" anywhere
+  else, or in a size, is refused.
 - If the browser can't save, work goes on under a warning, and the page tries again every second.
   Until that works, a reload undoes it, even a published month.
 - The saved survey wins. When another tab saves, a tab with unsaved work drops it, even published
@@ -125,6 +125,7 @@ model of a page.
 
 - What the page shows, including its tables, chart, drawings and download. Every case is drawn with
   each verdict that it can have, and the calculator at each corner of its range.
+- How the calculator reads what's typed, including any price just as the page writes it.
 - That the rules are the ones described here. Every link is compared with a plain model,
   site/src/model.tests, on generated verdicts.
 - That a survey loads just as it was saved. Only the verdicts are saved, and loading gives them

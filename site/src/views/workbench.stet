@@ -10,6 +10,7 @@ import ../rules/ratio
 import ../words
 import ./comparison { Comparison, Offer }
 import ./outcome { Donors }
+import ./price_field { PriceField }
 import ./verdicts { VerdictChoices }
 
 // A field that's blank or unreadable holds none.
@@ -56,8 +57,8 @@ view Fields() {
   <div class="sheet fields">
     <label>"Old size" <input inputmode="numeric" value={edit @old_entry.size}/></label>
     <label>"New size" <input inputmode="numeric" value={edit @new_entry.size}/></label>
-    <label>"Old price" <input inputmode="decimal" value={edit @old_entry.price}/></label>
-    <label>"New price" <input inputmode="decimal" value={edit @new_entry.price}/></label>
+    <PriceField label="Old price" price={edit @old_entry.price}/>
+    <PriceField label="New price" price={edit @new_entry.price}/>
     <label>
       "Sizes are in"
       <select value={edit @unit}>

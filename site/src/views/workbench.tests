@@ -1,9 +1,11 @@
-import test_tabs { BrowserTab, css, open_blank_tab, open_tab }
+import test_tabs { BrowserTab, css, open_blank_tab }
 
 with test_tabs
 
-fn open_workbench() -> BrowserTab {
-  tab = open_tab("/")
+fn open_workbench(language: Str = "en-US") -> BrowserTab {
+  tab = open_blank_tab()
+  tab.set_language(language)
+  tab.visit("/")
   tab.click("Try your own")
   tab
 }
@@ -130,15 +132,28 @@ const spellings: List<(Text, Text, Text?)> = [
 test "an entry is read in the person's language, and alike with or without a peso sign" {
   set_time_limit(120s)
   (language, entry, price) = spellings[each(0..spellings.size)]
-  tab = open_blank_tab()
-  tab.set_language(language)
-  tab.visit("/")
-  tab.click("Try your own")
+  tab = open_workbench(language: language)
   for sign in ["", "$", " $", "$ ", "  $  ", "\u{a0}$\u{a0}"] {
     for field in ["Old price", "New price"] { tab.type(field, sign + entry) }
     expect tab.texts(css(".price-tag"))
       == if price is some(read_as) { [read_as, read_as] } else { [] }
   }
+}
+
+test "a refused price is marked, and goes with a notice when its field is left" {
+  tab = open_workbench()
+  tab.type("New price", "$66")
+  tab.type("Old price", each("free", "$", "$0"))
+  expect tab.count(css("[aria-invalid=true]")) == 1
+  tab.click("Old size")
+  expect tab.is_visible("Old price: This isn't valid.")
+    and tab.count(css("[aria-invalid=true]")) == 0
+  expect tab.value("Old price") == "" and tab.value("New price") == "$66"
+
+  tab.type("Old price", "$55")
+  tab.click("Cases")
+  tab.click("Try your own")
+  expect tab.value("Old price") == "55.00" and tab.texts(css(".effect b"))[0] == "+20.00%"
 }
 
 test "every corner of the calculator's range is drawn, in every unit" {

@@ -1,0 +1,2 @@
+input { width: 100%; min-width: 0; }
+input[aria-invalid="true"] { border-color: var(--destructive); outline-color: var(--destructive); }
