@@ -22,14 +22,6 @@ It's written in Stet, whose pages are experimental. It has only been tried in Ch
     stet prove          # proves the claims
     stet release        # writes the site to site/dist
 
-## Questions for the owner
-
-- **Should Publish be refused while the browser can't save?** Today it goes ahead under a warning.
-  A reload before there's room then reopens the month, which bends "earlier months stay untouched".
-  To refuse would keep that rule, but would stop anyone without storage at January.
-- **Should the chart hide an open month's dot while cases are waiting?** They count as no change,
-  which may be lower or higher than any verdict. So the first screen's dot is below the shaded range.
-
 ## How the index works
 
 The 21 items share 100 points in December 2025. Each month, an item's points are multiplied by its
@@ -47,6 +39,7 @@ The brief left these open, so they were decided here:
   an estimate, even if it's ruled comparable.
 - If nothing in a group was observed, the estimate is from all that was observed in the basket.
 - A case with no verdict has a link of no change, and its month can't be published.
+- The chart keeps an open month's dot while cases are waiting, since it matches the figure above it.
 - A quantity change can't be ruled between different units, such as grams and pieces.
 - A verdict can be changed or withdrawn until its month is published. After that, the only way back
   is Start over, which throws the whole survey away.
@@ -60,7 +53,8 @@ The brief left these open, so they were decided here:
 - In the calculator, a price may have one "$" before it, with or without spaces. A "$" anywhere
   else, or in a size, is refused.
 - If the browser can't save, work goes on under a warning, and the page tries again every second.
-  Until that works, a reload undoes it, even a published month.
+  Until that works, a reload undoes it, even a published month. Publishing goes ahead, and its
+  question says so. Unsaved work is the one limit on "earlier months stay untouched".
 - The saved survey wins. When another tab saves, a tab with unsaved work drops it, even published
   months, and shows the saved survey. A notice says so until it's dismissed. Storage that's only
   been emptied drops nothing.
@@ -84,7 +78,8 @@ absurd prices would overflow the index and panic. The page's own never do, as is
 - **No month is left out.** Publishing opens the next month whenever every item has a visit for it.
   Each month opens with all of its replacements waiting.
 - **Earlier months stay untouched.** No method of a survey changes or reopens a published month.
-  A month can be published just when it's open and every case has a verdict.
+  A month can be published just when it's open and every case has a verdict. One that isn't saved
+  yet can still be lost, as is said above.
 - **The contributions add up.** Before they're rounded for the screen, the observed prices and the
   verdicts account for exactly the month's move.
 - **A verdict changes one link.** In the open month, it's accepted for any replacement whose change

@@ -25,7 +25,11 @@ action publish() {
   (at, seen) = (desk.month_at, desk.month)
   is_sure = await dialog.confirm(
     "Publish {desk.month_name} at {words.level(seen.index())}?",
-    detail: "Rents and wages are set from this figure, so a published month can never be changed.",
+    detail: if desk.is_unsaved {
+      "This browser can't save just now. Until it can, a reload will undo this month."
+    } else {
+      "Rents and wages are set from this figure, so a published month can never be changed."
+    },
     accept: "Publish",
     decline: "Not yet",
   )

@@ -1,4 +1,4 @@
-import test_tabs { css, open_tab }
+import test_tabs { css, open_tab, wait }
 import ./steps { finish_month, reviewers_verdicts, rule_all }
 
 with test_tabs
@@ -14,6 +14,25 @@ test "a month is published only with all its verdicts, and after a second though
   expect tab.is_visible("Publish January at 101.92?")
   tab.click("Not yet")
   expect tab.is_disabled("February") and not tab.is_disabled("Too different")
+}
+
+test "the question promises that a month can never be changed only if the work is saved" {
+  tab = open_tab("/")
+  tab.set_storage_full(true)
+  rule_all(tab, reviewers_verdicts[0])
+  has_room = each(false, true)
+  tab.set_storage_full(not has_room)
+  wait(5s)
+  tab.click("Publish January")
+  detail = if has_room {
+    "Rents and wages are set from this figure, so a published month can never be changed."
+  } else {
+    "This browser can't save just now. Until it can, a reload will undo this month."
+  }
+
+  expect tab.texts(css("dialog :is(h2, p)")) == ["Publish January at 101.12?", detail]
+  tab.click("Publish")
+  expect tab.texts(css(".bulletin h2")) == ["Prices moved +1.12%, to 101.12"]
 }
 
 test "the bulletin gives the month's figure, and the reviewer's view of each verdict" {
