@@ -120,6 +120,8 @@ model of a page.
 
 - What the page shows, including its tables, chart, drawings and download. Every case is drawn with
   each verdict that it can have, and the calculator at each corner of its range.
+- That each month's Publish question and bulletin have that month's own figures, as the plain model
+  gives them.
 - How the calculator reads what's typed, including any price just as the page writes it.
 - That the rules are the ones described here. Every link is compared with a plain model,
   site/src/model.tests, on generated verdicts.

@@ -19,6 +19,16 @@ pub fn verdict_on(choices: Choices, month: Size, position: Size) -> Verdict {
   if choice == :quantity and not is_measurable { :different } else { choice }
 }
 
+// The positions of the items that were replaced in a month.
+pub fn cases(month: Size) -> List<Size> {
+  var positions = List<Size>()
+  for position, it in basket.items {
+    if it.findings[month] is :replaced(_) { positions.push(position) }
+  }
+
+  positions
+}
+
 // The entries of every month, each in the basket's order.
 pub fn entries(choices: Choices) -> List<List<Entry>> {
   var months = List<List<Entry>>()

@@ -1,4 +1,6 @@
 import test_tabs { css, open_tab, wait }
+import ../model
+import ../rules/link { Verdict }
 import ./steps { finish_month, reviewers_verdicts, rule_all }
 
 with test_tabs
@@ -47,6 +49,38 @@ test "the bulletin gives the month's figure, and the reviewer's view of each ver
     == ["The reviewer agrees.", "The reviewer agrees.", "The reviewer would say: Too different."]
   tab.press("escape")
   expect tab.texts(css(".queue .name")) == ["Cola", "Oaxaca cheese", "Toilet paper"]
+}
+
+test "February's question and bulletin measure from January" {
+  tab = open_tab("/")
+  finish_month(tab, reviewers_verdicts[0])
+  rule_all(tab, reviewers_verdicts[1])
+  tab.click("Publish February")
+  expect tab.is_visible("Publish February at 102.97?")
+  tab.click("Publish")
+  expect tab.texts(css(".bulletin h2")) == ["Prices moved +1.83%, to 102.97"]
+}
+
+test "in every month, the question and the bulletin have the plain model's figures for it" {
+  set_time_limit(120s)
+  verdict = each(Verdict.comparable, :different)
+  tab = open_tab("/")
+  var points = basket.items.map(it => it.weight * 1_000_000_000)
+  for at, entries in model.entries([[verdict; 21]; 6]) {
+    (name, index) = (basket.month_names[at], entries.sum(it => it.points))
+    rule_all(tab, List.filled(3, Text(verdict.label)))
+    tab.click("Publish {name}")
+    expect tab.texts(css("dialog h2")) == ["Publish {name} at {words.level(index)}?"]
+
+    tab.click("Publish")
+    expect tab.has_text(css(".bulletin .eyebrow"), name)
+    expect tab.texts(css(".bulletin h2"))
+      == ["Prices moved {words.inflation(points.sum(), index)}, to {words.level(index)}"]
+    expect tab.texts(css(".bulletin .points"))
+      == model.cases(at).map(item => "{words.points(entries[item].points - points[item])} points")
+    tab.click(css(".bulletin .primary"))
+    points = entries.map(it => it.points)
+  }
 }
 
 test "a published month can be looked at, but neither it nor later work changes it" {
