@@ -120,8 +120,9 @@ model of a page.
 
 - What the page shows, including its tables, chart, drawings and download. Every case is drawn with
   each verdict that it can have, and the calculator at each corner of its range.
-- That each month's Publish question and bulletin have that month's own figures, as the plain model
-  gives them.
+- That each month's Publish question, bulletin and estimates have that month's own figures, as the
+  plain model gives them. Estimates are read in the cases and the calculator, both while their month
+  is open and once all six are published.
 - How the calculator reads what's typed, including any price just as the page writes it.
 - That the rules are the ones described here. Every link is compared with a plain model,
   site/src/model.tests, on generated verdicts.

@@ -2,6 +2,7 @@
 // arithmetic with the rules or their claims.
 import ./basket/basket
 import ./basket/item { Item }
+import ./rules/estimate { Group }
 import ./rules/link { Verdict }
 import ./rules/quote { Quote }
 
@@ -57,16 +58,22 @@ fn factor_of(it: Item, month: Size, verdict: Verdict) -> Int {
     return divide_up(1_000_000 * now.price.units * was.size, was.price.units * now.size)
   }
 
-  var donors = basket.items.filter(other => other.findings[month] is :same(_))
-  if donors.any(other => other.group == it.group) {
-    donors.retain(other => other.group == it.group)
-  }
+  estimate_for(it.group, month)
+}
 
+pub fn estimate_for(group: Group, month: Size) -> Int {
+  donors = donors_for(group, month)
   divide_up(donors.sum(other => factor_of(other, month, :comparable)), donors.size)
 }
 
+pub fn donors_for(group: Group, month: Size) -> List<Item> {
+  var donors = basket.items.filter(other => other.findings[month] is :same(_))
+  if donors.any(other => other.group == group) { donors.retain(other => other.group == group) }
+  donors
+}
+
 // The item's quote once this many months have gone by.
-fn quote_after(it: Item, months: Size) -> Quote {
+pub fn quote_after(it: Item, months: Size) -> Quote {
   var latest = it.quote
   for finding in it.findings[..months] {
     match finding {
