@@ -34,7 +34,7 @@ pub view PriceField(label: Str, edit price: Price?) {
       on.blur={read_entry(has_left: true)}
     />
   </label>
-  <form id="price-{@id}" hidden><input name="price" value={edit @price}/></form>
+  <form id="price-{@id}" hidden><input name="price" aria-label="Amount" value={edit @price}/></form>
 }
 
 fn without_sign(entry: Str) -> Str { unicode.trim(entry).strip_prefix("$") else entry }
