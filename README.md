@@ -123,6 +123,7 @@ model of a page.
 - That each month's Publish question, bulletin and estimates have that month's own figures, as the
   plain model gives them. Estimates are read in the cases and the calculator, both while their month
   is open and once all six are published.
+- That the download says which months are published, before and after each of the six.
 - How the calculator reads what's typed, including any price just as the page writes it.
 - That the rules are the ones described here. Every link is compared with a plain model,
   site/src/model.tests, on generated verdicts.

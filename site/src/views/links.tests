@@ -1,6 +1,6 @@
 import csv
-import test_tabs { css, open_tab }
-import ./steps { finish_month, reviewers_verdicts }
+import test_tabs { BrowserTab, css, open_tab, wait }
+import ./steps { all_work, finish_month, reviewers_verdicts, rule_all }
 
 with test_tabs
 
@@ -54,6 +54,30 @@ test "the download has every link, and marks the open month's as provisional" {
   expect lines[23]
     == "2026,February,provisional,Cola,Drinks and snacks,milliliters,600,20.00,milliliters,600,22.00,"
       + "Needs a verdict,1.000000,0.000000000"
+}
+
+test "the download marks a month as published just when it is, up to all 126 links" {
+  set_time_limit(120s)
+  tab = open_tab("/")
+  var published = List<Text>()
+  for verdicts in reviewers_verdicts {
+    with_open_month = published + List.filled(21, Text("provisional"))
+    expect downloaded_statuses(tab) == with_open_month
+    rule_all(tab, verdicts)
+    expect downloaded_statuses(tab) == with_open_month
+    finish_month(tab, [])
+    published += List.filled(21, Text("published"))
+  }
+
+  expect published.size == 126 and downloaded_statuses(tab) == published
+}
+
+fn downloaded_statuses(tab: BrowserTab) -> List<Text> {
+  // A browser drops the eleventh download in a burst.
+  wait(2s)
+  rows = csv.rows(all_work(tab), ',')
+  tab.click("Cases")
+  rows[1..].map(cells => cells[2])
 }
 
 test "the download keeps a change of unit" {

@@ -34,6 +34,7 @@ pub fn finish_month(tab: BrowserTab, verdicts: [Text]) {
 // The download has every link, and says which are published.
 pub fn all_work(tab: BrowserTab) -> Text {
   tab.click("Price links")
+  earlier = tab.downloads().size
   tab.click("Download every month")
-  tab.downloads().last()?.text() else panic("there's a download")
+  tab.downloads().get(earlier)?.text() else panic("there's a new download")
 }
