@@ -40,7 +40,9 @@ The brief left these open, so they were decided here:
 - If nothing in a group was observed, the estimate is from all that was observed in the basket.
 - A case with no verdict has a link of no change, and its month can't be published.
 - The chart keeps an open month's dot while cases are waiting, since it matches the figure above it.
-- A quantity change can't be ruled between different units, such as grams and pieces.
+- A quantity change can't be ruled between different units, such as grams and pieces. Where the
+  size and the unit are both unchanged it can be, and its working says that it's the same as
+  Comparable.
 - A verdict can be changed or withdrawn until its month is published. After that, the only way back
   is Start over, which throws the whole survey away.
 - Links are rounded up to a millionth, so that no rise rounds away, and the index is worked out from

@@ -55,6 +55,7 @@ fn working(verdict: Verdict, pair: Pair, month: [Pair]) -> Text {
   match verdict {
     :comparable => "{words.pesos(before.price)} → {words.pesos(after.price)} on the tag"
     :quantity if before.unit != after.unit => "Can't turn {before.unit.name} into {after.unit.name}"
+    :quantity if before.size == after.size => "Same size, so the same as Comparable"
     :quantity => {
       (was, now) = (words.unit_price(before, after), words.unit_price(after, before))
       "{was} → {now} {words.per(after, before)}"

@@ -1,4 +1,6 @@
 import test_tabs { css, open_tab }
+import ../basket/item
+import ./steps { finish_month }
 
 with test_tabs
 
@@ -10,6 +12,39 @@ test "each verdict shows the change that it would give, and its working" {
     "$28.24 → $32.00 per 100 g",
     "4 observed in Drinks and snacks",
   ]
+}
+
+const same_size = "Same size, so the same as Comparable"
+
+test "a quantity change between equal sizes says why it repeats Comparable, and can be chosen" {
+  tab = open_tab("/")
+  tab.click("Whole milk")
+  expect tab.texts(css(".verdict-quantity .result > *")) == ["+3.51%", same_size]
+  tab.click("Quantity change")
+  expect tab.texts(css(".queue .ruling"))[1] == "Quantity change"
+
+  tab.click("Try your own")
+  tab.type("New size", "500")
+  expect tab.texts(css(".verdict-quantity .result > *")) == ["0.00%", same_size]
+}
+
+test "8 of the 18 cases have the same size, and just those say so" {
+  set_time_limit(120s)
+  tab = open_tab("/")
+  var count = 0
+  for _ in 0..6 {
+    for case in 1..=3 {
+      tab.click(css(".queue button:nth-child({case})"))
+      sizes = tab.texts(css(".offer dl > :first-child dd"))
+      expect tab.is_visible(same_size) == (sizes[0] == sizes[1])
+      if sizes[0] == sizes[1] { count += 1 }
+      tab.click("Comparable")
+    }
+
+    finish_month(tab, [])
+  }
+
+  expect count == 8
 }
 
 test "a smaller bag at the same price is a rise when it's ruled a quantity change" {
@@ -56,4 +91,10 @@ test "the next case is the next that's waiting, even if it's earlier in the queu
 
   tab.click("Comparable")
   expect not tab.is_visible("Next case")
+}
+
+test "12 grams and 12 pieces aren't the same size" {
+  (before, after) = (item.grams(12, 5.00), item.pieces(12, 5.00))
+  pair = Pair { item: 0, group: :pantry, before, after, is_replaced: true }
+  expect working(:quantity, pair, []) == "Can't turn grams into pieces"
 }
