@@ -19,6 +19,9 @@
 .choice:enabled:hover { border-color: var(--tone); translate: 0 -2px; }
 .choice:disabled { opacity: 0.6; }
 
+/* A published case is still read, so the verdicts that it wasn't given lose their tint and don't fade. */
+.locked .choice[aria-pressed="false"] { background: var(--card); border: 1.5px dashed var(--input); opacity: 1; }
+
 .title { display: flex; align-items: center; gap: 0.4rem; color: var(--tone); font-size: 1.05rem; font-weight: 700; }
 .meaning, .working { color: var(--muted-foreground); font-size: 0.8rem; font-weight: 400; }
 .result { display: grid; margin-top: 0.2rem; }

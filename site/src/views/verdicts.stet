@@ -25,7 +25,7 @@ pub view VerdictChoices(
   is_locked: Bool = false,
   on.choose: Verdict,
 ) {
-  <div class="choices" role="group" aria-label="Your verdict">
+  <div class="choices" class.locked={is_locked} role="group" aria-label="Your verdict">
     for verdict in Verdict.all {
       change = ratio.under(verdict, pair, month)
       <button
@@ -36,7 +36,10 @@ pub view VerdictChoices(
         disabled={is_locked or change is none}
         on.click={on.choose(verdict)}
       >
-        <span class="title"><Icon name={symbol(verdict)}/>{verdict.label}</span>
+        <span class="title">
+          <Icon name={if is_locked and chosen != verdict { icons.lock } else { symbol(verdict) }}/>
+          {verdict.label}
+        </span>
         <span class="meaning">{meaning(verdict)}</span>
         <span class="result" id="working-{verdict.name}">
           <b class="change">{change.map(it => words.change(it)) else "—"}</b>

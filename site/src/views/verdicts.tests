@@ -47,6 +47,16 @@ test "8 of the 18 cases have the same size, and just those say so" {
   expect count == 8
 }
 
+test "the verdicts that weren't given are drawn as locked only once their month is published" {
+  locked = css(".locked .choice[aria-pressed=false]:disabled .title")
+  tab = open_tab("/")
+  tab.click("Comparable")
+  expect tab.count(css(".locked")) == 0
+  finish_month(tab, ["Comparable", "Comparable", "Comparable"])
+  tab.click("January")
+  expect tab.texts(locked) == ["Quantity change", "Too different"]
+}
+
 test "a smaller bag at the same price is a rise when it's ruled a quantity change" {
   tab = open_tab("/")
   tab.click("Quantity change")
