@@ -11,6 +11,8 @@ from −2.41% to +14.33%.
 - **Price links** lists every item's link for a month, and downloads them all as CSV.
 - **Report** sets your inflation beside what other verdicts would have given.
 - **Try your own** works out the three verdicts for sizes and prices that you type in.
+- **Load fieldwork** puts your own prices in place of the built-in ones, month after month.
+  **Example file** downloads the built-in fieldwork in the form that it takes.
 
 Your work is kept in the browser, and there's no server. The brands, prices, weights and the
 reviewer are made up, and this is a small model and not INEGI's method.
@@ -24,8 +26,9 @@ It's written in Stet, whose pages are experimental. It has only been tried in Ch
 
 ## How the index works
 
-The 21 items share 100 points in December 2025. Each month, an item's points are multiplied by its
-price link, and the index is their sum. A link's contribution is the change in its item's points.
+The items share 100 points in the base month. The built-in survey has 21, from December 2025. Each
+month, an item's points are multiplied by its price link, and the index is their sum. A link's
+contribution is the change in its item's points.
 
 | Basis | The link |
 |-|-|
@@ -38,7 +41,9 @@ The brief left these open, so they were decided here:
 - "Observed" means that the very same product was priced in both months. A replacement never feeds
   an estimate, even if it's ruled comparable.
 - If nothing in a group was observed, the estimate is from all that was observed in the basket.
-- A case with no verdict has a link of no change, and its month can't be published.
+  If nothing at all was, Too different can't be chosen.
+- A case with no verdict has a link of no change, and its month can't be published. A month with
+  no cases can be published at once.
 - The chart keeps an open month's dot while cases are waiting, since it matches the figure above it.
 - A quantity change can't be ruled between different units, such as grams and pieces. Where the
   size and the unit are both unchanged it can be, and its working says that it's the same as
@@ -61,6 +66,50 @@ The brief left these open, so they were decided here:
   months, and shows the saved survey. A notice says so until it's dismissed. Storage that's only
   been emptied drops nothing.
 - A bulletin closes if another tab's save takes its month away.
+
+## Your own fieldwork
+
+The file is CSV in UTF-8, and is taken whole or not at all. If it's refused, the page lists up to
+ten problems, each with its line, or else its item or month.
+
+| Column | What it holds |
+|-|-|
+| year, month | The month is 1 to 12. The earliest is the base, at 100, and none may be skipped |
+| item | Its name. Each item has exactly one row for each month |
+| group, weight | Base rows give them, and later rows repeat them or leave them blank. A group has any name. A weight is 0.0001 to 10,000, with up to four decimals |
+| product | Its name |
+| size, unit, price | As the calculator takes them in English. The units are grams, milliliters, sheets and pieces |
+| features, note | These two columns are optional, and a case shows them |
+
+- Columns and rows come in any order. Other columns, blank rows and spaces around values are ignored.
+- Items keep the order of the first file's base rows. Weights are scaled to share 100 points, rounded
+  down to a billionth, and the first item takes the remainder.
+- A row whose product, features, size or unit differs from the month before is a case. Any other is
+  observed.
+- The limits are 2 MB, 300 items, and 1 to 24 months after the base. A file is also refused if some
+  verdicts could take the index above 5,000.
+- The first file replaces the built-in survey, after Start over's question if that has any verdicts.
+  Start over returns to the built-in survey. With your own, months show their year and there's no
+  reviewer.
+- The fieldwork is saved with the verdicts, under the same rules.
+- A later file is an update. It has to repeat the base and every published month with the same
+  values, and drop no month. It may correct unpublished months and add more. If every month was
+  published, the first new one opens.
+- An update keeps an open month's verdict if its row has the same values and the verdict can still be
+  chosen. Otherwise the verdict is withdrawn, and a notice names the item.
+
+The ticket left these open, so they were decided here:
+
+- 2 MB is 2,097,152 bytes.
+- The limit of 5,000 is on the top of the chart's shaded range, where every case has a verdict. So
+  it takes no account of the verdicts that you've published, and an open month's figure can be above
+  it while cases are waiting.
+- A row's values include its features and its note, so an update can't reword a published note.
+  Numbers are compared as numbers, so "$42.4" is the same value as 42.40.
+- A column's name can be in capitals. In values, capitals count, so "Perla" after "PERLA" is a case.
+- A row may leave off blank cells at its end. One with more cells than the header is refused, since
+  that's what a price of 1,300 without quotes looks like.
+- A verdict is refused if another tab has changed the fieldwork and this one hadn't yet shown that.
 
 ## What's proved
 
