@@ -30,19 +30,21 @@ live store = storage.slot(
 )
 
 // A slot whose save has failed stops following other tabs. So `store` is only read, and saves go
-// through this one, whose own value is never used.
+// through this one. Its own value is used only while it holds work that it couldn't save.
 live writer = storage.slot("survey", first_visit(), area: :unsent, shows_notice: false)
 
 fn first_visit() -> Work { Work.fresh() }
 
 live has_save: Bool = @store.found is not none or @store.is_unreadable
 
-// What this tab has made of the saved work, while the browser can't save that.
-var unsaved_work: Work? = none
+// Whether this tab's last save left it ahead of the saved work, and it hasn't given way since.
+// The unsaved work itself must stay in `writer`, where only a save can put it. Any handler could
+// fill a var with a new survey, unseen by the claim on who may write to storage.
+var is_ahead = false
 
-live work = @unsaved_work else @store.value
+pub live is_unsaved = @is_ahead and @writer.has_failed
+live work = if @is_unsaved { @writer.value } else { @store.value }
 pub live survey = @work.survey
-pub live is_unsaved = @unsaved_work is not none
 
 pub live is_save_unreadable =
   @store.is_unreadable or (not @has_save and @earlier_store.is_unreadable)
@@ -127,16 +129,16 @@ fn save(step: Step?) -> Bool {
 
 fn write(next: Work) {
   // `store` hears of this save as it would of another tab's, and mustn't find work to drop.
-  @unsaved_work = none
+  @is_ahead = false
   @writer.set(next)
   @store.read_again()
-  if @store.value != next { @unsaved_work = next }
+  @is_ahead = @writer.has_failed and @store.value != next
 }
 
 // Another tab has saved, and the saved survey wins.
 fn give_way() {
   if not @is_unsaved { return }
-  @unsaved_work = none
+  @is_ahead = false
   toasts.show(
     "Another tab saved first, so this tab's unsaved work was dropped.",
     kind: :warning,
