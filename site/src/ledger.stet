@@ -32,7 +32,7 @@ pub fn rows(month: Month) -> List<Row> {
     Row {
       position: pair.item,
       item: basket.items[pair.item].name,
-      group: pair.group.label,
+      group: pair.group,
       before: "{words.pesos(pair.before.price)} for {words.size(pair.before)}",
       after: "{words.pesos(pair.after.price)} for {words.size(pair.after)}",
       basis: describe(link.basis),
@@ -94,7 +94,7 @@ fn line_for(survey: Survey, at: Size, pair: Pair) -> Line {
     month: basket.month_names[at],
     status: if at < survey.published { "published" } else { "provisional" },
     item: basket.items[pair.item].name,
-    group: pair.group.label,
+    group: pair.group,
     unit_before: pair.before.unit.name,
     size_before: pair.before.size,
     price_before: pair.before.price,

@@ -2,11 +2,12 @@
 import icons
 import ./item { Item, Product, Substitute, pieces }
 
+pub const group = "Appliances"
 pub const items: List<Item> = [phone, blender]
 
 const phone = Item {
   name: "Smartphone",
-  group: :appliances,
+  group,
   weight: 6,
   shop: "Electronics store, Monterrey",
   emblem: icons.signal,
@@ -60,7 +61,7 @@ const cheaper_phone = Substitute {
 
 const blender = Item {
   name: "Blender",
-  group: :appliances,
+  group,
   weight: 5,
   shop: "Department store, Puebla",
   emblem: icons.zap,

@@ -1,4 +1,5 @@
 // The goods that the survey follows. The brands, shops, prices and weights are all made up.
+import ../rules/estimate { Group }
 import ../rules/headroom
 import ../rules/link { Verdict, one_point }
 import ../rules/survey { Series, Survey }
@@ -11,6 +12,14 @@ import ./treats
 
 pub const items: List<Item> =
   treats.items + dairy.items + pantry.items + household.items + appliances.items
+
+pub const groups: List<Group> = [
+  pantry.group,
+  dairy.group,
+  treats.group,
+  household.group,
+  appliances.group,
+]
 
 pub const year = 2026
 pub const base_month = "December 2025"

@@ -2,11 +2,12 @@
 import icons
 import ./item { Item, Product, Substitute, grams, milliliters, pieces }
 
+pub const group = "Dairy and eggs"
 pub const items: List<Item> = [milk, eggs, cheese, yogurt]
 
 const milk = Item {
   name: "Whole milk",
-  group: :dairy,
+  group,
   weight: 8,
   shop: "Supermarket, Guadalajara",
   emblem: icons.milk,
@@ -45,7 +46,7 @@ const capped_milk = Substitute {
 
 const eggs = Item {
   name: "Eggs",
-  group: :dairy,
+  group,
   weight: 7,
   shop: "Grocer, Puebla",
   emblem: icons.egg,
@@ -85,7 +86,7 @@ const boxed_eggs = Substitute {
 
 const cheese = Item {
   name: "Oaxaca cheese",
-  group: :dairy,
+  group,
   weight: 4,
   shop: "Creamery, Toluca",
   emblem: icons.milk,
@@ -128,7 +129,7 @@ const imitation_cheese = Substitute {
 
 const yogurt = Item {
   name: "Yogurt",
-  group: :dairy,
+  group,
   weight: 3,
   shop: "Supermarket, León",
   emblem: icons.cherry,

@@ -2,11 +2,12 @@
 import icons
 import ./item { Item, Product, Substitute, grams, milliliters, sheets }
 
+pub const group = "Home and care"
 pub const items: List<Item> = [toilet_paper, detergent, shampoo, soap, toothpaste]
 
 const toilet_paper = Item {
   name: "Toilet paper",
-  group: :household,
+  group,
   weight: 5,
   shop: "Pharmacy, Hermosillo",
   emblem: icons.cloud,
@@ -44,7 +45,7 @@ const shorter_rolls = Substitute {
 
 const detergent = Item {
   name: "Laundry detergent",
-  group: :household,
+  group,
   weight: 5,
   shop: "Discount store, Tuxtla Gutiérrez",
   emblem: icons.shirt,
@@ -83,7 +84,7 @@ const family_detergent = Substitute {
 
 const shampoo = Item {
   name: "Shampoo",
-  group: :household,
+  group,
   weight: 3,
   shop: "Pharmacy, Cancún",
   emblem: icons.leaf,
@@ -127,7 +128,7 @@ const improved_shampoo = Substitute {
 
 const soap = Item {
   name: "Bar soap",
-  group: :household,
+  group,
   weight: 2,
   shop: "Corner shop, Acapulco",
   emblem: icons.sparkles,
@@ -138,7 +139,7 @@ const soap = Item {
 
 const toothpaste = Item {
   name: "Toothpaste",
-  group: :household,
+  group,
   weight: 3,
   shop: "Pharmacy, Chihuahua",
   emblem: icons.smile,

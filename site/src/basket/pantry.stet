@@ -2,11 +2,12 @@
 import icons
 import ./item { Item, Product, Substitute, grams, milliliters }
 
+pub const group = "Pantry"
 pub const items: List<Item> = [tortillas, beans, oil, bread, tuna]
 
 const tortillas = Item {
   name: "Corn tortillas",
-  group: :pantry,
+  group,
   weight: 10,
   shop: "Neighborhood shops, Morelia",
   emblem: icons.wheat,
@@ -50,7 +51,7 @@ const packaged_tortillas = Substitute {
 
 const beans = Item {
   name: "Black beans",
-  group: :pantry,
+  group,
   weight: 5,
   shop: "Supermarket, Veracruz",
   emblem: icons.bean,
@@ -90,7 +91,7 @@ const other_beans = Substitute {
 
 const oil = Item {
   name: "Cooking oil",
-  group: :pantry,
+  group,
   weight: 5,
   shop: "Discount store, Tijuana",
   emblem: icons.flower,
@@ -132,7 +133,7 @@ const slimmer_oil = Substitute {
 
 const bread = Item {
   name: "Sliced bread",
-  group: :pantry,
+  group,
   weight: 6,
   shop: "Supermarket, Querétaro",
   emblem: icons.sandwich,
@@ -171,7 +172,7 @@ const thinner_bread = Substitute {
 
 const tuna = Item {
   name: "Canned tuna",
-  group: :pantry,
+  group,
   weight: 4,
   shop: "Grocer, Mazatlán",
   emblem: icons.fish,

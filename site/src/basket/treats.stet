@@ -2,11 +2,12 @@
 import icons
 import ./item { Item, Product, Substitute, grams, milliliters }
 
+pub const group = "Drinks and snacks"
 pub const items: List<Item> = [chips, cola, coffee, chocolate, water]
 
 const chips = Item {
   name: "Potato chips",
-  group: :treats,
+  group,
   weight: 4,
   shop: "Corner shop, Iztapalapa, Mexico City",
   emblem: icons.sun,
@@ -45,7 +46,7 @@ const lighter_chips = Substitute {
 
 const cola = Item {
   name: "Cola",
-  group: :treats,
+  group,
   weight: 7,
   shop: "Convenience store, Monterrey",
   emblem: icons.cup_soda,
@@ -89,7 +90,7 @@ const relabeled_cola = Substitute {
 
 const coffee = Item {
   name: "Instant coffee",
-  group: :treats,
+  group,
   weight: 3,
   shop: "Supermarket, Xalapa",
   emblem: icons.coffee,
@@ -133,7 +134,7 @@ const coffee_blend = Substitute {
 
 const chocolate = Item {
   name: "Drinking chocolate",
-  group: :treats,
+  group,
   weight: 2,
   shop: "Market stall, Oaxaca",
   emblem: icons.flame,
@@ -172,7 +173,7 @@ const football_chocolate = Substitute {
 
 const water = Item {
   name: "Drinking water",
-  group: :treats,
+  group,
   weight: 3,
   shop: "Delivery truck, Mérida",
   emblem: icons.droplet,

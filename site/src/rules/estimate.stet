@@ -2,13 +2,8 @@
 import ./factor { Factor }
 import ./quote { Quote }
 
-pub table Group | label: Str {
-  pantry        | "Pantry"
-  dairy         | "Dairy and eggs"
-  treats        | "Drinks and snacks"
-  household     | "Home and care"
-  appliances    | "Appliances"
-}
+// A group of similar goods is known by its name.
+pub type Group = Text
 
 // An item's quotes for last month and this one. `item` is its position in the basket.
 pub data Pair { item: Size, group: Group, before: Quote, after: Quote, is_replaced: Bool }

@@ -4,10 +4,10 @@ import ./samples { grams, kept, pieces, replaced }
 // The index opens at 100. The first two items add 1 and 3 points, so their average change is 6%.
 fn sample() -> Month {
   pairs: List<Pair> = [
-    kept(0, :pantry, 10.00, 10.20),
-    kept(1, :pantry, 10.00, 11.00),
-    replaced(2, :pantry, grams(100, 10.00), grams(80, 10.00)),
-    replaced(3, :pantry, grams(100, 10.00), pieces(4, 15.00)),
+    kept(0, "Pantry", 10.00, 10.20),
+    kept(1, "Pantry", 10.00, 11.00),
+    replaced(2, "Pantry", grams(100, 10.00), grams(80, 10.00)),
+    replaced(3, "Pantry", grams(100, 10.00), pieces(4, 15.00)),
   ]
   Month.open(pairs, [50 * one_point, 30 * one_point, 16 * one_point, 4 * one_point])
 }

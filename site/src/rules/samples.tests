@@ -22,13 +22,13 @@ pub fn replaced(item: Size, group: Group, before: Quote, after: Quote) -> Pair {
 pub fn two_items() -> List<Series> {
   [
     Series {
-      group: :pantry,
+      group: "Pantry",
       weight: 60 * one_point,
       first: grams(100, 10.00),
       visits: [:same(11.00), :same(13.20), :same(13.20)],
     },
     Series {
-      group: :pantry,
+      group: "Pantry",
       weight: 40 * one_point,
       first: grams(100, 20.00),
       visits: [:replaced(grams(80, 20.00)), :replaced(grams(80, 40.00)), :same(44.00)],

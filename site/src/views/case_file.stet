@@ -15,7 +15,7 @@ pub view CaseFile(pair: Pair) {
   <article class="case sheet">
     <header>
       <h2 id="case-title" tabindex="-1">{item.name}</h2>
-      <p class="muted">"{item.shop} · {item.group.label} · {item.weight}% of the basket"</p>
+      <p class="muted">"{item.shop} · {item.group} · {item.weight}% of the basket"</p>
     </header>
     <Comparison
       before={Offer { product: item.product_before(desk.month_at), quote: pair.before }}

@@ -40,8 +40,8 @@ test "every month's estimates are the plain model's, while it's open and ever af
 fn expect_estimates(tab: BrowserTab, month: Size) {
   tab.click("Try your own")
   tab.click("Too different")
-  for group in Group.all {
-    tab.type("Similar goods", group.label)
+  for group in basket.groups {
+    tab.type("Similar goods", group)
     expect_estimate(tab, group, month)
   }
 
@@ -55,7 +55,7 @@ fn expect_estimates(tab: BrowserTab, month: Size) {
 fn expect_estimate(tab: BrowserTab, group: Group, month: Size) {
   donors = model.donors_for(group, month)
   average = words.inflation(1_000_000, model.estimate_for(group, month))
-  source = if donors.any(it => it.group == group) { group.label } else { "the whole basket" }
+  source = if donors.any(it => it.group == group) { group } else { "the whole basket" }
   changes = donors.map(it => {
     (was, now) = (model.quote_after(it, month), model.quote_after(it, month + 1))
     "{it.name} {words.inflation(was.price.units, now.price.units)}"

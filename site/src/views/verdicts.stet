@@ -66,7 +66,7 @@ fn working(verdict: Verdict, pair: Pair, month: [Pair]) -> Text {
     :different => {
       donors = estimate.donors(month, pair.group)
       is_from_group = donors.all(donor => donor.group == pair.group)
-      "{donors.size} observed in {if is_from_group { pair.group.label } else { "the whole basket" }}"
+      "{donors.size} observed in {if is_from_group { pair.group } else { "the whole basket" }}"
     }
   }
 }

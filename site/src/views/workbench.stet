@@ -1,9 +1,10 @@
 // A replacement of the visitor's own, which is worked out like any other but never enters the
 // index.
 import icons
+import ../basket/basket
 import ../basket/item { Pack, Product }
 import ../desk
-import ../rules/estimate { Group, Pair }
+import ../rules/estimate { Pair }
 import ../rules/link { Verdict }
 import ../rules/quote { Amount, Price, Quote, Unit }
 import ../rules/ratio
@@ -19,7 +20,7 @@ data Entry { size: Amount?, price: Price? }
 var old_entry = Entry { size: 500, price: 60.00 }
 var new_entry = Entry { size: 450, price: 60.00 }
 var unit = Unit.grams
-var group = Group.pantry
+var group = basket.groups[0]
 var chosen = Verdict.quantity
 
 fn Entry.quote(self, measured_in: Unit) -> Quote? {
@@ -68,7 +69,7 @@ view Fields() {
     <label>
       "Similar goods"
       <select value={edit @group}>
-        for choice in Group.all { <option value={choice.name}>{choice.label}</option> }
+        for choice in basket.groups { <option value={choice}>{choice}</option> }
       </select>
     </label>
     <small class="muted">"The similar goods' changes are from {desk.month_name}."</small>
