@@ -2,7 +2,7 @@
 // one, so a saved survey that breaks the rules can't be loaded.
 import json { Json }
 import ./basket/basket
-import ./rules/headroom
+import ./rules/headroom { Ceiling }
 import ./rules/link { Verdict }
 import ./rules/month { Month }
 import ./rules/survey { Survey }
@@ -12,15 +12,16 @@ import ./words
 pub data Logbook { verdicts: List<Map<Text, Verdict>>, published: Size }
 Logbook is Json
 
-pub type Work { pub readonly survey: Survey }
+pub type Work { pub readonly survey: Survey, pub readonly ceiling: Ceiling }
   claim @survey.basket == basket.fieldwork
+  claim @survey.basket == @ceiling.basket
 
 pub Work is Json
 
 pub fn Work.fresh() -> Work {
   claim result.survey.published == 0 and survey.is_unruled(result.survey.months[0])
 
-  Work { survey: basket.new_survey() }
+  Work { survey: basket.new_survey(), ceiling: basket.ceiling() }
 }
 
 // All that the analyst can do to a survey. `seen` is the month as they agreed to publish it.
@@ -51,19 +52,14 @@ pub fn Work.apply(edit self, step: Step) -> Bool {
     survey.is_unruled(@survey.months[at + 1])
   }
 
-  proof basket.fieldwork_is_moderate()
-  proof headroom.every_month_has_room(@survey)
   match step {
     :rule(at, item, verdict) => {
-      proof if at < @survey.months.size and item < @survey.months[at].pairs.size {
-        headroom.any_verdict_is_mild(@survey.months[at].pairs, @survey.months[at].pairs[item])
-      }
-
+      proof if at < @survey.months.size { headroom.month_has_room(@survey, @ceiling, at) }
       @survey.rule(at, item, verdict) catch _ { return false }
     }
     :publish(at, seen) => {
       if @survey.months.get(at) != seen { return false }
-      proof headroom.next_month_has_room(@survey, at)
+      proof headroom.next_month_has_room(@survey, @ceiling, at)
       @survey.publish(at) catch _ { return false }
     }
   }
@@ -83,8 +79,7 @@ pub fn Work.written_totals(self, at: Size) -> List<Text> {
   claim never panics
 
   month = @survey.months[at]
-  proof basket.fieldwork_is_moderate()
-  proof headroom.every_month_has_room(@survey)
+  proof headroom.month_has_room(@survey, @ceiling, at)
   proof headroom.sums_fit(month)
   (opening, observed, index) = (month.opening(), month.observed_contribution(), month.index())
   [
@@ -104,7 +99,7 @@ pub Work is StandIn {
   }
 
   fn from_stand_in(take logbook: Logbook) -> Work? {
-    claim never panics
+    claim never panics except [basket.ceiling]
     claim if result is some(work) { work.survey.published == old logbook.published }
 
     var work = Work.fresh()

@@ -1,6 +1,6 @@
 // The goods that the survey follows. The brands, shops, prices and weights are all made up.
 import ../rules/estimate { Group }
-import ../rules/headroom
+import ../rules/headroom { Ceiling }
 import ../rules/link { Verdict, one_point }
 import ../rules/survey { Series, Survey }
 import ./appliances
@@ -32,7 +32,19 @@ pub const fieldwork: List<Series> = items.map(it => it.series())
 claim fieldwork.size == items.size
   and every at, it in items { item.is_series_of(fieldwork[at], it) }
 
-pub proof fn fieldwork_is_moderate() { claim headroom.is_moderate(fieldwork) }
+// The build finds that these prices pass the check that keeps the index from overflowing.
+const has_ceiling: Bool = find_ceiling() is not none
+claim has_ceiling
+
+fn find_ceiling() -> Ceiling? {
+  Ceiling.of(fieldwork, month_names.size) catch _ { return none }
+}
+
+pub fn ceiling() -> Ceiling {
+  claim result.basket == fieldwork
+
+  find_ceiling() else panic("the built-in prices have a ceiling")
+}
 
 pub fn new_survey() -> Survey {
   claim never panics

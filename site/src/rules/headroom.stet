@@ -1,136 +1,205 @@
-// Absurd prices could overflow the index. These proofs show that moderate ones never do, whatever
-// the verdicts are.
+// Absurd prices could overflow the index. A basket has a ceiling only if no verdicts take its index
+// above 5,000, and these proofs show that nothing overflows then.
 import ./estimate { Pair }
 import ./factor { unchanged }
-import ./link { one_point }
+import ./link { Link, Points, Verdict, one_point }
 import ./month { Month }
-import ./quote { Quote }
 import ./survey { Series, Survey }
+import ./quote
 
-const max_items = 1000
-const max_months = 6
-const max_weight = 100 * one_point
+pub const max_items = 300
+pub const max_index = 5000 * one_point
 
-// The most that an item can end a month with, and begin one with.
-const max_points = max_weight << max_months
-const max_opening = max_points / 2
+// A basket's months as they are when every case has the verdict that raises the index most.
+pub type Ceiling { pub readonly basket: List<Series>, pub readonly months: List<Month> }
+  claim is_whole(@basket, @months.size)
+  claim is_chain(@basket, @months)
+  claim every peak in @months { is_peak(peak) }
 
-// Whether a basket is within those limits, and no price in it more than doubles in a month.
-pub spec fn is_moderate(basket: [Series]) -> Bool {
-  opaque
+// Whether a basket has a weight for each item, and a visit to it in each of `count` months.
+pub spec fn is_whole(basket: [Series], count: Int) -> Bool {
+  1 <= basket.size <= max_items
+    and count >= 1
+    and every series in basket { series.weight <= max_index and series.visits.size == count }
+}
 
-  1 <= basket.size <= max_items and every series in basket {
-    series.weight <= max_weight
-      and 1 <= series.visits.size <= max_months
-      and every at in 0..series.visits.size {
-        is_mild(quote_after(series, at), quote_after(series, at + 1))
+// Whether the months follow the basket, as a survey's do.
+spec fn is_chain(basket: [Series], months: [Month]) -> Bool {
+  (months.is_empty()
+      or every item, series in basket { survey.starts_from(months[0], item, series) })
+    and (every each_month in months { survey.has_each_item(each_month, basket.size) })
+    and (every at in 1..months.size { survey.follows(months[at - 1], months[at]) })
+    and every at, each_month in months {
+      every item, series in basket {
+        at < series.visits.size and survey.is_record_of(each_month.pairs[item], series, at)
+      }
+    }
+}
+
+spec fn is_peak(peak: Month) -> Bool {
+  peak.is_highest()
+    and (every it in peak.links { it.closing <= max_index })
+    and peak.links.sum(it => it.closing) <= max_index
+}
+
+// `at` is the first month in which some verdicts take the index above the limit.
+pub data TooHigh { at: Size }
+
+pub fn Ceiling.of(take basket: List<Series>, count: Size) -> Ceiling {
+  proved require is_whole(basket, count)
+  claim never panics
+  claim if succeeds { result.basket == old basket }
+
+  var months = List<Month>()
+  for at in 0..count {
+    invariant months.size == at and is_chain(basket, months)
+    invariant every peak in months { is_peak(peak) }
+
+    months.push(peak_after(months.last(), basket, at) else fail TooHigh { at })
+  }
+
+  Ceiling { basket, months }
+}
+
+fn peak_after(last: read Month?, basket: [Series], at: Size) -> Month? {
+  proved require basket.size <= max_items and every series in basket { at < series.visits.size }
+  proved require last is not some(earlier) or earlier.pairs.size == basket.size
+  claim never panics
+  claim if result is some(peak) {
+    is_peak(peak)
+      and survey.has_each_item(peak, basket.size)
+      and (every item, series in basket { survey.is_record_of(peak.pairs[item], series, at) })
+      and match last {
+        some(earlier) => survey.follows(earlier, peak)
+        none => every item, series in basket { survey.starts_from(peak, item, series) }
       }
   }
+
+  pairs = List.filled_by(basket.size, item => {
+    before = if last is some(earlier) { earlier.pairs[item].after } else { basket[item].first }
+    survey.pair_for(item, basket[item], at, before)
+  })
+
+  openings: List<Points> = match last {
+    some(earlier) => earlier.links.map(it => it.closing)
+    none => basket.map(series => series.weight)
+  }
+
+  peak = try Month.highest(pairs, openings, max_index)
+  if peak.index() <= max_index { peak } else { none }
 }
 
-// Whether the tag and the unit price each at most double.
-spec fn is_mild(before: Quote, after: Quote) -> Bool {
-  (was, now) = (before.price.units, after.price.units)
-  now <= 2 * was and (after.unit != before.unit or now * before.size <= 2 * was * after.size)
+// Once a month has all its verdicts, whatever they are, its index is at most 5,000.
+pub proof fn stays_within_the_limit(survey: Survey, ceiling: Ceiling, at: Size) {
+  require survey.basket == ceiling.basket
+  require at < survey.months.size and survey.months[at].waiting() == 0
+  claim survey.months[at].links.sum(it => it.closing) <= max_index
+
+  stays_below(survey, ceiling, at)
+  sums_in_order(survey.months[at].links, ceiling.months[at].links)
 }
 
-spec fn quote_after(series: Series, months: Int) -> Quote {
-  require 0 <= months <= series.visits.size
+proof fn sums_in_order(links: [Link], peaks: [Link]) {
+  require links.size == peaks.size and every item, it in links { it.closing <= peaks[item].closing }
+  claim links.sum(it => it.closing) <= peaks.sum(it => it.closing)
 
-  if months == 0 { return series.first }
-  match series.visits[months - 1] {
-    :same(price) => Quote { ..quote_after(series, months - 1), price }
-    :replaced(substitute) => substitute
+  if links.size > 0 {
+    sums_in_order(links[..links.size - 1], peaks[..links.size - 1])
   }
 }
 
 // Whether any verdict in this month, and any total of it, is sure to fit.
 pub spec fn has_room(month: Month) -> Bool {
-  1 <= month.links.size <= max_items
-    and (every pair in month.pairs { is_mild(pair.before, pair.after) })
-    and every it in month.links { it.opening <= max_opening }
+  1 <= month.links.size <= max_items and every item, it in month.links {
+    it.opening <= max_index and it.closing <= max_index and every verdict: Verdict {
+      if month.pairs[item].is_replaced
+          and link.factor_if(verdict, month.pairs[item], month.pairs) is some(change) {
+        it.opening * change <= max_index * unchanged
+      }
+    }
+  }
 }
 
-pub proof fn every_month_has_room(survey: Survey) {
-  require is_moderate(survey.basket)
-  claim every month in survey.months { has_room(month) }
+pub proof fn month_has_room(survey: Survey, ceiling: Ceiling, at: Size) {
+  require survey.basket == ceiling.basket and at < survey.months.size
+  claim has_room(survey.months[at])
 
-  prove every at in 0..survey.months.size { has_room(survey.months[at]) } by {
-    grows_slowly(survey, at)
+  spec month = survey.months[at]
+  spec peak = ceiling.months[at]
+  stays_below(survey, ceiling, at)
+  prove every it in peak.links { it.opening <= max_index }
+  prove every item, it in month.links {
+    every verdict: Verdict {
+      if month.pairs[item].is_replaced
+          and link.factor_if(verdict, month.pairs[item], month.pairs) is some(change) {
+        it.opening * change <= max_index * unchanged
+      }
+    }
+  } by {
+    fits_under(peak.links[item], it.opening)
   }
 }
 
 // If an item has a visit after this month, there's room for that link too.
-pub proof fn next_month_has_room(survey: Survey, at: Size) {
-  require is_moderate(survey.basket) and at < survey.months.size
+pub proof fn next_month_has_room(survey: Survey, ceiling: Ceiling, at: Size) {
+  require survey.basket == ceiling.basket and at < survey.months.size
 
   spec month = survey.months[at]
-  claim every item, series in survey.basket {
-    if series.visits.get(at + 1) is some(visit) {
-      month.links[item].closing <= max_opening
-        and (visit is not :same(price)
-          or factor.by_shelf_price(month.pairs[item].after, Quote {
-            ..month.pairs[item].after,
-            price,
-          }) <= 2 * unchanged)
+  claim month.waiting() > 0 or every item, series in survey.basket {
+    month.links[item].closing <= max_index
+      and if series.visits.get(at + 1) is some(:same(price)) {
+        month.links[item].closing * factor.by_shelf_price(month.pairs[item].after, quote.Quote {
+          ..month.pairs[item].after,
+          price,
+        }) <= max_index * unchanged
+      }
+  }
+
+  stays_below(survey, ceiling, at)
+  if month.waiting() == 0 and at + 1 < ceiling.months.size {
+    prove every item, it in month.links {
+      it.closing * ceiling.months[at + 1].links[item].factor <= max_index * unchanged
+    } by {
+      fits_under(ceiling.months[at + 1].links[item], it.closing)
     }
   }
-
-  grows_slowly(survey, at)
 }
 
-// Month by month, the pairs are the fieldwork's own quotes, so an item's points at most double.
-proof fn grows_slowly(survey: Survey, at: Int) {
-  require is_moderate(survey.basket) and 0 <= at < survey.months.size
+// Month by month, a survey has its ceiling's pairs, and no item has more points than it has there.
+proof fn stays_below(survey: Survey, ceiling: Ceiling, at: Int) {
+  require survey.basket == ceiling.basket and 0 <= at < survey.months.size
 
   spec month = survey.months[at]
-  claim at < max_months
-  claim every item, series in survey.basket {
-    month.pairs[item].after == quote_after(series, at + 1)
+  claim at < ceiling.months.size
+  claim month.pairs == ceiling.months[at].pairs
+  claim every item, it in month.links {
+    it.opening <= ceiling.months[at].links[item].opening
+      and (it.basis == :waiting or it.closing <= ceiling.months[at].links[item].closing)
   }
 
-  claim every pair in month.pairs { is_mild(pair.before, pair.after) }
-  claim every it in month.links {
-    it.opening <= max_weight << at and it.closing <= max_weight << (at + 1)
+  spec peak = ceiling.months[at]
+  if at > 0 { stays_below(survey, ceiling, at - 1) }
+  prove month.pairs == peak.pairs
+  prove every item, it in month.links { it.opening <= peak.links[item].opening }
+  prove every item, it in month.links {
+    it.basis == :waiting or it.factor <= peak.links[item].factor
   }
 
-  if at > 0 { grows_slowly(survey, at - 1) }
-
-  // Each pair is a step in its item's fieldwork.
-  prove every item, series in survey.basket {
-    month.pairs[item].before == quote_after(series, at)
-      and month.pairs[item].after == quote_after(series, at + 1)
-  }
-
-  // So it's as mild as the fieldwork is.
-  prove every pair in month.pairs { is_mild(pair.before, pair.after) }
-  prove every item in 0..month.links.size {
-    month.links[item].closing <= 2 * month.links[item].opening
+  prove every item, it in month.links {
+    it.basis == :waiting or it.closing <= peak.links[item].closing
   } by {
-    at_most_doubles(month, item)
+    closes_below(it, peak.links[item])
   }
 }
 
-proof fn at_most_doubles(month: Month, item: Size) {
-  require every pair in month.pairs { is_mild(pair.before, pair.after) }
-  require item < month.links.size
-  claim month.links[item].closing <= 2 * month.links[item].opening
-
-  any_verdict_is_mild(month.pairs, month.pairs[item])
-
-  // Whatever its basis, the link is one of those three changes, or no change.
-  prove month.links[item].factor <= 2 * unchanged
+proof fn closes_below(it: Link, peak: Link) {
+  claim if it.opening <= peak.opening and it.factor <= peak.factor { it.closing <= peak.closing }
 }
 
-// An estimate is no more than the highest observed change, so no verdict more than doubles an item.
-pub proof fn any_verdict_is_mild(pairs: [Pair], pair: Pair) {
-  require every other in pairs { is_mild(other.before, other.after) }
-  require is_mild(pair.before, pair.after)
-  claim pair.shelf_factor() <= 2 * unchanged
-  claim if factor.by_unit_price(pair.before, pair.after) is some(change) { change <= 2 * unchanged }
-  claim if estimate.for_group(pairs, pair.group) is some(change) { change <= 2 * unchanged }
-
-  prove every other in pairs { other.shelf_factor() <= 2 * unchanged }
+proof fn fits_under(peak: Link, opening: Points) {
+  require opening <= peak.opening and peak.closing <= max_index
+  claim opening * peak.factor <= max_index * unchanged
+  claim every change in 1..=peak.factor { opening * change <= max_index * unchanged }
 }
 
 // No part of a month's sums is too large for an Int.
@@ -138,14 +207,8 @@ pub proof fn sums_fit(month: Month) {
   require has_room(month)
 
   spec observed = month.links.filter(it => it.basis == :observed)
-  claim every it in month.links { it.opening <= max_points and it.closing <= max_points }
+  claim every it in month.links { it.opening <= max_index and it.closing <= max_index }
   claim every n in 0..=observed.size {
-    -n * max_points <= observed[..n].sum(it => it.contribution()) <= n * max_points
-  }
-
-  prove every item in 0..month.links.size {
-    month.links[item].closing <= 2 * month.links[item].opening
-  } by {
-    at_most_doubles(month, item)
+    -n * max_index <= observed[..n].sum(it => it.contribution()) <= n * max_index
   }
 }

@@ -55,6 +55,34 @@ pub fn factor_if(verdict: Verdict, pair: Pair, month: [Pair]) -> Factor? {
   }
 }
 
+// The basis that gives a pair its highest link, and that link's change.
+pub fn highest(pair: Pair, month: [Pair]) -> (Basis, Factor) {
+  claim never panics
+  claim is_highest(result.1, pair, month)
+  claim match result.0 {
+    :observed => not pair.is_replaced and result.1 == pair.shelf_factor()
+    :ruled(verdict) => pair.is_replaced and factor_if(verdict, pair, month) == result.1
+    :waiting => false
+  }
+
+  if not pair.is_replaced { return (:observed, pair.shelf_factor()) }
+  var best = (Basis.ruled(:comparable), pair.shelf_factor())
+  for verdict in [Verdict.quantity, :different] {
+    if factor_if(verdict, pair, month) is some(change) and change > best.1 {
+      best = (:ruled(verdict), change)
+    }
+  }
+
+  best
+}
+
+// Whether no verdict gives a pair a higher change than `top`.
+pub spec fn is_highest(top: Factor, pair: Pair, month: [Pair]) -> Bool {
+  not pair.is_replaced or every verdict: Verdict {
+    if factor_if(verdict, pair, month) is some(change) { change <= top }
+  }
+}
+
 // The rule for every link: only a replacement has a verdict, and each basis has its own measure.
 pub spec fn is_link_for(link: Link, pair: Pair, month: [Pair]) -> Bool {
   by_tag = factor.by_shelf_price(pair.before, pair.after)

@@ -22,6 +22,33 @@ pub fn Month.open(take pairs: List<Pair>, openings: [Points]) -> Month {
   Month { pairs, links }
 }
 
+// The month in which every case has the verdict that raises the index most. There's none if an item
+// would end it with more points than `limit`.
+pub fn Month.highest(take pairs: List<Pair>, openings: [Points], limit: Points) -> Month? {
+  require openings.size == pairs.size and limit <= Int.max_value() / unchanged
+  claim never panics
+  claim if result is some(peak) {
+    peak.pairs == old pairs
+      and peak.is_highest()
+      and every item, it in peak.links { it.opening == openings[item] and it.closing <= limit }
+  }
+
+  var links = List<Link>()
+  for item, pair in pairs {
+    (basis, change) = link.highest(pair, pairs)
+    if i128(openings[item]) * change > limit * unchanged { return none }
+    links.push(Link(basis, change, openings[item]))
+  }
+
+  Month { pairs, links }
+}
+
+pub spec fn Month.is_highest(self) -> Bool {
+  every item, it in @links {
+    it.basis != :waiting and link.is_highest(it.factor, @pairs[item], @pairs)
+  }
+}
+
 fn first_link(pair: Pair, opening: Points) -> Link {
   if pair.is_replaced { return Link(:waiting, unchanged, opening) }
   Link(:observed, pair.shelf_factor(), opening)

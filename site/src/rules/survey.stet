@@ -41,7 +41,7 @@ pub type Survey {
   // The fieldwork never changes either.
   claim every method { @basket == old @basket }
 
-spec fn starts_from(month: Month, item: Int, series: Series) -> Bool {
+pub spec fn starts_from(month: Month, item: Int, series: Series) -> Bool {
   item >= 0
     and item < month.pairs.size
     and month.pairs[item].before == series.first
@@ -53,11 +53,11 @@ pub spec fn is_unruled(month: Month) -> Bool {
   every item, pair in month.pairs { not pair.is_replaced or month.links[item].basis == :waiting }
 }
 
-spec fn has_each_item(month: Month, count: Int) -> Bool {
+pub spec fn has_each_item(month: Month, count: Int) -> Bool {
   month.pairs.size == count and every item in 0..count { month.pairs[item].item == item }
 }
 
-spec fn is_record_of(pair: Pair, series: Series, at: Int) -> Bool {
+pub spec fn is_record_of(pair: Pair, series: Series, at: Int) -> Bool {
   pair.group == series.group and match series.visits[at] {
     :same(price) => not pair.is_replaced
       and pair.after.price == price
@@ -67,7 +67,7 @@ spec fn is_record_of(pair: Pair, series: Series, at: Int) -> Bool {
   }
 }
 
-spec fn follows(earlier: Month, later: Month) -> Bool {
+pub spec fn follows(earlier: Month, later: Month) -> Bool {
   earlier.pairs.size == later.pairs.size and every item in 0..later.pairs.size {
     later.pairs[item].before == earlier.pairs[item].after
       and later.links[item].opening == earlier.links[item].closing
@@ -86,7 +86,7 @@ pub fn Survey.new(take basket: List<Series>) -> Survey {
 
 fn has_visits(basket: [Series], at: Size) -> Bool { basket.all(series => at < series.visits.size) }
 
-fn pair_for(item: Size, series: Series, at: Size, before: Quote) -> Pair {
+pub fn pair_for(item: Size, series: Series, at: Size, before: Quote) -> Pair {
   proved require at < series.visits.size
   claim never panics
 
