@@ -1,17 +1,26 @@
 // The paths that the index would have taken under other verdicts. Each has a level for every month.
 import ./basket/basket
 import ./rules/estimate { Pair }
+import ./rules/headroom { Ceiling }
 import ./rules/link { Verdict }
 import ./rules/month { Month }
+import ./rules/survey { Survey }
 
-pub const reviewers: List<Int> = levels_with((at, _, pair) => basket.opinion_on(at, pair.item))
+pub data Alternatives { lowest: List<Int>, highest: List<Int>, tags_alone: List<Int> }
 
-// With every substitute called comparable, the index follows the price tags alone.
-pub const tags_alone: List<Int> = levels_with((_, _, _) => :comparable)
+pub fn Alternatives.of(ceiling: Ceiling) -> Alternatives {
+  Alternatives {
+    // One verdict never alters another's link, so the extremes can be found a case at a time.
+    lowest: levels_with(ceiling, (_, month, pair) => by_change(month, pair)[0]),
+    highest: ceiling.months.map(it => it.index()),
+    // With every substitute called comparable, the index follows the price tags alone.
+    tags_alone: levels_with(ceiling, (_, _, _) => :comparable),
+  }
+}
 
-// One verdict never alters another's link, so the extremes can be found a case at a time.
-pub const lowest: List<Int> = levels_with((_, month, pair) => by_change(month, pair)[0])
-pub const highest: List<Int> = levels_with((_, month, pair) => by_change(month, pair).reversed()[0])
+// Only the built-in survey has a reviewer.
+pub const reviewers: List<Int> =
+  levels_with(basket.ceiling(), (at, _, pair) => basket.opinion_on(at, pair.item))
 
 // The verdicts that a pair can be given, from the one with the lowest change to the highest.
 fn by_change(month: Month, pair: Pair) -> List<Verdict> {
@@ -20,9 +29,9 @@ fn by_change(month: Month, pair: Pair) -> List<Verdict> {
 }
 
 // Runs the whole survey, with `choose` as its analyst.
-fn levels_with(choose: fn(Size, Month, Pair) -> Verdict) -> List<Int> {
-  var survey = basket.new_survey()
-  for at in 0..basket.month_names.size {
+fn levels_with(ceiling: Ceiling, choose: fn(Size, Month, Pair) -> Verdict) -> List<Int> {
+  var survey = Survey(ceiling.basket)
+  for at in 0..ceiling.months.size {
     for pair in survey.months[at].replacements() {
       verdict = choose(at, survey.months[at], pair)
       survey.rule(at, pair.item, verdict) catch _ { panic("that verdict should be allowed") }

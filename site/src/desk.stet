@@ -1,6 +1,7 @@
 // The analyst's work, and the part of it that's in front of them.
 import storage
 import widgets/toasts
+import ./alternatives { Alternatives }
 import ./basket/basket
 import ./logbook { Step, Work }
 import ./rules/estimate { Pair }
@@ -45,6 +46,11 @@ var is_ahead = false
 pub live is_unsaved = @is_ahead and @writer.has_failed
 live work = if @is_unsaved { @writer.value } else { @store.value }
 pub live survey = @work.survey
+pub live catalog = basket.built_in
+
+// This is a value of its own so that a verdict doesn't have the alternatives worked out again.
+live ceiling = @work.ceiling
+pub live alternatives = Alternatives.of(@ceiling)
 
 pub live is_save_unreadable =
   @store.is_unreadable or (not @has_save and @earlier_store.is_unreadable)
@@ -56,7 +62,7 @@ pub live newest_at: Size = @survey.months.size - 1
 pub live month_at: Size = min(@chosen_month else @newest_at, @newest_at)
 pub live is_open = @survey.is_open(@month_at)
 pub live month = @survey.months[@month_at]
-pub live month_name = basket.month_names[@month_at]
+pub live month_name = @catalog.month_name(@month_at)
 pub live queue = @month.replacements()
 
 // The replacement that's on the desk. Until one is chosen, it's the first that needs a verdict.

@@ -1,7 +1,7 @@
 // The price links as rows, for the table and for a spreadsheet.
 import csv
 import fields
-import ./basket/basket
+import ./basket/catalog { Catalog }
 import ./rules/estimate { Pair }
 import ./rules/factor
 import ./rules/link { Basis }
@@ -26,12 +26,12 @@ pub data Row {
 
 pub Row is fields.Fields
 
-pub fn rows(month: Month) -> List<Row> {
+pub fn rows(month: Month, catalog: Catalog) -> List<Row> {
   month.pairs.map(pair => {
     link = month.links[pair.item]
     Row {
       position: pair.item,
-      item: basket.items[pair.item].name,
+      item: catalog.items[pair.item].name,
       group: pair.group,
       before: "{words.pesos(pair.before.price)} for {words.size(pair.before)}",
       after: "{words.pesos(pair.after.price)} for {words.size(pair.after)}",
@@ -75,25 +75,27 @@ type Millionths = Decimal(6)
 type Billionths = Decimal(9)
 
 // Every link of every month so far.
-pub fn as_csv(survey: Survey) -> Text {
+pub fn as_csv(survey: Survey, catalog: Catalog) -> Text {
   var writer = csv.Writer.for_people(',')
   writer.write_header<Line>()
   for at, month in survey.months {
     for pair in month.pairs {
-      writer.write_record(line_for(survey, at, pair)) catch _ { panic("a Line fits in a row") }
+      writer.write_record(line_for(survey, catalog, at, pair)) catch _ {
+        panic("a Line fits in a row")
+      }
     }
   }
 
   writer.take_text()
 }
 
-fn line_for(survey: Survey, at: Size, pair: Pair) -> Line {
+fn line_for(survey: Survey, catalog: Catalog, at: Size, pair: Pair) -> Line {
   link = survey.months[at].links[pair.item]
   Line {
-    year: basket.year,
-    month: basket.month_names[at],
+    year: catalog.months[at].year,
+    month: words.month_name(catalog.months[at]),
     status: if at < survey.published { "published" } else { "provisional" },
-    item: basket.items[pair.item].name,
+    item: catalog.items[pair.item].name,
     group: pair.group,
     unit_before: pair.before.unit.name,
     size_before: pair.before.size,

@@ -1,6 +1,7 @@
 // The published verdicts, each beside the reviewer's.
 import fields
 import ./basket/basket
+import ./basket/catalog { Catalog }
 import ./rules/factor { unchanged }
 import ./rules/link { Verdict }
 import ./rules/ratio
@@ -24,7 +25,7 @@ pub data Ruling {
 
 pub Ruling is fields.Fields
 
-pub fn rulings(survey: Survey) -> List<Ruling> {
+pub fn rulings(survey: Survey, catalog: Catalog) -> List<Ruling> {
   var found = List<Ruling>()
   for at, month in survey.months[..survey.published] {
     for pair in month.replacements() {
@@ -32,7 +33,7 @@ pub fn rulings(survey: Survey) -> List<Ruling> {
       found.push(Ruling {
         month: at,
         position: pair.item,
-        item: basket.items[pair.item].name,
+        item: catalog.items[pair.item].name,
         verdict: link.verdict() else panic("a published replacement has a verdict"),
         opinion: basket.opinion_on(at, pair.item),
         tag_change: pair.shelf_factor() - unchanged,

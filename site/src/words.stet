@@ -1,4 +1,5 @@
 // How the page writes its figures.
+import time { YearMonth }
 import ./figures
 import ./rules/estimate { Pair }
 import ./rules/link { one_point }
@@ -46,6 +47,10 @@ pub fn level(index: Level) -> Text {
 pub fn direction(change: Int) -> Literal {
   if change > 0 { "rise" } else if change < 0 { "fall" } else { "level" }
 }
+
+pub fn month_name(month: YearMonth) -> Text { time.month_names[month.month - 1] }
+
+pub fn dated(month: YearMonth) -> Text { "{month_name(month)} {month.year}" }
 
 pub fn pesos(price: Price) -> Text {
   claim never panics

@@ -1,9 +1,10 @@
 // The goods that the survey follows. The brands, shops, prices and weights are all made up.
-import ../rules/estimate { Group }
+import time { YearMonth }
 import ../rules/headroom { Ceiling }
 import ../rules/link { Verdict, one_point }
 import ../rules/survey { Series, Survey }
 import ./appliances
+import ./catalog { Catalog }
 import ./dairy
 import ./household
 import ./item { Item }
@@ -13,18 +14,15 @@ import ./treats
 pub const items: List<Item> =
   treats.items + dairy.items + pantry.items + household.items + appliances.items
 
-pub const groups: List<Group> = [
-  pantry.group,
-  dairy.group,
-  treats.group,
-  household.group,
-  appliances.group,
-]
+pub const built_in = Catalog {
+  items,
+  groups: [pantry.group, dairy.group, treats.group, household.group, appliances.group],
+  base: YearMonth { year: 2025, month: 12 },
+  months: YearMonth { year: 2026, month: 1 }.through(YearMonth { year: 2026, month: 6 }),
+  is_built_in: true,
+}
 
-pub const year = 2026
-pub const base_month = "December 2025"
 pub const base_level = 100 * one_point
-pub const month_names: List<Text> = ["January", "February", "March", "April", "May", "June"]
 
 pub const fieldwork: List<Series> = items.map(it => it.series())
 
@@ -37,7 +35,7 @@ const has_ceiling: Bool = find_ceiling() is not none
 claim has_ceiling
 
 fn find_ceiling() -> Ceiling? {
-  Ceiling.of(fieldwork, month_names.size) catch _ { return none }
+  Ceiling.of(fieldwork, built_in.months.size) catch _ { return none }
 }
 
 pub fn ceiling() -> Ceiling {

@@ -2,11 +2,11 @@ test "the index starts at 100" { expect new_survey().months[0].opening() == base
 
 test "every item has its own name, and a finding for every month" {
   expect Set.of(items.map(it => it.name)).size == items.size
-  expect items.all(it => it.findings.size == month_names.size)
+  expect items.all(it => it.findings.size == built_in.months.size)
 }
 
 test "a substitute lists the same features as the product that it replaces" {
-  month = each(0..month_names.size)
+  month = each(0..built_in.months.size)
   for it in items {
     substitute = it.substitute_in(month) else continue
     names = it.product_before(month).features.map(feature => feature.0)

@@ -1,5 +1,4 @@
 // One replacement, with all that's known about it.
-import ../basket/basket
 import ../desk
 import ../rules/estimate { Pair }
 import ./comparison { Comparison, Offer }
@@ -8,7 +7,7 @@ import ./outcome { Outcome }
 import ./verdicts { VerdictChoices }
 
 pub view CaseFile(pair: Pair) {
-  item = basket.items[pair.item]
+  item = desk.catalog.items[pair.item]
   substitute = item.substitute_in(desk.month_at) else return
   link = desk.month.links[pair.item]
 

@@ -1,6 +1,8 @@
 // The index month by month, inside the range that other verdicts could have given it.
 import ../alternatives
 import ../basket/basket { base_level }
+import ../basket/catalog { Catalog }
+import ../desk
 import ../rules/link { one_point }
 import ../words
 
@@ -9,20 +11,21 @@ const margin_right = 16
 const margin_top = 10
 const margin_bottom = 22
 
-// The drawing's size, and the whole index points at its bottom, at its top and between its lines.
-data Frame { width: Int, height: Int, bottom: Int, top: Int, step: Int }
+// The drawing's size, how many months it spans, and the whole index points at its bottom, at its
+// top and between its lines.
+data Frame { width: Int, height: Int, months: Size, bottom: Int, top: Int, step: Int }
 
-fn Frame.around(levels: [Int], width: Int, height: Int) -> Frame {
+fn Frame.around(levels: [Int], width: Int, height: Int, months: Size) -> Frame {
   (low, high) = (levels.min() else base_level, levels.max() else base_level)
   step = [1, 2].first_where(size => high - low <= 5 * size * one_point) else 5
   bottom = low.floor_div(step * one_point) * step
   top = high.ceil_div(step * one_point) * step
-  Frame { width, height, bottom, top: max(top, bottom + step), step }
+  Frame { width, height, months, bottom, top: max(top, bottom + step), step }
 }
 
 // Column 0 is the base month.
 fn Frame.x(self, column: Int) -> Int {
-  margin_left + column * (@width - margin_left - margin_right) / basket.month_names.size
+  margin_left + column * (@width - margin_left - margin_right) / @months
 }
 
 fn Frame.y(self, level: Int) -> F64 {
@@ -47,12 +50,12 @@ pub view Chart(
   shows_reviewer: Bool = false,
 ) {
   path = from_base(levels)
-  low = from_base(alternatives.lowest[..levels.size])
-  high = from_base(alternatives.highest[..levels.size])
-  frame = Frame.around(path + low + high, width, height)
+  low = from_base(desk.alternatives.lowest[..levels.size])
+  high = from_base(desk.alternatives.highest[..levels.size])
+  frame = Frame.around(path + low + high, width, height, desk.catalog.months.size)
 
   <figure class="chart" class.large={width > 400}>
-    <svg viewBox="0 0 {width} {height}" role="img" aria-label={description(levels)}>
+    <svg viewBox="0 0 {width} {height}" role="img" aria-label={description(levels, desk.catalog)}>
       <Axes frame={frame}/>
       <polygon
         class="range"
@@ -81,12 +84,13 @@ view Axes(frame: Frame) {
     <line class.base={line == 100} x1={margin_left} x2={frame.width - margin_right} y1={y} y2={y}/>
     <text class="tick" x={margin_left - 7} y={y}>"{line}"</text>
   }
-  for column, name in [basket.base_month] + basket.month_names key column {
+  for column, month in [desk.catalog.base] + desk.catalog.months key column {
+    name = words.month_name(month)
     <text class="month" x={frame.x(column)} y={frame.height - 4}>{name.first_bytes(3)}</text>
   }
 }
 
-fn description(levels: [Int]) -> Text {
-  months = List.filled_by(levels.size, at => "{basket.month_names[at]} {words.level(levels[at])}")
-  "The index, from 100 in {basket.base_month}: {months.join(", ")}"
+fn description(levels: [Int], catalog: Catalog) -> Text {
+  months = List.filled_by(levels.size, at => "{catalog.month_name(at)} {words.level(levels[at])}")
+  "The index, from 100 in {words.dated(catalog.base)}: {months.join(", ")}"
 }

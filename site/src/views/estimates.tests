@@ -4,7 +4,7 @@ import ../basket/basket
 import ../model
 import ../rules/estimate { Group }
 import ../words
-import ./steps { finish_month, reviewers_verdicts, rule_all }
+import ./steps { finish_month, month_names, reviewers_verdicts, rule_all }
 
 with test_tabs
 
@@ -23,14 +23,14 @@ test "the calculator's estimate moves on to February, and January's case keeps i
 test "every month's estimates are the plain model's, while it's open and ever after" {
   set_time_limit(120s)
   tab = open_tab("/")
-  for at in 0..basket.month_names.size {
+  for at in 0..month_names.size {
     rule_all(tab, ["Too different", "Too different", "Too different"])
     expect_estimates(tab, at)
     finish_month(tab, [])
   }
 
   tab.click("Cases")
-  for at, name in basket.month_names {
+  for at, name in month_names {
     tab.click(name)
     expect_estimates(tab, at)
   }
@@ -40,7 +40,7 @@ test "every month's estimates are the plain model's, while it's open and ever af
 fn expect_estimates(tab: BrowserTab, month: Size) {
   tab.click("Try your own")
   tab.click("Too different")
-  for group in basket.groups {
+  for group in basket.built_in.groups {
     tab.type("Similar goods", group)
     expect_estimate(tab, group, month)
   }

@@ -1,15 +1,16 @@
 // How the survey works, for someone who has never met a price index.
 import widgets/dialog
 import widgets/shortcuts
-import ../basket/basket
+import ../desk
 import ../keys
+import ../words
 import ./verdicts { VerdictBadge }
 
 pub view Help(on.close) {
   <dialog.Dialog class="help" aria-labelledby="help-title" on.close={on.close()}>
     <h2 id="help-title" tabindex="-1" autofocus>"How it works"</h2>
     <p>
-      "Collectors price the same {basket.items.size} goods every month, in pesos. Each good's "
+      "Collectors price the same {desk.catalog.items.size} goods every month, in pesos. Each good's "
       "change since last month is its " <b>"price link"</b> ". When a shop drops a product, the "
       "collector picks a substitute, and your verdict decides what the link is."
     </p>
@@ -25,7 +26,7 @@ pub view Help(on.close) {
       </dd>
     </dl>
     <p>
-      "The index was 100 in {basket.base_month}, with each good holding its share of those points. "
+      "The index was 100 in {words.dated(desk.catalog.base)}, with each good holding its share of those points. "
       "Every month, each good's points are multiplied by its link. The figures on the screen are "
       "rounded, so a total can seem to be a little off."
     </p>

@@ -1,5 +1,4 @@
 // The index for the month on the desk, and what each verdict adds to it.
-import ../basket/basket
 import ../desk
 import ../words
 import ./chart { Chart }
@@ -9,7 +8,7 @@ pub view IndexPanel() {
   (opening, index) = (desk.month.opening(), desk.month.index())
 
   <aside class="index sheet" aria-label="Price index">
-    <h2 class="eyebrow">"Price index, {desk.month_name} {basket.year}"</h2>
+    <h2 class="eyebrow">"Price index, {words.dated(desk.catalog.months[desk.month_at])}"</h2>
     <p class="headline">
       <b class="figure">{words.level(index)}</b>
       <span>
@@ -42,7 +41,7 @@ view Contributions() {
       link = month.links[pair.item]
       <li>
         <span class="cause">
-          {basket.items[pair.item].name} " " <VerdictBadge verdict={link.verdict()}/>
+          {desk.catalog.items[pair.item].name} " " <VerdictBadge verdict={link.verdict()}/>
         </span>
         <Amount points={link.contribution()}/>
       </li>
@@ -65,7 +64,7 @@ view Standing() {
   </p>
   if desk.month_at < desk.newest_at {
     <button on.click={desk.show_month(desk.newest_at)}>
-      "Go to {basket.month_names[desk.newest_at]}"
+      "Go to {desk.catalog.month_name(desk.newest_at)}"
     </button>
   }
 }

@@ -17,7 +17,7 @@ pub view Links() {
     data_table.column("change", "Counted", searchable: false),
     data_table.column("contribution", "Index points", searchable: false),
   ]
-  live table = data_table.table(ledger.rows(desk.month), row => row.item, @columns)
+  live table = data_table.table(ledger.rows(desk.month, desk.catalog), row => row.item, @columns)
 
   <section class="sheet stack">
     <header>
@@ -49,5 +49,5 @@ pub view Links() {
 }
 
 fn download() {
-  Files.download(File([ledger.as_csv(desk.survey)], "price-links.csv"))
+  Files.download(File([ledger.as_csv(desk.survey, desk.catalog)], "price-links.csv"))
 }

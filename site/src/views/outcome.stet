@@ -1,5 +1,4 @@
 // What a verdict did, and where to go from there.
-import ../basket/basket
 import ../desk
 import ../rules/estimate { Pair }
 import ../rules/link { Link, Verdict }
@@ -42,7 +41,7 @@ pub view Outcome(pair: Pair, link: Link, verdict: Verdict) {
 // The observed changes that an estimate for `pair` is the average of.
 pub view Donors(pair: Pair, month: List<Pair>) {
   changes = estimate.donors(month, pair.group)
-    .map(donor => "{basket.items[donor.item].name} {words.change(ratio.of_tags(donor))}")
+    .map(donor => "{desk.catalog.items[donor.item].name} {words.change(ratio.of_tags(donor))}")
 
   <p class="aside donors">"Averaged from: {changes.join(", ")}."</p>
 }

@@ -1,6 +1,5 @@
 // Publishing a month, and the bulletin that follows.
 import widgets/dialog
-import ../basket/basket
 import ../desk
 import ../rules/month { Month }
 import ../words
@@ -44,11 +43,11 @@ pub view Bulletin() {
   (at, month) = @announced else return
 
   <dialog.Dialog class="bulletin" aria-labelledby="bulletin-title" on.close={move_on()}>
-    <p class="eyebrow">"Bulletin · {basket.month_names[at]} {basket.year}"</p>
+    <p class="eyebrow">"Bulletin · {words.dated(desk.catalog.months[at])}"</p>
     <h2 id="bulletin-title" tabindex="-1" autofocus>{headline(month)}</h2>
     <SaveWarning/>
     for pair in month.replacements() key pair.item {
-      item = basket.items[pair.item]
+      item = desk.catalog.items[pair.item]
       link = month.links[pair.item]
       <div class="entry">
         <h3>
@@ -62,8 +61,8 @@ pub view Bulletin() {
     }
     <footer>
       <button class="primary" on.click={move_on()}>
-        if basket.month_names.get(at + 1) is some(next) {
-          "On to {next}"
+        if at + 1 < desk.catalog.months.size {
+          "On to {desk.catalog.month_name(at + 1)}"
         } else {
           "See your report"
         }

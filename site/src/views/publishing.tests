@@ -1,7 +1,8 @@
 import test_tabs { css, open_tab, wait }
 import ../model
 import ../rules/link { Verdict }
-import ./steps { finish_month, reviewers_verdicts, rule_all }
+import ./steps { finish_month, month_names, reviewers_verdicts, rule_all }
+import ../basket/basket
 
 with test_tabs
 
@@ -67,7 +68,7 @@ test "in every month, the question and the bulletin have the plain model's figur
   tab = open_tab("/")
   var points = basket.items.map(it => it.weight * 1_000_000_000)
   for at, entries in model.entries([[verdict; 21]; 6]) {
-    (name, index) = (basket.month_names[at], entries.sum(it => it.points))
+    (name, index) = (month_names[at], entries.sum(it => it.points))
     rule_all(tab, List.filled(3, Text(verdict.label)))
     tab.click("Publish {name}")
     expect tab.texts(css("dialog h2")) == ["Publish {name} at {words.level(index)}?"]

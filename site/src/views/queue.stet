@@ -1,5 +1,4 @@
 // The month's replacements, from which one is picked to look at.
-import ../basket/basket
 import ../desk
 import ./packaging { Package }
 import ./verdicts { VerdictBadge }
@@ -7,7 +6,7 @@ import ./verdicts { VerdictBadge }
 pub view Queue() {
   <nav class="queue" aria-label="Replacements in {desk.month_name}">
     for pair in desk.queue key pair.item {
-      item = basket.items[pair.item]
+      item = desk.catalog.items[pair.item]
       verdict = desk.month.links[pair.item].verdict()
       <button
         class="plain"

@@ -12,11 +12,13 @@ pub view Report() {
   if desk.survey.published == 0 {
     <section class="sheet empty">
       <h2>"Nothing is published yet"</h2>
-      <p>"Rule on January's cases and publish the month. Your report begins there."</p>
+      <p>
+        "Rule on {desk.catalog.month_name(0)}'s cases and publish the month. Your report begins there."
+      </p>
       <button class="primary" on.click={desk.show_screen(:cases)}>"Go to the cases"</button>
     </section>
   } else {
-    rulings = review.rulings(desk.survey)
+    rulings = review.rulings(desk.survey, desk.catalog)
     <div class="stack">
       <Summary
         levels={desk.survey.months[..desk.survey.published].map(it => it.index())}
@@ -34,17 +36,19 @@ view Summary(levels: List<Int>, rulings: List<Ruling>) {
   <section class="sheet summary">
     <div class="stack">
       <h2 class="eyebrow">
-        "Your inflation, {basket.base_month} to {basket.month_names[last]} {basket.year}"
+        "Your inflation, {words.dated(desk.catalog.base)} to {words.dated(desk.catalog.months[last])}"
       </h2>
       <p class="total">{since_base(levels[last])}</p>
       <p class="spread">
         "The very same prices could have given anything from "
-        <b>{since_base(alternatives.lowest[last])}</b> " to "
-        <b>{since_base(alternatives.highest[last])}</b> ". The difference is all in the verdicts."
+        <b>{since_base(desk.alternatives.lowest[last])}</b> " to "
+        <b>{since_base(desk.alternatives.highest[last])}</b>
+        ". The difference is all in the verdicts."
       </p>
       <dl>
         <div>
-          <dt>"By the price tags alone"</dt><dd>{since_base(alternatives.tags_alone[last])}</dd>
+          <dt>"By the price tags alone"</dt>
+          <dd>{since_base(desk.alternatives.tags_alone[last])}</dd>
         </div>
         <div>
           <dt>"By the reviewer's verdicts"</dt><dd>{since_base(alternatives.reviewers[last])}</dd>
@@ -79,7 +83,7 @@ view Rulings(rulings: List<Ruling>) {
 }
 
 view Cell(ruling: Ruling, field: Text) {
-  month = basket.month_names[ruling.month]
+  month = desk.catalog.month_name(ruling.month)
 
   match field {
     "item" => <button

@@ -1,6 +1,8 @@
 // Steps that several page tests take, and words that they look for.
 import test_tabs { BrowserTab, css }
 
+pub const month_names: List<Text> = ["January", "February", "March", "April", "May", "June"]
+
 // The reviewer's verdicts, month by month, in the order of the queue.
 pub const reviewers_verdicts: List<List<Text>> = [
   ["Quantity change", "Comparable", "Too different"],

@@ -1,10 +1,9 @@
 // A replacement of the visitor's own, which is worked out like any other but never enters the
 // index.
 import icons
-import ../basket/basket
 import ../basket/item { Pack, Product }
 import ../desk
-import ../rules/estimate { Pair }
+import ../rules/estimate { Group, Pair }
 import ../rules/link { Verdict }
 import ../rules/quote { Amount, Price, Quote, Unit }
 import ../rules/ratio
@@ -20,8 +19,11 @@ data Entry { size: Amount?, price: Price? }
 var old_entry = Entry { size: 500, price: 60.00 }
 var new_entry = Entry { size: 450, price: 60.00 }
 var unit = Unit.grams
-var group = basket.groups[0]
+var chosen_group: Group? = none
 var chosen = Verdict.quantity
+
+// Other fieldwork may not have the group that was chosen.
+live group = desk.catalog.groups.first_where(it => it == @chosen_group) else desk.catalog.groups[0]
 
 fn Entry.quote(self, measured_in: Unit) -> Quote? {
   Quote { size: try @size, price: try @price, unit: measured_in }
@@ -68,8 +70,8 @@ view Fields() {
     </label>
     <label>
       "Similar goods"
-      <select value={edit @group}>
-        for choice in basket.groups { <option value={choice}>{choice}</option> }
+      <select value={@group} on.change={@chosen_group = value}>
+        for choice in desk.catalog.groups { <option value={choice}>{choice}</option> }
       </select>
     </label>
     <small class="muted">"The similar goods' changes are from {desk.month_name}."</small>
