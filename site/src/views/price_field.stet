@@ -1,8 +1,8 @@
 // A field for a price, which may be typed with a peso sign before it.
 import form_state
 import page
-import unicode
 import widgets/toasts
+import ../fieldwork/entries
 import ../rules/quote { Price }
 
 // Only a field that's tied to a number reads it as the person's language writes it, and such a
@@ -15,7 +15,7 @@ pub view PriceField(label: Str, edit price: Price?) {
   action read_entry(has_left: Bool = false) {
     queue if running
 
-    await form_state.enter("price-{@id}", "price", without_sign(@typed))
+    await form_state.enter("price-{@id}", "price", entries.without_sign(@typed))
 
     // Like the fields beside it, it doesn't keep an entry that it has refused.
     if has_left and @is_refused {
@@ -36,5 +36,3 @@ pub view PriceField(label: Str, edit price: Price?) {
   </label>
   <form id="price-{@id}" hidden><input name="price" aria-label="Amount" value={edit @price}/></form>
 }
-
-fn without_sign(entry: Str) -> Str { unicode.trim(entry).strip_prefix("$") else entry }
