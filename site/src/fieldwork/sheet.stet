@@ -1,0 +1,116 @@
+// An analyst's own fieldwork, and the basket that the index is worked out from.
+import json { Json }
+import time { YearMonth }
+import ../basket/basket { base_level }
+import ../rules/estimate { Group }
+import ../rules/headroom { Ceiling, max_items }
+import ../rules/link { Points }
+import ../rules/quote { Quote }
+import ../rules/survey { Series, Visit }
+
+pub const max_months = 24
+
+pub type Weight = Decimal(4) where 0.0001 <= it <= 10_000
+
+// What was found for an item in one month.
+pub data Row { product: Text, features: Text, quote: Quote, note: Text }
+
+// It has a row for the base month, and then one for each month after that.
+pub data Good { name: Text, group: Group, weight: Weight, rows: List<Row> }
+
+// All of a file's values, and none of its spelling.
+pub data Sheet { base: YearMonth, goods: List<Good> }
+pub Sheet is Json
+
+// A sheet that's within the limits.
+pub type Fieldwork { pub readonly sheet: Sheet, pub readonly ceiling: Ceiling }
+  claim is_basket_of(@ceiling.basket, @sheet)
+
+// A sheet that has a row missing, a name twice, or too many or too few items or months.
+pub data Misshapen {}
+
+// Fails with a `headroom.TooHigh` if some verdicts would take the index above its limit.
+pub fn Fieldwork.of(take sheet: Sheet) -> Fieldwork {
+  claim never panics
+  claim if succeeds { result.sheet == old sheet }
+
+  row_count = sheet.goods.first()?.rows.size else 0
+  is_whole = 1 <= sheet.goods.size <= max_items
+    and 2 <= row_count <= max_months + 1
+    and sheet.goods.all(good => good.rows.size == row_count)
+    and Set.of(sheet.goods.map(good => good.name)).size == sheet.goods.size
+    and sheet.base.plus_months(row_count - 1) is not none
+  if not is_whole { fail Misshapen {} }
+
+  points = shares(sheet.goods)
+  series = List.filled_by(sheet.goods.size, item => sheet.goods[item].series(points[item]))
+  Fieldwork { sheet, ceiling: Ceiling.of(series, row_count - 1) }
+}
+
+// The months after the base.
+pub fn Sheet.months(self) -> List<YearMonth> {
+  List.filled_by(@goods[0].rows.size - 1, at => {
+    @base.plus_months(at + 1) else panic("a sheet's months are in the calendar")
+  })
+}
+
+// Each good's part of the base month's 100 points.
+fn shares(goods: [Good]) -> List<Points> {
+  proved require 1 <= goods.size <= max_items
+  claim never panics
+  claim are_shares(result, goods)
+  claim every share in result { share <= base_level }
+
+  total = goods.sum(good => good.weight.units)
+  var points: List<Points> = goods.map(good => Int(i128(base_level) * good.weight.units / total))
+  points[0] += base_level - points.sum()
+  points
+}
+
+fn Good.series(self, weight: Points) -> Series {
+  proved require @rows.size >= 1
+  claim never panics
+  claim result.weight == weight and is_series_of(result, self)
+
+  visits = List.filled_by(@rows.size - 1, at => visit(@rows[at], @rows[at + 1]))
+  Series { group: @group, weight, first: @rows[0].quote, visits }
+}
+
+fn visit(before: Row, row: Row) -> Visit {
+  is_same = row.product == before.product
+    and row.features == before.features
+    and row.quote.size == before.quote.size
+    and row.quote.unit == before.quote.unit
+  if is_same { :same(row.quote.price) } else { :replaced(row.quote) }
+}
+
+// Whether a basket says just what a sheet does.
+pub spec fn is_basket_of(series: [Series], sheet: Sheet) -> Bool {
+  series.size == sheet.goods.size
+    and are_shares(series.map(it => it.weight), sheet.goods)
+    and every item, good in sheet.goods { is_series_of(series[item], good) }
+}
+
+// The points add up to 100, and all but the first are their weight's share, rounded down.
+spec fn are_shares(points: [Points], goods: [Good]) -> Bool {
+  total = goods.sum(good => good.weight.units)
+  points.size == goods.size and points.sum() == base_level and every item in 1..goods.size {
+    points[item] * total <= base_level * goods[item].weight.units < (points[item] + 1) * total
+  }
+}
+
+// A price is observed just if nothing but it and the note differ from the month before.
+spec fn is_series_of(series: Series, good: Good) -> Bool {
+  series.group == good.group
+    and series.visits.size + 1 == good.rows.size
+    and series.first == good.rows[0].quote
+    and every at, each_visit in series.visits {
+      (before, row) = (good.rows[at], good.rows[at + 1])
+      repriced = Quote { ..before.quote, price: row.quote.price }
+      if row == Row { ..before, quote: repriced, note: row.note } {
+        each_visit == :same(row.quote.price)
+      } else {
+        each_visit == :replaced(row.quote)
+      }
+    }
+}
