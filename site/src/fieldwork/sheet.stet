@@ -10,7 +10,8 @@ import ../rules/survey { Series, Visit }
 
 pub const max_months = 24
 
-pub type Weight = Decimal(4) where 0.0001 <= it <= 10_000
+pub type FourPlaces = Decimal(4)
+pub type Weight = FourPlaces where 0.0001 <= it <= 10_000
 
 // What was found for an item in one month.
 pub data Row { product: Text, features: Text, quote: Quote, note: Text }

@@ -1,0 +1,39 @@
+// The ticket's files, and ways to edit them.
+
+pub const small_file = """
+  year,month,item,group,weight,product,features,size,unit,price,note
+  2026,11,Rice,Grains,3,Perla,,1000,grams,30.00,
+  2026,11,Beans,Grains,2,El Comal,,900,grams,40.00,
+  2026,11,Oats,Grains,1,Avena Sol,,400,grams,20.00,
+  2026,11,Limes,Fruit,2,Limón,With seeds,1000,grams,25.00,
+  2026,12,Rice,,,Perla,,900,grams,30.00,"Same bag, less rice"
+  2026,12,Beans,,,El Comal,,900,grams,42.40,
+  2026,12,Oats,,,Avena Sol,,400,grams,20.40,
+  2026,12,Limes,,,Limón,Seedless,1000,grams,28.00,
+
+  """
+
+pub const january_rows = """
+  2027,1,Rice,,,Perla,,900,grams,31.50,
+  2027,1,Beans,,,El Comal,,900,grams,42.40,
+  2027,1,Oats,,,Avena Sol,,400,grams,20.40,
+  2027,1,Limes,,,Limón,Seedless,1000,grams,84.00,
+
+  """
+
+// A file with `to` in place of `from` on one line. The header is line 1.
+pub fn edited(file: Str, line: Size, from: Str, to: Str) -> Text {
+  var lines = file.lines().map(it => Text(it))
+  if not lines[line - 1].contains(from) { panic("that line has nothing to replace") }
+  lines[line - 1] = lines[line - 1].replace(from, to)
+  lines.join("\n") + "\n"
+}
+
+pub fn without_line(file: Str, line: Size) -> Text {
+  var lines = file.lines().map(it => Text(it))
+  lines.remove(line - 1)
+  lines.join("\n") + "\n"
+}
+
+// For the letters that these files have, Windows-1252 is the same as Unicode's numbers.
+pub fn as_windows_1252(file: Str) -> List<u8> { file.chars.map(letter => u8(Int(letter))) }
