@@ -37,3 +37,20 @@ pub fn without_line(file: Str, line: Size) -> Text {
 
 // For the letters that these files have, Windows-1252 is the same as Unicode's numbers.
 pub fn as_windows_1252(file: Str) -> List<u8> { file.chars.map(letter => u8(Int(letter))) }
+
+pub const header = "year,month,item,group,weight,product,size,unit,price\n"
+
+// Items of 1,000 grams at $100 in January 2025, in ten groups. Each month the first `shrinking` of
+// them lose 10 grams at the same price, and the rest rise by $1.
+pub fn large_file(items: Size = 300, months: Size = 24, shrinking: Size = 30) -> Text {
+  var file = Text(header)
+  for at in 0..=months {
+    for item in 0..items {
+      (size, price) = if item < shrinking { (1000 - 10 * at, 100) } else { (1000, 100 + at) }
+      file.add("{2025 + at / 12},{at % 12 + 1},Item {item + 1},Group {item % 10 + 1},1,")
+      file.add("Product {item + 1},{size},grams,{price}\n")
+    }
+  }
+
+  file
+}
