@@ -1,27 +1,58 @@
-// The analyst's work as it's saved. Only the verdicts are kept, and loading gives them again one by
-// one, so a saved survey that breaks the rules can't be loaded.
+// The analyst's work as it's saved. Only their fieldwork and verdicts are kept, and loading gives
+// the verdicts again one by one, so a saved survey that breaks the rules can't be loaded.
 import json { Json }
 import ./basket/basket
+import ./fieldwork/sheet { Fieldwork, Sheet, is_basket_of }
 import ./rules/headroom { Ceiling }
 import ./rules/link { Verdict }
 import ./rules/month { Month }
 import ./rules/survey { Survey }
 import ./words
 
-// Each month's verdicts are kept under the names of their items.
-pub data Logbook { verdicts: List<Map<Text, Verdict>>, published: Size }
+// Each month's verdicts are kept under the names of their items. The built-in survey has no sheet.
+pub data Logbook { verdicts: List<Map<Text, Verdict>>, published: Size, sheet: Sheet? = none }
 Logbook is Json
 
-pub type Work { pub readonly survey: Survey, pub readonly ceiling: Ceiling }
-  claim @survey.basket == basket.fieldwork
+pub type Work {
+  pub readonly survey: Survey,
+  pub readonly ceiling: Ceiling,
+  pub readonly sheet: Sheet?,
+}
+  claim match @sheet {
+    some(own) => is_basket_of(@survey.basket, own)
+    none => @survey.basket == basket.fieldwork
+  }
   claim @survey.basket == @ceiling.basket
 
 pub Work is Json
 
 pub fn Work.fresh() -> Work {
+  claim result.sheet is none
   claim result.survey.published == 0 and survey.is_unruled(result.survey.months[0])
 
-  Work { survey: basket.new_survey(), ceiling: basket.ceiling() }
+  Work { survey: basket.new_survey(), ceiling: basket.ceiling(), sheet: none }
+}
+
+pub fn Work.on(fieldwork: Fieldwork) -> Work {
+  claim never panics
+  claim result.sheet == fieldwork.sheet
+  claim result.survey.published == 0 and survey.is_unruled(result.survey.months[0])
+
+  ceiling = fieldwork.ceiling
+  Work { survey: Survey(ceiling.basket), ceiling, sheet: fieldwork.sheet }
+}
+
+pub fn Work.has_verdicts(self) -> Bool {
+  claim result == (@survey.published > 0 or not survey.is_unruled(@survey.months[0]))
+
+  @survey.published > 0 or @survey.months[0].links.any(it => it.verdict() is not none)
+}
+
+fn Work.item_names(self) -> List<Text> {
+  claim never panics
+  claim result.size == @survey.basket.size
+
+  if @sheet is some(own) { own.goods.map(it => it.name) } else { basket.items.map(it => it.name) }
 }
 
 // All that the analyst can do to a survey. `seen` is the month as they agreed to publish it.
@@ -95,17 +126,26 @@ pub Work is StandIn {
   fn stand_in(self) -> Logbook {
     claim never panics
 
-    Logbook { verdicts: @survey.months.map(it => verdicts_in(it)), published: @survey.published }
+    names = @item_names()
+    verdicts = @survey.months.map(it => verdicts_in(it, names))
+    Logbook { verdicts, published: @survey.published, sheet: @sheet }
   }
 
   fn from_stand_in(take logbook: Logbook) -> Work? {
     claim never panics except [basket.ceiling]
-    claim if result is some(work) { work.survey.published == old logbook.published }
+    claim if result is some(work) {
+      work.survey.published == old logbook.published and work.sheet == old logbook.sheet
+    }
 
-    var work = Work.fresh()
+    var work = match take logbook.sheet {
+      some(own) => Work.on(Fieldwork.of(own) catch _ { return none })
+      none => Work.fresh()
+    }
+
+    names = work.item_names()
     for at, verdicts in logbook.verdicts {
       for name, verdict in verdicts {
-        item = try basket.items.find_where(it => it.name == name)
+        item = try names.find(name)
         if not work.apply(:rule(at, item, verdict)) { return none }
       }
 
@@ -119,10 +159,10 @@ pub Work is StandIn {
   }
 }
 
-fn verdicts_in(month: Month) -> Map<Text, Verdict> {
+fn verdicts_in(month: Month, names: [Text]) -> Map<Text, Verdict> {
   var verdicts = Map<Text, Verdict>()
   for item, link in month.links {
-    if link.verdict() is some(verdict) { verdicts[basket.items[item].name] = verdict }
+    if link.verdict() is some(verdict) { verdicts[names[item]] = verdict }
   }
 
   verdicts

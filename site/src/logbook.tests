@@ -1,3 +1,5 @@
+import ./fieldwork/files { january_rows, small_file }
+import ./fieldwork/reading
 import ./model { Choices, Entry }
 
 type Move = rule(case: u8, verdict: Verdict?) | rule_rest(Verdict) | publish
@@ -117,4 +119,36 @@ test "a step from a tab that's out of date is refused" {
   expect work.apply(:rule(0, 0, :comparable)) and work.apply(:publish(0, seen))
   expect not work.apply(:publish(0, seen)) and not work.apply(:rule(0, 0, :quantity))
   expect work.survey.published == 1 and work.survey.months[0] == seen
+}
+
+// The small file with January, after December is published with Rice as a quantity change.
+fn own_work() -> Work {
+  var work = Work.on(reading.read(small_file + january_rows))
+  expect work.apply(:rule(0, 0, :quantity)) and work.apply(:rule(0, 3, :different))
+  expect work.apply(:publish(0, copy work.survey.months[0]))
+  work
+}
+
+test "the analyst's own fieldwork is saved with the verdicts" {
+  work = own_work()
+  expect work.survey.months.map(it => words.level(it.index())) == ["106.92", "161.00"]
+  expect reloaded(work) == work
+}
+
+test "a save of the built-in survey is written as it always was" {
+  var work = Work.fresh()
+  expect work.apply(:rule(0, 0, :quantity))
+  expect json.encode(work) == `{"verdicts":[{"Potato chips":"quantity"}],"published":0}`
+}
+
+test "saved fieldwork that breaks the rules isn't loaded" {
+  (from, to) = each(
+    (`"name":"Oats"`, `"name":"Beans"`),
+    (`"Rice":"quantity"`, `"Potato chips":"quantity"`),
+    (`"price":84.00`, `"price":84000.00`),
+    (`"weight":3.0000`, `"weight":0`),
+    ("2026-11", "2026-13"),
+  )
+  saved = json.encode(own_work())
+  expect saved.contains(from) and json.try_decode<Work>(saved.replace(from, to)) is none
 }
