@@ -6,6 +6,7 @@ import ./keys
 import ./views/case_file { CaseFile }
 import ./views/index_panel { IndexPanel }
 import ./views/links { Links }
+import ./views/loading { RefusedFile }
 import ./views/masthead { Masthead }
 import ./views/month_picker { MonthPicker }
 import ./views/publishing { Bulletin }
@@ -19,10 +20,10 @@ import ./views/workbench { Workbench }
 claim never uses Storage.set except [desk.save, desk.start_over]
 
 // The two things that can't be undone each need a yes to their own question.
-claim before desk.start_over() { dialog.confirm(accept: "Throw it away") returned true }
+claim before desk.start_over(_) { dialog.confirm(accept: "Throw it away") returned true }
 
 claim before desk.save(step) {
-  step is none | some(:rule(_, _, _)) or dialog.confirm(accept: "Publish") returned true
+  step is none | some(:rule(_, _, _) | :load(_)) or dialog.confirm(accept: "Publish") returned true
 }
 
 view Page() {
@@ -46,6 +47,7 @@ view Page() {
       </tabs.Panel>
     </main>
     <Bulletin/>
+    <RefusedFile/>
     <dialog.ConfirmDialog/>
     <toasts.ToastList/>
   </div>

@@ -3,6 +3,8 @@ import storage
 import widgets/toasts
 import ./alternatives { Alternatives }
 import ./basket/basket
+import ./fieldwork/sheet { Fieldwork }
+import ./fieldwork/showing
 import ./logbook { Step, Work }
 import ./rules/estimate { Pair }
 import ./rules/link { Verdict }
@@ -46,10 +48,13 @@ var is_ahead = false
 pub live is_unsaved = @is_ahead and @writer.has_failed
 live work = if @is_unsaved { @writer.value } else { @store.value }
 pub live survey = @work.survey
-pub live catalog = basket.built_in
+pub live has_verdicts = @work.has_verdicts()
 
-// This is a value of its own so that a verdict doesn't have the alternatives worked out again.
+// These two are values of their own, so that what follows from them isn't redone at each verdict.
+pub live own_sheet = @work.sheet
 live ceiling = @work.ceiling
+
+pub live catalog = if @own_sheet is some(own) { showing.catalog_of(own, @ceiling.basket) } else { basket.built_in }
 pub live alternatives = Alternatives.of(@ceiling)
 
 pub live is_save_unreadable =
@@ -108,6 +113,15 @@ pub fn publish(at: Size, seen: Month) -> Bool {
   take_step(:publish(at, seen))
 }
 
+// Takes fieldwork that loses none of the analyst's work, and says whether it did.
+pub fn load(take fieldwork: Fieldwork) -> Bool {
+  is_done = save(:load(fieldwork))
+  if is_done { show_newest() } else { toasts.show(not_loaded, kind: :warning) }
+  is_done
+}
+
+const not_loaded = "The file wasn't loaded, because the survey was changed in another tab."
+
 // Takes a step, and says whether it did. The page offers only what the rules allow, so a refusal
 // means that another tab got there first.
 fn take_step(take step: Step) -> Bool {
@@ -124,6 +138,7 @@ fn take_step(take step: Step) -> Bool {
 fn save(step: Step?) -> Bool {
   // It begins a survey only to load a save into it, or because there's none.
   claim never uses Work.fresh except [Work.from_stand_in, first_visit]
+  claim never uses Work.on except [Work.from_stand_in, Work.apply]
 
   // A tab that was frozen may not have heard of another's save.
   @store.read_again()
@@ -162,8 +177,21 @@ task save_what_failed {
   }
 }
 
-pub fn start_over() {
-  write(Work.fresh())
-  show_month(0)
+// Begins the built-in survey again, or else puts `fieldwork` in its place. Says whether it did.
+pub fn start_over(fieldwork: Fieldwork?) -> Bool {
+  // While the question was up, another tab may have loaded fieldwork, which a file can't replace.
+  @store.read_again()
+  if fieldwork is not none and @own_sheet is not none {
+    toasts.show(not_loaded, kind: :warning)
+    return false
+  }
+
+  write(if fieldwork is some(own) { Work.on(own) } else { Work.fresh() })
+  show_newest()
+  true
+}
+
+fn show_newest() {
+  show_month(@newest_at)
   show_screen(:cases)
 }

@@ -56,13 +56,17 @@ fn Work.item_names(self) -> List<Text> {
 }
 
 // All that the analyst can do to a survey. `seen` is the month as they agreed to publish it.
-pub type Step = rule(at: Size, item: Size, verdict: Verdict?) | publish(at: Size, seen: Month)
+pub type Step =
+  | rule(at: Size, item: Size, verdict: Verdict?)
+  | publish(at: Size, seen: Month)
+  | load(Fieldwork)
 
 // Takes a step if the rules allow it, and says whether it did.
 pub fn Work.apply(edit self, step: Step) -> Bool {
   claim never panics
   claim keeps_published(old self, self)
   claim result or identical(self, old self)
+  claim step is :load(_) or @sheet == old @sheet
   claim match step {
     :rule(at, item, verdict) => @survey.published == old @survey.published
       and result == (old @survey.is_open(at) and old @survey.months[at].can_rule(item, verdict))
@@ -70,6 +74,8 @@ pub fn Work.apply(edit self, step: Step) -> Bool {
     :publish(at, seen) => result
         == (old @survey.is_open(at) and old @survey.months[at] == seen and seen.waiting() == 0)
       and (not result or (@survey.published == at + 1 and @survey.months[at] == seen))
+    :load(fieldwork) => result == (old @sheet is none and not old @has_verdicts())
+      and (not result or @sheet == fieldwork.sheet)
   }
 
   // A verdict leaves every other link alone, and a month that opens has none yet.
@@ -92,6 +98,10 @@ pub fn Work.apply(edit self, step: Step) -> Bool {
       if @survey.months.get(at) != seen { return false }
       proof headroom.next_month_has_room(@survey, @ceiling, at)
       @survey.publish(at) catch _ { return false }
+    }
+    :load(fieldwork) => {
+      if @sheet is not none or @has_verdicts() { return false }
+      self = Work.on(fieldwork)
     }
   }
 

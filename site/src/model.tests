@@ -33,7 +33,7 @@ pub fn cases(month: Size) -> List<Size> {
 // The entries of every month, each in the basket's order.
 pub fn entries(choices: Choices) -> List<List<Entry>> {
   var months = List<List<Entry>>()
-  var points = basket.items.map(it => it.weight * 1_000_000_000)
+  var points = basket.items.map(it => it.weight.units)
   for month in 0..6 {
     var row = List<Entry>()
     for position, it in basket.items {

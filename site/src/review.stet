@@ -1,6 +1,5 @@
-// The published verdicts, each beside the reviewer's.
+// The published verdicts, each beside the reviewer's if there is one.
 import fields
-import ./basket/basket
 import ./basket/catalog { Catalog }
 import ./rules/factor { unchanged }
 import ./rules/link { Verdict }
@@ -15,7 +14,7 @@ pub data Ruling {
   position: Size,
   item: Text,
   verdict: Verdict,
-  opinion: Verdict,
+  opinion: Verdict?,
   tag_change: Int,
   counted: Int,
   contribution: Int,
@@ -35,7 +34,7 @@ pub fn rulings(survey: Survey, catalog: Catalog) -> List<Ruling> {
         position: pair.item,
         item: catalog.items[pair.item].name,
         verdict: link.verdict() else panic("a published replacement has a verdict"),
-        opinion: basket.opinion_on(at, pair.item),
+        opinion: catalog.items[pair.item].substitute_in(at)?.opinion,
         tag_change: pair.shelf_factor() - unchanged,
         counted: link.factor - unchanged,
         contribution: link.contribution(),

@@ -43,6 +43,13 @@ pub fn level(index: Level) -> Text {
   figures.plain(index, one_point)
 }
 
+// An item's share of the basket, from its points in the base month.
+pub fn share(weight: Level) -> Text {
+  written = level(weight)
+  if written == "0.00" { return "under 0.01%" }
+  "{written.strip_suffix(".00") else written.strip_suffix("0") else written}%"
+}
+
 // The class that colors a change.
 pub fn direction(change: Int) -> Literal {
   if change > 0 { "rise" } else if change < 0 { "fall" } else { "level" }

@@ -13,6 +13,10 @@ expect tag_moving_to(9_565.50) == "−4.35%"
 expect [533_336_000, 0, -1_995_000_000].map(points) == ["+0.53", "0.00", "−2.00"]
 expect level(100_995_000_000) == "101.00"
 expect inflation(104 * one_point, 130 * one_point) == "+25.00%"
+
+expect [10 * one_point, 37_500_000_000, 33_333_333_334, 3].map(share)
+  == ["10%", "37.5%", "33.33%", "under 0.01%"]
+
 expect pesos(4299.05) == "$4,299.05"
 expect (size(grams(1200, 1.00)), size(pieces(1, 1.00))) == ("1,200 g", "1 piece")
 

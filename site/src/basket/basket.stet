@@ -54,6 +54,5 @@ pub fn new_survey() -> Survey {
 
 // The reviewer's verdict on an item that was replaced in a month.
 pub fn opinion_on(month: Size, item: Size) -> Verdict {
-  substitute = items[item].substitute_in(month) else panic("only a replacement is reviewed")
-  substitute.opinion
+  items[item].substitute_in(month)?.opinion else panic("only a replacement is reviewed")
 }

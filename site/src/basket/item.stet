@@ -1,12 +1,20 @@
 // An item of the basket as people see it: its products, its shop and the notes on its substitutes.
 import icons
 import ../rules/estimate { Group }
-import ../rules/link { Verdict, one_point }
-import ../rules/quote { Amount, Price, Quote }
+import ../rules/link { Verdict }
+import ../rules/quote { Amount, Price, Quote, Unit }
 import ../rules/survey { Series }
 
 pub type Pack = bag | carton | bottle | can | jar | box | rolls | stack | tray | phone | blender
 pub type Tint = red | orange | yellow | green | teal | blue | violet | pink | brown | slate
+
+// How to draw a product that's known only by its unit.
+pub table pack_for(measured_in: Unit) -> Pack {
+  :grams       => :bag
+  :milliliters => :bottle
+  :sheets      => :rolls
+  :pieces      => :box
+}
 
 // Each feature is a name and a value.
 pub data Product {
@@ -18,17 +26,26 @@ pub data Product {
 }
 
 // `note` is from the collector. `opinion` and `reason` are a senior reviewer's, and are shown only
-// once the month has been published.
-pub data Substitute { product: Product, quote: Quote, note: Text, opinion: Verdict, reason: Text }
+// once the month has been published. Only the built-in survey has a reviewer.
+pub data Substitute {
+  product: Product,
+  quote: Quote,
+  note: Text,
+  opinion: Verdict? = none,
+  reason: Text = "",
+}
 
 pub type Finding = same(Price) | replaced(Substitute)
+
+// Its units are billionths, as those of an item's points are.
+pub type Percentage = Decimal(9)
 
 // `weight` is a percentage of the base month's spending, which is when `product` cost `quote`.
 pub data Item {
   name: Text,
   group: Group,
-  weight: Int,
-  shop: Text,
+  weight: Percentage,
+  shop: Text?,
   emblem: icons.Drawing,
   product: Product,
   quote: Quote,
@@ -67,13 +84,13 @@ pub fn Item.series(self) -> Series {
     :replaced(substitute) => :replaced(substitute.quote)
   })
 
-  Series { group: @group, weight: @weight * one_point, first: @quote, visits }
+  Series { group: @group, weight: @weight.units, first: @quote, visits }
 }
 
 // Whether a series says just what the collector wrote down for an item.
 pub spec fn is_series_of(series: Series, item: Item) -> Bool {
   series.group == item.group
-    and series.weight == item.weight * one_point
+    and series.weight == item.weight.units
     and series.first == item.quote
     and series.visits.size == item.findings.size
     and every at, finding in item.findings {

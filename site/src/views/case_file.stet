@@ -1,6 +1,7 @@
 // One replacement, with all that's known about it.
 import ../desk
 import ../rules/estimate { Pair }
+import ../words
 import ./comparison { Comparison, Offer }
 import ./opinion { Opinion }
 import ./outcome { Outcome }
@@ -14,14 +15,19 @@ pub view CaseFile(pair: Pair) {
   <article class="case sheet">
     <header>
       <h2 id="case-title" tabindex="-1">{item.name}</h2>
-      <p class="muted">"{item.shop} · {item.group} · {item.weight}% of the basket"</p>
+      <p class="muted">
+        if item.shop is some(shop) { "{shop} · " }
+        "{item.group} · {words.share(item.weight.units)} of the basket"
+      </p>
     </header>
     <Comparison
       before={Offer { product: item.product_before(desk.month_at), quote: pair.before }}
       after={Offer { product: substitute.product, quote: pair.after }}
       emblem={item.emblem}
     />
-    <p class="note"><b>"Collector's note"</b> " " <span>{substitute.note}</span></p>
+    if not substitute.note.is_empty() {
+      <p class="note"><b>"Collector's note"</b> " " <span>{substitute.note}</span></p>
+    }
     if desk.is_open {
       <h3 class="eyebrow">"Your verdict: which change counts as inflation?"</h3>
     }

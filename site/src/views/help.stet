@@ -10,8 +10,8 @@ pub view Help(on.close) {
   <dialog.Dialog class="help" aria-labelledby="help-title" on.close={on.close()}>
     <h2 id="help-title" tabindex="-1" autofocus>"How it works"</h2>
     <p>
-      "Collectors price the same {desk.catalog.items.size} goods every month, in pesos. Each good's "
-      "change since last month is its " <b>"price link"</b> ". When a shop drops a product, the "
+      "Collectors price the same {desk.catalog.items.size.with_noun("good", "goods")} every month, "
+      "in pesos. Each good's change since last month is its " <b>"price link"</b> ". When a shop drops a product, the "
       "collector picks a substitute, and your verdict decides what the link is."
     </p>
     <dl class="methods">
@@ -31,7 +31,8 @@ pub view Help(on.close) {
       "rounded, so a total can seem to be a little off."
     </p>
     <p class="muted">
-      "The brands, prices and weights are made up. This is a small model, and not INEGI's index."
+      if desk.catalog.is_built_in { "The brands, prices and weights are made up. " }
+      "This is a small model, and not INEGI's index."
     </p>
     <div class="wide-only"><shortcuts.Sheet commands={keys.commands}/></div>
     <footer><button class="primary" on.click={on.close()}>"Got it"</button></footer>

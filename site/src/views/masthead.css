@@ -5,7 +5,7 @@ h1 { font-size: 2rem; line-height: 1.15; outline: none; scroll-margin-top: 5rem;
 em { color: var(--primary-text); }
 p { color: var(--muted-foreground); }
 
-.buttons { display: flex; margin-inline: -0.7rem; }
+.buttons { display: flex; flex-wrap: wrap; margin-inline: -0.7rem; }
 
 @media (max-width: 40rem) {
   h1 { font-size: 1.6rem; }

@@ -1,8 +1,9 @@
-// The page's title, with the way to its help and to a fresh start.
+// The page's title, with the way to its help, to the analyst's own fieldwork and to a fresh start.
 import icons { Icon }
-import widgets/dialog
 import ../desk
 import ./help { Help }
+import ./loading { LoadButton }
+import ./throwing_away { may_throw_away }
 
 pub view Masthead() {
   var shows_help = false
@@ -19,6 +20,7 @@ pub view Masthead() {
       <button class="ghost" on.click={@shows_help = true}>
         <Icon name={icons.book_open}/>"How it works"
       </button>
+      <LoadButton/>
       <button class="ghost" on.click={start_over()}>
         <Icon name={icons.rotate_ccw}/>"Start over"
       </button>
@@ -30,11 +32,11 @@ pub view Masthead() {
 action start_over() {
   skip if running
 
-  is_sure = await dialog.confirm(
-    "Throw this survey away?",
-    detail: "All of your verdicts and published months will go, and January will begin afresh.",
-    accept: "Throw it away",
-    is_destructive: true,
-  )
-  if is_sure { desk.start_over() }
+  outcome = if desk.catalog.is_built_in {
+    "January will begin afresh"
+  } else {
+    "the built-in survey will take the place of your fieldwork"
+  }
+
+  if await may_throw_away(outcome) { _ = desk.start_over(none) }
 }

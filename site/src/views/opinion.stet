@@ -3,14 +3,15 @@ import ../basket/item { Substitute }
 import ../rules/link { Verdict }
 
 pub view Opinion(substitute: Substitute, verdict: Verdict?) {
-  agrees = verdict == substitute.opinion
+  opinion = substitute.opinion else return
+  agrees = verdict == opinion
 
   <p class="opinion" class.agrees={agrees}>
     <b>
       if agrees {
         "The reviewer agrees."
       } else {
-        "The reviewer would say: {substitute.opinion.label}."
+        "The reviewer would say: {opinion.label}."
       }
     </b>
     " {substitute.reason}"

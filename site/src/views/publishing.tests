@@ -66,7 +66,7 @@ test "in every month, the question and the bulletin have the plain model's figur
   set_time_limit(120s)
   verdict = each(Verdict.comparable, :different)
   tab = open_tab("/")
-  var points = basket.items.map(it => it.weight * 1_000_000_000)
+  var points = basket.items.map(it => it.weight.units)
   for at, entries in model.entries([[verdict; 21]; 6]) {
     (name, index) = (month_names[at], entries.sum(it => it.points))
     rule_all(tab, List.filled(3, Text(verdict.label)))

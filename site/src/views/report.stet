@@ -31,6 +31,7 @@ pub view Report() {
 
 view Summary(levels: List<Int>, rulings: List<Ruling>) {
   last = levels.size - 1
+  has_reviewer = desk.catalog.is_built_in
   agreed = rulings.count(it => it.verdict == it.opinion)
 
   <section class="sheet summary">
@@ -50,13 +51,21 @@ view Summary(levels: List<Int>, rulings: List<Ruling>) {
           <dt>"By the price tags alone"</dt>
           <dd>{since_base(desk.alternatives.tags_alone[last])}</dd>
         </div>
-        <div>
-          <dt>"By the reviewer's verdicts"</dt><dd>{since_base(alternatives.reviewers[last])}</dd>
-        </div>
-        <div><dt>"Cases where you two agree"</dt><dd>"{agreed} of {rulings.size}"</dd></div>
+        if has_reviewer {
+          <div>
+            <dt>"By the reviewer's verdicts"</dt><dd>{since_base(alternatives.reviewers[last])}</dd>
+          </div>
+          <div><dt>"Cases where you two agree"</dt><dd>"{agreed} of {rulings.size}"</dd></div>
+        }
       </dl>
     </div>
-    <Chart levels={levels} published={levels.size} width={560} height={260} shows_reviewer={true}/>
+    <Chart
+      levels={levels}
+      published={levels.size}
+      width={560}
+      height={260}
+      shows_reviewer={has_reviewer}
+    />
   </section>
 }
 
@@ -71,7 +80,7 @@ view Rulings(rulings: List<Ruling>) {
     data_table.column("tag_change", "Tag moved"),
     data_table.column("counted", "Counted"),
     data_table.column("contribution", "Index points"),
-  ]
+  ].filter(column => desk.catalog.is_built_in or column.field != "opinion")
   live table = data_table.table(rulings, it => "{it.month} {it.item}", @columns)
 
   <section class="sheet stack">

@@ -33,6 +33,19 @@ pub fn finish_month(tab: BrowserTab, verdicts: [Text]) {
   tab.click(css(".bulletin .primary"))
 }
 
+pub fn load_file(tab: BrowserTab, file: [u8]) {
+  tab.add_file("prices.csv", "text/csv", file)
+  tab.type(css("input[type=file]"), "prices.csv")
+}
+
+// The problems that a refused file has, once their list is closed.
+pub fn refusal_of(tab: BrowserTab, file: [u8]) -> List<Text> {
+  load_file(tab, file)
+  listed = tab.texts(css(".refused li"))
+  tab.click("Close")
+  listed
+}
+
 // The download has every link, and says which are published.
 pub fn all_work(tab: BrowserTab) -> Text {
   tab.click("Price links")

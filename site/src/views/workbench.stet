@@ -1,7 +1,7 @@
 // A replacement of the visitor's own, which is worked out like any other but never enters the
 // index.
 import icons
-import ../basket/item { Pack, Product }
+import ../basket/item { Product, pack_for }
 import ../desk
 import ../rules/estimate { Group, Pair }
 import ../rules/link { Verdict }
@@ -27,13 +27,6 @@ live group = desk.catalog.groups.first_where(it => it == @chosen_group) else des
 
 fn Entry.quote(self, measured_in: Unit) -> Quote? {
   Quote { size: try @size, price: try @price, unit: measured_in }
-}
-
-table pack_for(measured_in: Unit) -> Pack {
-  :grams       => :bag
-  :milliliters => :bottle
-  :sheets      => :rolls
-  :pieces      => :box
 }
 
 pub view Workbench() {

@@ -1,0 +1,4 @@
+.refused { width: min(38rem, 100vw - 1.5rem); max-width: none; }
+
+h2 { outline: none; }
+ul { margin: 0.6rem 0; padding-inline-start: 1.2rem; }

@@ -1,0 +1,61 @@
+// Loading the analyst's own fieldwork from a file.
+import icons { Icon }
+import uploads
+import widgets/dialog
+import widgets/toasts
+import ../desk
+import ../fieldwork/lines { max_bytes }
+import ../fieldwork/problems { Problem, Refusal }
+import ../fieldwork/reading
+import ./throwing_away { may_throw_away }
+
+var refused: Refusal? = none
+
+action load(file: File) {
+  queue if running
+
+  // One byte over the limit is enough to refuse it by.
+  bytes = await Files.read_bytes(Files.slice(file, 0, max_bytes + 1)) else {
+    @refused = problems.refusal([Problem { reason: "The file couldn't be read. Choose it again." }])
+    return
+  }
+
+  fieldwork = reading.read(bytes) catch refusal {
+    @refused = refusal
+    return
+  }
+
+  is_loaded = if desk.catalog.is_built_in and desk.has_verdicts {
+    await may_throw_away("your fieldwork will take this survey's place")
+      and desk.start_over(fieldwork)
+  } else {
+    desk.load(fieldwork)
+  }
+
+  if is_loaded { toasts.show("Loaded {Files.name(file)}.", kind: :success) }
+}
+
+pub view LoadButton() {
+  <uploads.FileButton
+    class="ghost"
+    accept=".csv,text/csv"
+    multiple={false}
+    on.files={for file in value { load(file) }}
+  >
+    <Icon name={icons.upload}/>"Load fieldwork"
+  </uploads.FileButton>
+}
+
+pub view RefusedFile() {
+  refusal = @refused else return
+
+  <dialog.Dialog class="refused" aria-labelledby="refused-title" on.close={@refused = none}>
+    <h2 id="refused-title" tabindex="-1" autofocus>"That file was refused"</h2>
+    <p>"None of it was loaded, and your survey is as it was."</p>
+    <ul>
+      for at, problem in refusal.problems key at { <li>{problem.written()}</li> }
+    </ul>
+    if refusal.has_more { <p>"There are more problems than these."</p> }
+    <footer><button class="primary" on.click={@refused = none}>"Close"</button></footer>
+  </dialog.Dialog>
+}
