@@ -9,7 +9,7 @@ import ./views/links { Links }
 import ./views/loading { RefusedFile }
 import ./views/masthead { Masthead }
 import ./views/month_picker { MonthPicker }
-import ./views/publishing { Bulletin }
+import ./views/publishing { Bulletin, PublishButton }
 import ./views/queue { Queue }
 import ./views/report { Report }
 import ./views/save_warning { SaveWarning }
@@ -71,9 +71,21 @@ view Toolbar() {
 view Desk() {
   <div class="desk">
     <div class="cases">
-      <Queue/>
-      if desk.current is some(pair) { <CaseFile key={pair.item} pair={pair}/> }
+      if desk.current is some(pair) {
+        <Queue/>
+        <CaseFile key={pair.item} pair={pair}/>
+      } else {
+        <NoCases/>
+      }
     </div>
     <IndexPanel/>
   </div>
+}
+
+view NoCases() {
+  <section class="sheet empty no-cases">
+    <h2>"No cases in {desk.month_name}"</h2>
+    <p>"No product was replaced, so every price was observed."</p>
+    if desk.is_open { <PublishButton/> }
+  </section>
 }

@@ -34,7 +34,7 @@ view Contributions() {
   <ul class="contributions" aria-label="Contributions, in index points">
     <li class="total"><span>"Last month"</span><b>{words.level(month.opening())}</b></li>
     <li>
-      <span>"{observed} observed prices"</span>
+      <span>{observed.with_noun("observed price", "observed prices")}</span>
       <Amount points={month.observed_contribution()}/>
     </li>
     for pair in desk.queue key pair.item {
@@ -58,6 +58,8 @@ view Standing() {
       "{desk.month_name} is published, and can't be changed."
     } else if waiting > 0 {
       "{waiting.with_noun("verdict", "verdicts")} to go. A case counts as no change until it has one."
+    } else if desk.queue.is_empty() {
+      "There are no cases, so {desk.month_name} is ready to publish."
     } else {
       "Every case has its verdict, so {desk.month_name} is ready to publish."
     }

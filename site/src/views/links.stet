@@ -45,9 +45,14 @@ pub view Links() {
         }
       }
     </data_table.Table>
+    if @table.page_count > 1 { <data_table.Footer table={@table}/> }
   </section>
 }
 
 fn download() {
-  Files.download(File([ledger.as_csv(desk.survey, desk.catalog)], "price-links.csv"))
+  text = ledger.as_csv(desk.survey, desk.catalog)
+
+  // Without a byte order mark, Excel garbles a name such as Limón.
+  mark = if text.bytes.all(byte => byte < 128) { "" } else { "\u{feff}" }
+  Files.download(File([mark + text], "price-links.csv"))
 }

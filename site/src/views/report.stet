@@ -13,7 +13,12 @@ pub view Report() {
     <section class="sheet empty">
       <h2>"Nothing is published yet"</h2>
       <p>
-        "Rule on {desk.catalog.month_name(0)}'s cases and publish the month. Your report begins there."
+        if desk.survey.months[0].replacements().is_empty() {
+          "Publish {desk.catalog.month_name(0)}."
+        } else {
+          "Rule on {desk.catalog.month_name(0)}'s cases and publish the month."
+        }
+        " Your report begins there."
       </p>
       <button class="primary" on.click={desk.show_screen(:cases)}>"Go to the cases"</button>
     </section>
@@ -85,9 +90,10 @@ view Rulings(rulings: List<Ruling>) {
 
   <section class="sheet stack">
     <h2>"Every verdict"</h2>
-    <data_table.Table table={@table} label="Verdicts">
+    <data_table.Table table={@table} label="Verdicts" empty="The published months had no cases.">
       view cell(ruling, field) { <Cell ruling={ruling} field={field}/> }
     </data_table.Table>
+    if @table.page_count > 1 { <data_table.Footer table={@table}/> }
   </section>
 }
 

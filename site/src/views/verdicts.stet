@@ -65,6 +65,7 @@ fn working(verdict: Verdict, pair: Pair, month: [Pair]) -> Text {
     }
     :different => {
       donors = estimate.donors(month, pair.group)
+      if donors.is_empty() { return "Nothing was observed this month" }
       is_from_group = donors.all(donor => donor.group == pair.group)
       "{donors.size} observed in {if is_from_group { pair.group } else { "the whole basket" }}"
     }

@@ -91,7 +91,9 @@ view Trial(pair: Pair) {
         "The tag moved " <b>{words.change(ratio.of_tags(pair))}</b> ", and "
         <b>{words.change(change)}</b> " would count as inflation."
       </p>
+      if @chosen == :different { <Donors pair={pair} month={desk.month.pairs}/> }
+    } else {
+      <p class="effect">"Nothing was observed in {desk.month_name}, so there's no estimate."</p>
     }
-    if @chosen == :different { <Donors pair={pair} month={desk.month.pairs}/> }
   </div>
 }
