@@ -30,6 +30,10 @@ pub view Help(on.close) {
       "Every month, each good's points are multiplied by its link. The figures on the screen are "
       "rounded, so a total can seem to be a little off."
     </p>
+    <p>
+      "To work on your own prices, download the example file, put your rows in its place, and load it. "
+      "Each month, add the new rows and load it again."
+    </p>
     <p class="muted">
       if desk.catalog.is_built_in { "The brands, prices and weights are made up. " }
       "This is a small model, and not INEGI's index."

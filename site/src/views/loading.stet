@@ -1,9 +1,11 @@
 // Loading the analyst's own fieldwork from a file.
+import browser
 import icons { Icon }
 import uploads
 import widgets/dialog
 import widgets/toasts
 import ../desk
+import ../fieldwork/example
 import ../fieldwork/lines { max_bytes }
 import ../fieldwork/problems { Problem, Refusal }
 import ../fieldwork/reading
@@ -35,7 +37,7 @@ action load(file: File) {
   if is_loaded { toasts.show("Loaded {Files.name(file)}.", kind: :success) }
 }
 
-pub view LoadButton() {
+pub view FileButtons() {
   <uploads.FileButton
     class="ghost"
     accept=".csv,text/csv"
@@ -44,6 +46,9 @@ pub view LoadButton() {
   >
     <Icon name={icons.upload}/>"Load fieldwork"
   </uploads.FileButton>
+  <button class="ghost" on.click={Files.download(File([example.as_csv()], "fieldwork-example.csv"))}>
+    <Icon name={icons.file_spreadsheet}/>"Example file"
+  </button>
 }
 
 pub view RefusedFile() {

@@ -2,7 +2,7 @@
 import icons { Icon }
 import ../desk
 import ./help { Help }
-import ./loading { LoadButton }
+import ./loading { FileButtons }
 import ./throwing_away { may_throw_away }
 
 pub view Masthead() {
@@ -20,7 +20,7 @@ pub view Masthead() {
       <button class="ghost" on.click={@shows_help = true}>
         <Icon name={icons.book_open}/>"How it works"
       </button>
-      <LoadButton/>
+      <FileButtons/>
       <button class="ghost" on.click={start_over()}>
         <Icon name={icons.rotate_ccw}/>"Start over"
       </button>
