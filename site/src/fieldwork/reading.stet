@@ -5,13 +5,15 @@ import ../words { dated }
 import ./lines { Line }
 import ./problems { Problem, refusal }
 import ./sheet { Fieldwork, Good, Misshapen, Sheet, max_months }
+import ./updates { Loaded }
 
 // Each item's lines, from the base month on.
 type Grid = List<List<Line>>
 
-// Fails with a `problems.Refusal`.
-pub fn read(file: [u8]) -> Fieldwork {
-  grid = as_grid(lines.read(file))
+// The file is an update if some fieldwork is `loaded`. Fails with a `problems.Refusal`.
+pub fn read(file: [u8], loaded: Loaded? = none) -> Fieldwork {
+  var grid = as_grid(lines.read(file), loaded)
+  if loaded is some(earlier) { grid = updates.matched(earlier, grid) }
   sheet = Sheet { base: grid[0][0].month, goods: grid.map(it => as_good(it)) }
   Fieldwork.of(sheet) catch failure {
     match failure {
@@ -32,12 +34,17 @@ fn as_good(series: [Line]) -> Good {
 }
 
 // The items are in the order of their base rows.
-fn as_grid(take file: lines.Lines) -> Grid {
+fn as_grid(take file: lines.Lines, loaded: Loaded?) -> Grid {
   var found = take file.problems
 
   // Without all the rows, there's no telling which month is the base or what's missing.
   if not file.is_complete { fail refusal(found) }
   months = Set.of(file.lines.map(line => line.month)).keys().sorted()
+  if loaded is some(earlier) {
+    misfits = updates.problems_with_months(earlier, months, file.lines)
+    if not misfits.is_empty() { fail refusal(found + misfits) }
+  }
+
   found.append(problems_with_months(months, file.lines))
   if not has_each_month(months) { fail refusal(found) }
 
