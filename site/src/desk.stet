@@ -5,10 +5,12 @@ import ./alternatives { Alternatives }
 import ./basket/basket
 import ./fieldwork/sheet { Fieldwork }
 import ./fieldwork/showing
+import ./fieldwork/updates { Loaded }
 import ./logbook { Step, Work }
 import ./rules/estimate { Pair }
 import ./rules/link { Verdict }
 import ./rules/month { Month }
+import ./rules/survey { Survey }
 
 pub table Screen | label: Str {
   cases          | "Cases"
@@ -113,11 +115,42 @@ pub fn publish(at: Size, seen: Month) -> Bool {
   take_step(:publish(at, seen))
 }
 
-// Takes fieldwork that loses none of the analyst's work, and says whether it did.
+// The fieldwork that a file would update, if any has been loaded.
+pub fn loaded() -> Loaded? {
+  @store.read_again()
+  Loaded { sheet: try @own_sheet, published: @survey.published }
+}
+
+// Takes an update, or a first file in place of a survey that has no verdicts. Says whether it did.
 pub fn load(take fieldwork: Fieldwork) -> Bool {
-  is_done = save(:load(fieldwork))
-  if is_done { show_newest() } else { toasts.show(not_loaded, kind: :warning) }
-  is_done
+  @store.read_again()
+  before = copy @survey
+  if not save(:load(fieldwork)) {
+    toasts.show(not_loaded, kind: :warning)
+    return false
+  }
+
+  tell_of_withdrawn(before)
+  show_newest()
+  true
+}
+
+fn tell_of_withdrawn(before: Survey) {
+  at = before.months.size - 1
+  var names = List<Text>()
+  for item, link in before.months[at].links {
+    if link.verdict() is not none and @survey.months[at].links[item].verdict() is none {
+      names.push(@catalog.items[item].name)
+    }
+  }
+
+  if names.is_empty() { return }
+  count = names.size.with_noun("verdict", "verdicts")
+  toasts.show(
+    "The new file withdrew {count} in {@catalog.month_name(at)}: {names.join(", ")}.",
+    kind: :warning,
+    duration: 0s,
+  )
 }
 
 const not_loaded = "The file wasn't loaded, because the survey was changed in another tab."
@@ -140,10 +173,12 @@ fn save(step: Step?) -> Bool {
   claim never uses Work.fresh except [Work.from_stand_in, first_visit]
   claim never uses Work.on except [Work.from_stand_in, Work.apply]
 
-  // A tab that was frozen may not have heard of another's save.
+  // A tab that was frozen may not have heard of another's save. If that brought other fieldwork,
+  // the step was meant for something else.
+  shown = copy @own_sheet
   @store.read_again()
   var next = copy @work
-  is_due = if step is some(given) { next.apply(given) } else { @is_unsaved }
+  is_due = if step is some(given) { next.sheet == shown and next.apply(given) } else { @is_unsaved }
   if is_due { write(next) }
   is_due
 }

@@ -74,8 +74,8 @@ pub fn Work.apply(edit self, step: Step) -> Bool {
     :publish(at, seen) => result
         == (old @survey.is_open(at) and old @survey.months[at] == seen and seen.waiting() == 0)
       and (not result or (@survey.published == at + 1 and @survey.months[at] == seen))
-    :load(fieldwork) => result == (old @sheet is none and not old @has_verdicts())
-      and (not result or @sheet == fieldwork.sheet)
+    :load(fieldwork) => result == can_load(old self, fieldwork.sheet)
+      and (not result or (@sheet == fieldwork.sheet and @survey.published == old @survey.published))
   }
 
   // A verdict leaves every other link alone, and a month that opens has none yet.
@@ -99,19 +99,53 @@ pub fn Work.apply(edit self, step: Step) -> Bool {
       proof headroom.next_month_has_room(@survey, @ceiling, at)
       @survey.publish(at) catch _ { return false }
     }
-    :load(fieldwork) => {
-      if @sheet is not none or @has_verdicts() { return false }
-      self = Work.on(fieldwork)
-    }
+    :load(fieldwork) => self = @with_fieldwork(fieldwork) else return false
   }
 
   true
 }
 
-// Whether every month that had been published still is, just as it was.
+// A first file may only replace a survey that has no verdicts, and a later one has to be an update.
+spec fn can_load(work: Work, now: Sheet) -> Bool {
+  match work.sheet {
+    some(earlier) => sheet.repeats(now, earlier, work.survey.published)
+    none => not work.has_verdicts()
+  }
+}
+
+fn Work.with_fieldwork(self, fieldwork: Fieldwork) -> Work? {
+  claim never panics
+  claim (result is not none) == can_load(self, fieldwork.sheet)
+  claim if result is some(next) {
+    keeps_published(self, next) and next.sheet == fieldwork.sheet and next.survey.published == @survey.published
+  }
+
+  earlier = @sheet else return if @has_verdicts() { none } else { Work.on(fieldwork) }
+  at = @survey.published
+  if not fieldwork.sheet.continues(earlier, at) { return none }
+  ceiling = fieldwork.ceiling
+  var next = @survey.carried_to(ceiling.basket)
+  if @survey.months.get(at) is some(open) {
+    for item, link in open.links {
+      verdict = link.verdict() else continue
+      if fieldwork.sheet.goods[item].rows[at + 1] != earlier.goods[item].rows[at + 1] { continue }
+
+      // A verdict that can no longer be chosen is refused, and its case waits again.
+      next.rule(at, item, verdict) catch _ {}
+    }
+  }
+
+  Work { survey: next, ceiling, sheet: fieldwork.sheet }
+}
+
+// Whether every month that had been published still is, just as it was, with the same rows behind it.
 pub spec fn keeps_published(was: Work, now: Work) -> Bool {
   now.survey.published >= was.survey.published
-    and every at in 0..was.survey.published { now.survey.months[at] == was.survey.months[at] }
+    and (every at in 0..was.survey.published { now.survey.months[at] == was.survey.months[at] })
+    and match was.sheet {
+      some(earlier) => now.sheet is some(own) and sheet.repeats(own, earlier, was.survey.published)
+      none => was.survey.published == 0 or now.sheet is none
+    }
 }
 
 // Nothing calls this. It proves that each month's totals can be worked out and written.

@@ -55,6 +55,36 @@ pub fn Sheet.months(self) -> List<YearMonth> {
   })
 }
 
+// Whether this sheet repeats an earlier one's base and `published` months, and drops none.
+pub fn Sheet.continues(self, earlier: Sheet, published: Size) -> Bool {
+  claim never panics
+  claim result == repeats(self, earlier, published)
+
+  if @base != earlier.base or @goods.size != earlier.goods.size { return false }
+  for item, was in earlier.goods {
+    good = @goods[item]
+    is_repeated = (good.name, good.group, good.weight) == (was.name, was.group, was.weight)
+      and published < was.rows.size <= good.rows.size
+      and good.rows[..published + 1] == was.rows[..published + 1]
+    if not is_repeated { return false }
+  }
+
+  true
+}
+
+pub spec fn repeats(now: Sheet, earlier: Sheet, published: Int) -> Bool {
+  now.base == earlier.base
+    and now.goods.size == earlier.goods.size
+    and every item, was in earlier.goods {
+      good = now.goods[item]
+      good.name == was.name
+        and good.group == was.group
+        and good.weight == was.weight
+        and published < was.rows.size <= good.rows.size
+        and every at in 0..=published { good.rows[at] == was.rows[at] }
+    }
+}
+
 // Each good's part of the base month's 100 points.
 fn shares(goods: [Good]) -> List<Points> {
   proved require 1 <= goods.size <= max_items

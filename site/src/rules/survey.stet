@@ -112,6 +112,35 @@ fn month_after(last: Month, basket: [Series], at: Size) -> Month {
   Month.open(pairs, last.links.map(it => it.closing))
 }
 
+// This survey's published months, followed by those of another basket that agrees with them. The
+// open month has no verdicts.
+pub fn Survey.carried_to(self, take basket: List<Series>) -> Survey {
+  proved require agree(@basket, basket, @published) and has_visits(basket, 0)
+  claim result.basket == old basket and result.published == @published
+  claim every at in 0..@published { result.months[at] == @months[at] }
+  claim result.months.size == @published or is_unruled(result.months[@published])
+
+  if @published == 0 { return Survey(basket) }
+  var months = List<Month>()
+  months.extend(@months[..@published])
+  if has_visits(basket, @published) {
+    months.push(month_after(@months[@published - 1], basket, @published))
+  }
+
+  Survey { basket, months, published: @published }
+}
+
+// Whether two baskets say the same of the base month, and of `count` months after it.
+pub spec fn agree(one: [Series], other: [Series], count: Int) -> Bool {
+  one.size == other.size and every item, series in one {
+    twin = other[item]
+    (twin.group, twin.weight, twin.first) == (series.group, series.weight, series.first)
+      and count <= series.visits.size
+      and count <= twin.visits.size
+      and every at in 0..count { twin.visits[at] == series.visits[at] }
+  }
+}
+
 pub fn Survey.is_open(self, at: Size) -> Bool { at == @published and at < @months.size }
 
 pub fn Survey.is_finished(self) -> Bool {

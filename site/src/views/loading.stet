@@ -22,7 +22,7 @@ action load(file: File) {
     return
   }
 
-  fieldwork = reading.read(bytes) catch refusal {
+  fieldwork = reading.read(bytes, loaded: desk.loaded()) catch refusal {
     @refused = refusal
     return
   }
