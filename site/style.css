@@ -24,6 +24,10 @@ h2 { font: 700 1.45rem var(--font-heading); }
 
 .page { max-width: 78rem; margin: 0 auto; padding: 0 1.25rem 2rem; }
 
+/* A name from a file can be of any length, and a notice can name 300 items. */
+.page { overflow-wrap: anywhere; }
+.toast { max-height: 40vh; overflow-y: auto; }
+
 .page > .alert, dialog .alert { margin-bottom: 0.7rem; }
 
 .toolbar {

@@ -56,7 +56,12 @@ pub live has_verdicts = @work.has_verdicts()
 pub live own_sheet = @work.sheet
 live ceiling = @work.ceiling
 
-pub live catalog = if @own_sheet is some(own) { showing.catalog_of(own, @ceiling.basket) } else { basket.built_in }
+pub live catalog = if @own_sheet is some(own) {
+  showing.catalog_of(own, @ceiling.basket)
+} else {
+  basket.built_in
+}
+
 pub live alternatives = Alternatives.of(@ceiling)
 
 pub live is_save_unreadable =

@@ -117,7 +117,9 @@ fn Work.with_fieldwork(self, fieldwork: Fieldwork) -> Work? {
   claim never panics
   claim (result is not none) == can_load(self, fieldwork.sheet)
   claim if result is some(next) {
-    keeps_published(self, next) and next.sheet == fieldwork.sheet and next.survey.published == @survey.published
+    keeps_published(self, next)
+      and next.sheet == fieldwork.sheet
+      and next.survey.published == @survey.published
   }
 
   earlier = @sheet else return if @has_verdicts() { none } else { Work.on(fieldwork) }
@@ -138,7 +140,8 @@ fn Work.with_fieldwork(self, fieldwork: Fieldwork) -> Work? {
   Work { survey: next, ceiling, sheet: fieldwork.sheet }
 }
 
-// Whether every month that had been published still is, just as it was, with the same rows behind it.
+// Whether every month that had been published still is, just as it was, with the same rows behind
+// it.
 pub spec fn keeps_published(was: Work, now: Work) -> Bool {
   now.survey.published >= was.survey.published
     and (every at in 0..was.survey.published { now.survey.months[at] == was.survey.months[at] })

@@ -23,7 +23,11 @@ fn as_item(good: Good, series: Series, position: Size) -> Item {
     row = good.rows[at + 1]
     match series.visits[at] {
       :same(price) => Finding.same(price)
-      :replaced(quote) => :replaced(Substitute { product: as_product(row, tint, has_features), quote, note: row.note })
+      :replaced(quote) => :replaced(Substitute {
+        product: as_product(row, tint, has_features),
+        quote,
+        note: row.note,
+      })
     }
   })
 
@@ -39,7 +43,8 @@ fn as_item(good: Good, series: Series, position: Size) -> Item {
   }
 }
 
-// If any of an item's products has features then each has a line for them, so that a loss is marked.
+// If any of an item's products has features then each has a line for them, so that a loss is
+// marked.
 fn as_product(row: Row, tint: Tint, has_features: Bool) -> Product {
   features = if row.features.is_empty() { "None given" } else { row.features }
   Product {

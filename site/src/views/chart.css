@@ -34,4 +34,5 @@ figcaption span::before {
 /* A large chart is scaled down on a phone, and its words would be too. */
 @media (max-width: 40rem) {
   .large text { font-size: 15px; }
+  .large.dated text { font-size: 18px; }
 }

@@ -11,7 +11,9 @@ pub view Help(on.close) {
     <h2 id="help-title" tabindex="-1" autofocus>"How it works"</h2>
     <p>
       "Collectors price the same {desk.catalog.items.size.with_noun("good", "goods")} every month, "
-      "in pesos. Each good's change since last month is its " <b>"price link"</b> ". When a shop drops a product, the "
+      "in pesos. Each good's change since last month is its "
+      <b>"price link"</b>
+      ". When a shop drops a product, the "
       "collector picks a substitute, and your verdict decides what the link is."
     </p>
     <dl class="methods">

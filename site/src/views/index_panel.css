@@ -15,7 +15,7 @@ li {
   border-top: 1px solid var(--border);
 }
 
-li b { font-variant-numeric: tabular-nums; }
+li b { flex: none; font-variant-numeric: tabular-nums; }
 
 .cause { display: flex; flex-wrap: wrap; align-items: center; gap: 0 0.5rem; }
 .total { font-weight: 700; }

@@ -46,7 +46,10 @@ pub view FileButtons() {
   >
     <Icon name={icons.upload}/>"Load fieldwork"
   </uploads.FileButton>
-  <button class="ghost" on.click={Files.download(File([example.as_csv()], "fieldwork-example.csv"))}>
+  <button
+    class="ghost"
+    on.click={Files.download(File([example.as_csv()], "fieldwork-example.csv"))}
+  >
     <Icon name={icons.file_spreadsheet}/>"Example file"
   </button>
 }

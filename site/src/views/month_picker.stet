@@ -4,7 +4,12 @@ import ../desk
 import ../words
 
 pub view MonthPicker() {
-  <div class="segmented months" role="group" aria-label="Month">
+  <div
+    class="segmented months"
+    class.dated={not desk.catalog.is_built_in}
+    role="group"
+    aria-label="Month"
+  >
     for at, month in desk.catalog.months key at {
       is_published = at < desk.survey.published
       <button
@@ -16,6 +21,7 @@ pub view MonthPicker() {
       >
         if is_published { <Icon name={icons.lock} class="lock"/> }
         {words.month_name(month).first_bytes(3)}
+        if not desk.catalog.is_built_in { <span class="year">" {month.year}"</span> }
       </button>
     }
   </div>

@@ -8,11 +8,7 @@ pub view Opinion(substitute: Substitute, verdict: Verdict?) {
 
   <p class="opinion" class.agrees={agrees}>
     <b>
-      if agrees {
-        "The reviewer agrees."
-      } else {
-        "The reviewer would say: {opinion.label}."
-      }
+      if agrees { "The reviewer agrees." } else { "The reviewer would say: {opinion.label}." }
     </b>
     " {substitute.reason}"
   </p>

@@ -1,4 +1,14 @@
-.queue { display: grid; grid-template-columns: repeat(3, 1fr); gap: 0.6rem; }
+/* A long queue scrolls, so that the case stays in sight. The padding is room for a button's ring. */
+.queue {
+  display: grid;
+  grid-template-columns: repeat(3, 1fr);
+  grid-auto-rows: max-content;
+  gap: 0.6rem;
+  max-height: 11rem;
+  margin: -4px;
+  padding: 4px;
+  overflow-y: auto;
+}
 
 button {
   display: flex;

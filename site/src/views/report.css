@@ -1,6 +1,7 @@
 .summary { display: grid; grid-template-columns: 2fr 3fr; gap: 1rem 2.5rem; align-items: center; }
 
 .total { color: var(--primary-text); font: 700 4.2rem / 1 var(--font-heading); font-variant-numeric: lining-nums; }
+.total.long { font-size: 3rem; }
 .spread { font-size: 1.05rem; }
 
 dl { display: block; margin: 0; }

@@ -44,7 +44,9 @@ view Summary(levels: List<Int>, rulings: List<Ruling>) {
       <h2 class="eyebrow">
         "Your inflation, {words.dated(desk.catalog.base)} to {words.dated(desk.catalog.months[last])}"
       </h2>
-      <p class="total">{since_base(levels[last])}</p>
+      <p class="total" class.long={since_base(levels[last]).char_count() > 7}>
+        {since_base(levels[last])}
+      </p>
       <p class="spread">
         "The very same prices could have given anything from "
         <b>{since_base(desk.alternatives.lowest[last])}</b> " to "
