@@ -3,95 +3,16 @@
 
 This is a script because a page test can't kill its browser.
 """
-import functools
-import http.server
-import json
-import os
-import shutil
-import signal
-import subprocess
 import sys
 import tempfile
-import threading
 import time
 
-CHROMIUM = os.environ.get("CHROME") or os.environ.get("CHROME_PATH") or shutil.which("chromium")
-PATIENCE = 30  # Seconds, for a slow machine.
-
-
-class Browser:
-    """Chromium with one tab, driven over the DevTools pipe."""
-
-    def __init__(self, profile, address):
-        # Chromium takes commands on descriptor 3, and answers on 4.
-        self.process = subprocess.Popen(
-            ["sh", "-c", 'exec "$@" 3<&0 4>&1 >/dev/null 2>&1', "sh", CHROMIUM, "--headless",
-             "--no-sandbox", "--remote-debugging-pipe", f"--user-data-dir={profile}"],
-            stdin=subprocess.PIPE, stdout=subprocess.PIPE, start_new_session=True)
-        self.address = address
-
-    def __enter__(self):
-        tab = self.call("Target.createTarget", url=self.address)
-        self.session = self.call("Target.attachToTarget", flatten=True, **tab)
-        return self
-
-    def __exit__(self, *_):
-        os.killpg(self.process.pid, signal.SIGKILL)
-        self.process.wait()
-
-    def call(self, method, session={}, **params):
-        command = {"id": 1, "method": method, "params": params, **session}
-        self.process.stdin.write(json.dumps(command).encode() + b"\0")
-        self.process.stdin.flush()
-        while True:
-            message = b""
-            while (byte := self.process.stdout.read(1)) != b"\0":
-                if not byte:
-                    sys.exit("Chromium stopped")
-                message += byte
-            if (reply := json.loads(message)).get("id") == 1:
-                return reply.get("result", {})
-
-    def wait_for(self, script, what):
-        deadline = time.monotonic() + PATIENCE
-        while time.monotonic() < deadline:
-            answer = self.call("Runtime.evaluate", self.session, expression=script)
-            if answer.get("result", {}).get("value") is True:
-                return
-            time.sleep(0.1)
-        sys.exit(f"never saw {what}")
-
-    def click(self, label):
-        self.wait_for(f"""{{
-            const button = [...document.querySelectorAll("button")]
-                .find(it => (it.ariaLabel ?? it.textContent) == {json.dumps(label)})
-            button?.click()
-            button != null
-        }}""", f"the button {label!r}")
-
-    def see(self, text):
-        self.wait_for(f"document.body.innerText.includes({json.dumps(text)})", repr(text))
-
-
-class Site(http.server.SimpleHTTPRequestHandler):
-    def log_message(self, *_):
-        pass
+sys.dont_write_bytecode = True
+from chromium import Browser, serve_site
 
 
 def main():
-    if not CHROMIUM:
-        with open(os.environ["SKIP_FILE"], "w") as reason:
-            reason.write("Chromium isn't on the PATH")
-        return
-
-    signal.signal(signal.SIGALRM, lambda *_: sys.exit("Chromium didn't answer"))
-    signal.alarm(6 * PATIENCE)
-
-    site = functools.partial(Site, directory=os.environ["SITE"])
-    server = http.server.ThreadingHTTPServer(("127.0.0.1", 0), site)
-    threading.Thread(target=server.serve_forever, daemon=True).start()
-    address = f"http://127.0.0.1:{server.server_port}/"
-
+    address = serve_site()
     with tempfile.TemporaryDirectory(ignore_cleanup_errors=True) as profile:
         with Browser(profile, address) as browser:
             for label in ["Quantity change", "Next case", "Comparable", "Next case",

@@ -1,0 +1,88 @@
+#!/usr/bin/env python3
+"""Times the largest files in Chromium: five seconds to load one, and one to show a verdict.
+
+This is a script because a page test's clock is simulated. It counts the time that the page's thread
+works, so that a busy machine doesn't fail it.
+"""
+import json
+import sys
+import tempfile
+
+sys.dont_write_bytecode = True
+from chromium import Browser, serve_site
+
+HEADER = "year,month,item,group,weight,product,features,size,unit,price,note\n"
+
+
+def largest_file(cases, months):
+    """Nearly 2 MB for 300 items in one group, of which the first `cases` shrink every month."""
+    rows = [HEADER]
+    for at in range(months + 1):
+        for item in range(300):
+            size, price = (100_000 - at, 99_000) if item < cases else (100_000, 99_000 + at)
+            rows.append(f"{2025 + at // 12},{at % 12 + 1},Artículo {item},Despensa,{item + 1},"
+                        f"Marca {item},Tamaño único,{size},grams,{price}.99,"
+                        f"\"Nota {at}, {'según el señor ' * 10}\"\n")
+    return "".join(rows)
+
+
+def timed(browser, what, limit, act, shown):
+    def seconds_worked():
+        metrics = browser.call("Performance.getMetrics", browser.session)["metrics"]
+        return next(it["value"] for it in metrics if it["name"] == "TaskDuration")
+
+    start = seconds_worked()
+    act()
+    browser.see(shown)
+    spent = seconds_worked() - start
+    print(f"{what}: {spent:.2f} s")
+    if spent > limit:
+        sys.exit(f"{what} should take no more than {limit} s")
+
+
+def load(browser, what, text, shown):
+    with tempfile.NamedTemporaryFile(suffix=".csv") as file:
+        file.write(text.encode())
+        file.flush()
+        field = browser.call("Runtime.evaluate", browser.session,
+                             expression="document.querySelector('input[type=file]')")["result"]
+        timed(browser, what, 5, lambda: browser.call(
+            "DOM.setFileInputFiles", browser.session, files=[file.name], objectId=field["objectId"]),
+            shown)
+
+
+def publish_by_hand(browser, cases, months, verdict):
+    """Writes published months into the save, as thousands of clicks would."""
+    verdicts = [{f"Artículo {item}": verdict for item in range(cases)}] * months
+    browser.wait_for(f"""{{
+        const key = Object.keys(localStorage).find(it => it.endsWith("survey"))
+        const saved = localStorage[key]
+        localStorage[key] = '{{"verdicts":{json.dumps(verdicts)},"published":{months},'
+            + saved.slice(saved.indexOf('"sheet":'))
+        true
+    }}""", "the save")
+    browser.call("Page.reload", browser.session)
+
+
+def main():
+    address = serve_site()
+
+    # With half of the items replaced, the estimates take the most work.
+    for cases, verdict in [(150, "different"), (300, "quantity")]:
+        with tempfile.TemporaryDirectory(ignore_cleanup_errors=True) as profile:
+            with Browser(profile, address) as browser:
+                browser.see("Load fieldwork")
+                browser.call("Performance.enable", browser.session, timeDomain="threadTicks")
+                load(browser, f"A first file, with {cases} cases a month",
+                     largest_file(cases, 23), f"{cases} verdicts to go")
+                publish_by_hand(browser, cases, 23, verdict)
+                browser.see("December 2026 is published")
+                load(browser, "An update", largest_file(cases, 24), f"{cases} verdicts to go")
+                timed(browser, "A verdict in the last month", 1,
+                      lambda: browser.click("Comparable"), f"{cases - 1} verdicts to go")
+                timed(browser, "The report", 5, lambda: browser.click("Report"), "Every verdict")
+                browser.call("Page.reload", browser.session)
+                browser.see(f"{cases - 1} verdicts to go")
+
+
+main()
