@@ -39,7 +39,7 @@ pub fn Work.on(fieldwork: Fieldwork) -> Work {
   claim result.survey.published == 0 and survey.is_unruled(result.survey.months[0])
 
   ceiling = fieldwork.ceiling
-  Work { survey: Survey(ceiling.basket), ceiling, sheet: fieldwork.sheet }
+  Work { survey: ceiling.new_survey(), ceiling, sheet: fieldwork.sheet }
 }
 
 pub fn Work.has_verdicts(self) -> Bool {
@@ -122,22 +122,49 @@ fn Work.with_fieldwork(self, fieldwork: Fieldwork) -> Work? {
       and next.survey.published == @survey.published
   }
 
+  claim if result is some(next) and @sheet is not none and not @survey.is_finished() {
+    every item in 0..@survey.basket.size { is_carried(self, next.survey, fieldwork.sheet, item) }
+  }
+
   earlier = @sheet else return if @has_verdicts() { none } else { Work.on(fieldwork) }
   at = @survey.published
   if not fieldwork.sheet.continues(earlier, at) { return none }
   ceiling = fieldwork.ceiling
+  proof sheet.baskets_agree(@survey.basket, earlier, ceiling.basket, fieldwork.sheet, at)
+  proof if at > 0 { headroom.next_month_has_room(@survey, ceiling, at - 1) }
   var next = @survey.carried_to(ceiling.basket)
   if @survey.months.get(at) is some(open) {
     for item, link in open.links {
+      invariant next.basket == ceiling.basket
+        and next.published == at
+        and next.months.size == at + 1
+      invariant every before in 0..at { next.months[before] == @survey.months[before] }
+      invariant every other in 0..item { is_carried(self, next, fieldwork.sheet, other) }
+      invariant every other in item..open.links.size {
+        next.months[at].links[other].verdict() is none
+      }
+
       verdict = link.verdict() else continue
       if fieldwork.sheet.goods[item].rows[at + 1] != earlier.goods[item].rows[at + 1] { continue }
 
       // A verdict that can no longer be chosen is refused, and its case waits again.
+      proof headroom.month_has_room(next, ceiling, at)
       next.rule(at, item, verdict) catch _ {}
     }
   }
 
   Work { survey: next, ceiling, sheet: fieldwork.sheet }
+}
+
+// Whether an item of the open month has kept its verdict just if its row is the same and the
+// verdict can still be chosen, and otherwise has none.
+spec fn is_carried(was: Work, next: Survey, now: Sheet, item: Size) -> Bool {
+  at = was.survey.published
+  given = was.survey.months[at].links[item].verdict()
+  stands = was.sheet is some(earlier)
+    and now.goods[item].rows[at + 1] == earlier.goods[item].rows[at + 1]
+    and next.months[at].can_rule(item, given)
+  next.months[at].links[item].verdict() == if stands { given } else { none }
 }
 
 // Whether every month that had been published still is, just as it was, with the same rows behind

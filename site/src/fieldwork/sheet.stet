@@ -94,8 +94,21 @@ fn shares(goods: [Good]) -> List<Points> {
 
   total = goods.sum(good => good.weight.units)
   var points: List<Points> = goods.map(good => Int(i128(base_level) * good.weight.units / total))
+  prove every share in points { share <= base_level }
+  proof rounds_down(points, goods, total)
   points[0] += base_level - points.sum()
   points
+}
+
+// Shares that are each rounded down leave a remainder, and never a shortfall.
+proof fn rounds_down(points: [Points], goods: [Good], total: Int) {
+  require points.size == goods.size
+  require every item, share in points { share * total <= base_level * goods[item].weight.units }
+  claim points.sum() * total <= base_level * goods.sum(good => good.weight.units)
+
+  if points.size > 0 {
+    rounds_down(points[..points.size - 1], goods[..goods.size - 1], total)
+  }
 }
 
 fn Good.series(self, weight: Points) -> Series {
@@ -113,6 +126,42 @@ fn visit(before: Row, row: Row) -> Visit {
     and row.quote.size == before.quote.size
     and row.quote.unit == before.quote.unit
   if is_same { :same(row.quote.price) } else { :replaced(row.quote) }
+}
+
+// Sheets that agree on the months so far have baskets that do.
+pub proof fn baskets_agree(
+  was: [Series],
+  earlier: Sheet,
+  series: [Series],
+  now: Sheet,
+  published: Size,
+) {
+  require is_basket_of(was, earlier)
+    and is_basket_of(series, now)
+    and repeats(now, earlier, published)
+  claim survey.agree(was, series, published)
+
+  prove now.goods.map(good => good.weight.units) == earlier.goods.map(good => good.weight.units)
+
+  shares_are_unique(was.map(it => it.weight), earlier.goods, series.map(it => it.weight), now.goods)
+  prove every item, it in was { it.weight == series[item].weight }
+}
+
+proof fn shares_are_unique(points: [Points], goods: [Good], others: [Points], other_goods: [Good]) {
+  require are_shares(points, goods) and are_shares(others, other_goods)
+  require goods.map(good => good.weight.units) == other_goods.map(good => good.weight.units)
+  claim points == others
+
+  prove goods.sum(good => good.weight.units) == other_goods.sum(good => good.weight.units)
+  prove every item in 1..goods.size { goods[item].weight.units == other_goods[item].weight.units }
+  prove every item in 1..goods.size { points[item] == others[item] }
+
+  if points.size > 0 {
+    prove points[1..] == others[1..]
+    prove points.sum() == points[0] + points[1..].sum()
+      and others.sum() == others[0] + others[1..].sum()
+    prove points[0] == others[0]
+  }
 }
 
 // Whether a basket says just what a sheet does.

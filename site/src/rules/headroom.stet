@@ -4,7 +4,7 @@ import ./estimate { Pair }
 import ./factor { unchanged }
 import ./link { Link, Points, Verdict, one_point }
 import ./month { Month }
-import ./survey { Series, Survey }
+import ./survey { Series, Survey, agree }
 import ./quote
 
 pub const max_items = 300
@@ -59,6 +59,14 @@ pub fn Ceiling.of(take basket: List<Series>, count: Size) -> Ceiling {
   }
 
   Ceiling { basket, months }
+}
+
+pub fn Ceiling.new_survey(self) -> Survey {
+  claim never panics
+  claim result.basket == @basket
+  claim result.published == 0 and result.months.size == 1 and survey.is_unruled(result.months[0])
+
+  Survey(@basket)
 }
 
 fn peak_after(last: read Month?, basket: [Series], at: Size) -> Month? {
@@ -140,12 +148,13 @@ pub proof fn month_has_room(survey: Survey, ceiling: Ceiling, at: Size) {
   }
 }
 
-// If an item has a visit after this month, there's room for that link too.
+// If an item has a visit after this month, there's room for that link too. The ceiling may be that
+// of an update, which agrees with the survey only so far.
 pub proof fn next_month_has_room(survey: Survey, ceiling: Ceiling, at: Size) {
-  require survey.basket == ceiling.basket and at < survey.months.size
+  require agree(survey.basket, ceiling.basket, at + 1) and at < survey.months.size
 
   spec month = survey.months[at]
-  claim month.waiting() > 0 or every item, series in survey.basket {
+  claim month.waiting() > 0 or every item, series in ceiling.basket {
     month.links[item].closing <= max_index
       and if series.visits.get(at + 1) is some(:same(price)) {
         month.links[item].closing * factor.by_shelf_price(month.pairs[item].after, quote.Quote {
@@ -167,7 +176,7 @@ pub proof fn next_month_has_room(survey: Survey, ceiling: Ceiling, at: Size) {
 
 // Month by month, a survey has its ceiling's pairs, and no item has more points than it has there.
 proof fn stays_below(survey: Survey, ceiling: Ceiling, at: Int) {
-  require survey.basket == ceiling.basket and 0 <= at < survey.months.size
+  require agree(survey.basket, ceiling.basket, at + 1) and 0 <= at < survey.months.size
 
   spec month = survey.months[at]
   claim at < ceiling.months.size
@@ -183,6 +192,8 @@ proof fn stays_below(survey: Survey, ceiling: Ceiling, at: Int) {
   prove every item, it in month.links { it.opening <= peak.links[item].opening }
   prove every item, it in month.links {
     it.basis == :waiting or it.factor <= peak.links[item].factor
+  } by {
+    changes_less(it, peak.links[item], peak.pairs[item], peak.pairs)
   }
 
   prove every item, it in month.links {
@@ -190,6 +201,14 @@ proof fn stays_below(survey: Survey, ceiling: Ceiling, at: Int) {
   } by {
     closes_below(it, peak.links[item])
   }
+}
+
+proof fn changes_less(it: Link, peak: Link, pair: Pair, pairs: [Pair]) {
+  require link.is_link_for(it, pair, pairs) and link.is_link_for(peak, pair, pairs)
+  require link.is_highest(peak.factor, pair, pairs)
+  claim it.basis == :waiting or it.factor <= peak.factor
+
+  if it.basis is :ruled(verdict) { prove link.factor_if(verdict, pair, pairs) == it.factor }
 }
 
 proof fn closes_below(it: Link, peak: Link) {
