@@ -45,8 +45,6 @@ fn levels_with(ceiling: Ceiling, choose: fn(Size, Month, Pair) -> Verdict) -> Li
     invariant survey.basket == ceiling.basket and survey.published == at and levels.size == at
 
     for pair in survey.months[at].replacements() {
-      invariant survey.basket == ceiling.basket and survey.published == at
-
       verdict = choose(at, survey.months[at], pair)
       if not rule(edit survey, ceiling, at, pair.item, verdict) { refused() }
     }

@@ -141,10 +141,7 @@ pub proof fn baskets_agree(
     and repeats(now, earlier, published)
   claim survey.agree(was, series, published)
 
-  prove now.goods.map(good => good.weight.units) == earlier.goods.map(good => good.weight.units)
-
   shares_are_unique(was.map(it => it.weight), earlier.goods, series.map(it => it.weight), now.goods)
-  prove every item, it in was { it.weight == series[item].weight }
 }
 
 proof fn shares_are_unique(points: [Points], goods: [Good], others: [Points], other_goods: [Good]) {
@@ -152,15 +149,13 @@ proof fn shares_are_unique(points: [Points], goods: [Good], others: [Points], ot
   require goods.map(good => good.weight.units) == other_goods.map(good => good.weight.units)
   claim points == others
 
-  prove goods.sum(good => good.weight.units) == other_goods.sum(good => good.weight.units)
-  prove every item in 1..goods.size { goods[item].weight.units == other_goods[item].weight.units }
+  // All but the first are rounded down alike.
   prove every item in 1..goods.size { points[item] == others[item] }
 
+  // The first is what those leave.
   if points.size > 0 {
-    prove points[1..] == others[1..]
     prove points.sum() == points[0] + points[1..].sum()
       and others.sum() == others[0] + others[1..].sum()
-    prove points[0] == others[0]
   }
 }
 

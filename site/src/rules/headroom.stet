@@ -53,7 +53,6 @@ pub fn Ceiling.of(take basket: List<Series>, count: Size) -> Ceiling {
   var months = List<Month>()
   for at in 0..count {
     invariant months.size == at and is_chain(basket, months)
-    invariant every peak in months { is_peak(peak) }
 
     months.push(peak_after(months.last(), basket, at) else fail TooHigh { at })
   }
@@ -168,8 +167,6 @@ pub proof fn next_month_has_room(survey: Survey, ceiling: Ceiling, at: Size) {
   if month.waiting() == 0 and at + 1 < ceiling.months.size {
     prove every item, it in month.links {
       it.closing * ceiling.months[at + 1].links[item].factor <= max_index * unchanged
-    } by {
-      fits_under(ceiling.months[at + 1].links[item], it.closing)
     }
   }
 }
@@ -188,6 +185,8 @@ proof fn stays_below(survey: Survey, ceiling: Ceiling, at: Int) {
 
   spec peak = ceiling.months[at]
   if at > 0 { stays_below(survey, ceiling, at - 1) }
+
+  // Neither the points that an item opens with nor its link is above the ceiling's.
   prove month.pairs == peak.pairs
   prove every item, it in month.links { it.opening <= peak.links[item].opening }
   prove every item, it in month.links {
@@ -195,24 +194,12 @@ proof fn stays_below(survey: Survey, ceiling: Ceiling, at: Int) {
   } by {
     changes_less(it, peak.links[item], peak.pairs[item], peak.pairs)
   }
-
-  prove every item, it in month.links {
-    it.basis == :waiting or it.closing <= peak.links[item].closing
-  } by {
-    closes_below(it, peak.links[item])
-  }
 }
 
 proof fn changes_less(it: Link, peak: Link, pair: Pair, pairs: [Pair]) {
   require link.is_link_for(it, pair, pairs) and link.is_link_for(peak, pair, pairs)
   require link.is_highest(peak.factor, pair, pairs)
   claim it.basis == :waiting or it.factor <= peak.factor
-
-  if it.basis is :ruled(verdict) { prove link.factor_if(verdict, pair, pairs) == it.factor }
-}
-
-proof fn closes_below(it: Link, peak: Link) {
-  claim if it.opening <= peak.opening and it.factor <= peak.factor { it.closing <= peak.closing }
 }
 
 proof fn fits_under(peak: Link, opening: Points) {
