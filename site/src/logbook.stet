@@ -6,6 +6,7 @@ import ./fieldwork/sheet { Fieldwork, Sheet, is_basket_of }
 import ./rules/headroom { Ceiling }
 import ./rules/link { Verdict }
 import ./rules/month { Month }
+import ./rules/quote
 import ./rules/survey { Survey }
 import ./words
 
@@ -176,6 +177,22 @@ pub spec fn keeps_published(was: Work, now: Work) -> Bool {
       some(earlier) => now.sheet is some(own) and sheet.repeats(own, earlier, was.survey.published)
       none => was.survey.published == 0 or now.sheet is none
     }
+}
+
+// A month compares an item's row with its row for the month before. So the rules about a month's
+// pairs are rules about the analyst's file, and a package that shrinks there is always a case.
+pub proof fn pairs_are_the_rows(work: Work, own: Sheet, at: Int, item: Size) {
+  require work.sheet == own and 0 <= at < work.survey.months.size and item < own.goods.size
+
+  spec pair = work.survey.months[at].pairs[item]
+  spec rows = own.goods[item].rows
+  claim pair.before == rows[at].quote and pair.after == rows[at + 1].quote
+  claim pair.is_replaced or rows[at + 1].product == rows[at].product
+  claim if quote.is_shrunk(rows[at].quote, rows[at + 1].quote) {
+    work.survey.months[at].can_rule(item, :quantity)
+  }
+
+  if at > 0 { pairs_are_the_rows(work, own, at - 1, item) }
 }
 
 // Nothing calls this. It proves that each month's totals can be worked out and written.
