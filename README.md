@@ -107,14 +107,20 @@ The ticket left these open, so they were decided here:
 - A row's values include its features and its note, so an update can't reword a published note.
   Numbers are compared as numbers, so "$42.4" is the same value as 42.40.
 - A column's name can be in capitals. In values, capitals count, so "Perla" after "PERLA" is a case.
+  How an accent or a line break is encoded doesn't.
+- An item and a product can't be blank, and an update can't add an item or drop one.
 - A row may leave off blank cells at its end. One with more cells than the header is refused, since
   that's what a price of 1,300 without quotes looks like.
-- A verdict is refused if another tab has changed the fieldwork and this one hadn't yet shown that.
+- A verdict is refused if another tab has changed the fieldwork and this one hadn't yet shown that. So
+  is a first file, if another tab loaded one while the question was up.
+- The example file starts with a byte order mark, so that Excel shows its accents. The download of
+  links does too, if any name in it needs one.
 
 ## What's proved
 
 **The index,** for any basket and any order of verdicts. These are about calls that return, since
-absurd prices would overflow the index and panic. The page's own never do, as is proved below.
+absurd prices would overflow the index and panic. Those of an accepted file never do, as is proved
+below.
 
 - **A smaller package at the same price is a rise.** When it's ruled a quantity change, its link is
   above 1 and it raises the index. The same goes for a higher price.
@@ -122,7 +128,7 @@ absurd prices would overflow the index and panic. The page's own never do, as is
   above, and lies between the lowest and the highest of them. No substitute's price can affect it,
   and a substitute is never recorded as an observed price.
 - **A survey follows the basket that it was given,** and never changes it. It starts from that
-  basket's quotes and weights. The page's basket has each item of site/src/basket's list, just as
+  basket's quotes and weights. The built-in basket has each item of site/src/basket's list, just as
   it's written there.
 - **Each item has exactly one link a month.** It's the one that its basis calls for, and it starts
   from the quote and the points that the month before ended with.
@@ -135,6 +141,20 @@ absurd prices would overflow the index and panic. The page's own never do, as is
   verdicts account for exactly the month's move.
 - **A verdict changes one link.** In the open month, it's accepted for any replacement whose change
   can be worked out, and one that's refused changes nothing.
+
+**Your own fieldwork,** once a file's text has been read into rows. The reading is only tested, and
+so is that a file within the limits is accepted.
+
+- **The survey is the rows.** Each month compares an item's row with its row for the month before,
+  and it's a case just if the product, features, size or unit differs. So the rules above hold of
+  any accepted file, and a package that shrinks there can be ruled a quantity change.
+- **The weights share exactly 100 points.** Each but the first is its share, rounded down.
+- **No verdicts take the index above 5,000,** in any month that has all of its own.
+- **Fieldwork is taken whole or not at all.** If it's refused, the work is just as it was.
+- **No update changes a published month,** or its rows, or the base. An update is taken just if it
+  repeats those and drops no month.
+- **An update keeps an open month's verdict** just if its row is the same and the verdict can still
+  be chosen. It gives none of its own. The notice is only tested.
 
 **The figures as they're written,** by site/src/words.stet. That a view passes it the right number
 is only tested.
@@ -152,19 +172,24 @@ is only tested.
 **What any handler may do,** including one that's added later. These rest on Stet's experimental
 model of a page.
 
-- Only `desk.save` and `desk.start_over` write to the browser's storage.
-- Starting over needs a yes to "Throw it away", and publishing a yes to "Publish".
+- Only `desk.save` and `desk.start_over` write to the browser's storage. Unsaved work is held by the
+  slot that failed to save it, so only they can put a survey there too. A handler in desk.stet could
+  still drop unsaved work, or bring back some that was dropped, by the flag `is_ahead`.
+- Starting over needs a yes to "Throw it away", and so does a first file that replaces any verdicts.
+  Publishing needs a yes to "Publish".
 - The steps that `desk.save` takes keep every published month, and publish a month only if it's
-  still as it was passed in. The proof stops at `save` itself. That can't call `Work.fresh`, but
-  that it takes its step on the newest work, and writes just the result, is only tested. So is that
-  the question names the right figure.
+  still as it was passed in. The proof stops at `save` itself. That can begin a survey only to read a
+  save or by a step, but that it takes its step on the newest work, and writes just the result, is
+  only tested. So is that the question names the right figure.
 
 **Nothing overflows or panics** in the following. The views that draw the results are only tested.
 
-- Starting the page's survey, giving any verdict, publishing, turning the work into a list of
-  verdicts, loading any such list, and working out and writing each month's totals. The proof is for
-  up to six months in which no price more than doubles at once, and the fieldwork is proved to be
-  like that. Its limits are in site/src/rules/headroom.stet.
+- Checking any rows against the limits, however wild their prices. For those that pass: starting the
+  survey, giving any verdict, publishing, updating, turning the work into a save, loading any save,
+  and working out and writing each month's totals. The built-in fieldwork goes through the same
+  check, and the build finds that it passes. The proofs are in site/src/rules/headroom.stet.
+- The arithmetic of the chart's range and of the index by the tags alone. That the rules accept the
+  verdicts which those try is checked on every call.
 - The calculator's three changes, their working and its unit prices, for every entry that it accepts.
 
 ## What's only tested
@@ -176,14 +201,21 @@ model of a page.
   is open and once all six are published.
 - That the download says which months are published, before and after each of the six.
 - How the calculator reads what's typed, including any price just as the page writes it.
+- How a file is read, and the words of each refusal. Its sizes and prices are compared with the
+  calculator's, on odd and on generated spellings.
 - That the rules are the ones described here. Every link is compared with a plain model,
-  site/src/model.tests, on generated verdicts.
-- That a survey loads just as it was saved. Only the verdicts are saved, and loading gives them
-  again through the proved rules. So to change the fieldwork would change people's published months.
-  A test pins the first release's saves to the last digit, and such a change should come with a new
-  storage key.
+  site/src/model.tests, on generated verdicts. site/src/own_model.tests does the same for generated
+  files and updates, and for which of them are refused.
+- That a file of 2 MB, 300 items and 24 months loads within five seconds, and shows a verdict within
+  one, by test/largest_files.py. That's on a computer, and no real phone has been timed.
+- That handlers which throw the survey away are refused, by test/careless_handlers.py.
+- That a survey loads just as it was saved. Only the verdicts and your own fieldwork are saved, and
+  loading gives the verdicts again through the proved rules. So to change the built-in fieldwork
+  would change people's published months. A test pins the first release's saves to the last digit,
+  and such a change should come with a new storage key.
 - That work outlasts a killed browser, by test/killed_browser.py, and that a survey which an earlier
   release saved is carried on. That save is left as it was, so it's what a rollback would show.
+  A release from before Load fieldwork knows nothing of yours, and saves the built-in survey over it.
 - Full storage, damaged saves, and two tabs at work together. site/src/two_tabs.tests pairs their
   moves, and expects both to show the survey that was saved first, with a notice just where work was
   dropped. A browser has no lock on its storage, so of two tabs that save within a few milliseconds,
@@ -193,11 +225,14 @@ model of a page.
 
 ## The code
 
-In site/src, rules/ has the proved arithmetic, basket/ the fieldwork, logbook.stet what's saved,
-desk.stet the state, and views/ what's drawn. The claims about handlers are at the top of app.stet.
+In site/src, rules/ has the proved arithmetic, basket/ the built-in fieldwork, fieldwork/ the reading
+of a file, logbook.stet what's saved, desk.stet the state, and views/ what's drawn. The claims about
+handlers are at the top of app.stet.
 
-It uses Stet's look, data_table, icons, dialog, toasts, tabs and shortcuts. These parts were left:
+It uses Stet's look, data_table, icons, dialog, toasts, tabs, shortcuts and uploads' file button.
+These parts were left:
 
+- uploads' queue and list, since a file is read in the browser and never sent.
 - extra/undo, since any open verdict can be changed directly, and a published one must not be.
 - extra/panes, since the case and the index have no use for resizing, and stack on a phone.
 - tooltips, since each figure's working is printed beside it, where a phone can show it too.
