@@ -34,12 +34,13 @@ contribution is the change in its item's points.
 |-|-|
 | Observed, or ruled comparable | The new price over the old one |
 | Ruled a quantity change | The new unit price over the old one |
-| Ruled too different | The plain average of the month's observed links in the item's group |
+| Ruled too different | The plain average of the month's observed changes in the item's group |
+| Out of stock | Exactly 1 |
 
 The brief left these open, so they were decided here:
 
-- "Observed" means that the very same product was priced in both months. A replacement never feeds
-  an estimate, even if it's ruled comparable.
+- A change is observed if the very same product was priced in both months. A replacement never feeds
+  an estimate, even if it's ruled comparable, and nor does a link to or from a carried price.
 - If nothing in a group was observed, the estimate is from all that was observed in the basket.
   If nothing at all was, Too different can't be chosen.
 - A case with no verdict has a link of no change, and its month can't be published. A month with
@@ -58,7 +59,8 @@ The brief left these open, so they were decided here:
 - A unit price is for one piece, or for 100 of another unit. If two that differ would then read the
   same, both are for ten times as much, or more if need be.
 - In the calculator, a price may have one "$" before it, with or without spaces. A "$" anywhere
-  else, or in a size, is refused.
+  else, or in a size, is refused. A refused price is cleared when its field is left, and one message
+  under the field says what a price must be, until it has one.
 - If the browser can't save, work goes on under a warning, and the page tries again every second.
   Until that works, a reload undoes it, even a published month. Publishing goes ahead, and its
   question says so. Unsaved work is the one limit on "earlier months stay untouched".
@@ -78,14 +80,14 @@ ten problems, each with its line, or else its item or month.
 | item | Its name. Each item has exactly one row for each month |
 | group, weight | Base rows give them, and later rows repeat them or leave them blank. A group has any name. A weight is 0.0001 to 10,000, with up to four decimals |
 | product | Its name |
-| size, unit, price | As the calculator takes them in English. The units are grams, milliliters, sheets and pieces |
+| size, unit, price | As the calculator takes them in English. The units are grams, milliliters, sheets and pieces. A blank price means out of stock |
 | features, note | These two columns are optional, and a case shows them |
 
 - Columns and rows come in any order. Other columns, blank rows and spaces around values are ignored.
 - Items keep the order of the first file's base rows. Weights are scaled to share 100 points, rounded
   down to a billionth, and the first item takes the remainder.
 - A row whose product, features, size or unit differs from the month before is a case. Any other is
-  observed.
+  observed, if it has a price.
 - The limits are 2 MB, 300 items, and 1 to 24 months after the base. A file is also refused if some
   verdicts could take the index above 5,000.
 - The first file replaces the built-in survey, after Start over's question if that has any verdicts.
@@ -115,6 +117,31 @@ The ticket left these open, so they were decided here:
   is a first file, if another tab loaded one while the question was up.
 - The example file starts with a byte order mark, so that Excel shows its accents. The download of
   links does too, if any name in it needs one.
+
+### Out of stock
+
+- A blank price after the base month means out of stock. The item's last price is carried forward, for
+  any number of months. Its link is exactly 1, it isn't a case, and it doesn't hold up publishing.
+- Price links and the download show the carried price, with the basis "Out of stock", and the index
+  panel counts such items.
+- When the item has a price again, its link runs from the carried price. If it comes back as a
+  replacement, that's its case's old price.
+- A row with a blank price must repeat the product, features, size and unit of the month before. A file
+  is also refused for a blank price in the base month, or a month in which every price is blank.
+- In an update, a blank is a value of its own. It can be filled in, or a price blanked, only until its
+  month is published.
+
+The ticket left these open, so they were decided here:
+
+- **A carried price never feeds an estimate,** though the ticket likens it to any other unchanged price.
+  Estimates are drawn only from observed changes, and nobody saw this one.
+- **Nor does the link of the month that an item comes back in,** since it runs from a carried price and
+  may hold several months' change. Its basis is "Observed", as its new price was, and it counts in the
+  index in full. From the next month on, the item feeds estimates again.
+- So Too different can't be chosen if every item is a case, out of stock or just back. An update that
+  brings that about withdraws such a verdict.
+- A row with a blank price may have a note of its own. A price that's only spaces is blank, and so is
+  one that's left off the end of its row.
 
 ## What's proved
 
