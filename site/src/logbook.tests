@@ -135,6 +135,34 @@ test "the analyst's own fieldwork is saved with the verdicts" {
   expect reloaded(work) == work
 }
 
+// `own_work`, as the release before blank prices saved it.
+const earlier_save = """
+  \{"verdicts":[\{"Rice":"quantity","Limes":"different"},\{}],"published":1,
+  "sheet":\{"base":"2026-11","goods":[
+  \{"name":"Rice","group":"Grains","weight":3.0000,"rows":[
+  \{"product":"Perla","features":"","quote":\{"price":30.00,"size":1000,"unit":"grams"},"note":""},
+  \{"product":"Perla","features":"","quote":\{"price":30.00,"size":900,"unit":"grams"},"note":"Same bag, less rice"},
+  \{"product":"Perla","features":"","quote":\{"price":31.50,"size":900,"unit":"grams"},"note":""}]},
+  \{"name":"Beans","group":"Grains","weight":2.0000,"rows":[
+  \{"product":"El Comal","features":"","quote":\{"price":40.00,"size":900,"unit":"grams"},"note":""},
+  \{"product":"El Comal","features":"","quote":\{"price":42.40,"size":900,"unit":"grams"},"note":""},
+  \{"product":"El Comal","features":"","quote":\{"price":42.40,"size":900,"unit":"grams"},"note":""}]},
+  \{"name":"Oats","group":"Grains","weight":1.0000,"rows":[
+  \{"product":"Avena Sol","features":"","quote":\{"price":20.00,"size":400,"unit":"grams"},"note":""},
+  \{"product":"Avena Sol","features":"","quote":\{"price":20.40,"size":400,"unit":"grams"},"note":""},
+  \{"product":"Avena Sol","features":"","quote":\{"price":20.40,"size":400,"unit":"grams"},"note":""}]},
+  \{"name":"Limes","group":"Fruit","weight":2.0000,"rows":[
+  \{"product":"Limón","features":"With seeds","quote":\{"price":25.00,"size":1000,"unit":"grams"},"note":""},
+  \{"product":"Limón","features":"Seedless","quote":\{"price":28.00,"size":1000,"unit":"grams"},"note":""},
+  \{"product":"Limón","features":"Seedless","quote":\{"price":84.00,"size":1000,"unit":"grams"},"note":""}]}]}}
+  """
+
+test "fieldwork with no blank prices is saved as it was, and gives the same indexes" {
+  work = json.try_decode<Work>(earlier_save) else panic("an old save should load")
+  expect work.survey.months.map(it => it.index()) == [106_916_700_000, 161_000_035_000]
+  expect work == own_work() and json.encode(work) == earlier_save.replace("\n", "")
+}
+
 test "a save of the built-in survey is written as it always was" {
   var work = Work.fresh()
   expect work.apply(:rule(0, 0, :quantity))
