@@ -46,6 +46,7 @@ pub fn rows(month: Month, catalog: Catalog) -> List<Row> {
 fn describe(basis: Basis) -> Text {
   match basis {
     :observed => "Observed"
+    :out_of_stock => "Out of stock"
     :waiting => "Needs a verdict"
     :ruled(verdict) => verdict.label
   }

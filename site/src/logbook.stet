@@ -187,7 +187,7 @@ pub proof fn pairs_are_the_rows(work: Work, own: Sheet, at: Int, item: Size) {
   spec pair = work.survey.months[at].pairs[item]
   spec rows = own.goods[item].rows
   claim pair.before == rows[at].quote and pair.after == rows[at + 1].quote
-  claim pair.is_replaced or rows[at + 1].product == rows[at].product
+  claim pair.is_replaced() or rows[at + 1].product == rows[at].product
   claim if quote.is_shrunk(rows[at].quote, rows[at + 1].quote) {
     work.survey.months[at].can_rule(item, :quantity)
   }

@@ -79,6 +79,7 @@ pub fn quote_after(it: Item, months: Size) -> Quote {
     match finding {
       :same(price) => latest.price = price
       :replaced(substitute) => latest = substitute.quote
+      :out_of_stock => panic("the built-in goods are never out of stock")
     }
   }
 

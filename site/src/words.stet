@@ -175,7 +175,7 @@ pub proof fn links_are_written_as_offered(month: Month, item: Size) {
   spec written = change(ratio.of_link(month, item))
   claim match month.links[item].basis {
     :observed => written == change(ratio.of_tags(pair))
-    :waiting => written == "0.00%"
+    :waiting | :out_of_stock => written == "0.00%"
     :ruled(verdict) =>
       ratio.under(verdict, pair, month.pairs) is some(offered) and written == change(offered)
   }

@@ -4,7 +4,7 @@ import ./rules/samples { grams, pieces }
 // How it's written when a tag goes from $10,000 to this price.
 fn tag_moving_to(price: Price) -> Text {
   (before, after) = (pieces(1, 10_000.00), pieces(1, price))
-  change(ratio.of_tags(Pair { item: 0, group: "Pantry", before, after, is_replaced: true }))
+  change(ratio.of_tags(Pair { item: 0, group: "Pantry", before, after, status: :replaced }))
 }
 
 expect tag_moving_to(11_333.34) == "+13.33%"

@@ -35,7 +35,7 @@ pub data Substitute {
   reason: Text = "",
 }
 
-pub type Finding = same(Price) | replaced(Substitute)
+pub type Finding = same(Price) | replaced(Substitute) | out_of_stock
 
 // Its units are billionths, as those of an item's points are.
 pub type Percentage = Decimal(9)
@@ -82,6 +82,7 @@ pub fn Item.series(self) -> Series {
   visits = @findings.map(finding => match finding {
     :same(price) => survey.Visit.same(price)
     :replaced(substitute) => :replaced(substitute.quote)
+    :out_of_stock => :out_of_stock
   })
 
   Series { group: @group, weight: @weight.units, first: @quote, visits }
@@ -97,6 +98,7 @@ pub spec fn is_series_of(series: Series, item: Item) -> Bool {
       match finding {
         :same(price) => series.visits[at] == :same(price)
         :replaced(substitute) => series.visits[at] == :replaced(substitute.quote)
+        :out_of_stock => series.visits[at] == :out_of_stock
       }
     }
 }

@@ -32,6 +32,7 @@ fn cell(it: Item, at: Size, column: Column) -> Text {
     :features => product.features.map(((name, value)) => "{name}: {value}").join("; ")
     :size => "{quote_at(it, at).size}"
     :unit => quote_at(it, at).unit.name
+    :price if at > 0 and it.findings[at - 1] is :out_of_stock => ""
     :price => "{quote_at(it, at).price}"
     :note => if at == 0 { "" } else { it.substitute_in(at - 1)?.note else "" }
   }
@@ -42,5 +43,6 @@ fn quote_at(it: Item, at: Size) -> Quote {
   match it.findings[at - 1] {
     :same(price) => Quote { ..quote_at(it, at - 1), price }
     :replaced(substitute) => substitute.quote
+    :out_of_stock => quote_at(it, at - 1)
   }
 }

@@ -23,6 +23,7 @@ fn as_item(good: Good, series: Series, position: Size) -> Item {
     row = good.rows[at + 1]
     match series.visits[at] {
       :same(price) => Finding.same(price)
+      :out_of_stock => :out_of_stock
       :replaced(quote) => :replaced(Substitute {
         product: as_product(row, tint, has_features),
         quote,

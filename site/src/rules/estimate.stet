@@ -5,12 +5,19 @@ import ./quote { Quote }
 // A group of similar goods is known by its name.
 pub type Group = Text
 
-// An item's quotes for last month and this one. `item` is its position in the basket.
-pub data Pair { item: Size, group: Group, before: Quote, after: Quote, is_replaced: Bool }
+// What became of an item's product this month. One that comes back as a substitute is `replaced`.
+pub type Status = priced_in_both | replaced | out_of_stock | back_in_stock
+
+// An item's quotes for last month and this one. `item` is its position in the basket. A month in
+// which it was out of stock has the quote that was carried forward.
+pub data Pair { item: Size, group: Group, before: Quote, after: Quote, status: Status }
+
+pub fn Pair.is_replaced(self) -> Bool { @status == :replaced }
 
 // A change is observed only if the very same product was priced in both months. So a replacement
-// never feeds an estimate, whatever its verdict, and one verdict can't alter another's effect.
-pub fn Pair.is_observed(self) -> Bool { not @is_replaced }
+// never feeds an estimate, whatever its verdict, and one verdict can't alter another's effect. Nor
+// does a change to or from a carried price, which nobody saw on a shelf.
+pub fn Pair.is_observed(self) -> Bool { @status == :priced_in_both }
 
 pub fn Pair.shelf_factor(self) -> Factor {
   claim never panics
@@ -23,12 +30,12 @@ pub fn Pair.shelf_factor(self) -> Factor {
 // the whole basket's if the group has none.
 pub fn donors(pairs: [Pair], group: Group) -> List<Pair> {
   claim never panics
-  claim every donor in result { pairs.has(donor) and not donor.is_replaced }
-  claim result.is_empty() == pairs.all(pair => pair.is_replaced)
-  claim if pairs.any(pair => not pair.is_replaced and pair.group == group) {
-    result == pairs.filter(pair => not pair.is_replaced).filter(pair => pair.group == group)
+  claim every donor in result { pairs.has(donor) and donor.status == :priced_in_both }
+  claim result.is_empty() == pairs.all(pair => not pair.is_observed())
+  claim if pairs.any(pair => pair.is_observed() and pair.group == group) {
+    result == pairs.filter(pair => pair.is_observed()).filter(pair => pair.group == group)
   } else {
-    result == pairs.filter(pair => not pair.is_replaced)
+    result == pairs.filter(pair => pair.is_observed())
   }
 
   observed = pairs.filter(pair => pair.is_observed())
@@ -40,7 +47,7 @@ pub fn donors(pairs: [Pair], group: Group) -> List<Pair> {
 pub fn for_group(pairs: [Pair], group: Group) -> Factor? {
   claim never panics
   spec changes = donors(pairs, group).map(donor => donor.shelf_factor())
-  claim (result is none) == pairs.all(pair => pair.is_replaced)
+  claim (result is none) == pairs.all(pair => not pair.is_observed())
   claim if result is some(mean) {
     (mean - 1) * changes.size < changes.sum() <= mean * changes.size
   }
@@ -64,9 +71,9 @@ fn average(factors: [Factor]) -> Factor {
   Int((total + factors.size - 1) / factors.size)
 }
 
-// Two months that agree on what was observed get the same estimates, whatever was replaced in them
-// and at whatever prices.
-pub proof fn ignores_replacements(one: [Pair], other: [Pair], group: Group) {
-  require one.filter(pair => not pair.is_replaced) == other.filter(pair => not pair.is_replaced)
+// Two months that agree on what was observed get the same estimates, whatever was replaced or
+// out of stock in them, and at whatever prices.
+pub proof fn ignores_the_unobserved(one: [Pair], other: [Pair], group: Group) {
+  require one.filter(pair => pair.is_observed()) == other.filter(pair => pair.is_observed())
   claim for_group(one, group) == for_group(other, group)
 }

@@ -1,3 +1,4 @@
+import ./quote { Price }
 import ./samples { grams, kept, replaced }
 
 fn month() -> List<Pair> {
@@ -21,7 +22,18 @@ test "a group with nothing observed draws on the whole basket" {
   expect for_group(month(), "Appliances") == 1_010_000
 }
 
+test "a change to or from a carried price is left out, of the group and of the whole basket" {
+  (status, price) =
+    each((Status.out_of_stock, Price.units(1000)), (Status.back_in_stock, Price.units(3000)))
+  pairs = month() + [
+    Pair { ..kept(5, "Pantry", 10.00, price), status },
+    Pair { ..kept(6, "Appliances", 10.00, price), status },
+  ]
+  expect for_group(pairs, "Pantry") == 1_040_000 and for_group(pairs, "Appliances") == 1_010_000
+  expect for_group(pairs[4..], "Appliances") is none
+}
+
 test "nothing is estimated when nothing was observed" {
-  expect for_group(month().filter(pair => pair.is_replaced), "Pantry") is none
+  expect for_group(month().filter(pair => pair.is_replaced()), "Pantry") is none
   expect for_group([], "Pantry") is none
 }

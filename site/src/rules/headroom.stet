@@ -119,7 +119,7 @@ proof fn sums_in_order(links: [Link], peaks: [Link]) {
 pub spec fn has_room(month: Month) -> Bool {
   1 <= month.links.size <= max_items and every item, it in month.links {
     it.opening <= max_index and it.closing <= max_index and every verdict: Verdict {
-      if month.pairs[item].is_replaced
+      if month.pairs[item].is_replaced()
           and link.factor_if(verdict, month.pairs[item], month.pairs) is some(change) {
         it.opening * change <= max_index * unchanged
       }
@@ -137,7 +137,7 @@ pub proof fn month_has_room(survey: Survey, ceiling: Ceiling, at: Size) {
   prove every it in peak.links { it.opening <= max_index }
   prove every item, it in month.links {
     every verdict: Verdict {
-      if month.pairs[item].is_replaced
+      if month.pairs[item].is_replaced()
           and link.factor_if(verdict, month.pairs[item], month.pairs) is some(change) {
         it.opening * change <= max_index * unchanged
       }

@@ -9,7 +9,7 @@ pub table Verdict | label: Str {
 }
 
 // What a link rests on. A replacement that's waiting for its verdict counts as no change.
-pub type Basis = observed | waiting | ruled(Verdict)
+pub type Basis = observed | out_of_stock | waiting | ruled(Verdict)
 
 // An item's part of the index, in billionths of an index point.
 pub type Points = Int where it >= 1
@@ -60,12 +60,14 @@ pub fn highest(pair: Pair, month: [Pair]) -> (Basis, Factor) {
   claim never panics
   claim is_highest(result.1, pair, month)
   claim match result.0 {
-    :observed => not pair.is_replaced and result.1 == pair.shelf_factor()
-    :ruled(verdict) => pair.is_replaced and factor_if(verdict, pair, month) == result.1
+    :observed => pair.status is :priced_in_both | :back_in_stock and result.1 == pair.shelf_factor()
+    :out_of_stock => pair.status == :out_of_stock and result.1 == unchanged
+    :ruled(verdict) => pair.is_replaced() and factor_if(verdict, pair, month) == result.1
     :waiting => false
   }
 
-  if not pair.is_replaced { return (:observed, pair.shelf_factor()) }
+  if pair.status == :out_of_stock { return (:out_of_stock, unchanged) }
+  if not pair.is_replaced() { return (:observed, pair.shelf_factor()) }
   var best = (Basis.ruled(:comparable), pair.shelf_factor())
   for verdict in [Verdict.quantity, :different] {
     if factor_if(verdict, pair, month) is some(change) and change > best.1 {
@@ -78,7 +80,7 @@ pub fn highest(pair: Pair, month: [Pair]) -> (Basis, Factor) {
 
 // Whether no verdict gives a pair a higher change than `top`.
 pub spec fn is_highest(top: Factor, pair: Pair, month: [Pair]) -> Bool {
-  not pair.is_replaced or every verdict: Verdict {
+  not pair.is_replaced() or every verdict: Verdict {
     if factor_if(verdict, pair, month) is some(change) { change <= top }
   }
 }
@@ -86,10 +88,16 @@ pub spec fn is_highest(top: Factor, pair: Pair, month: [Pair]) -> Bool {
 // The rule for every link: only a replacement has a verdict, and each basis has its own measure.
 pub spec fn is_link_for(link: Link, pair: Pair, month: [Pair]) -> Bool {
   by_tag = factor.by_shelf_price(pair.before, pair.after)
-  (link.basis != :observed) == pair.is_replaced and match link.basis {
+  is_its_basis = match pair.status {
+    :priced_in_both | :back_in_stock => link.basis == :observed
+    :out_of_stock => link.basis == :out_of_stock
+    :replaced => link.basis is :waiting | :ruled(_)
+  }
+
+  is_its_basis and match link.basis {
     :observed | :ruled(:comparable) => link.factor == by_tag
     :ruled(:quantity) => factor.by_unit_price(pair.before, pair.after) == link.factor
     :ruled(:different) => estimate.for_group(month, pair.group) == link.factor
-    :waiting => link.factor == unchanged
+    :waiting | :out_of_stock => link.factor == unchanged
   }
 }

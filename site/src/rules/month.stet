@@ -50,13 +50,16 @@ pub spec fn Month.is_highest(self) -> Bool {
 }
 
 fn first_link(pair: Pair, opening: Points) -> Link {
-  if pair.is_replaced { return Link(:waiting, unchanged, opening) }
-  Link(:observed, pair.shelf_factor(), opening)
+  match pair.status {
+    :priced_in_both | :back_in_stock => Link(:observed, pair.shelf_factor(), opening)
+    :out_of_stock => Link(:out_of_stock, unchanged, opening)
+    :replaced => Link(:waiting, unchanged, opening)
+  }
 }
 
 // The link that an item would have under a verdict, or none if that verdict can't be given.
 pub fn Month.link_if(self, item: Size, verdict: Verdict) -> Link? {
-  if item >= @pairs.size or not @pairs[item].is_replaced { return none }
+  if item >= @pairs.size or not @pairs[item].is_replaced() { return none }
   change = try link.factor_if(verdict, @pairs[item], @pairs)
   Link(:ruled(verdict), change, @links[item].opening)
 }
@@ -69,7 +72,7 @@ pub fn Month.rule(edit self, item: Size, verdict: Verdict?) {
   claim every other in 0..@links.size { other == item or @links[other] == old @links[other] }
   claim succeeds == @can_rule(item, verdict)
 
-  if item >= @pairs.size or not @pairs[item].is_replaced { fail Refusal.not_a_replacement }
+  if item >= @pairs.size or not @pairs[item].is_replaced() { fail Refusal.not_a_replacement }
   @links[item] = match verdict {
     some(given) => @link_if(item, given) else fail Refusal.cannot_be_measured
     none => first_link(@pairs[item], @links[item].opening)
@@ -78,31 +81,31 @@ pub fn Month.rule(edit self, item: Size, verdict: Verdict?) {
 
 // Any replacement can have any verdict, so long as there's something to work its change out from.
 pub spec fn Month.can_rule(self, item: Size, verdict: Verdict?) -> Bool {
-  item < @pairs.size and @pairs[item].is_replaced and match verdict {
+  item < @pairs.size and @pairs[item].is_replaced() and match verdict {
     some(:quantity) => @pairs[item].before.unit == @pairs[item].after.unit
-    some(:different) => @pairs.any(other => not other.is_replaced)
+    some(:different) => @pairs.any(other => other.is_observed())
     else => true
   }
 }
 
 // The month's queue. A case that was left out could never be ruled on.
 pub fn Month.replacements(self) -> List<Pair> {
-  claim every pair in @pairs { result.has(pair) == pair.is_replaced }
-  claim result.size == @pairs.count(pair => pair.is_replaced)
+  claim every pair in @pairs { result.has(pair) == pair.is_replaced() }
+  claim result.size == @pairs.count(pair => pair.is_replaced())
 
-  @pairs.filter(pair => pair.is_replaced)
+  @pairs.filter(pair => pair.is_replaced())
 }
 
 pub fn Month.waiting(self) -> Size {
   claim (result == 0)
-    == every item, pair in @pairs { not pair.is_replaced or @links[item].basis is :ruled(_) }
+    == every item, pair in @pairs { not pair.is_replaced() or @links[item].basis is :ruled(_) }
 
   @links.count(it => it.basis == :waiting)
 }
 
 pub fn Month.opening(self) -> Int { @links.sum(it => it.opening) }
 
-// What the products that stayed on the shelf add to the index.
+// What the observed prices add to the index.
 pub fn Month.observed_contribution(self) -> Int {
   @links.filter(it => it.basis == :observed).sum(it => it.contribution())
 }
@@ -126,7 +129,7 @@ pub proof fn contributions_add_up(month: Month) {
 }
 
 proof fn splits_by_basis(links: [Link]) {
-  require every it in links { it.basis != :waiting or it.factor == unchanged }
+  require every it in links { it.basis is :observed | :ruled(_) or it.factor == unchanged }
   claim links.sum(it => it.contribution())
     == links.filter(it => it.basis == :observed).sum(it => it.contribution())
       + links.filter(it => it.basis is :ruled(_)).sum(it => it.contribution())

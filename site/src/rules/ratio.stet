@@ -47,7 +47,7 @@ pub fn of_link(month: Month, item: Size) -> Ratio {
   pair = month.pairs[item]
   match month.links[item].basis {
     :observed => of_tags(pair)
-    :waiting => Ratio { before: 1, after: 1 }
+    :waiting | :out_of_stock => Ratio { before: 1, after: 1 }
     :ruled(verdict) => under(verdict, pair, month.pairs) else panic("a verdict has its change")
   }
 }

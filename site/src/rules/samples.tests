@@ -10,11 +10,17 @@ pub fn pieces(size: Amount, price: Price) -> Quote { Quote { price, size, unit: 
 
 // An item whose product stayed on the shelf.
 pub fn kept(item: Size, group: Group, before: Price, after: Price) -> Pair {
-  Pair { item, group, before: grams(100, before), after: grams(100, after), is_replaced: false }
+  Pair {
+    item,
+    group,
+    before: grams(100, before),
+    after: grams(100, after),
+    status: :priced_in_both,
+  }
 }
 
 pub fn replaced(item: Size, group: Group, before: Quote, after: Quote) -> Pair {
-  Pair { item, group, before, after, is_replaced: true }
+  Pair { item, group, before, after, status: :replaced }
 }
 
 // Two items over three months. The second shrinks in the first month, and is replaced by something

@@ -1,11 +1,11 @@
 // The survey as a whole: a chain of months, of which only the newest can be open to verdicts.
-import ./estimate { Group, Pair }
+import ./estimate { Group, Pair, Status }
 import ./link { Points, Verdict }
 import ./month { Month, Refusal }
 import ./quote { Price, Quote }
 
-// What the collector found: the same product at this price, or a substitute for it.
-pub type Visit = same(Price) | replaced(Quote)
+// What the collector found: the same product at this price, a substitute for it, or an empty shelf.
+pub type Visit = same(Price) | replaced(Quote) | out_of_stock
 
 // One item's fieldwork. `weight` is its part of the index in the base month, when `first` was its
 // quote, and there's a visit for each month after that.
@@ -25,7 +25,8 @@ pub type Survey {
   // Every month has each item of the basket once, and takes it up where the last month left it.
   claim every each_month in @months { has_each_item(each_month, @basket.size) }
   claim every at in 1..@months.size { follows(@months[at - 1], @months[at]) }
-  // Each pair says what the collector found, so no substitute can pass for an observed price.
+  // Each pair says what the collector found, so no substitute or carried price can pass for an
+  // observed one.
   claim every at, each_month in @months {
     every item, series in @basket {
       at < series.visits.size and is_record_of(each_month.pairs[item], series, at)
@@ -50,7 +51,9 @@ pub spec fn starts_from(month: Month, item: Int, series: Series) -> Bool {
 
 // Whether every replacement is waiting for its verdict.
 pub spec fn is_unruled(month: Month) -> Bool {
-  every item, pair in month.pairs { not pair.is_replaced or month.links[item].basis == :waiting }
+  every item, pair in month.pairs {
+    not pair.is_replaced() or month.links[item].basis == :waiting
+  }
 }
 
 pub spec fn has_each_item(month: Month, count: Int) -> Bool {
@@ -58,12 +61,14 @@ pub spec fn has_each_item(month: Month, count: Int) -> Bool {
 }
 
 pub spec fn is_record_of(pair: Pair, series: Series, at: Int) -> Bool {
+  was_out = at > 0 and series.visits[at - 1] == :out_of_stock
   pair.group == series.group and match series.visits[at] {
-    :same(price) => not pair.is_replaced
+    :same(price) => pair.status == (if was_out { :back_in_stock } else { :priced_in_both })
       and pair.after.price == price
       and pair.after.size == pair.before.size
       and pair.after.unit == pair.before.unit
-    :replaced(substitute) => pair.is_replaced and pair.after == substitute
+    :replaced(substitute) => pair.is_replaced() and pair.after == substitute
+    :out_of_stock => pair.status == :out_of_stock and pair.after == pair.before
   }
 }
 
@@ -90,16 +95,15 @@ pub fn pair_for(item: Size, series: Series, at: Size, before: Quote) -> Pair {
   proved require at < series.visits.size
   claim never panics
 
-  match series.visits[at] {
-    :same(price) => Pair {
-      item,
-      group: series.group,
-      before,
-      after: Quote { ..before, price },
-      is_replaced: false,
-    }
-    :replaced(after) => Pair { item, group: series.group, before, after, is_replaced: true }
+  was_out = at > 0 and series.visits[at - 1] == :out_of_stock
+  (after, status) = match series.visits[at] {
+    :same(price) if was_out => (Quote { ..before, price }, Status.back_in_stock)
+    :same(price) => (Quote { ..before, price }, Status.priced_in_both)
+    :replaced(substitute) => (substitute, Status.replaced)
+    :out_of_stock => (before, Status.out_of_stock)
   }
+
+  Pair { item, group: series.group, before, after, status }
 }
 
 fn month_after(last: Month, basket: [Series], at: Size) -> Month {

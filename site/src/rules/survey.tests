@@ -41,3 +41,39 @@ test "a survey runs for just as long as every item has fieldwork" {
 
   expect survey.is_finished() and survey.months.size == count
 }
+
+// The first item is out of stock for two months, and the second is replaced in all four.
+fn with_empty_shelves() -> List<Series> {
+  var basket = two_items()
+  basket[0].visits = [:out_of_stock, :out_of_stock, :same(12.00), :same(12.60)]
+  basket[1].visits = List.filled(4, Visit.replaced(grams(100, 20.00)))
+  basket
+}
+
+test "a price is carried while its item is out of stock, and the next link runs from it" {
+  var survey = Survey(with_empty_shelves())
+  for at in 0..4 {
+    expect survey.rule(at, 0, :comparable) fails :not_a_replacement
+    survey.rule(at, 1, :comparable)
+    survey.publish(at)
+  }
+
+  expect survey.months.map(it => "{it.pairs[0].before.price} {it.pairs[0].after.price}")
+    == ["10.00 10.00", "10.00 10.00", "10.00 12.00", "12.00 12.60"]
+  expect survey.months.map(it => it.links[0].basis)
+    == [:out_of_stock, :out_of_stock, :observed, :observed]
+  expect survey.months.map(it => it.index())
+    == [100 * one_point, 100 * one_point, 112 * one_point, 115_600_000_000]
+}
+
+test "an item feeds no estimate until it has been priced in two months running" {
+  var survey = Survey(with_empty_shelves())
+  for at in 0..3 {
+    expect survey.rule(at, 1, :different) fails :cannot_be_measured
+    survey.rule(at, 1, :comparable)
+    survey.publish(at)
+  }
+
+  survey.rule(3, 1, :different)
+  expect survey.months[3].links[1].factor == 1_050_000
+}

@@ -34,7 +34,7 @@ pub view Links() {
     <data_table.Table table={@table} label="Price links">
       view cell(row, field) {
         match field {
-          "basis" if desk.month.pairs[row.position].is_replaced => <VerdictBadge
+          "basis" if desk.month.pairs[row.position].is_replaced() => <VerdictBadge
             verdict={desk.month.links[row.position].verdict()}
           />
           "change" => <span class={words.direction(row.change)}>{row.written_change}</span>

@@ -37,7 +37,7 @@ pub view Workbench() {
         <p class="muted">"See what each verdict would make of it. Your survey isn't affected."</p>
       </header>
       if @old_entry.quote(@unit) is some(before) and @new_entry.quote(@unit) is some(after) {
-        <Trial pair={Pair { item: 0, group: @group, before, after, is_replaced: true }}/>
+        <Trial pair={Pair { item: 0, group: @group, before, after, status: :replaced }}/>
       } else {
         <p class="empty" role="status">
           "Give both products a size, as a whole number from 1 to 100,000, and a price from $0.01 "
