@@ -2,11 +2,11 @@
 // the verdicts again one by one, so a saved survey that breaks the rules can't be loaded.
 import json { Json }
 import ./basket/basket
-import ./fieldwork/sheet { Fieldwork, Sheet, is_basket_of }
+import ./fieldwork/sheet { Fieldwork, Row, Sheet, is_basket_of }
 import ./rules/headroom { Ceiling }
 import ./rules/link { Verdict }
 import ./rules/month { Month }
-import ./rules/quote
+import ./rules/quote { Quote }
 import ./rules/survey { Survey }
 import ./words
 
@@ -179,20 +179,29 @@ pub spec fn keeps_published(was: Work, now: Work) -> Bool {
     }
 }
 
-// A month compares an item's row with its row for the month before. So the rules about a month's
+// A month compares an item's row with its row for the month before, with the last price in place of
+// a blank one. So the rules about a month's
 // pairs are rules about the analyst's file, and a package that shrinks there is always a case.
 pub proof fn pairs_are_the_rows(work: Work, own: Sheet, at: Int, item: Size) {
   require work.sheet == own and 0 <= at < work.survey.months.size and item < own.goods.size
 
   spec pair = work.survey.months[at].pairs[item]
   spec rows = own.goods[item].rows
-  claim pair.before == rows[at].quote and pair.after == rows[at + 1].quote
+  claim last_quote(rows, at) == pair.before and last_quote(rows, at + 1) == pair.after
+  claim (pair.before.size, pair.before.unit) == (rows[at].quote.size, rows[at].quote.unit)
+  claim (pair.status == :out_of_stock) == (rows[at + 1].quote.price is none)
   claim pair.is_replaced() or rows[at + 1].product == rows[at].product
-  claim if quote.is_shrunk(rows[at].quote, rows[at + 1].quote) {
+  claim if quote.is_shrunk(pair.before, pair.after) {
     work.survey.months[at].can_rule(item, :quantity)
   }
 
   if at > 0 { pairs_are_the_rows(work, own, at - 1, item) }
+}
+
+// The newest quote that has a price, up to `at` months after the base.
+spec fn last_quote(rows: [Row], at: Int) -> Quote? {
+  if at < 0 or at >= rows.size { return none }
+  if rows[at].priced() is some(found) { found } else { last_quote(rows, at - 1) }
 }
 
 // Nothing calls this. It proves that each month's totals can be worked out and written.

@@ -2,10 +2,10 @@
 import csv
 import time { YearMonth }
 import unicode
-import ../rules/quote { Quote, Unit }
+import ../rules/quote { Unit }
 import ./entries
 import ./problems { Problem }
-import ./sheet { Row, Weight }
+import ./sheet { Row, RowQuote, Weight }
 
 pub const max_bytes = 2 << 20
 
@@ -178,7 +178,7 @@ fn Cells.row(edit self) -> Row? {
   Row {
     product: try product,
     features: @value(:features),
-    quote: Quote { price: try price, size: try size, unit: try unit },
+    quote: RowQuote { price: try price, size: try size, unit: try unit },
     note: @value(:note),
   }
 }

@@ -1,4 +1,3 @@
-import ../rules/samples { grams }
 import ./files { as_windows_1252, edited, small_file }
 
 fn problems_in(file: [u8]) -> List<Text> { read(file).problems.map(it => it.written()) }
@@ -22,7 +21,7 @@ test "each line of the small file is read" {
     row: Row {
       product: "Perla",
       features: "",
-      quote: grams(900, 30.00),
+      quote: RowQuote { price: 30.00, size: 900, unit: :grams },
       note: "Same bag, less rice",
     },
   }
@@ -54,7 +53,7 @@ test "columns come in any order, and two can be left out" {
   expect lines[0].row == Row {
     product: `Pipe 5" wide`,
     features: "",
-    quote: Quote { price: 5.00, size: 2, unit: :pieces },
+    quote: RowQuote { price: 5.00, size: 2, unit: :pieces },
     note: "",
   }
 }

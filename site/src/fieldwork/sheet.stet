@@ -5,7 +5,7 @@ import ../basket/basket { base_level }
 import ../rules/estimate { Group }
 import ../rules/headroom { Ceiling, max_items }
 import ../rules/link { Points }
-import ../rules/quote { Quote }
+import ../rules/quote { Amount, Price, Quote, Unit }
 import ../rules/survey { Series, Visit }
 
 pub const max_months = 24
@@ -14,7 +14,23 @@ pub type FourPlaces = Decimal(4)
 pub type Weight = FourPlaces where 0.0001 <= it <= 10_000
 
 // What was found for an item in one month.
-pub data Row { product: Text, features: Text, quote: Quote, note: Text }
+pub data Row { product: Text, features: Text, quote: RowQuote, note: Text }
+
+// The price is blank if the item was out of stock.
+pub data RowQuote { price: Price?, size: Amount, unit: Unit }
+
+pub fn Row.is_out_of_stock(self) -> Bool { @quote.price is none }
+
+pub fn Row.priced(self) -> Quote? {
+  Quote { price: try @quote.price, size: @quote.size, unit: @quote.unit }
+}
+
+fn Row.has_product_of(self, before: Row) -> Bool {
+  @product == before.product
+    and @features == before.features
+    and @quote.size == before.quote.size
+    and @quote.unit == before.quote.unit
+}
 
 // It has a row for the base month, and then one for each month after that.
 pub data Good { name: Text, group: Group, weight: Weight, rows: List<Row> }
@@ -27,7 +43,8 @@ pub Sheet is Json
 pub type Fieldwork { pub readonly sheet: Sheet, pub readonly ceiling: Ceiling }
   claim is_basket_of(@ceiling.basket, @sheet)
 
-// A sheet that has a row missing, a name twice, or too many or too few items or months.
+// A sheet that has a row missing, a name twice, too many or too few items or months, or a blank
+// price where there can't be one.
 pub data Misshapen {}
 
 // Fails with a `headroom.TooHigh` if some verdicts would take the index above its limit.
@@ -39,6 +56,8 @@ pub fn Fieldwork.of(take sheet: Sheet) -> Fieldwork {
   is_whole = 1 <= sheet.goods.size <= max_items
     and 2 <= row_count <= max_months + 1
     and sheet.goods.all(good => good.rows.size == row_count)
+    and sheet.goods.all(good => good.can_carry_prices())
+    and has_a_price_each_month(sheet.goods, row_count)
     and Set.of(sheet.goods.map(good => good.name)).size == sheet.goods.size
     and sheet.base.plus_months(row_count - 1) is not none
   if not is_whole { fail Misshapen {} }
@@ -111,21 +130,36 @@ proof fn rounds_down(points: [Points], goods: [Good], total: Int) {
   }
 }
 
+// Whether each blank price has a price to carry, which is for the same product.
+fn Good.can_carry_prices(self) -> Bool {
+  for at, row in @rows {
+    if row.is_out_of_stock() and (at == 0 or not row.has_product_of(@rows[at - 1])) { return false }
+  }
+
+  true
+}
+
+fn has_a_price_each_month(goods: [Good], row_count: Size) -> Bool {
+  for at in 0..row_count {
+    if goods.all(good => good.rows[at].is_out_of_stock()) { return false }
+  }
+
+  true
+}
+
 fn Good.series(self, weight: Points) -> Series {
-  proved require @rows.size >= 1
+  proved require @rows.size >= 1 and @can_carry_prices()
   claim never panics
   claim result.weight == weight and is_series_of(result, self)
 
   visits = List.filled_by(@rows.size - 1, at => visit(@rows[at], @rows[at + 1]))
-  Series { group: @group, weight, first: @rows[0].quote, visits }
+  first = @rows[0].priced() else panic("a base row has a price")
+  Series { group: @group, weight, first, visits }
 }
 
 fn visit(before: Row, row: Row) -> Visit {
-  is_same = row.product == before.product
-    and row.features == before.features
-    and row.quote.size == before.quote.size
-    and row.quote.unit == before.quote.unit
-  if is_same { :same(row.quote.price) } else { :replaced(row.quote) }
+  found = row.priced() else return :out_of_stock
+  if row.has_product_of(before) { :same(found.price) } else { :replaced(found) }
 }
 
 // Sheets that agree on the months so far have baskets that do.
@@ -174,18 +208,20 @@ spec fn are_shares(points: [Points], goods: [Good]) -> Bool {
   }
 }
 
-// A price is observed just if nothing but it and the note differ from the month before.
+// A product is the same just if nothing but the price and the note differ from the month before,
+// and only such a product can be out of stock.
 spec fn is_series_of(series: Series, good: Good) -> Bool {
   series.group == good.group
     and series.visits.size + 1 == good.rows.size
-    and series.first == good.rows[0].quote
+    and good.rows[0].priced() == series.first
     and every at, each_visit in series.visits {
       (before, row) = (good.rows[at], good.rows[at + 1])
-      repriced = Quote { ..before.quote, price: row.quote.price }
-      if row == Row { ..before, quote: repriced, note: row.note } {
-        each_visit == :same(row.quote.price)
-      } else {
-        each_visit == :replaced(row.quote)
+      repriced = RowQuote { ..before.quote, price: row.quote.price }
+      is_same = row == Row { ..before, quote: repriced, note: row.note }
+      match each_visit {
+        :same(price) => is_same and row.quote.price == price
+        :replaced(found) => not is_same and row.priced() == found
+        :out_of_stock => is_same and row.quote.price is none
       }
     }
 }

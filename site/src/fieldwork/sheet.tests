@@ -1,4 +1,6 @@
-import ../rules/samples { grams, pieces }
+fn grams(size: Amount, price: Price?) -> RowQuote { RowQuote { price, size, unit: :grams } }
+
+fn pieces(size: Amount, price: Price?) -> RowQuote { RowQuote { price, size, unit: :pieces } }
 
 const perla = Row { product: "Perla", features: "White", quote: grams(1000, 30.00), note: "" }
 
@@ -62,6 +64,39 @@ test "a sheet that's misshapen isn't fieldwork" {
     sheet_of([1], rows: [perla]),
     sheet_of([1], rows: List.filled(26, perla)),
     Sheet { ..sheet_of([1]), base: YearMonth { year: 9999, month: 12 } },
+  )
+  expect Fieldwork.of(sheet) fails Misshapen {}
+}
+
+const unpriced = Row { ..perla, quote: grams(1000, none) }
+
+// The first item has `rows`, and the second always has a price.
+fn beside_a_priced_item(rows: List<Row>) -> Sheet {
+  var sheet = sheet_of([1, 1], rows: List.filled(rows.size, perla))
+  sheet.goods[0].rows = rows
+  sheet
+}
+
+test "a row with no price is out of stock, whatever its note, and isn't a case" {
+  shrunk = Row { ..perla, quote: grams(900, 30.00) }
+  rows: List<Row> = [perla, unpriced, Row { ..unpriced, note: "Sold out" }, perla, unpriced, shrunk]
+  expect Fieldwork.of(beside_a_priced_item(rows)).ceiling.basket[0].visits == [
+    :out_of_stock,
+    :out_of_stock,
+    :same(30.00),
+    :out_of_stock,
+    :replaced(Quote { price: 30.00, size: 900, unit: :grams }),
+  ]
+}
+
+test "a sheet with a blank price where there can't be one isn't fieldwork" {
+  sheet = each(
+    beside_a_priced_item([unpriced, perla]),
+    beside_a_priced_item([perla, Row { ..unpriced, product: "Sol" }]),
+    beside_a_priced_item([perla, Row { ..unpriced, features: "" }]),
+    beside_a_priced_item([perla, unpriced, Row { ..perla, quote: grams(900, none) }]),
+    beside_a_priced_item([perla, Row { ..perla, quote: pieces(1000, none) }]),
+    sheet_of([1, 1], rows: [perla, perla, unpriced]),
   )
   expect Fieldwork.of(sheet) fails Misshapen {}
 }

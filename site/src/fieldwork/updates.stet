@@ -83,7 +83,7 @@ fn values(row: Row) -> List<(Column, Text)> {
     (:features, row.features),
     (:size, "{row.quote.size}"),
     (:unit, Text(row.quote.unit.name)),
-    (:price, "{row.quote.price}"),
+    (:price, row.quote.price.map(price => "{price}") else ""),
     (:note, row.note),
   ]
 }
