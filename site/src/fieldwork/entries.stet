@@ -4,6 +4,8 @@ import decimal
 import unicode
 import ../rules/quote { Amount, Pesos, Price }
 
+pub const wanted_price = "from $0.01 to $100,000, with up to two decimals"
+
 pub fn size(entry: Str) -> Amount? {
   claim never panics
 

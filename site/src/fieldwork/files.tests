@@ -1,4 +1,4 @@
-// The ticket's files, and ways to edit them.
+// The tickets' files, and ways to edit them.
 
 pub const small_file = """
   year,month,item,group,weight,product,features,size,unit,price,note
@@ -18,6 +18,23 @@ pub const january_rows = """
   2027,1,Beans,,,El Comal,,900,grams,42.40,
   2027,1,Oats,,,Avena Sol,,400,grams,20.40,
   2027,1,Limes,,,Limón,Seedless,1000,grams,84.00,
+
+  """
+
+pub const limes_file = """
+  year,month,item,group,weight,product,size,unit,price
+  2026,11,Rice,Grains,2,Perla,1000,grams,30.00
+  2026,11,Beans,Grains,1,El Comal,900,grams,40.00
+  2026,11,Limes,Fruit,1,Limón,1000,grams,25.00
+  2026,12,Rice,,,Perla,1000,grams,31.50
+  2026,12,Beans,,,El Comal,900,grams,42.40
+  2026,12,Limes,,,Limón,1000,grams,
+  2027,1,Rice,,,Perla,1000,grams,31.50
+  2027,1,Beans,,,El Comal,900,grams,42.40
+  2027,1,Limes,,,Limón,1000,grams,
+  2027,2,Rice,,,Perla,1000,grams,31.50
+  2027,2,Beans,,,El Comal,900,grams,42.40
+  2027,2,Limes,,,Limón,1000,grams,30.00
 
   """
 

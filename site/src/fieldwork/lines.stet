@@ -35,6 +35,8 @@ pub data Line {
   row: Row?,
 }
 
+pub fn Line.is_out_of_stock(self) -> Bool { @row is some(row) and row.is_out_of_stock() }
+
 // `is_complete` says that `lines` has every row of the file, so that one that isn't there is
 // missing.
 pub data Lines { lines: List<Line> = [], problems: List<Problem> = [], is_complete: Bool = true }
@@ -174,11 +176,16 @@ fn Cells.row(edit self) -> Row? {
   product = @read(:product, "given", name)
   size = @read(:size, "a whole number from 1 to 100,000", entries.size)
   unit = @read(:unit, "grams, milliliters, sheets or pieces", it => Unit.from_name(it))
-  price = @read(:price, "from $0.01 to $100,000, with up to two decimals", entries.price)
+  price = if @value(:price).is_empty() {
+    none
+  } else {
+    some(try @read(:price, entries.wanted_price, entries.price))
+  }
+
   Row {
     product: try product,
     features: @value(:features),
-    quote: RowQuote { price: try price, size: try size, unit: try unit },
+    quote: RowQuote { price, size: try size, unit: try unit },
     note: @value(:note),
   }
 }

@@ -97,7 +97,7 @@ test "a weight is 0.0001 to 10,000, with up to four decimals" {
 
 test "line numbers count blank lines, and the line breaks in a note" {
   file =
-    edited(small_file, 7, "42.40", "").replace("bag, ", "bag,\r\n").replace("note\n", "note\n\n")
+    edited(small_file, 7, "42.40", "NA").replace("bag, ", "bag,\r\n").replace("note\n", "note\n\n")
   expect read(file).problems.map(it => it.line) == [9]
   expect read(file).lines[4].row?.note == "Same bag,\nless rice"
 }

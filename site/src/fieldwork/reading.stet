@@ -60,6 +60,7 @@ fn as_grid(take file: lines.Lines, loaded: Loaded?) -> Grid {
   }
 
   for name, placed in items { found.append(problems_with_item(name, placed, months)) }
+  found.append(unpriced_months(months, file.lines))
   if not found.is_empty() { fail refusal(found) }
   items.map((_, placed) => months.map(month => placed.get(month) else panic("none is missing")))
 }
@@ -97,6 +98,14 @@ fn problems_with_months(months: [YearMonth], all: [Line]) -> List<Problem> {
   found
 }
 
+fn unpriced_months(months: [YearMonth], all: [Line]) -> List<Problem> {
+  months
+    .filter(month => all.all(line => line.month != month or line.is_out_of_stock()))
+    .map(month => Problem {
+      reason: "Every price for {dated(month)} is blank, and a month needs at least one.",
+    })
+}
+
 fn moved(month: YearMonth, by: Int) -> YearMonth {
   month.plus_months(by) else panic("it's between two of the file's months")
 }
@@ -130,7 +139,7 @@ fn problems_with_item(
 ) -> List<Problem> {
   base = placed.get(months[0]) else panic("an item has a base row")
   var found = List<Problem>()
-  for month in months {
+  for at, month in months {
     line = placed.get(month) else {
       found.push(Problem { reason: "{name} has no row for {dated(month)}." })
       continue
@@ -145,12 +154,25 @@ fn problems_with_item(
 
       found.push(Problem { line: line.number, reason })
     }
+
+    if at > 0 and placed.get(months[at - 1]) is some(before) and is_unlike_carried(line, before) {
+      reason = "The price is blank, so the product, features, size and unit must be the same as on "
+        + "line {before.number}, the month before."
+      found.push(Problem { line: line.number, reason })
+    }
   }
 
   found
 }
 
-// Which of the group and the weight a base row leaves out, or a later row contradicts.
+// Whether a line has no price, and isn't for the product whose price would be carried.
+fn is_unlike_carried(line: Line, before: Line) -> Bool {
+  (some(row), some(earlier)) = (line.row, before.row) else return false
+  row.is_out_of_stock() and not row.has_product_of(earlier)
+}
+
+// Which of the group, the weight and the price a base row leaves out, or which of the first two a
+// later row contradicts.
 fn unlike_base(line: Line, base: Line) -> List<Text> {
   (is_group_wrong, is_weight_wrong) = if line.number == base.number {
     (line.group.is_empty(), line.weight == :blank)
@@ -164,5 +186,6 @@ fn unlike_base(line: Line, base: Line) -> List<Text> {
   var columns = List<Text>()
   if is_group_wrong { columns.push("group") }
   if is_weight_wrong { columns.push("weight") }
+  if line.number == base.number and line.is_out_of_stock() { columns.push("price") }
   columns
 }

@@ -1,4 +1,4 @@
-import ./files { edited, header, january_rows, large_file, small_file, without_line }
+import ./files { edited, header, january_rows, large_file, limes_file, small_file, without_line }
 
 fn problems_in(file: [u8]) -> List<Text> {
   _ = read(file) catch refused { return refused.problems.map(it => it.written()) }
@@ -118,4 +118,51 @@ test "one item can rise fiftyfold, and no more" {
     } else {
       ["Some verdicts could take the index above 5,000 in February 2026."]
     }
+}
+
+test "a price that's blank, only spaces or left off its row means out of stock" {
+  file = edited(limes_file, 7, "grams,", each("grams,", "grams, \u{a0}", `grams,""`, "grams"))
+  expect read(file).ceiling.basket[2].visits == [:out_of_stock, :out_of_stock, :same(30.00)]
+}
+
+test "a blank price needs one to carry, for the same product, and a month needs some price" {
+  must_repeat = "The price is blank, so the product, features, size and unit must be the same as on"
+  must_be = "and must be from $0.01 to $100,000, with up to two decimals."
+  (file, expected) = each(
+    (
+      edited(limes_file, 4, "25.00", ""),
+      "Line 4: The price is blank, and a base row must give it.",
+    ),
+    (edited(limes_file, 10, "1000", "800"), "Line 10: {must_repeat} line 7, the month before."),
+    (edited(limes_file, 10, "Limón", "Lima"), "Line 10: {must_repeat} line 7, the month before."),
+    (edited(limes_file, 10, "grams", "pieces"), "Line 10: {must_repeat} line 7, the month before."),
+    (edited(small_file, 9, "28.00", ""), "Line 9: {must_repeat} line 5, the month before."),
+    (edited(limes_file, 7, "grams,", "grams,0"), "Line 7: The price is “0”, {must_be}"),
+    (edited(limes_file, 7, "grams,", "grams,NA"), "Line 7: The price is “NA”, {must_be}"),
+    (edited(limes_file, 7, "grams,", "grams,$"), "Line 7: The price is “$”, {must_be}"),
+    (without_line(limes_file, 7), "Limes has no row for December 2026."),
+    (
+      edited(edited(limes_file, 5, "31.50", ""), 6, "42.40", ""),
+      "Every price for December 2026 is blank, and a month needs at least one.",
+    ),
+  )
+  expect problems_in(file) == [expected]
+}
+
+test "a blank price is carried from the month before, whatever the order of the rows" {
+  rows = limes_file.lines()
+  expect read((rows[..4] + rows[4..].reversed()).join("\n")) == read(limes_file)
+}
+
+test "the limit of 5,000 counts a rise from a carried price" {
+  (price, is_taken) = each(("$99", true), ("$99.01", false))
+  rows = "2026,1,A,G,1,P,1,grams,$1\n2026,2,A,,,P,1,grams,\n2026,3,A,,,P,1,grams,{price}\n"
+    + "2026,1,B,G,1,P,1,grams,$1\n2026,2,B,,,P,1,grams,$1\n2026,3,B,,,P,1,grams,$1\n"
+  if is_taken {
+    expect read(header + rows).ceiling.months.map(it => words.level(it.index()))
+      == ["100.00", "5,000.00"]
+  } else {
+    expect problems_in(header + rows)
+      == ["Some verdicts could take the index above 5,000 in March 2026."]
+  }
 }

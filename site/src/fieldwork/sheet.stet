@@ -25,7 +25,7 @@ pub fn Row.priced(self) -> Quote? {
   Quote { price: try @quote.price, size: @quote.size, unit: @quote.unit }
 }
 
-fn Row.has_product_of(self, before: Row) -> Bool {
+pub fn Row.has_product_of(self, before: Row) -> Bool {
   @product == before.product
     and @features == before.features
     and @quote.size == before.quote.size
