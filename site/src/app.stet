@@ -85,7 +85,13 @@ view Desk() {
 view NoCases() {
   <section class="sheet empty no-cases">
     <h2>"No cases in {desk.month_name}"</h2>
-    <p>"No product was replaced, so every price was observed."</p>
+    <p>
+      if desk.month.out_of_stock() == 0 {
+        "No product was replaced, so every price was observed."
+      } else {
+        "No product was replaced, so every price was observed or carried forward."
+      }
+    </p>
     if desk.is_open { <PublishButton/> }
   </section>
 }

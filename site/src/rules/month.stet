@@ -103,6 +103,8 @@ pub fn Month.waiting(self) -> Size {
   @links.count(it => it.basis == :waiting)
 }
 
+pub fn Month.out_of_stock(self) -> Size { @pairs.count(pair => pair.status == :out_of_stock) }
+
 pub fn Month.opening(self) -> Int { @links.sum(it => it.opening) }
 
 // What the observed prices add to the index.

@@ -24,7 +24,7 @@ pub view Help(on.close) {
       <dt><VerdictBadge verdict={:different}/></dt>
       <dd>
         "The two prices are set aside. What counts is the average change of the goods in the same "
-        "group that weren't replaced, or of all such goods if the group has none."
+        "group whose very same product was priced in both months, or of all such goods if the group has none."
       </dd>
     </dl>
     <p>
@@ -35,6 +35,11 @@ pub view Help(on.close) {
     <p>
       "To work on your own prices, download the example file, put your rows in its place, and load it. "
       "Each month, add the new rows and load it again."
+    </p>
+    <p>
+      "A blank price means that the good is " <b>"out of stock"</b> ". Its last price is carried forward, "
+      "so it doesn't move the index, and its next price is compared with that one. Neither link is "
+      "used in the average for a case that's too different."
     </p>
     <p class="muted">
       if desk.catalog.is_built_in { "The brands, prices and weights are made up. " }

@@ -29,7 +29,7 @@ pub view IndexPanel() {
 
 view Contributions() {
   month = desk.month
-  observed = month.pairs.count(pair => pair.is_observed())
+  observed = month.links.count(it => it.basis == :observed)
 
   <ul class="contributions" aria-label="Contributions, in index points">
     <li class="total"><span>"Last month"</span><b>{words.level(month.opening())}</b></li>
@@ -37,6 +37,12 @@ view Contributions() {
       <span>{observed.with_noun("observed price", "observed prices")}</span>
       <Amount points={month.observed_contribution()}/>
     </li>
+    if month.out_of_stock() > 0 {
+      <li>
+        <span>"{month.out_of_stock().with_noun("item", "items")} out of stock"</span>
+        <Amount points={0}/>
+      </li>
+    }
     for pair in desk.queue key pair.item {
       link = month.links[pair.item]
       <li>

@@ -65,11 +65,18 @@ fn working(verdict: Verdict, pair: Pair, month: [Pair]) -> Text {
     }
     :different => {
       donors = estimate.donors(month, pair.group)
-      if donors.is_empty() { return "Nothing was observed this month" }
+      if donors.is_empty() { return "{no_donors(month)} this month" }
       is_from_group = donors.all(donor => donor.group == pair.group)
       "{donors.size} observed in {if is_from_group { pair.group } else { "the whole basket" }}"
     }
   }
+}
+
+// Why a month has no estimates. An item that's back in stock has an observed price, but its change is
+// from a carried one.
+pub fn no_donors(month: [Pair]) -> Text {
+  has_price = month.any(pair => pair.status == :back_in_stock)
+  if has_price { "No one-month change was observed" } else { "Nothing was observed" }
 }
 
 pub view VerdictBadge(verdict: Verdict?) {

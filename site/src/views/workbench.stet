@@ -11,7 +11,7 @@ import ../words
 import ./comparison { Comparison, Offer }
 import ./outcome { Donors }
 import ./price_field { PriceField }
-import ./verdicts { VerdictChoices }
+import ./verdicts { VerdictChoices, no_donors }
 
 // A field that's blank or unreadable holds none.
 data Entry { size: Amount?, price: Price? }
@@ -93,7 +93,7 @@ view Trial(pair: Pair) {
       </p>
       if @chosen == :different { <Donors pair={pair} month={desk.month.pairs}/> }
     } else {
-      <p class="effect">"Nothing was observed in {desk.month_name}, so there's no estimate."</p>
+      <p class="effect">"{no_donors(desk.month.pairs)} in {desk.month_name}, so there's no estimate."</p>
     }
   </div>
 }
