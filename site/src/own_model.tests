@@ -23,7 +23,15 @@ table Pack | product: Str | size: Int | unit: Str {
   counted  | "Perla"      | 900       | "pieces"
 }
 
-data Cell { pack: Pack, tag: Tag }
+// A cell with no tag has a blank price.
+data Cell { pack: Pack, tag: Tag? }
+
+// Most files would be refused if their blanks came at random, so those have moves of their own.
+data Priced { pack: Pack, tag: Tag }
+
+fn Priced.cell(self) -> Cell { Cell { pack: @pack, tag: @tag } }
+
+fn cells_of(month: [Priced; 3]) -> [Cell; 3] { [month[0].cell(), month[1].cell(), month[2].cell()] }
 
 // Three items, of which the first two are one group. The first month is the base.
 type Months = List<[Cell; 3]>
@@ -35,8 +43,10 @@ const first_points = [27_272_727_274, 63_636_363_636, 9_090_909_090]
 type Move =
   | rule(Item, Verdict?)
   | finish_month(Verdict)
-  | correct(month: u8, Item, Cell)
-  | add_month([Cell; 3])
+  | correct(month: u8, Item, Priced)
+  | blank(month: u8, Item)
+  | add_month([Priced; 3])
+  | run_out(Item, is_long: Bool, back_at: Tag, others: [Priced; 3])
   | drop_month
 
 type Moves = List<Move> where it.size <= 12
@@ -49,9 +59,8 @@ fn as_file(months: Months) -> Text {
   for at, cells in months {
     for item, cell in cells {
       file.add("2026,{at + 1},Item {item},Group {item / 2},{weights[item]},{cell.pack.product},")
-      file.add(
-        "{cell.pack.size},{cell.pack.unit},{cell.tag.cents / 100}.{(cell.tag.cents % 100).zero_pad(2)}\n"
-      )
+      price = cell.tag.map(tag => "{tag.cents / 100}.{(tag.cents % 100).zero_pad(2)}") else ""
+      file.add("{cell.pack.size},{cell.pack.unit},{price}\n")
     }
   }
 
@@ -62,19 +71,41 @@ fn is_case(months: Months, at: Int, item: Int) -> Bool {
   months[at][item].pack != months[at + 1][item].pack
 }
 
+fn is_observed(months: Months, at: Int, item: Int) -> Bool {
+  not is_case(months, at, item)
+    and months[at][item].tag is not none
+    and months[at + 1][item].tag is not none
+}
+
+fn last_cents(months: Months, at: Int, item: Int) -> Int {
+  months[..at + 1].filter_map(cells => cells[item].tag).last()?.cents else panic("the base has one")
+}
+
+fn has_wrong_blank(months: Months) -> Bool {
+  for at, cells in months {
+    if cells.all(cell => cell.tag is none) { return true }
+    for item, cell in cells {
+      if cell.tag is none and (at == 0 or is_case(months, at - 1, item)) { return true }
+    }
+  }
+
+  false
+}
+
 // A link in millionths, or none if that verdict can't be chosen.
 fn change(months: Months, at: Int, item: Int, verdict: Verdict) -> Int? {
   (was, now) = (months[at][item], months[at + 1][item])
+  (old_cents, new_cents) = (last_cents(months, at, item), last_cents(months, at + 1, item))
   if not is_case(months, at, item) or verdict == :comparable {
-    return (1_000_000 * now.tag.cents).ceil_div(was.tag.cents)
+    return (1_000_000 * new_cents).ceil_div(old_cents)
   }
 
   if verdict == :quantity {
     if was.pack.unit != now.pack.unit { return none }
-    return (1_000_000 * now.tag.cents * was.pack.size).ceil_div(was.tag.cents * now.pack.size)
+    return (1_000_000 * new_cents * was.pack.size).ceil_div(old_cents * now.pack.size)
   }
 
-  var donors = [0, 1, 2].filter(other => not is_case(months, at, other))
+  var donors = [0, 1, 2].filter(other => is_observed(months, at, other))
   if donors.any(other => other / 2 == item / 2) { donors.retain(other => other / 2 == item / 2) }
   if donors.is_empty() { return none }
   donors.filter_map(other => change(months, at, other, :comparable)).sum().ceil_div(donors.size)
@@ -136,7 +167,7 @@ fn Model.rule(edit self, item: Int, verdict: Verdict?) -> Bool {
 fn Model.update(edit self, months: Months) -> Bool {
   at = @published
   if months.size < @months.size or months[..at + 1] != @months[..at + 1] { return false }
-  if ranges(months) is none { return false }
+  if has_wrong_blank(months) or ranges(months) is none { return false }
   earlier = copy @months
   @verdicts.retain(
     ((month, item), verdict) => month < at
@@ -183,8 +214,17 @@ fn make_move(edit work: Work, edit model: Model, move: Move) {
       model.published += 1
       return
     }
-    :correct(month, item, cell) => months[month % months.size][item] = cell
-    :add_month(cells) => if months.size < 12 { months.push(cells) }
+    :correct(month, item, priced) => months[month % months.size][item] = priced.cell()
+    :blank(month, item) => months[month % months.size][item].tag = none
+    :add_month(priced) => if months.size < 12 { months.push(cells_of(priced)) }
+    :run_out(item, is_long, back_at, others) => if months.size < 10 {
+      var cells = copy months[months.size - 1]
+      cells[item].tag = none
+      for _ in 0..if is_long { 2 } else { 1 } { months.push(cells) }
+      var back = cells_of(others)
+      back[item] = Cell { ..cells[item], tag: back_at }
+      months.push(back)
+    }
     :drop_month => months.truncate(months.size - 1)
   }
 
@@ -192,12 +232,12 @@ fn make_move(edit work: Work, edit model: Model, move: Move) {
 }
 
 test "any files, verdicts and updates agree with the plain model, and outlast a reload" (
-  base: [Cell; 3],
-  first: [Cell; 3],
+  base: [Priced; 3],
+  first: [Priced; 3],
   moves: Moves,
 ) {
   set_time_limit(120s)
-  var model = Model { months: [base, first] }
+  var model = Model { months: [cells_of(base), cells_of(first)] }
   fieldwork = reading.read(as_file(model.months)) catch _ {
     expect ranges(model.months) is none
     return
