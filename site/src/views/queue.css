@@ -19,6 +19,7 @@ button {
   border: 1px solid var(--border);
   border-radius: 0.7rem;
   text-align: start;
+  scroll-margin: 4px;
 }
 
 button:hover { background: var(--card); }

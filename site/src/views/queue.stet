@@ -4,11 +4,18 @@ import ./packaging { Package }
 import ./verdicts { VerdictBadge }
 
 pub view Queue() {
+  task follow_the_desk {
+    restart on desk.queue, desk.current
+
+    if desk.current is some(pair) { Window.scroll_into_view("queued-{pair.item}") }
+  }
+
   <nav class="queue" aria-label="Replacements in {desk.month_name}">
     for pair in desk.queue key pair.item {
       item = desk.catalog.items[pair.item]
       verdict = desk.month.links[pair.item].verdict()
       <button
+        id="queued-{pair.item}"
         class="plain"
         aria-label={item.name}
         aria-description={verdict?.label else "Needs a verdict"}

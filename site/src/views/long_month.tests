@@ -1,0 +1,46 @@
+// A month with more cases than fit in the window.
+import test_tabs { BrowserTab, css, open_tab }
+import ../fieldwork/files { large_file }
+import ./steps { load_file }
+
+with test_tabs
+
+fn open_long_month(width: Int, height: Int) -> BrowserTab {
+  tab = open_tab("/")
+  tab.resize(width, height)
+  load_file(tab, large_file(items: 31, months: 2, shrinking: 30))
+  tab
+}
+
+// Whether all of one element's height is inside that of another, and inside the window.
+fn is_in_sight(tab: BrowserTab, inner: Str, outer: Str, height: Int) -> Bool {
+  (box, frame) = (tab.bounding_box(css(inner)), tab.bounding_box(css(outer)))
+  box.y >= max(frame.y, 0) and box.y + box.height <= min(frame.y + frame.height, F64(height))
+}
+
+fn expect_on_desk(tab: BrowserTab, name: Str, height: Int) {
+  expect tab.texts(css(".queue [aria-current] .name, #case-title")) == [name, name]
+  expect is_in_sight(tab, ".queue [aria-current]", ".queue", height)
+  expect is_in_sight(tab, "#case-title", ".case", height)
+}
+
+test "the queue follows the case that's on the desk, whose title stays in the window" {
+  set_time_limit(120s)
+  (width, height) = each((1280, 900), (390, 800))
+  tab = open_long_month(width, height)
+  for number in 2..=30 {
+    tab.click("Quantity change")
+    tab.click("Next case")
+    expect_on_desk(tab, "Item {number}", height)
+  }
+
+  tab.click("Quantity change")
+  tab.click("Publish February 2025")
+  tab.click("Publish")
+  tab.click("On to March 2025")
+  expect is_in_sight(tab, ".queue [aria-current]", ".queue", height)
+
+  tab.click("Report")
+  tab.click("Item 25 in February 2025")
+  expect_on_desk(tab, "Item 25", height)
+}
