@@ -37,7 +37,9 @@ pub view Help(on.close) {
       "Each month, add the new rows and load it again."
     </p>
     <p>
-      "A blank price means that the good is " <b>"out of stock"</b> ". Its last price is carried forward, "
+      "A blank price means that the good is "
+      <b>"out of stock"</b>
+      ". Its last price is carried forward, "
       "so it doesn't move the index, and its next price is compared with that one. Neither link is "
       "used in the average for a case that's too different."
     </p>

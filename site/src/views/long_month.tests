@@ -12,10 +12,11 @@ fn open_long_month(width: Int, height: Int) -> BrowserTab {
   tab
 }
 
-// Whether all of one element's height is inside that of another, and inside the window.
+// Whether all of one element's height is inside that of another, and inside the window. A browser
+// scrolls by whole pixels, so it can stop half of one short.
 fn is_in_sight(tab: BrowserTab, inner: Str, outer: Str, height: Int) -> Bool {
   (box, frame) = (tab.bounding_box(css(inner)), tab.bounding_box(css(outer)))
-  box.y >= max(frame.y, 0) and box.y + box.height <= min(frame.y + frame.height, F64(height))
+  box.y >= max(frame.y, 0) and box.y + box.height - 0.5 <= min(frame.y + frame.height, F64(height))
 }
 
 fn expect_on_desk(tab: BrowserTab, name: Str, height: Int) {
@@ -24,7 +25,7 @@ fn expect_on_desk(tab: BrowserTab, name: Str, height: Int) {
   expect is_in_sight(tab, "#case-title", ".case", height)
 }
 
-test "the queue follows the case that's on the desk, whose title stays in the window" {
+test "the case on the desk stays in sight, in the queue too, and so does the bulletin's button" {
   set_time_limit(120s)
   (width, height) = each((1280, 900), (390, 800))
   tab = open_long_month(width, height)
@@ -37,6 +38,10 @@ test "the queue follows the case that's on the desk, whose title stays in the wi
   tab.click("Quantity change")
   tab.click("Publish February 2025")
   tab.click("Publish")
+  expect is_in_sight(tab, ".bulletin h2", ".bulletin", height)
+  expect is_in_sight(tab, ".bulletin .primary", ".bulletin", height)
+  tab.scroll_by(css(".entries"), 0, 5000)
+  expect is_in_sight(tab, ".entry:last-child", ".entries", height)
   tab.click("On to March 2025")
   expect is_in_sight(tab, ".queue [aria-current]", ".queue", height)
 

@@ -46,19 +46,21 @@ pub view Bulletin() {
     <p class="eyebrow">"Bulletin · {words.dated(desk.catalog.months[at])}"</p>
     <h2 id="bulletin-title" tabindex="-1" autofocus>{headline(month)}</h2>
     <SaveWarning/>
-    for pair in month.replacements() key pair.item {
-      item = desk.catalog.items[pair.item]
-      link = month.links[pair.item]
-      <div class="entry">
-        <h3>
-          {item.name} " " <VerdictBadge verdict={link.verdict()}/> " "
-          <span class="points">"{words.points(link.contribution())} points"</span>
-        </h3>
-        if item.substitute_in(at) is some(substitute) {
-          <Opinion substitute={substitute} verdict={link.verdict()}/>
-        }
-      </div>
-    }
+    <div class="entries">
+      for pair in month.replacements() key pair.item {
+        item = desk.catalog.items[pair.item]
+        link = month.links[pair.item]
+        <div class="entry">
+          <h3>
+            {item.name} " " <VerdictBadge verdict={link.verdict()}/> " "
+            <span class="points">"{words.points(link.contribution())} points"</span>
+          </h3>
+          if item.substitute_in(at) is some(substitute) {
+            <Opinion substitute={substitute} verdict={link.verdict()}/>
+          }
+        </div>
+      }
+    </div>
     <footer>
       <button class="primary" on.click={move_on()}>
         if at + 1 < desk.catalog.months.size {

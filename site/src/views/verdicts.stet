@@ -72,8 +72,8 @@ fn working(verdict: Verdict, pair: Pair, month: [Pair]) -> Text {
   }
 }
 
-// Why a month has no estimates. An item that's back in stock has an observed price, but its change is
-// from a carried one.
+// Why a month has no estimates. An item that's back in stock has an observed price, but its change
+// is from a carried one.
 pub fn no_donors(month: [Pair]) -> Text {
   has_price = month.any(pair => pair.status == :back_in_stock)
   if has_price { "No one-month change was observed" } else { "Nothing was observed" }

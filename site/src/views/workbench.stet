@@ -93,7 +93,9 @@ view Trial(pair: Pair) {
       </p>
       if @chosen == :different { <Donors pair={pair} month={desk.month.pairs}/> }
     } else {
-      <p class="effect">"{no_donors(desk.month.pairs)} in {desk.month_name}, so there's no estimate."</p>
+      <p class="effect">
+        "{no_donors(desk.month.pairs)} in {desk.month_name}, so there's no estimate."
+      </p>
     }
   </div>
 }
