@@ -1,4 +1,4 @@
-import test_tabs { BrowserTab, css, open_blank_tab }
+import test_tabs { BrowserTab, css, open_blank_tab, role }
 
 with test_tabs
 
@@ -140,20 +140,38 @@ test "an entry is read in the person's language, and alike with or without a pes
   }
 }
 
-test "a refused price is marked, and goes with a notice when its field is left" {
+const advice = "A price must be from $0.01 to $100,000, with up to two decimals."
+
+test "a refused price is marked, and goes with a message when its field is left" {
   tab = open_workbench()
   tab.type("New price", "$66")
   tab.type("Old price", each("free", "$", "$0"))
   expect tab.count(css("[aria-invalid=true]")) == 1
   tab.click("Old size")
-  expect tab.is_visible("Old price: This isn't valid.")
-    and tab.count(css("[aria-invalid=true]")) == 0
+  expect tab.texts(role(:alert)) == [advice] and tab.count(css("[aria-invalid=true]")) == 0
   expect tab.value("Old price") == "" and tab.value("New price") == "$66"
 
   tab.type("Old price", "$55")
   tab.click("Cases")
   tab.click("Try your own")
   expect tab.value("Old price") == "55.00" and tab.texts(css(".effect b"))[0] == "+20.00%"
+}
+
+test "each price field has one message at most, until it's given a price" {
+  tab = open_workbench()
+  for at, field in ["Old price", "New price"] {
+    for entry in ["abc", "0", "1.234", "x"] {
+      tab.type(field, entry)
+      tab.click("Old size")
+      expect tab.texts(role(:alert)) == List.filled(at + 1, Text(advice))
+      expect tab.count(css(".toast")) == 0 and not tab.screen().contains("isn't valid")
+    }
+  }
+
+  tab.type("Old price", "$60")
+  expect tab.count(role(:alert)) == 1 and tab.attribute("Old price", "aria-describedby") is none
+  tab.type("New price", "$60")
+  expect tab.count(role(:alert)) == 0
 }
 
 test "every corner of the calculator's range is drawn, in every unit" {
