@@ -3,6 +3,8 @@
 import json { Json }
 import ./basket/basket
 import ./fieldwork/sheet { Fieldwork, Row, Sheet, is_basket_of }
+import ./rules/estimate { Group, Pair }
+import ./rules/factor
 import ./rules/headroom { Ceiling }
 import ./rules/link { Verdict }
 import ./rules/month { Month }
@@ -190,12 +192,41 @@ pub proof fn pairs_are_the_rows(work: Work, own: Sheet, at: Int, item: Size) {
   claim last_quote(rows, at) == pair.before and last_quote(rows, at + 1) == pair.after
   claim (pair.before.size, pair.before.unit) == (rows[at].quote.size, rows[at].quote.unit)
   claim (pair.status == :out_of_stock) == (rows[at + 1].quote.price is none)
+  claim pair.is_observed()
+    == (not pair.is_replaced()
+      and rows[at].quote.price is not none
+      and rows[at + 1].quote.price is not none)
   claim pair.is_replaced() or rows[at + 1].product == rows[at].product
   claim if quote.is_shrunk(pair.before, pair.after) {
     work.survey.months[at].can_rule(item, :quantity)
   }
 
   if at > 0 { pairs_are_the_rows(work, own, at - 1, item) }
+}
+
+// An item whose price is blank has a link that moves the index by nothing, and no verdict to wait
+// for.
+pub proof fn a_blank_moves_nothing(work: Work, own: Sheet, at: Size, item: Size) {
+  require work.sheet == own and at < work.survey.months.size and item < own.goods.size
+  require own.goods[item].rows[at + 1].quote.price is none
+
+  spec month = work.survey.months[at]
+  spec link = month.links[item]
+  claim link.basis == :out_of_stock and link.factor == factor.unchanged
+  claim link.closing == link.opening and not month.pairs[item].is_replaced()
+}
+
+// No estimate rests on a price that the collector didn't see: the file has both of a donor's
+// prices, for the same product.
+pub proof fn donors_were_priced(work: Work, own: Sheet, at: Size, group: Group, donor: Pair) {
+  require work.sheet == own and at < work.survey.months.size
+  require estimate.donors(work.survey.months[at].pairs, group).has(donor)
+
+  spec rows = own.goods[donor.item].rows
+  claim rows[at].quote.price == donor.before.price and rows[at + 1].quote.price == donor.after.price
+  claim rows[at + 1].product == rows[at].product
+
+  pairs_are_the_rows(work, own, at, donor.item)
 }
 
 // The newest quote that has a price, up to `at` months after the base.
