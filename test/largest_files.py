@@ -14,14 +14,16 @@ from chromium import Browser, serve_site
 HEADER = "year,month,item,group,weight,product,features,size,unit,price,note\n"
 
 
-def largest_file(cases, months):
-    """Nearly 2 MB for 300 items in one group, of which the first `cases` shrink every month."""
+def largest_file(cases, blanks, months):
+    """Nearly 2 MB for 300 items in one group. The first `cases` shrink every month, and the last
+    `blanks` are out of stock from the base on."""
     rows = [HEADER]
     for at in range(months + 1):
         for item in range(300):
             size, price = (100_000 - at, 99_000) if item < cases else (100_000, 99_000 + at)
+            tag = "" if at > 0 and item >= 300 - blanks else f"{price}.99"
             rows.append(f"{2025 + at // 12},{at % 12 + 1},Artículo {item},Despensa,{item + 1},"
-                        f"Marca {item},Tamaño único,{size},grams,{price}.99,"
+                        f"Marca {item},Tamaño único,{size},grams,{tag},"
                         f"\"Nota {at}, {'según el señor ' * 10}\"\n")
     return "".join(rows)
 
@@ -68,16 +70,18 @@ def main():
     address = serve_site()
 
     # With half of the items replaced, the estimates take the most work.
-    for cases, verdict in [(150, "different"), (300, "quantity")]:
+    for cases, blanks, verdict in [(150, 0, "different"), (300, 0, "quantity"),
+                                   (100, 150, "different")]:
         with tempfile.TemporaryDirectory(ignore_cleanup_errors=True) as profile:
             with Browser(profile, address) as browser:
                 browser.see("Load fieldwork")
                 browser.call("Performance.enable", browser.session, timeDomain="threadTicks")
-                load(browser, f"A first file, with {cases} cases a month",
-                     largest_file(cases, 23), f"{cases} verdicts to go")
+                load(browser, f"A first file, with {cases} cases and {blanks} blanks a month",
+                     largest_file(cases, blanks, 23), f"{cases} verdicts to go")
                 publish_by_hand(browser, cases, 23, verdict)
                 browser.see("December 2026 is published")
-                load(browser, "An update", largest_file(cases, 24), f"{cases} verdicts to go")
+                load(browser, "An update", largest_file(cases, blanks, 24),
+                     f"{cases} verdicts to go")
                 timed(browser, "A verdict in the last month", 1,
                       lambda: browser.click("Comparable"), f"{cases - 1} verdicts to go")
                 timed(browser, "The report", 5, lambda: browser.click("Report"), "Every verdict")

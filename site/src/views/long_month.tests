@@ -49,3 +49,12 @@ test "the case on the desk stays in sight, in the queue too, and so does the bul
   tab.click("Item 25 in February 2025")
   expect_on_desk(tab, "Item 25", height)
 }
+
+test "a verdict doesn't scroll the page back up to the queue" {
+  tab = open_long_month(390, 500)
+  tab.scroll_by(css(".case header"), 0, 600)
+  before = tab.bounding_box(css(".queue")).y
+  tab.press("2")
+  expect before < -100 and tab.bounding_box(css(".queue")).y == before
+  expect tab.count(css(".queue .waiting")) == 29
+}
