@@ -153,7 +153,7 @@ below.
   above 1 and it raises the index. The same goes for a higher price.
 - **Estimates come only from observed changes.** An estimate is the average of those that are named
   above, and lies between the lowest and the highest of them. No substitute's price can affect it,
-  and a substitute is never recorded as an observed price.
+  and a change to a substitute, or to or from a carried price, is never recorded as an observed one.
 - **A survey follows the basket that it was given,** and never changes it. It starts from that
   basket's quotes and weights. The built-in basket has each item of site/src/basket's list, just as
   it's written there.
@@ -173,8 +173,14 @@ below.
 so is that a file within the limits is accepted.
 
 - **The survey is the rows.** Each month compares an item's row with its row for the month before,
-  and it's a case just if the product, features, size or unit differs. So the rules above hold of
-  any accepted file, and a package that shrinks there can be ruled a quantity change.
+  and it's a case just if the product, features, size or unit differs. A blank price stands for the
+  item's last one. So the rules above hold of any accepted file, and a package that shrinks there can
+  be ruled a quantity change.
+- **An item that's out of stock has one link, which moves the index by nothing,** and it isn't a
+  case. Its row repeats the product, features, size and unit of the month before, and no base price is
+  blank. That a month of nothing but blanks is refused is only tested.
+- **No estimate rests on a carried price.** Each change that it averages is between two prices that
+  the file gives, for the same product in that month and the one before.
 - **The weights share exactly 100 points.** Each but the first is its share, rounded down.
 - **No verdicts take the index above 5,000,** in any month that has all of its own.
 - **Fieldwork is taken whole or not at all.** If it's refused, the work is just as it was.
@@ -223,6 +229,8 @@ model of a page.
 
 - What the page shows, including its tables, chart, drawings and download. Every case is drawn with
   each verdict that it can have, and the calculator at each corner of its range.
+- That a long queue follows the case on the desk, and that a long bulletin's headline and button are
+  in sight, in Chromium at 1280 by 900 and at 390 by 800.
 - That each month's Publish question, bulletin and estimates have that month's own figures, as the
   plain model gives them. Estimates are read in the cases and the calculator, both while their month
   is open and once all six are published.
@@ -239,10 +247,12 @@ model of a page.
 - That a survey loads just as it was saved. Only the verdicts and your own fieldwork are saved, and
   loading gives the verdicts again through the proved rules. So to change the built-in fieldwork
   would change people's published months. A test pins the first release's saves to the last digit,
-  and such a change should come with a new storage key.
+  and such a change should come with a new storage key. Another pins a save of loaded fieldwork from
+  before blank prices, with its figures.
 - That work outlasts a killed browser, by test/killed_browser.py, and that a survey which an earlier
   release saved is carried on. That save is left as it was, so it's what a rollback would show.
   A release from before Load fieldwork knows nothing of yours, and saves the built-in survey over it.
+  One from before Out of stock can't read a save that has a blank price.
 - Full storage, damaged saves, and two tabs at work together. site/src/two_tabs.tests pairs their
   moves, and expects both to show the survey that was saved first, with a notice just where work was
   dropped. A browser has no lock on its storage, so of two tabs that save within a few milliseconds,
