@@ -145,15 +145,15 @@ The ticket left these open, so they were decided here:
 
 ## What's proved
 
-**The index,** for any basket and any order of verdicts. These are about calls that return, since
-absurd prices would overflow the index and panic. Those of an accepted file never do, as is proved
-below.
+**The index,** for any basket and any order of verdicts, unless absurd prices overflow it. The prices
+of an accepted file never do, as is proved below.
 
 - **A smaller package at the same price is a rise.** When it's ruled a quantity change, its link is
   above 1 and it raises the index. The same goes for a higher price.
-- **Estimates come only from observed changes.** An estimate is the average of those that are named
-  above, and lies between the lowest and the highest of them. No substitute's price can affect it,
-  and a change to a substitute, or to or from a carried price, is never recorded as an observed one.
+- **Estimates come only from observed changes.** An estimate is the average of the month's observed
+  changes in the item's group, or in the whole basket if the group has none. It lies between the
+  lowest and the highest of them. It never uses a change to a substitute, or to or from a carried
+  price, though the link of an item that's just back is labeled "Observed".
 - **A survey follows the basket that it was given,** and never changes it. It starts from that
   basket's quotes and weights. The built-in basket has each item of site/src/basket's list, just as
   it's written there.
@@ -161,41 +161,43 @@ below.
   from the quote and the points that the month before ended with.
 - **No month is left out.** Publishing opens the next month whenever every item has a visit for it.
   Each month opens with all of its replacements waiting.
-- **Earlier months stay untouched.** No method of a survey changes or reopens a published month.
-  A month can be published just when it's open and every case has a verdict. One that isn't saved
-  yet can still be lost, as is said above.
+- **Earlier months stay untouched.** Ruling and publishing never change or reopen a published month.
+  A month can be published exactly when it's open and every case has a verdict. That a reload brings
+  it back unchanged is only tested, and one that the browser couldn't save can be lost.
 - **The contributions add up.** Before they're rounded for the screen, the observed prices and the
   verdicts account for exactly the month's move.
 - **A verdict changes one link.** In the open month, it's accepted for any replacement whose change
   can be worked out, and one that's refused changes nothing.
 
-**Your own fieldwork,** once a file's text has been read into rows. The reading is only tested, and
-so is that a file within the limits is accepted.
+**Your own fieldwork,** once a file has been read into a row for each item and month. Two things are
+only tested. One is the reading: which cell is the price, whether it's blank, and which item and month
+a line is for. The other is that every file or update which keeps the rules is accepted.
 
 - **The survey is the rows.** Each month compares an item's row with its row for the month before,
-  and it's a case just if the product, features, size or unit differs. A blank price stands for the
-  item's last one. So the rules above hold of any accepted file, and a package that shrinks there can
-  be ruled a quantity change.
+  and it's a case exactly when the product, features, size or unit differs. A blank price stands for
+  the item's last one. So the rules above hold of any accepted file, and a package that shrinks there
+  can be ruled a quantity change.
 - **An item that's out of stock has one link, which moves the index by nothing,** and it isn't a
   case. Its row repeats the product, features, size and unit of the month before, and no base price is
   blank. That a month of nothing but blanks is refused is only tested.
 - **No estimate rests on a carried price.** Each change that it averages is between two prices that
   the file gives, for the same product in that month and the one before.
 - **The weights share exactly 100 points.** Each but the first is its share, rounded down.
-- **No verdicts take the index above 5,000,** in any month that has all of its own.
+- **No verdicts take the index above 5,000,** in any month whose cases all have a verdict.
 - **Fieldwork is taken whole or not at all.** If it's refused, the work is just as it was.
-- **No update changes a published month,** or its rows, or the base. An update is taken just if it
-  repeats those and drops no month.
-- **An update keeps an open month's verdict** just if its row is the same and the verdict can still
-  be chosen. It gives none of its own. The notice is only tested.
+- **No update changes a published month,** or its rows, or the base. An update is refused unless it
+  repeats those and drops no month. One that does can still be refused, as by the limit of 5,000.
+- **An update keeps an open month's verdict** exactly when its row is the same and the verdict can
+  still be chosen, and it adds no verdict to that month. The notice of a withdrawn verdict is only
+  tested.
 
 **The figures as they're written,** by site/src/words.stet. That a view passes it the right number
 is only tested.
 
 - A change, a contribution, an index or a price is the number given, rounded once to its last digit,
-  apart from the 0.0001 above.
-- A change in a tag or a unit price is written from the prices and sizes themselves, and it's the
-  one that the link rounds up. An estimate is written from its link.
+  except that a change too small for four decimals is written as 0.0001.
+- A change in a tag or a unit price is written from the prices and sizes themselves, and not from the
+  rounded link. An estimate is written from its link.
 - A rise has a plus sign and a digit that isn't zero, and a fall has a minus sign and such a digit.
   So the quantity change for a smaller package at the same price is never written as 0.00% or as a
   fall, and nor is its contribution.
@@ -209,11 +211,11 @@ model of a page.
   slot that failed to save it, so only they can put a survey there too. A handler in desk.stet could
   still drop unsaved work, or bring back some that was dropped, by the flag `is_ahead`.
 - Starting over needs a yes to "Throw it away", and so does a first file that replaces any verdicts.
-  Publishing needs a yes to "Publish".
-- The steps that `desk.save` takes keep every published month, and publish a month only if it's
-  still as it was passed in. The proof stops at `save` itself. That can begin a survey only to read a
-  save or by a step, but that it takes its step on the newest work, and writes just the result, is
-  only tested. So is that the question names the right figure.
+  That yes can also throw away what another tab saved while the question was up.
+- Publishing needs a yes to "Publish". That the question names the right figure is only tested.
+- Ruling, publishing and updating keep every published month, and a month is published only if it's
+  still as the handler saw it. That `desk.save` takes these steps on the newest work, and writes just
+  their result, is only tested.
 
 **Nothing overflows or panics** in the following. The views that draw the results are only tested.
 
@@ -221,8 +223,8 @@ model of a page.
   survey, giving any verdict, publishing, updating, turning the work into a save, loading any save,
   and working out and writing each month's totals. The built-in fieldwork goes through the same
   check, and the build finds that it passes. The proofs are in site/src/rules/headroom.stet.
-- The arithmetic of the chart's range and of the index by the tags alone. That the rules accept the
-  verdicts which those try is checked on every call.
+- The arithmetic of the chart's range and of the index by the tags alone. These try other verdicts,
+  and that each of those is allowed is checked on every call.
 - The calculator's three changes, their working and its unit prices, for every entry that it accepts.
 
 ## What's only tested
