@@ -48,3 +48,52 @@ file" is the ticket's.
    reload reopened a published month, as its warning said.
 9. **In Spain's Spanish or in German, the calculator refuses "$1,300.00",** which is how the page
    writes it, and its message doesn't say why. Mexico's Spanish takes it.
+
+## 2027-01-09, a second review, at abd6701
+
+**No bug was found.** This looked where the first review didn't, on the built page in Chromium:
+
+- The tables' search, filters and sorting, the calculator's groups and the download, with group names
+  such as "A;B", "=1+1" and one with a line break.
+- Each screen left open while another tab started over and loaded a smaller survey. A tab that was
+  frozen, and one that was reached by Back.
+- A killed browser after a load, an update and Start over, with small and large files, and a verdict
+  given in the moment before the save came back. Storage that's blocked altogether.
+- Reloading saves that have years from 0 to 9999, or names such as "\_\_proto\_\_".
+- Files padded to 2 MB with blank rows, repeats or items, and one of 16,000 columns. Each was loaded
+  or refused within a second.
+- The keys, with a dialog open or a modifier held. The queue and the bulletin at six sizes of window,
+  down to 320 by 568 and 844 by 390, with long names.
+- The built-in survey's lowest and highest verdicts, which give −2.41% and +14.33%, as README.md says.
+- 4,000 random clicks, keys, loads and reloads in two tabs. Nothing panicked, and only Start over
+  changed the verdicts of a published month.
+
+### For the owner to decide
+
+These are besides the nine above, which still stand. The worst is first.
+
+10. **A misspelled features column hides cases.** A phone and a TV have one group and equal weights.
+    The phone goes from 64 GB at $3,000 to 256 GB at $4,500 under the same product name, and the TV
+    doesn't move. With a "features" column that's a case, and Too different gives 100.00. With
+    "feature" there's no case, and the month is ready to publish at 125.00. Should the page name the
+    columns that it ignored?
+11. **A reworded note can block every later update.** Add a note column to the limes file, with
+    "Collector says the shelf was restocked on Tuesday by the new supplier" on line 5. Publish
+    December, and change "Tuesday" to "Thursday". The update is refused, as README.md says, since the
+    note must stay “Collector says the shelf was restocked o…”. But the rest of that note is on no
+    screen and in no download, so an analyst who has saved over their file must guess it or start
+    over. Should loaded fieldwork be downloadable?
+12. **An update can change what a verdict counts, with no notice.** Make line 6's product "Verde", and
+    rule it too different, which counts +5.00%. Update with 39.00 on line 5. The verdict is kept, as
+    README.md says, but now counts +30.00%, and the month is still ready to publish. Should the
+    notice name estimates that moved?
+13. **An older file undoes a correction, with no question.** Publish the limes file's December, and
+    update it with 36.00 on line 8, for 111.50. Load the limes file again, and January is back at
+    104.00. The ticket asks for that, but the page says only "Loaded". Should it say what changed?
+14. **Some mistakes need Start over even when nothing is published, and the refusal doesn't say so.**
+    Load the limes file, and then again with a weight of 3 on line 2: the weight "must stay 2.0000".
+    Try the example file and then load the limes file, and seven lines say that it drops a month. A
+    month that's added by mistake can't be taken out either.
+15. **Two small things in the calculator.** A refused size still gets "Old size: This isn't valid.",
+    though only once. A refused price's message goes if you visit another screen and come back, though
+    README.md has it stay until there's a price. The panel beside it still says what both must be.
