@@ -2,7 +2,7 @@
 import csv
 import test_tabs { BrowserTab, css, open_tab }
 import ../fieldwork/files { edited, limes_file, small_file }
-import ./steps { all_work, finish_month, load_file, refusal_of }
+import ./steps { all_work, finish_month, load_file, publish_without_cases, refusal_of }
 
 with test_tabs
 
@@ -10,12 +10,6 @@ fn open_with(file: Str) -> BrowserTab {
   tab = open_tab("/")
   load_file(tab, file)
   tab
-}
-
-fn publish_without_cases(tab: BrowserTab) {
-  tab.click(css(".no-cases .primary"))
-  tab.click("Publish")
-  tab.click(css(".bulletin .primary"))
 }
 
 // The index panel's lines, between last month's index and this month's.

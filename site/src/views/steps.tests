@@ -33,6 +33,12 @@ pub fn finish_month(tab: BrowserTab, verdicts: [Text]) {
   tab.click(css(".bulletin .primary"))
 }
 
+pub fn publish_without_cases(tab: BrowserTab) {
+  tab.click(css(".no-cases .primary"))
+  tab.click("Publish")
+  tab.click(css(".bulletin .primary"))
+}
+
 pub fn load_file(tab: BrowserTab, file: [u8]) {
   tab.add_file("prices.csv", "text/csv", file)
   tab.type(css("input[type=file]"), "prices.csv")
