@@ -119,3 +119,27 @@ test "a file can be 2 MB, and no more" {
   expect problems_in(largest) == []
   expect problems_in(largest + " ") == ["The file is larger than 2 MB."]
 }
+
+// The small file's cells with one more column, which is ignored. `keys` shuffle the columns.
+fn shuffled_cells(keys: [u8; 12]) -> List<List<Text>> {
+  order = List.filled_by(12, at => at).sorted_by(at => keys[at])
+  csv.rows(small_file.replace("\n", ",shop\n"), ',').map(row => order.map(at => row[at]))
+}
+
+test "a row is read only if it has a cell for each column, whichever it lacks" (
+  keys: [u8; 12],
+  row: u8,
+  is_kept: [Bool; 12],
+) {
+  var rows = shuffled_cells(keys)
+  at = 1 + Int(row) % 8
+  rows[at] = List.filled_by(12, it => it).filter(it => is_kept[it]).map(it => rows[at][it])
+  var writer = csv.Writer.for_people(',')
+  for cells in rows { writer.write_row(cells) }
+
+  found = read(writer.take_text())
+  is_whole = rows[at].size == 12
+  is_blank = rows[at].all(cell => cell.is_empty())
+  expect found.lines.any(it => it.number == at + 1) == is_whole
+  expect found.problems.map(it => it.line) == if is_whole or is_blank { [] } else { [some(at + 1)] }
+}
