@@ -84,6 +84,8 @@ ten problems, each with its line, or else its item or month.
 | features, note | These two columns are optional, and a case shows them |
 
 - Columns and rows come in any order. Other columns, blank rows and spaces around values are ignored.
+- A row with more or fewer cells than the header is refused, so a blank cell needs its comma. A cut
+  within the last cell can't be detected, and nor can a stray comma that makes up for a missing one.
 - Items keep the order of the first file's base rows. Weights are scaled to share 100 points, rounded
   down to a billionth, and the first item takes the remainder.
 - A row whose product, features, size or unit differs from the month before is a case. Any other is
@@ -111,8 +113,6 @@ The ticket left these open, so they were decided here:
 - A column's name can be in capitals. In values, capitals count, so "Perla" after "PERLA" is a case.
   How an accent or a line break is encoded doesn't.
 - An item and a product can't be blank, and an update can't add an item or drop one.
-- A row may leave off blank cells at its end. One with more cells than the header is refused, since
-  that's what a price of 1,300 without quotes looks like.
 - A verdict is refused if another tab has changed the fieldwork and this one hadn't yet shown that. So
   is a first file, if another tab loaded one while the question was up.
 - The example file starts with a byte order mark, so that Excel shows its accents. The download of
@@ -140,8 +140,7 @@ The ticket left these open, so they were decided here:
   index in full. From the next month on, the item feeds estimates again.
 - So Too different can't be chosen if every item is a case, out of stock or just back. An update that
   brings that about withdraws such a verdict.
-- A row with a blank price may have a note of its own. A price that's only spaces is blank, and so is
-  one that's left off the end of its row.
+- A row with a blank price may have a note of its own. A price that's only spaces is blank.
 
 ## What's proved
 

@@ -79,6 +79,11 @@ fn Lines.add_rows(edit self, text: Str) {
         reader.line,
         "It has more cells than the header. Put a value that has a comma in quotes.",
       )
+    } else if reader.row.size < known.width {
+      @leave_out(
+        reader.line,
+        "It has fewer cells than the header. A blank cell still needs its comma.",
+      )
     } else {
       @add_row(Cells.of(reader.row, known, reader.line))
     }
@@ -141,8 +146,7 @@ fn Lines.add_row(edit self, take cells: Cells) {
 data Cells { line: Size, values: List<Text>, problems: List<Problem> = [] }
 
 fn Cells.of(row: [Text], header: Header, line: Size) -> Cells {
-  values =
-    Column.all.map(column => tidied(row.get(header.positions.get(column) else return "") else ""))
+  values = Column.all.map(column => tidied(row[header.positions.get(column) else return ""]))
   Cells { line, values }
 }
 

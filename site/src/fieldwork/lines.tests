@@ -36,9 +36,9 @@ test "how a file is spelled makes no difference" {
     "\n,,\n" + small_file.replace("\n", "\n\n , ,,,,,,,,,,,,,,\n"),
     small_file.replace(",", " , ").replace("bag , ", "bag,"),
     small_file.replace("Rice", "\u{a0}Rice\t").replace("ó", "o\u{301}"),
-    small_file.replace(",\n", "\n"),
     small_file.replace("price", "Price").replace("42.40", "$42.4").replace("1000", `"1,000"`),
-    small_file.replace("year", "shop,shop,,year").replace("\n2026", "\nA,B,C,2026") + "Total\n",
+    small_file.replace("year", "shop,shop,,year").replace("\n2026", "\nA,B,C,2026")
+      + "Total{",".repeat(13)}\n",
   )
   expect values_in(file) == values_in(small_file)
 }

@@ -120,8 +120,8 @@ test "one item can rise fiftyfold, and no more" {
     }
 }
 
-test "a price that's blank, only spaces or left off its row means out of stock" {
-  file = edited(limes_file, 7, "grams,", each("grams,", "grams, \u{a0}", `grams,""`, "grams"))
+test "a price that's blank or only spaces means out of stock" {
+  file = edited(limes_file, 7, "grams,", each("grams,", "grams, \u{a0}", `grams,""`))
   expect read(file).ceiling.basket[2].visits == [:out_of_stock, :out_of_stock, :same(30.00)]
 }
 
