@@ -38,6 +38,21 @@ pub const limes_file = """
 
   """
 
+pub const gap_file = """
+  year,month,item,group,weight,product,size,unit,price
+  2026,1,A,Fruit,1,Old,1,pieces,100
+  2026,1,B,Fruit,1,Same,1,pieces,100
+  2026,2,A,,,Old,1,pieces,
+  2026,2,B,,,Same,1,pieces,110
+  2026,3,A,,,Old,1,pieces,
+  2026,3,B,,,Same,1,pieces,121
+  2026,4,A,,,Old,1,pieces,
+  2026,4,B,,,Same,1,pieces,133.10
+  2026,5,A,,,New,1,pieces,200
+  2026,5,B,,,Same,1,pieces,146.41
+
+  """
+
 // A file with `to` in place of `from` on one line. The header is line 1.
 pub fn edited(file: Str, line: Size, from: Str, to: Str) -> Text {
   var lines = file.lines().map(it => Text(it))
