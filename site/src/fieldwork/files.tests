@@ -72,6 +72,22 @@ pub fn as_windows_1252(file: Str) -> List<u8> { file.chars.map(letter => u8(Int(
 
 pub const header = "year,month,item,group,weight,product,size,unit,price\n"
 
+// Each item is its name, group and weight, and then its prices from January 2026 on, with a bar
+// between them. From a price such as "New 150" on, it has that product.
+pub fn priced_file(items: [(Str, Str)]) -> Text {
+  var file = Text(header)
+  for (item, prices) in items {
+    var product = "First"
+    for at, entry in prices.split('|').list() {
+      (start, rest) = entry.cut(' ')
+      if rest is not none { product = start }
+      file.add("{2026 + at / 12},{at % 12 + 1},{item},{product},1,pieces,{rest else start}\n")
+    }
+  }
+
+  file
+}
+
 // Items of 1,000 grams at $100 in January 2025, in ten groups. Each month the first `shrinking` of
 // them lose 10 grams at the same price, and the rest rise by $1.
 pub fn large_file(items: Size = 300, months: Size = 24, shrinking: Size = 30) -> Text {

@@ -1,8 +1,8 @@
 // Too different, for an item that comes back from out of stock as a replacement.
 import csv
 import test_tabs { BrowserTab, css, open_tab }
-import ../fieldwork/files { gap_file }
-import ./steps { all_work, load_file }
+import ../fieldwork/files { gap_file, priced_file }
+import ./steps { all_work, finish_month, load_file, publish_without_cases, refusal_of }
 
 with test_tabs
 
@@ -21,6 +21,68 @@ fn links_of_a(tab: BrowserTab) -> List<Text> {
 }
 
 const no_change: List<Text> = List.filled(3, Text("1.000000 0.000000000"))
+
+fn open_after(file: Str, published: Size) -> BrowserTab {
+  tab = open_tab("/")
+  load_file(tab, file)
+  for _ in 0..published { publish_without_cases(tab) }
+  tab
+}
+
+test "similar goods supply the change of every month since the last price" {
+  tab = open_after(gap_file, 3)
+  expect tab.texts(css(".choice .change")) == ["+100.00%", "+100.00%", "+46.41%"]
+  tab.click("Too different")
+  expect tab.texts(css(".figure")) == ["146.41"]
+  expect tab.texts(css(".effect b")) == ["+100.00%", "+46.41%", "+23.21 points"]
+  finish_month(tab, [])
+  for _ in 0..2 {
+    expect levels(tab) == ["105.00", "110.50", "116.55", "146.41"]
+    expect links_of_a(tab) == no_change + ["1.464100 23.205000000"]
+    tab.click("Report")
+    expect tab.texts(css(".total")) == ["+46.41%"]
+    expect tab.texts(css(".spread b")) == ["+46.41%", "+73.21%"]
+    expect tab.texts(css("tbody tr > *"))[3..] == ["+100.00%", "+46.41%", "+23.21"]
+    tab.reload()
+  }
+}
+
+fn three_items(prices_of_c: Str) -> Text {
+  priced_file([
+    ("A,Fruit,1", "100|||New 150"),
+    ("B,Fruit,1", "100|110||110"),
+    ("C,Tech,2", prices_of_c),
+  ])
+}
+
+test "each month's estimate is from the group, or else from the whole basket" {
+  tab = open_after(three_items("100|100|105|84"), 2)
+  tab.click("Too different")
+  expect tab.texts(css(".verdict-different .change")) == ["−7.60%"]
+  expect levels(tab) == ["102.50", "105.00", "92.60"]
+}
+
+test "a blank month in which nothing was observed counts as no change" {
+  tab = open_after(three_items("100|100|New 105|84"), 1)
+  finish_month(tab, ["Comparable"])
+  tab.click("Too different")
+  expect tab.texts(css(".verdict-different .change")) == ["−12.00%"]
+  expect levels(tab) == ["102.50", "105.00", "91.50"]
+}
+
+test "the month of the return still needs something observed" {
+  tab = open_after(three_items("100|100|105|New 84"), 2)
+  expect tab.texts(css(".case h2")) == ["A"] and tab.is_disabled("Too different")
+}
+
+test "the limit of 5,000 counts the whole gap" {
+  file = priced_file([("A,G,1", "1||New 1"), ("B,G,1", "1|8|50")])
+  expect refusal_of(open_tab("/"), file.replace(",50", ",50.01"))
+    == ["Some verdicts could take the index above 5,000 in March 2026."]
+  tab = open_after(file, 1)
+  tab.click("Too different")
+  expect tab.texts(css(".figure")) == ["5,000.00"]
+}
 
 // The gap file with every month published, as the release before gaps were covered saved it.
 const earlier_save = """
