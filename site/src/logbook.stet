@@ -229,6 +229,31 @@ pub proof fn donors_were_priced(work: Work, own: Sheet, at: Size, group: Group, 
   pairs_are_the_rows(work, own, at, donor.item)
 }
 
+// Too different leaves out no month since the item's last price, which is `from` months after the
+// base.
+pub proof fn too_different_covers_the_gap(work: Work, own: Sheet, from: Size, at: Size, item: Size) {
+  require work.sheet == own and from <= at < work.survey.months.size and item < own.goods.size
+  require is_gap(own.goods[item].rows, from, at)
+  require work.survey.months[at].links[item].basis == :ruled(:different)
+  claim work.survey.months[at].links[item].factor
+    == change_in_similar_goods(work.survey.months, own.goods[item].group, from, at + 1)
+}
+
+// Whether the row at `from` has a price, and none after it has one, up to and including `to`.
+spec fn is_gap(rows: [Row], from: Int, to: Int) -> Bool {
+  0 <= from <= to < rows.size
+    and rows[from].quote.price is not none
+    and every blank in from + 1..=to { rows[blank].quote.price is none }
+}
+
+// The estimates of the months `from..to`, multiplied in order and rounded up at each step. A month
+// that has none counts as no change.
+spec fn change_in_similar_goods(months: [Month], group: Group, from: Int, to: Int) -> Int {
+  if not (0 <= from < to <= months.size) { return factor.unchanged }
+  latest = estimate.for_group(months[to - 1].pairs, group) else factor.unchanged
+  (change_in_similar_goods(months, group, from, to - 1) * latest).ceil_div(factor.unchanged)
+}
+
 // The newest quote that has a price, up to `at` months after the base.
 spec fn last_quote(rows: [Row], at: Int) -> Quote? {
   if at < 0 or at >= rows.size { return none }

@@ -46,7 +46,14 @@ type Move =
   | correct(month: u8, Item, Priced)
   | blank(month: u8, Item)
   | add_month([Priced; 3])
-  | run_out(Item, is_long: Bool, back_at: Tag, others: [Priced; 3])
+  | run_out(
+    Item,
+    is_long: Bool,
+    meanwhile: [Tag; 2],
+    back_as: Pack?,
+    back_at: Tag,
+    others: [Priced; 3],
+  )
   | drop_month
 
 type Moves = List<Move> where it.size <= 12
@@ -105,6 +112,17 @@ fn change(months: Months, at: Int, item: Int, verdict: Verdict) -> Int? {
     return (1_000_000 * new_cents * was.pack.size).ceil_div(old_cents * now.pack.size)
   }
 
+  if estimate(months, at, item) is none { return none }
+  var first = at, link = 1_000_000
+  while months[first][item].tag is none { first -= 1 }
+  for month in first..=at {
+    link = grown(link, estimate(months, month, item) else 1_000_000)
+  }
+
+  link
+}
+
+fn estimate(months: Months, at: Int, item: Int) -> Int? {
   var donors = [0, 1, 2].filter(other => is_observed(months, at, other))
   if donors.any(other => other / 2 == item / 2) { donors.retain(other => other / 2 == item / 2) }
   if donors.is_empty() { return none }
@@ -217,12 +235,16 @@ fn make_move(edit work: Work, edit model: Model, move: Move) {
     :correct(month, item, priced) => months[month % months.size][item] = priced.cell()
     :blank(month, item) => months[month % months.size][item].tag = none
     :add_month(priced) => if months.size < 12 { months.push(cells_of(priced)) }
-    :run_out(item, is_long, back_at, others) => if months.size < 10 {
+    :run_out(item, is_long, meanwhile, back_as, back_at, others) => if months.size < 10 {
       var cells = copy months[months.size - 1]
       cells[item].tag = none
-      for _ in 0..if is_long { 2 } else { 1 } { months.push(cells) }
+      for tag in meanwhile[..if is_long { 2 } else { 1 }] {
+        cells[(item + 1) % 3].tag = tag
+        months.push(cells)
+      }
+
       var back = cells_of(others)
-      back[item] = Cell { ..cells[item], tag: back_at }
+      back[item] = Cell { pack: back_as else cells[item].pack, tag: back_at }
       months.push(back)
     }
     :drop_month => months.truncate(months.size - 1)
