@@ -34,7 +34,7 @@ contribution is the change in its item's points.
 |-|-|
 | Observed, or ruled comparable | The new price over the old one |
 | Ruled a quantity change | The new unit price over the old one |
-| Ruled too different | The plain average of the month's observed changes in the item's group |
+| Ruled too different | The month's estimate, which is the plain average of its observed changes in the item's group, times those of any months that the item has just been out of stock |
 | Out of stock | Exactly 1 |
 
 The brief left these open, so they were decided here:
@@ -126,6 +126,13 @@ The ticket left these open, so they were decided here:
   panel counts such items.
 - When the item has a price again, its link runs from the carried price. If it comes back as a
   replacement, that's its case's old price.
+- Too different then covers every month from the item's first blank to its return. Their estimates are
+  multiplied in order, rounding up to a millionth at each step, and that's the link in the month of
+  the return. A blank month in which nothing was observed counts as no change, but the month of the
+  return needs something observed.
+- **Fieldwork that was loaded before that rule keeps the old one for good,** through every update: Too
+  different counts only the month of the return. So its published figures stand. To get the new rule,
+  start over and load the file again.
 - A row with a blank price must repeat the product, features, size and unit of the month before. A file
   is also refused for a blank price in the base month, or a month in which every price is blank.
 - In an update, a blank is a value of its own. It can be filled in, or a price blanked, only until its

@@ -11,15 +11,15 @@ pub fn plain(value: Int, one: Int) -> Text {
 
 // Writes `value / one` as a change, with its sign and two decimals, or four if two would make it
 // look like no change. One that's too small even for those is written as 0.0001.
-pub fn signed(value: Int, one: Int) -> Text {
-  require one > 0 and i128(value).abs() <= i128(one) * Int.max_value()
+pub fn signed(value: i128, one: Int) -> Text {
+  require one > 0 and value.abs() <= i128(min(one, 100)) * Int.max_value()
   claim never panics
   claim result == as_change(value, one)
   claim shows_direction(result, value)
 
   if value == 0 { return "0.00" }
   sign = if value > 0 { "+" } else { "−" }
-  size = i128(value).abs()
+  size = value.abs()
   hundredths = round(size * 100, one)
   if hundredths > 0 { return sign + two_places(hundredths) }
   sign + four_places(max(Int(round(size * 10_000, one)), 1))

@@ -230,13 +230,53 @@ pub proof fn donors_were_priced(work: Work, own: Sheet, at: Size, group: Group, 
 }
 
 // Too different leaves out no month since the item's last price, which is `from` months after the
-// base.
-pub proof fn too_different_covers_the_gap(work: Work, own: Sheet, from: Size, at: Size, item: Size) {
+// base. A month that has no estimate counts as no change.
+pub proof fn too_different_covers_the_gap(
+  work: Work,
+  own: Sheet,
+  from: Size,
+  at: Size,
+  item: Size,
+) {
   require work.sheet == own and from <= at < work.survey.months.size and item < own.goods.size
-  require is_gap(own.goods[item].rows, from, at)
+  require own.covers_gaps and is_gap(own.goods[item].rows, from, at)
   require work.survey.months[at].links[item].basis == :ruled(:different)
-  claim work.survey.months[at].links[item].factor
-    == change_in_similar_goods(work.survey.months, own.goods[item].group, from, at + 1)
+
+  spec month = work.survey.months[at]
+  spec changes = work.survey.months[from..at + 1].map(
+    it => estimate.for_group(it.pairs, own.goods[item].group) else factor.unchanged
+  )
+  claim month.links[item].factor == factor.chained(changes)
+
+  gap_has_each_month(work, own, from, at, item)
+  prove changes
+    == month.pairs[item].gap.map(missed => missed else factor.unchanged) + [changes[at - from]]
+
+  // The link is too small to have been cut down to a Factor.
+  headroom.month_has_room(work.survey, work.ceiling, at)
+  prove month.links[item].factor < Int.max_value()
+}
+
+proof fn gap_has_each_month(work: Work, own: Sheet, from: Size, at: Size, item: Size) {
+  require work.sheet == own and from <= at < work.survey.months.size and item < own.goods.size
+  require own.covers_gaps and is_gap(own.goods[item].rows, from, at)
+
+  spec gap = work.survey.months[at].pairs[item].gap
+  claim gap.size == at - from
+  claim every later, missed in gap {
+    missed == estimate.for_group(work.survey.months[from + later].pairs, own.goods[item].group)
+  }
+
+  if at > from { gap_has_each_month(work, own, from, at - 1, item) }
+}
+
+// A survey from before gaps were covered still gets the link that it was published with.
+pub proof fn an_earlier_survey_keeps_its_rule(work: Work, own: Sheet, at: Size, item: Size) {
+  require work.sheet == own and at < work.survey.months.size and item < own.goods.size
+  require not own.covers_gaps and work.survey.months[at].links[item].basis == :ruled(:different)
+
+  spec month = work.survey.months[at]
+  claim estimate.for_group(month.pairs, own.goods[item].group) == month.links[item].factor
 }
 
 // Whether the row at `from` has a price, and none after it has one, up to and including `to`.
@@ -244,14 +284,6 @@ spec fn is_gap(rows: [Row], from: Int, to: Int) -> Bool {
   0 <= from <= to < rows.size
     and rows[from].quote.price is not none
     and every blank in from + 1..=to { rows[blank].quote.price is none }
-}
-
-// The estimates of the months `from..to`, multiplied in order and rounded up at each step. A month
-// that has none counts as no change.
-spec fn change_in_similar_goods(months: [Month], group: Group, from: Int, to: Int) -> Int {
-  if not (0 <= from < to <= months.size) { return factor.unchanged }
-  latest = estimate.for_group(months[to - 1].pairs, group) else factor.unchanged
-  (change_in_similar_goods(months, group, from, to - 1) * latest).ceil_div(factor.unchanged)
 }
 
 // The newest quote that has a price, up to `at` months after the base.

@@ -157,10 +157,14 @@ const earlier_save = """
   \{"product":"Limón","features":"Seedless","quote":\{"price":84.00,"size":1000,"unit":"grams"},"note":""}]}]}}
   """
 
-test "fieldwork with no blank prices is saved as it was, and gives the same indexes" {
+test "fieldwork with no blank prices is saved as it was but for its rule, and gives the same indexes" {
   work = json.try_decode<Work>(earlier_save) else panic("an old save should load")
   expect work.survey.months.map(it => it.index()) == [106_916_700_000, 161_000_035_000]
-  expect work == own_work() and json.encode(work) == earlier_save.replace("\n", "")
+  expect work.survey.months == own_work().survey.months
+  for (saved, covers_gaps) in [(work, false), (own_work(), true)] {
+    expect json.encode(saved)
+      == earlier_save.replace("\n", "").replace("]}]}}", "]}],\"covers_gaps\":{covers_gaps}}}")
+  }
 }
 
 test "a save of the built-in survey is written as it always was" {

@@ -16,7 +16,7 @@ pub fn change(exact: Ratio) -> Text {
   claim result == as_percent(exact.before, exact.after)
   claim figures.shows_direction(result, exact.after - exact.before)
 
-  inflation(exact.before, exact.after)
+  figures.signed(100 * i128(exact.after - exact.before), exact.before) + "%"
 }
 
 // The change from one level of the index to another.
@@ -161,7 +161,7 @@ pub proof fn changes_are_written_from_the_quotes(pair: Pair, others: [Pair]) {
   }
 
   // An estimate is an average of links, so it's a link itself and is written as one.
-  claim if estimate.for_group(others, pair.group) is some(mean) {
+  claim if estimate.since_last_price(pair, others) is some(mean) {
     ratio.under(:different, pair, others) is some(counted)
       and change(counted) == as_percent(factor.unchanged, mean)
   }

@@ -74,7 +74,7 @@ pub const header = "year,month,item,group,weight,product,size,unit,price\n"
 
 // Each item is its name, group and weight, and then its prices from January 2026 on, with a bar
 // between them. From a price such as "New 150" on, it has that product.
-pub fn priced_file(items: [(Str, Str)]) -> Text {
+pub fn priced_file(items: List<(Text, Text)>) -> Text {
   var file = Text(header)
   for (item, prices) in items {
     var product = "First"

@@ -14,7 +14,12 @@ type Grid = List<List<Line>>
 pub fn read(file: [u8], loaded: Loaded? = none) -> Fieldwork {
   var grid = as_grid(lines.read(file), loaded)
   if loaded is some(earlier) { grid = updates.matched(earlier, grid) }
-  sheet = Sheet { base: grid[0][0].month, goods: grid.map(it => as_good(it)) }
+  sheet = Sheet {
+    base: grid[0][0].month,
+    goods: grid.map(it => as_good(it)),
+    covers_gaps: loaded?.sheet.covers_gaps else true,
+  }
+
   Fieldwork.of(sheet) catch failure {
     match failure {
       Misshapen(_) => panic("a grid has a sheet's shape")

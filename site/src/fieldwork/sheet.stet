@@ -35,8 +35,9 @@ pub fn Row.has_product_of(self, before: Row) -> Bool {
 // It has a row for the base month, and then one for each month after that.
 pub data Good { name: Text, group: Group, weight: Weight, rows: List<Row> }
 
-// All of a file's values, and none of its spelling.
-pub data Sheet { base: YearMonth, goods: List<Good> }
+// All of a file's values, and none of its spelling. A save from before Too different covered gaps
+// has no `covers_gaps`, and goes on without it, so that its published months stay as they are.
+pub data Sheet { base: YearMonth, goods: List<Good>, covers_gaps: Bool = false }
 pub Sheet is Json
 
 // A sheet that's within the limits.
@@ -63,7 +64,10 @@ pub fn Fieldwork.of(take sheet: Sheet) -> Fieldwork {
   if not is_whole { fail Misshapen {} }
 
   points = shares(sheet.goods)
-  series = List.filled_by(sheet.goods.size, item => sheet.goods[item].series(points[item]))
+  series = List.filled_by(
+    sheet.goods.size,
+    item => sheet.goods[item].series(points[item], sheet.covers_gaps),
+  )
   Fieldwork { sheet, ceiling: Ceiling.of(series, row_count - 1) }
 }
 
@@ -80,6 +84,7 @@ pub fn Sheet.continues(self, earlier: Sheet, published: Size) -> Bool {
   claim result == repeats(self, earlier, published)
 
   if @base != earlier.base or @goods.size != earlier.goods.size { return false }
+  if @covers_gaps != earlier.covers_gaps { return false }
   for item, was in earlier.goods {
     good = @goods[item]
     is_repeated = (good.name, good.group, good.weight) == (was.name, was.group, was.weight)
@@ -93,6 +98,7 @@ pub fn Sheet.continues(self, earlier: Sheet, published: Size) -> Bool {
 
 pub spec fn repeats(now: Sheet, earlier: Sheet, published: Int) -> Bool {
   now.base == earlier.base
+    and now.covers_gaps == earlier.covers_gaps
     and now.goods.size == earlier.goods.size
     and every item, was in earlier.goods {
       good = now.goods[item]
@@ -147,14 +153,14 @@ fn has_a_price_each_month(goods: [Good], row_count: Size) -> Bool {
   true
 }
 
-fn Good.series(self, weight: Points) -> Series {
+fn Good.series(self, weight: Points, covers_gaps: Bool) -> Series {
   proved require @rows.size >= 1 and @can_carry_prices()
   claim never panics
-  claim result.weight == weight and is_series_of(result, self)
+  claim result.weight == weight and result.covers_gaps == covers_gaps and is_series_of(result, self)
 
   visits = List.filled_by(@rows.size - 1, at => visit(@rows[at], @rows[at + 1]))
   first = @rows[0].priced() else panic("a base row has a price")
-  Series { group: @group, weight, first, visits }
+  Series { group: @group, weight, first, visits, covers_gaps }
 }
 
 fn visit(before: Row, row: Row) -> Visit {
@@ -197,6 +203,7 @@ proof fn shares_are_unique(points: [Points], goods: [Good], others: [Points], ot
 pub spec fn is_basket_of(series: [Series], sheet: Sheet) -> Bool {
   series.size == sheet.goods.size
     and are_shares(series.map(it => it.weight), sheet.goods)
+    and (every it in series { it.covers_gaps == sheet.covers_gaps })
     and every item, good in sheet.goods { is_series_of(series[item], good) }
 }
 

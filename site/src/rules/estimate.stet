@@ -10,7 +10,16 @@ pub type Status = priced_in_both | replaced | out_of_stock | back_in_stock
 
 // An item's quotes for last month and this one. `item` is its position in the basket. A month in
 // which it was out of stock has the quote that was carried forward.
-pub data Pair { item: Size, group: Group, before: Quote, after: Quote, status: Status }
+pub data Pair {
+  item: Size,
+  group: Group,
+  before: Quote,
+  after: Quote,
+  status: Status,
+  // The estimate for each month since `before` was last on a shelf, up to the one before this. It's
+  // none for a month in which nothing was observed.
+  gap: List<Factor?> = [],
+}
 
 pub fn Pair.is_replaced(self) -> Bool { @status == :replaced }
 
@@ -60,6 +69,18 @@ pub fn for_group(pairs: [Pair], group: Group) -> Factor? {
   factors = donors(pairs, group).map(donor => donor.shelf_factor())
   if factors.is_empty() { return none }
   average(factors)
+}
+
+// The change that Too different counts: that of similar goods in each month of the pair's gap, and
+// then in its own month, which has to have an estimate.
+pub fn since_last_price(pair: Pair, month: [Pair]) -> Factor? {
+  claim never panics
+  claim (result is none) == month.all(other => not other.is_observed())
+  claim if pair.gap.is_empty() { result == for_group(month, pair.group) }
+
+  latest = try for_group(month, pair.group)
+  if pair.gap.is_empty() { return latest }
+  factor.chain(pair.gap.map(missed => missed else factor.unchanged) + [latest])
 }
 
 fn average(factors: [Factor]) -> Factor {

@@ -28,7 +28,7 @@ spec fn is_chain(basket: [Series], months: [Month]) -> Bool {
   (months.is_empty()
       or every item, series in basket { survey.starts_from(months[0], item, series) })
     and (every each_month in months { survey.has_each_item(each_month, basket.size) })
-    and (every at in 1..months.size { survey.follows(months[at - 1], months[at]) })
+    and (every at in 1..months.size { survey.follows(months[at - 1], months[at], basket) })
     and every at, each_month in months {
       every item, series in basket {
         at < series.visits.size and survey.is_record_of(each_month.pairs[item], series, at)
@@ -77,16 +77,12 @@ fn peak_after(last: read Month?, basket: [Series], at: Size) -> Month? {
       and survey.has_each_item(peak, basket.size)
       and (every item, series in basket { survey.is_record_of(peak.pairs[item], series, at) })
       and match last {
-        some(earlier) => survey.follows(earlier, peak)
+        some(earlier) => survey.follows(earlier, peak, basket)
         none => every item, series in basket { survey.starts_from(peak, item, series) }
       }
   }
 
-  pairs = List.filled_by(basket.size, item => {
-    before = if last is some(earlier) { earlier.pairs[item].after } else { basket[item].first }
-    survey.pair_for(item, basket[item], at, before)
-  })
-
+  pairs = List.filled_by(basket.size, item => survey.pair_for(item, basket[item], at, last))
   openings: List<Points> = match last {
     some(earlier) => earlier.links.map(it => it.closing)
     none => basket.map(series => series.weight)

@@ -51,7 +51,7 @@ pub fn factor_if(verdict: Verdict, pair: Pair, month: [Pair]) -> Factor? {
   match verdict {
     :comparable => pair.shelf_factor()
     :quantity => factor.by_unit_price(pair.before, pair.after)
-    :different => estimate.for_group(month, pair.group)
+    :different => estimate.since_last_price(pair, month)
   }
 }
 
@@ -97,7 +97,7 @@ pub spec fn is_link_for(link: Link, pair: Pair, month: [Pair]) -> Bool {
   is_its_basis and match link.basis {
     :observed | :ruled(:comparable) => link.factor == by_tag
     :ruled(:quantity) => factor.by_unit_price(pair.before, pair.after) == link.factor
-    :ruled(:different) => estimate.for_group(month, pair.group) == link.factor
+    :ruled(:different) => estimate.since_last_price(pair, month) == link.factor
     :waiting | :out_of_stock => link.factor == unchanged
   }
 }

@@ -5,12 +5,12 @@ import ./factor { unchanged }
 import ./link { Verdict }
 import ./month { Month }
 
-// The limit is the highest that an estimate can be: the dearest price over the cheapest, in
-// millionths.
-type Term = Int where 1 <= it <= 10_000_000 * unchanged
+type Term = Int where it >= 1
 
 // Other files can't make one, so they can't pass a link off as an exact change.
 pub type Ratio { pub readonly before: Term, pub readonly after: Term }
+  // No change is larger than the largest link.
+  claim @after * unchanged <= @before * Int.max_value()
 
 pub fn of_tags(pair: Pair) -> Ratio {
   claim never panics
@@ -34,7 +34,7 @@ pub fn under(verdict: Verdict, pair: Pair, others: [Pair]) -> Ratio? {
       before: before.price.units * after.size,
       after: after.price.units * before.size,
     }
-    :different => Ratio { before: unchanged, after: try estimate.for_group(others, pair.group) }
+    :different => Ratio { before: unchanged, after: try estimate.since_last_price(pair, others) }
   }
 }
 

@@ -1,5 +1,6 @@
 // The survey as a whole: a chain of months, of which only the newest can be open to verdicts.
 import ./estimate { Group, Pair, Status }
+import ./factor { Factor }
 import ./link { Points, Verdict }
 import ./month { Month, Refusal }
 import ./quote { Price, Quote }
@@ -8,8 +9,15 @@ import ./quote { Price, Quote }
 pub type Visit = same(Price) | replaced(Quote) | out_of_stock
 
 // One item's fieldwork. `weight` is its part of the index in the base month, when `first` was its
-// quote, and there's a visit for each month after that.
-pub data Series { group: Group, weight: Points, first: Quote, visits: List<Visit> }
+// quote, and there's a visit for each month after that. Without `covers_gaps`, Too different counts
+// only its own month, as it does in a survey that an earlier release saved.
+pub data Series {
+  group: Group,
+  weight: Points,
+  first: Quote,
+  visits: List<Visit>,
+  covers_gaps: Bool = true,
+}
 
 pub type Survey {
   pub readonly basket: List<Series>,
@@ -24,7 +32,7 @@ pub type Survey {
   claim every item, series in @basket { starts_from(@months[0], item, series) }
   // Every month has each item of the basket once, and takes it up where the last month left it.
   claim every each_month in @months { has_each_item(each_month, @basket.size) }
-  claim every at in 1..@months.size { follows(@months[at - 1], @months[at]) }
+  claim every at in 1..@months.size { follows(@months[at - 1], @months[at], @basket) }
   // Each pair says what the collector found, so no substitute or carried price can pass for an
   // observed one.
   claim every at, each_month in @months {
@@ -46,6 +54,7 @@ pub spec fn starts_from(month: Month, item: Int, series: Series) -> Bool {
   item >= 0
     and item < month.pairs.size
     and month.pairs[item].before == series.first
+    and month.pairs[item].gap.is_empty()
     and month.links[item].opening == series.weight
 }
 
@@ -72,11 +81,18 @@ pub spec fn is_record_of(pair: Pair, series: Series, at: Int) -> Bool {
   }
 }
 
-pub spec fn follows(earlier: Month, later: Month) -> Bool {
-  earlier.pairs.size == later.pairs.size and every item in 0..later.pairs.size {
+pub spec fn follows(earlier: Month, later: Month, basket: [Series]) -> Bool {
+  earlier.pairs.size == later.pairs.size == basket.size and every item in 0..later.pairs.size {
     later.pairs[item].before == earlier.pairs[item].after
+      and later.pairs[item].gap == gap_after(earlier.pairs[item], earlier.pairs, basket[item])
       and later.links[item].opening == earlier.links[item].closing
   }
+}
+
+// An item's gap grows by each month that it's out of stock, and ends with any that has its price.
+spec fn gap_after(pair: Pair, month: [Pair], series: Series) -> [Factor?] {
+  if pair.status != :out_of_stock or not series.covers_gaps { return [] }
+  pair.gap + [estimate.for_group(month, series.group)]
 }
 
 pub fn Survey.new(take basket: List<Series>) -> Survey {
@@ -84,17 +100,20 @@ pub fn Survey.new(take basket: List<Series>) -> Survey {
   claim result.basket == old basket
   claim result.published == 0 and result.months.size == 1 and is_unruled(result.months[0])
 
-  pairs = List.filled_by(basket.size, item => pair_for(item, basket[item], 0, basket[item].first))
+  pairs = List.filled_by(basket.size, item => pair_for(item, basket[item], 0, none))
   first = Month.open(pairs, basket.map(series => series.weight))
   Survey { basket, months: [first], published: 0 }
 }
 
 fn has_visits(basket: [Series], at: Size) -> Bool { basket.all(series => at < series.visits.size) }
 
-pub fn pair_for(item: Size, series: Series, at: Size, before: Quote) -> Pair {
+// `last` is the month before, unless that's the base.
+pub fn pair_for(item: Size, series: Series, at: Size, last: read Month?) -> Pair {
   proved require at < series.visits.size
+  proved require last is not some(earlier) or item < earlier.pairs.size
   claim never panics
 
+  before = if last is some(earlier) { earlier.pairs[item].after } else { series.first }
   was_out = at > 0 and series.visits[at - 1] == :out_of_stock
   (after, status) = match series.visits[at] {
     :same(price) if was_out => (Quote { ..before, price }, Status.back_in_stock)
@@ -103,16 +122,23 @@ pub fn pair_for(item: Size, series: Series, at: Size, before: Quote) -> Pair {
     :out_of_stock => (before, Status.out_of_stock)
   }
 
-  Pair { item, group: series.group, before, after, status }
+  gap = if series.covers_gaps
+      and last is some(earlier)
+      and earlier.pairs[item].status == :out_of_stock {
+    earlier.pairs[item].gap + [estimate.for_group(earlier.pairs, series.group)]
+  } else {
+    []
+  }
+
+  Pair { item, group: series.group, before, after, status, gap }
 }
 
 fn month_after(last: Month, basket: [Series], at: Size) -> Month {
   require last.pairs.size == basket.size and has_visits(basket, at)
-  claim follows(last, result) and has_each_item(result, basket.size) and is_unruled(result)
+  claim follows(last, result, basket) and has_each_item(result, basket.size) and is_unruled(result)
   claim every item, series in basket { is_record_of(result.pairs[item], series, at) }
 
-  pairs =
-    List.filled_by(basket.size, item => pair_for(item, basket[item], at, last.pairs[item].after))
+  pairs = List.filled_by(basket.size, item => pair_for(item, basket[item], at, last))
   Month.open(pairs, last.links.map(it => it.closing))
 }
 
@@ -139,6 +165,7 @@ pub spec fn agree(one: [Series], other: [Series], count: Int) -> Bool {
   one.size == other.size and every item, series in one {
     twin = other[item]
     (twin.group, twin.weight, twin.first) == (series.group, series.weight, series.first)
+      and twin.covers_gaps == series.covers_gaps
       and count <= series.visits.size
       and count <= twin.visits.size
       and every at in 0..count { twin.visits[at] == series.visits[at] }

@@ -84,6 +84,50 @@ test "the limit of 5,000 counts the whole gap" {
   expect tab.texts(css(".figure")) == ["5,000.00"]
 }
 
+// A's similar goods take turns, each a month, with months between in which nothing is observed.
+// Five rise a millionfold, `falls` fall as far, and the last rises 10% as A comes back.
+fn wild_file(falls: Size, back_as: Str) -> Text {
+  changes =
+    List.filled(5, ("0.01", "10000")) + List.filled(falls, ("10000", "0.01")) + [("10", "11")]
+  months = 2 * changes.size + 1
+  donors = List.filled_by(changes.size, at => {
+    (from, to) = changes[at]
+    ("D{at},G,0.0001", "{from}{"|".repeat(2 * at + 2)}{from}|{to}{"|".repeat(months - 2 * at - 3)}")
+  })
+
+  others: List<(Text, Text)> = [
+    ("A,G,10000", "1{"|".repeat(months)}{back_as}"),
+    ("H,Other,10000", "1|1{"|".repeat(months - 1)}"),
+  ]
+  priced_file(others + donors)
+}
+
+test "a change of any size within a gap is exact, and is refused only if its link is too high" {
+  set_time_limit(120s)
+  tab = open_after(wild_file(5, "New 1"), 22)
+  expect tab.texts(css(".verdict-different .change")) == ["+10.00%"]
+  expect refusal_of(open_tab("/", browser: "other"), wild_file(0, "New 1"))
+    == ["Some verdicts could take the index above 5,000 in February 2027."]
+  same_product = open_tab("/", browser: "third")
+  load_file(same_product, wild_file(0, "1"))
+  expect same_product.is_visible("Loaded prices.csv.")
+}
+
+test "an item with next to no points can have a link of a trillionfold" {
+  tab = open_after(
+    priced_file([
+      ("A,G,0.0001", "10000|0.01||New 1"),
+      ("B,G,0.0001", "0.01|0.01|10000|"),
+      ("C,G,0.0001", "0.01||0.01|10000"),
+      ("H,Other,10000", "1|1|1|1"),
+    ]),
+    2,
+  )
+  finish_month(tab, ["Too different"])
+  expect tab.texts(css("tbody tr > *"))[4..] == ["+99,999,999,999,900.00%", "+1,000.00"]
+  expect links_of_a(tab)[2] == "1000000000000.000000 999.999999999"
+}
+
 // The gap file with every month published, as the release before gaps were covered saved it.
 const earlier_save = """
   \{"verdicts":[\{},\{},\{},\{"A":"different"}],"published":4,"sheet":\{"base":"2026-01","goods":[
