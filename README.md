@@ -129,10 +129,10 @@ The ticket left these open, so they were decided here:
 - Too different then covers every month from the item's first blank to its return. Their estimates are
   multiplied in order, rounding up to a millionth at each step, and that's the link in the month of
   the return. A blank month in which nothing was observed counts as no change, but the month of the
-  return needs something observed.
+  return needs something observed. The case lists each of those months with its estimate.
 - **Fieldwork that was loaded before that rule keeps the old one for good,** through every update: Too
-  different counts only the month of the return. So its published figures stand. To get the new rule,
-  start over and load the file again.
+  different counts only the month of the return. So its published figures stand, and a case that it
+  affects says so. To get the new rule, start over and load the file again.
 - A row with a blank price must repeat the product, features, size and unit of the month before. A file
   is also refused for a blank price in the base month, or a month in which every price is blank.
 - In an update, a blank is a value of its own. It can be filled in, or a price blanked, only until its

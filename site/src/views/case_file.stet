@@ -3,6 +3,7 @@ import ../desk
 import ../rules/estimate { Pair }
 import ../words
 import ./comparison { Comparison, Offer }
+import ./gap { Gap }
 import ./opinion { Opinion }
 import ./outcome { Outcome }
 import ./verdicts { VerdictChoices }
@@ -38,6 +39,7 @@ pub view CaseFile(pair: Pair) {
       is_locked={not desk.is_open}
       on.choose={desk.rule(pair.item, value)}
     />
+    <Gap pair={pair}/>
     if link.verdict() is some(verdict) { <Outcome pair={pair} link={link} verdict={verdict}/> }
     if not desk.is_open {
       <Opinion substitute={substitute} verdict={link.verdict()}/>

@@ -32,12 +32,17 @@ fn open_after(file: Str, published: Size) -> BrowserTab {
 test "similar goods supply the change of every month since the last price" {
   tab = open_after(gap_file, 3)
   expect tab.texts(css(".choice .change")) == ["+100.00%", "+100.00%", "+46.41%"]
+  months: List<Text> = ["February", "March", "April", "May"].map(it => "{it} 2026 +10.00%")
+  expect tab.texts(css(".gap li")) == months
+  expect tab.texts(css(".verdict-different .working")) == ["Over 4 months, as listed below"]
   tab.click("Too different")
+  expect tab.texts(css(".donors")) == ["May 2026 is averaged from: B +10.00%."]
   expect tab.texts(css(".figure")) == ["146.41"]
   expect tab.texts(css(".effect b")) == ["+100.00%", "+46.41%", "+23.21 points"]
   finish_month(tab, [])
   for _ in 0..2 {
     expect levels(tab) == ["105.00", "110.50", "116.55", "146.41"]
+    expect tab.texts(css(".gap li")) == months
     expect links_of_a(tab) == no_change + ["1.464100 23.205000000"]
     tab.click("Report")
     expect tab.texts(css(".total")) == ["+46.41%"]
@@ -59,12 +64,16 @@ test "each month's estimate is from the group, or else from the whole basket" {
   tab = open_after(three_items("100|100|105|84"), 2)
   tab.click("Too different")
   expect tab.texts(css(".verdict-different .change")) == ["−7.60%"]
+  expect tab.texts(css(".gap li"))
+    == ["February 2026 +10.00%", "March 2026 +5.00%", "April 2026 −20.00%"]
   expect levels(tab) == ["102.50", "105.00", "92.60"]
 }
 
 test "a blank month in which nothing was observed counts as no change" {
   tab = open_after(three_items("100|100|New 105|84"), 1)
+  expect tab.count(css(".gap")) == 0
   finish_month(tab, ["Comparable"])
+  expect tab.texts(css(".gap li"))[1] == "March 2026 0.00% (nothing observed)"
   tab.click("Too different")
   expect tab.texts(css(".verdict-different .change")) == ["−12.00%"]
   expect levels(tab) == ["102.50", "105.00", "91.50"]
@@ -73,6 +82,7 @@ test "a blank month in which nothing was observed counts as no change" {
 test "the month of the return still needs something observed" {
   tab = open_after(three_items("100|100|105|New 84"), 2)
   expect tab.texts(css(".case h2")) == ["A"] and tab.is_disabled("Too different")
+  expect tab.count(css(".gap")) == 0
 }
 
 test "the limit of 5,000 counts the whole gap" {
@@ -155,6 +165,7 @@ fn open_with_save(saved: Str) -> BrowserTab {
 test "a survey from before gaps were covered keeps its figures, and takes an update" {
   tab = open_with_save(earlier_save)
   expect levels(tab) == ["105.00", "110.50", "116.55", "128.21"]
+  expect tab.has_text(css(".gap"), "leaves out the months") and tab.count(css(".gap li")) == 0
   expect links_of_a(tab) == no_change + ["1.100000 5.000000000"]
   load_file(tab, gap_file + "2026,6,A,,,New,1,pieces,200\n2026,6,B,,,Same,1,pieces,146.41\n")
   for _ in 0..2 {
@@ -166,4 +177,11 @@ test "a survey from before gaps were covered keeps its figures, and takes an upd
 test "such a survey opens even if covering its gap could take the index above 5,000" {
   tab = open_with_save(earlier_save.replace("146.41", "5324.00"))
   expect levels(tab) == ["105.00", "110.50", "116.55", "4,662.00"]
+}
+
+test "the help says how a gap is covered, unless the survey keeps the earlier rule" {
+  is_earlier = each(false, true)
+  tab = if is_earlier { open_with_save(earlier_save) } else { open_after(gap_file, 0) }
+  tab.click("How it works")
+  expect tab.has_text(css(".help"), "since its last price are multiplied") == not is_earlier
 }

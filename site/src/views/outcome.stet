@@ -42,6 +42,7 @@ pub view Outcome(pair: Pair, link: Link, verdict: Verdict) {
 pub view Donors(pair: Pair, month: List<Pair>) {
   changes = estimate.donors(month, pair.group)
     .map(donor => "{desk.catalog.items[donor.item].name} {words.change(ratio.of_tags(donor))}")
+  lead = if pair.gap.is_empty() { "Averaged" } else { "{desk.month_name} is averaged" }
 
-  <p class="aside donors">"Averaged from: {changes.join(", ")}."</p>
+  <p class="aside donors">"{lead} from: {changes.join(", ")}."</p>
 }
