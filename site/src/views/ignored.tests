@@ -1,4 +1,5 @@
 // The notice of columns that a file has and the page doesn't read.
+import csv
 import test_tabs { BrowserTab, css, open_tab, wait }
 import ../fieldwork/files { edited, limes_file }
 import ./steps { load_file, refusal_of }
@@ -53,4 +54,74 @@ test "a file that isn't loaded after all has no notice" {
   load_file(tab, phone_file)
   tab.click("Throw it away")
   expect notices(tab).size == 1
+}
+
+table Heading | written: Str | name: Str {
+  blank       | " "          | ""
+  misspelled  | "Notes"      | "Notes"
+  padded      | " shop "     | "shop"
+}
+
+table Cell | written: Str {
+  space    | "\u{a0}"
+  zero     | "0"
+  words    | "a, b"
+}
+
+// A column that has `cell` on one row, and is put in at `place`. The last row has no other values.
+data Extra { heading: Heading, cell: Cell, row: u8, place: u8 }
+type Extras = List<Extra> where it.size <= 16
+
+fn expect_notice(extras: [Extra]) {
+  var rows = csv.rows(limes_file + ",,,,,,,,\n", ',')
+  var columns = List<Extra?>.filled(9, none)
+  for extra in extras {
+    (place, filled) = (Int(extra.place) % (columns.size + 1), 1 + Int(extra.row) % 13)
+    columns.insert(place, extra)
+    for at, edit row in rows {
+      row.insert(
+        place,
+        if at == 0 {
+          extra.heading.written
+        } else if at == filled {
+          extra.cell.written
+        } else {
+          ""
+        },
+      )
+    }
+  }
+
+  var names = List<Text>()
+  for at, column in columns {
+    if column is some(extra) and extra.cell != :space {
+      number = "column {at + 1}"
+      names.push(if extra.heading == :blank { number } else { "“{extra.heading.name}” ({number})" })
+    }
+  }
+
+  var writer = csv.Writer.for_people(',')
+  for row in rows { writer.write_row(row) }
+  tab = open_tab("/")
+  load_file(tab, writer.take_text())
+  expect tab.texts(css(".figure")) == ["104.00"]
+  rest = if names.size > 10 { " and {names.size - 10} more" } else { "" }
+  expect notices(tab).map(it => Text(it.cut_text("ignored: ").1 else ""))
+    == if names.is_empty() { [] } else { ["{names[..min(names.size, 10)].join(", ")}{rest}."] }
+}
+
+test "no value is dropped without a notice of its column, and no other column is named" (
+  extras: Extras,
+) {
+  set_time_limit(120s)
+  expect_notice(extras)
+}
+
+test "the notice names ten columns, and counts the rest" {
+  expect_notice(List.filled(each(10, 11, 40), Extra {
+    heading: :padded,
+    cell: :zero,
+    row: 12,
+    place: 9,
+  }))
 }
