@@ -84,6 +84,9 @@ ten problems, each with its line, or else its item or month.
 | features, note | These two columns are optional, and a case shows them |
 
 - Columns and rows come in any order. Other columns, blank rows and spaces around values are ignored.
+- When a file loads, a notice names each ignored column that holds a value, by its number and the start
+  of any heading. It names ten at most, and counts the rest. It stays until it's dismissed or its tab
+  loads another file. It isn't saved, so a reload ends it too.
 - A row with more or fewer cells than the header is refused, so a blank cell needs its comma. A cut
   within the last cell can't be detected, and nor can a stray comma that makes up for a missing one.
 - Items keep the order of the first file's base rows. Weights are scaled to share 100 points, rounded
@@ -281,4 +284,5 @@ These parts were left:
 - extra/undo, since any open verdict can be changed directly, and a published one must not be.
 - extra/panes, since the case and the index have no use for resizing, and stack on a phone.
 - tooltips, since each figure's working is printed beside it, where a phone can show it too.
+- toasts for the notice of ignored columns, since the next file can't take a toast away.
 - data_table for the old and new products, which are two cards with drawings and not rows to sort.

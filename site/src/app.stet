@@ -6,7 +6,7 @@ import ./keys
 import ./views/case_file { CaseFile }
 import ./views/index_panel { IndexPanel }
 import ./views/links { Links }
-import ./views/loading { RefusedFile }
+import ./views/loading { IgnoredColumns, RefusedFile }
 import ./views/masthead { Masthead }
 import ./views/month_picker { MonthPicker }
 import ./views/publishing { Bulletin, PublishButton }
@@ -35,6 +35,7 @@ view Page() {
       </p>
     }
     <SaveWarning/>
+    <IgnoredColumns/>
     <Toolbar/>
     <main>
       <tabs.Panel id="screens">

@@ -123,7 +123,7 @@ test "a step from a tab that's out of date is refused" {
 
 // The small file with January, after December is published with Rice as a quantity change.
 fn own_work() -> Work {
-  var work = Work.on(reading.read(small_file + january_rows))
+  var work = Work.on(reading.read(small_file + january_rows).fieldwork)
   expect work.apply(:rule(0, 0, :quantity)) and work.apply(:rule(0, 3, :different))
   expect work.apply(:publish(0, copy work.survey.months[0]))
   work

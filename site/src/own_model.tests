@@ -202,9 +202,9 @@ fn update(edit work: Work, months: Months) -> Bool {
     published: work.survey.published,
   }
 
-  fieldwork = reading.read(as_file(months), loaded: loaded) catch _ {
+  fieldwork = reading.read(as_file(months), loaded: loaded).fieldwork catch _ {
     // The step refuses it too, if it's fine as a first file.
-    unchecked = reading.read(as_file(months)) catch _ { return false }
+    unchecked = reading.read(as_file(months)).fieldwork catch _ { return false }
     return work.apply(:load(unchecked))
   }
 
@@ -260,7 +260,7 @@ test "any files, verdicts and updates agree with the plain model, and outlast a 
 ) {
   set_time_limit(120s)
   var model = Model { months: [cells_of(base), cells_of(first)] }
-  fieldwork = reading.read(as_file(model.months)) catch _ {
+  fieldwork = reading.read(as_file(model.months)).fieldwork catch _ {
     expect ranges(model.months) is none
     return
   }

@@ -21,7 +21,7 @@ test "the example file has 147 rows, and is the built-in basket" {
     "48.00",
     "Same hook, same price tag. I only noticed because the barcode wouldn't scan.",
   ]
-  expect reading.read(as_csv()).ceiling.basket == basket.fieldwork
+  expect reading.read(as_csv()).fieldwork.ceiling.basket == basket.fieldwork
 }
 
 test "loaded, it gives the built-in survey's cases, figures and links" with test_tabs {

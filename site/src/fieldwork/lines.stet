@@ -38,8 +38,23 @@ pub data Line {
 pub fn Line.is_out_of_stock(self) -> Bool { @row is some(row) and row.is_out_of_stock() }
 
 // `is_complete` says that `lines` has every row of the file, so that one that isn't there is
-// missing.
-pub data Lines { lines: List<Line> = [], problems: List<Problem> = [], is_complete: Bool = true }
+// missing. `others` are the columns that aren't read, in the file's order.
+pub data Lines {
+  lines: List<Line> = [],
+  problems: List<Problem> = [],
+  is_complete: Bool = true,
+  others: List<OtherColumn> = [],
+}
+
+pub data OtherColumn { position: Size, heading: Text, has_value: Bool = false }
+
+// The name of each column whose values were ignored.
+pub fn Lines.ignored(self) -> List<Text> {
+  @others.filter(it => it.has_value).map(it => {
+    number = "column {it.position + 1}"
+    if it.heading.is_empty() { number } else { "{quoted(it.heading)} ({number})" }
+  })
+}
 
 // Where each column is, and how many cells the header has.
 data Header { positions: Map<Column, Size>, width: Size }
@@ -86,6 +101,9 @@ fn Lines.add_rows(edit self, text: Str) {
       )
     } else {
       @add_row(Cells.of(reader.row, known, reader.line))
+      for edit other in @others {
+        if not unicode.trim(reader.row[other.position]).is_empty() { other.has_value = true }
+      }
     }
 
     // No more would be listed.
@@ -101,7 +119,12 @@ fn Lines.add_rows(edit self, text: Str) {
 fn Lines.read_header(edit self, names: [Text], line: Size) -> Header? {
   var positions = Map<Column, Size>()
   for at, name in names {
-    column = Column.from_name(unicode.trim(name).lower_ascii()) else continue
+    heading = unicode.trim(name)
+    column = Column.from_name(heading.lower_ascii()) else {
+      @others.push(OtherColumn { position: at, heading })
+      continue
+    }
+
     if positions.has(column) {
       @leave_out(line, "The header has more than one {column.name} column.")
       return none

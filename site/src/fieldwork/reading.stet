@@ -10,9 +10,14 @@ import ./updates { Loaded }
 // Each item's lines, from the base month on.
 type Grid = List<List<Line>>
 
+// `ignored` names each column whose values the fieldwork leaves out.
+pub data Reading { fieldwork: Fieldwork, ignored: List<Text> }
+
 // The file is an update if some fieldwork is `loaded`. Fails with a `problems.Refusal`.
-pub fn read(file: [u8], loaded: Loaded? = none) -> Fieldwork {
-  var grid = as_grid(lines.read(file), loaded)
+pub fn read(file: [u8], loaded: Loaded? = none) -> Reading {
+  found = lines.read(file)
+  ignored = found.ignored()
+  var grid = as_grid(found, loaded)
   if loaded is some(earlier) { grid = updates.matched(earlier, grid) }
   sheet = Sheet {
     base: grid[0][0].month,
@@ -20,7 +25,7 @@ pub fn read(file: [u8], loaded: Loaded? = none) -> Fieldwork {
     covers_gaps: loaded?.sheet.covers_gaps else true,
   }
 
-  Fieldwork.of(sheet) catch failure {
+  fieldwork = Fieldwork.of(sheet) catch failure {
     match failure {
       Misshapen(_) => panic("a grid has a sheet's shape")
       TooHigh(TooHigh { at }) => {
@@ -29,6 +34,8 @@ pub fn read(file: [u8], loaded: Loaded? = none) -> Fieldwork {
       }
     }
   }
+
+  Reading { fieldwork, ignored }
 }
 
 fn as_good(series: [Line]) -> Good {

@@ -6,7 +6,7 @@ fn problems_in(file: [u8]) -> List<Text> {
 }
 
 test "the small file has four items, two of which are replaced in December" {
-  fieldwork = read(small_file)
+  fieldwork = read(small_file).fieldwork
   expect fieldwork.sheet.goods.map(it => "{it.name} {it.group} {it.weight}")
     == ["Rice Grains 3.0000", "Beans Grains 2.0000", "Oats Grains 1.0000", "Limes Fruit 2.0000"]
   expect (dated(fieldwork.sheet.base), fieldwork.sheet.months().map(dated))
@@ -19,12 +19,13 @@ test "rows come in any order, and items are in that of the base rows" (keys: [u8
   rows = (small_file + january_rows).lines()
   order = List.filled_by(12, at => at + 1).sorted_by(at => keys[at - 1])
   shuffled = ([0] + order).map(at => Text(rows[at])).join("\n")
-  goods = read(small_file + january_rows).sheet.goods
-  expect read(shuffled).sheet.goods == order.filter(at => at <= 4).map(at => goods[at - 1])
+  goods = read(small_file + january_rows).fieldwork.sheet.goods
+  expect read(shuffled).fieldwork.sheet.goods
+    == order.filter(at => at <= 4).map(at => goods[at - 1])
 }
 
 test "later rows may repeat the group and the weight" {
-  expect read(edited(small_file, 7, ",,,", ",Grains,2.0,")) == read(small_file)
+  expect read(edited(small_file, 7, ",,,", ",Grains,2.0,")).fieldwork == read(small_file).fieldwork
 }
 
 test "each problem has its line, or else its item or month" {
@@ -99,7 +100,7 @@ test "only the first ten problems are listed" {
 
 test "a file can have 300 items and 24 months after its base, and no more" {
   set_time_limit(120s)
-  expect read(large_file()).ceiling.months.size == 24
+  expect read(large_file()).fieldwork.ceiling.months.size == 24
   expect problems_in(large_file(items: 301))
     == ["Line 302: Item 301 is item 301, and a file can have only 300."]
   expect problems_in(large_file(months: 25))
@@ -122,7 +123,8 @@ test "one item can rise fiftyfold, and no more" {
 
 test "a price that's blank or only spaces means out of stock" {
   file = edited(limes_file, 7, "grams,", each("grams,", "grams, \u{a0}", `grams,""`))
-  expect read(file).ceiling.basket[2].visits == [:out_of_stock, :out_of_stock, :same(30.00)]
+  expect read(file).fieldwork.ceiling.basket[2].visits
+    == [:out_of_stock, :out_of_stock, :same(30.00)]
 }
 
 test "a blank price needs one to carry, for the same product, and a month needs some price" {
@@ -151,7 +153,7 @@ test "a blank price needs one to carry, for the same product, and a month needs 
 
 test "a blank price is carried from the month before, whatever the order of the rows" {
   rows = limes_file.lines()
-  expect read((rows[..4] + rows[4..].reversed()).join("\n")) == read(limes_file)
+  expect read((rows[..4] + rows[4..].reversed()).join("\n")).fieldwork == read(limes_file).fieldwork
 }
 
 test "the limit of 5,000 counts a rise from a carried price" {
@@ -159,7 +161,7 @@ test "the limit of 5,000 counts a rise from a carried price" {
   rows = "2026,1,A,G,1,P,1,grams,$1\n2026,2,A,,,P,1,grams,\n2026,3,A,,,P,1,grams,{price}\n"
     + "2026,1,B,G,1,P,1,grams,$1\n2026,2,B,,,P,1,grams,$1\n2026,3,B,,,P,1,grams,$1\n"
   if is_taken {
-    expect read(header + rows).ceiling.months.map(it => words.level(it.index()))
+    expect read(header + rows).fieldwork.ceiling.months.map(it => words.level(it.index()))
       == ["100.00", "5,000.00"]
   } else {
     expect problems_in(header + rows)

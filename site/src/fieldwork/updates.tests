@@ -3,7 +3,7 @@ import ./reading
 
 // The small file with January, of which `published` months are.
 fn loaded_with(published: Size) -> Loaded {
-  Loaded { sheet: reading.read(small_file + january_rows).sheet, published }
+  Loaded { sheet: reading.read(small_file + january_rows).fieldwork.sheet, published }
 }
 
 fn problems_in(file: Str, published: Size) -> Text {
@@ -17,7 +17,7 @@ fn problems_in(file: Str, published: Size) -> Text {
 test "an update's items keep the loaded order, however its rows are ordered and spelled" {
   rows = (small_file + january_rows).replace("42.40", "$42.4").replace(",3,", ",3.00,").lines()
   file = ([rows[0]] + rows[1..].reversed()).join("\n")
-  expect reading.read(file, loaded: loaded_with(2)).sheet == loaded_with(2).sheet
+  expect reading.read(file, loaded: loaded_with(2)).fieldwork.sheet == loaded_with(2).sheet
 }
 
 test "any value can be corrected until its month is published, and none after that" {

@@ -8,7 +8,9 @@ import ../words
 pub view Gap(pair: Pair) {
   at = desk.month_at
   was_out = at > 0 and desk.survey.months[at - 1].pairs[pair.item].status == :out_of_stock
+
   if not was_out { return }
+
   latest = estimate.for_group(desk.month.pairs, pair.group) else return
 
   <div class="gap">
@@ -18,7 +20,9 @@ pub view Gap(pair: Pair) {
         "item was out of stock. To count them, start over and load your file again."
       </p>
     } else {
-      <p>"This item was out of stock, so Too different multiplies the estimates of these months."</p>
+      <p>
+        "This item was out of stock, so Too different multiplies the estimates of these months."
+      </p>
       <ol>
         for later, estimated in pair.gap + [some(latest)] key later {
           <li>

@@ -10,7 +10,7 @@ with test_tabs
 
 // A save in which `published` months are, with every case a quantity change.
 fn save_after(published: Size) -> Text {
-  var work = Work.on(reading.read(large_file()))
+  var work = Work.on(reading.read(large_file()).fieldwork)
   for at in 0..published {
     cases = work.survey.months[at].replacements()
     expect cases.size == 30

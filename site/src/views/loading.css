@@ -2,3 +2,6 @@
 
 h2 { outline: none; }
 ul { margin: 0.6rem 0; padding-inline-start: 1.2rem; }
+
+.ignored { display: flex; justify-content: space-between; align-items: center; gap: 1rem; }
+.ignored button { flex: none; }

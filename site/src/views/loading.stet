@@ -8,10 +8,13 @@ import ../desk
 import ../fieldwork/example
 import ../fieldwork/lines { max_bytes }
 import ../fieldwork/problems { Problem, Refusal }
-import ../fieldwork/reading
+import ../fieldwork/reading { Reading }
 import ./throwing_away { may_throw_away }
 
 var refused: Refusal? = none
+
+// This isn't a toast, since the next file has to take it away.
+var ignored_notice: Text? = none
 
 action load(file: File) {
   queue if running
@@ -22,7 +25,7 @@ action load(file: File) {
     return
   }
 
-  fieldwork = reading.read(bytes, loaded: desk.loaded()) catch refusal {
+  Reading { fieldwork, ignored } = reading.read(bytes, loaded: desk.loaded()) catch refusal {
     @refused = refusal
     return
   }
@@ -34,7 +37,38 @@ action load(file: File) {
     desk.load(fieldwork)
   }
 
-  if is_loaded { toasts.show("Loaded {Files.name(file)}.", kind: :success) }
+  if not is_loaded { return }
+  toasts.show("Loaded {Files.name(file)}.", kind: :success)
+  @ignored_notice = notice_of(ignored, Files.name(file))
+}
+
+const max_named = 10
+
+fn notice_of(ignored: [Text], file_name: Str) -> Text? {
+  if ignored.is_empty() { return none }
+  count = ignored.size.with_noun("column", "columns")
+  named = ignored[..min(ignored.size, max_named)].join(", ")
+  rest = if ignored.size > max_named {
+    " and {(ignored.size - max_named).with_commas()} more"
+  } else {
+    ""
+  }
+
+  "{count} of {file_name} {if ignored.size == 1 { "was" } else { "were" }} ignored: {named}{rest}."
+}
+
+pub view IgnoredColumns() {
+  notice = @ignored_notice else return
+
+  <div class="alert warning ignored" role="alert">
+    <p>{notice}</p>
+    <button class="small" on.click={dismiss_notice()}>"Dismiss"</button>
+  </div>
+}
+
+fn dismiss_notice() {
+  @ignored_notice = none
+  Window.focus("title")
 }
 
 pub view FileButtons() {
