@@ -7,6 +7,7 @@ import shutil
 import signal
 import subprocess
 import sys
+import tempfile
 import threading
 import time
 
@@ -23,6 +24,7 @@ class Browser:
             ["sh", "-c", 'exec "$@" 3<&0 4>&1 >/dev/null 2>&1', "sh", CHROMIUM, "--headless",
              "--no-sandbox", "--remote-debugging-pipe", f"--user-data-dir={profile}"],
             stdin=subprocess.PIPE, stdout=subprocess.PIPE, start_new_session=True)
+        self.profile = profile
         self.address = address
 
     def __enter__(self):
@@ -63,6 +65,14 @@ class Browser:
             button?.click()
             button != null
         }}""", f"the button {label!r}")
+
+    def load_file(self, text):
+        with tempfile.NamedTemporaryFile(suffix=".csv", dir=self.profile, delete=False) as file:
+            file.write(text.encode())
+        field = self.call("Runtime.evaluate", self.session,
+                          expression="document.querySelector('input[type=file]')")["result"]
+        self.call("DOM.setFileInputFiles", self.session, files=[file.name],
+                  objectId=field["objectId"])
 
     def see(self, text):
         self.wait_for(f"document.body.innerText.includes({json.dumps(text)})", repr(text))

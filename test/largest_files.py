@@ -43,14 +43,7 @@ def timed(browser, what, limit, act, shown):
 
 
 def load(browser, what, text, shown):
-    with tempfile.NamedTemporaryFile(suffix=".csv") as file:
-        file.write(text.encode())
-        file.flush()
-        field = browser.call("Runtime.evaluate", browser.session,
-                             expression="document.querySelector('input[type=file]')")["result"]
-        timed(browser, what, 5, lambda: browser.call(
-            "DOM.setFileInputFiles", browser.session, files=[file.name], objectId=field["objectId"]),
-            shown)
+    timed(browser, what, 5, lambda: browser.load_file(text), shown)
 
 
 def publish_by_hand(browser, cases, months, verdict):

@@ -38,6 +38,12 @@ pub const limes_file = """
 
   """
 
+// The limes file with a note column, which has `note` on line 5.
+pub fn noted_limes(note: Str) -> Text {
+  file = limes_file.replace("\n", ",\n").replace("price,", "price,note")
+  edited(file, 5, "31.50,", "31.50,\"{note}\"")
+}
+
 pub const gap_file = """
   year,month,item,group,weight,product,size,unit,price
   2026,1,A,Fruit,1,Old,1,pieces,100

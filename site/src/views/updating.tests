@@ -1,8 +1,8 @@
 // Next month's file.
 import csv
 import test_tabs { BrowserTab, css, open_tab }
-import ../fieldwork/files { edited, january_rows, small_file }
-import ./steps { all_work, finish_month, load_file, refusal_of, rule_all }
+import ../fieldwork/files { edited, january_rows, noted_limes, small_file }
+import ./steps { all_work, finish_month, load_file, publish_without_cases, refusal_of, rule_all }
 
 with test_tabs
 
@@ -89,4 +89,27 @@ test "an update that only adds a month keeps every verdict, and leaves that mont
   load_file(tab, small_file + january_rows)
   expect warnings(tab) == [] and tab.texts(css(".figure")) == ["106.92"]
   expect tab.is_disabled("January 2027")
+}
+
+const restocked = "Collector says the shelf was restocked on Tuesday by the new supplier"
+
+test "a refusal gives the whole of a published note" {
+  tab = open_tab("/")
+  load_file(tab, noted_limes(restocked))
+  publish_without_cases(tab)
+  expect refusal_of(tab, noted_limes(restocked.replace("Tuesday", "Thursday")))
+    == ["Line 5: December 2026 is published, so the note for Rice must stay “{restocked}”."]
+}
+
+test "on a phone, a long value wraps in its refusal, and Close can be reached" {
+  set_time_limit(120s)
+  tab = open_tab("/")
+  tab.resize(390, 800)
+  load_file(tab, noted_limes("x".repeat(each(300, 1900, 30_000))))
+  publish_without_cases(tab)
+  load_file(tab, noted_limes("Reworded"))
+  expect tab.has_text(css(".refused li"), "x".repeat(300))
+  expect not tab.overflows_horizontally(css(".refused"))
+  tab.click("Close")
+  expect tab.count(css(".refused")) == 0
 }
