@@ -1,3 +1,4 @@
+import csv
 import ./files { edited, january_rows, small_file }
 import ./reading
 
@@ -64,4 +65,79 @@ test "an update can't drop a month, begin earlier or change the items" {
     ),
   )
   expect problems_in(file, 0) == expected
+}
+
+table Piece | written: Str {
+  phrase    | "Collector says the shelf was restocked"
+  space     | " "
+  no_break  | "\u{a0}"
+  new_line  | "\n"
+  old_mac   | "\r"
+  null      | "\u{0}"
+  quotes    | "\", “”"
+  accent    | "\u{301}"
+}
+
+type Value = List<Piece> where it.size <= 6
+
+// Limes is out of stock in December, which is published, and has one product throughout. `value` is
+// in all of its texts.
+fn rows_with(value: Value) -> List<List<Text>> {
+  text = "<{value.map(it => Text(it.written)).join("")}>"
+  var rows = csv.rows(small_file + january_rows, ',')
+  for at in [4, 8, 12] {
+    for column in [Column.item, :group, :product, :features, :note] { rows[at][Int(column)] = text }
+  }
+
+  rows[8][Int(Column.price)] = ""
+  rows
+}
+
+fn as_file(rows: [List<Text>]) -> Text {
+  var writer = csv.Writer.for_people(',')
+  for row in rows { writer.write_row(row) }
+  writer.take_text()
+}
+
+// What a clipboard and an editor make of text that's selected on a page.
+fn pasted(shown: Str) -> Text {
+  shown.replace("\u{a0}", " ").replace("\u{0}", "").replace("\r\n", "\n").replace("\r", "\n")
+}
+
+test "whatever an update changes, the values in its refusal put it right" (
+  value: Value,
+  is_base: Bool,
+  is_changed: [Bool; 11],
+  is_blanked: Bool,
+) {
+  var rows = rows_with(value)
+  loaded = Loaded { sheet: reading.read(as_file(rows)).fieldwork.sheet, published: 1 }
+  at = if is_base { 4 } else { 8 }
+  columns = Column.all[Int(if is_base { Column.group } else { :product })..].filter(
+    column => is_changed[Int(column)]
+  )
+  for column in columns {
+    edit cell = rows[at][Int(column)]
+    cell = if is_blanked and not cell.is_empty() {
+      ""
+    } else if column == :unit {
+      "sheets"
+    } else {
+      "7"
+    }
+  }
+
+  _ = reading.read(as_file(rows), loaded: loaded) catch refused {
+    for problem in refused.problems {
+      (start, some(rest)) = problem.reason.cut_text(" must stay ") else continue
+      column = columns.first_where(it => start.contains("so the {it.name} for"))
+        else panic("it was changed")
+      rows[at][Int(column)] = pasted(rest.strip_prefix("“")?.strip_suffix("”.") else "")
+    }
+
+    expect reading.read(as_file(rows), loaded: loaded).fieldwork.sheet == loaded.sheet
+    return
+  }
+
+  expect columns.is_empty()
 }
