@@ -102,6 +102,9 @@ ten problems, each with its line, or else its item or month.
 - A later file is an update. It has to repeat the base and every published month with the same
   values, and drop no month. It may correct unpublished months and add more. If every month was
   published, the first new one opens.
+- If an update changes a value in the base or a published month, the refusal gives the whole value that
+  must stay, to be copied back. Copying can alter a no-break space, a null or a line break's encoding,
+  so an update that differs only in those is taken, and the loaded text is kept.
 - An update keeps an open month's verdict if its row has the same values and the verdict can still be
   chosen. Otherwise the verdict is withdrawn, and a notice names the item.
 

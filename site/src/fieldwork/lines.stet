@@ -25,7 +25,8 @@ pub table Column | is_required: Bool {
 
 pub type GivenWeight = blank | unreadable | given(Weight)
 
-// A line that says which item and month it's for. It has no row if that part has a problem.
+// A line that says which item and month it's for. It has no row if that part has a problem, and
+// `unread` has the columns at fault.
 pub data Line {
   number: Size,
   month: YearMonth,
@@ -33,6 +34,7 @@ pub data Line {
   group: Text,
   weight: GivenWeight,
   row: Row?,
+  unread: List<Column> = [],
 }
 
 pub fn Line.is_out_of_stock(self) -> Bool { @row is some(row) and row.is_out_of_stock() }
@@ -162,11 +164,12 @@ fn Lines.add_row(edit self, take cells: Cells) {
     group: cells.value(:group),
     weight,
     row,
+    unread: cells.unread,
   })
 }
 
 // A row's value for each column, and the problems that have been found in them.
-data Cells { line: Size, values: List<Text>, problems: List<Problem> = [] }
+data Cells { line: Size, values: List<Text>, problems: List<Problem> = [], unread: List<Column> = [] }
 
 fn Cells.of(row: [Text], header: Header, line: Size) -> Cells {
   values = Column.all.map(column => tidied(row[header.positions.get(column) else return ""]))
@@ -174,7 +177,7 @@ fn Cells.of(row: [Text], header: Header, line: Size) -> Cells {
 }
 
 // A value stays the same however a program saves its line breaks and its accents.
-fn tidied(cell: Str) -> Text { unicode.nfc(unicode.trim(cell).replace("\r\n", "\n")) }
+pub fn tidied(cell: Str) -> Text { unicode.nfc(unicode.trim(cell).replace("\r\n", "\n")) }
 
 fn Cells.value(self, column: Column) -> Str { @values[Int(column)] }
 
@@ -183,6 +186,7 @@ fn Cells.read<T: Owned>(edit self, column: Column, wanted: Str, parse: fn(Str) -
   value = Text(@value(column))
   parsed = parse(value)
   if parsed is none {
+    @unread.push(column)
     found = if value.is_empty() { "blank" } else { quoted(value) }
     @problems.push(Problem {
       line: @line,
@@ -226,7 +230,7 @@ fn as_weight(value: Str) -> Weight? {
 }
 
 // Enough of a value to find it by.
-pub fn quoted(value: Str) -> Text {
+fn quoted(value: Str) -> Text {
   start = value.first_bytes(40)
   if start == value { "“{value}”" } else { "“{start}…”" }
 }

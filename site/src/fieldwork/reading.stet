@@ -15,10 +15,11 @@ pub data Reading { fieldwork: Fieldwork, ignored: List<Text> }
 
 // The file is an update if some fieldwork is `loaded`. Fails with a `problems.Refusal`.
 pub fn read(file: [u8], loaded: Loaded? = none) -> Reading {
-  found = lines.read(file)
+  var found = lines.read(file)
+  if loaded is some(earlier) { updates.restore_copied(earlier, edit found.lines) }
   ignored = found.ignored()
   var grid = as_grid(found, loaded)
-  if loaded is some(earlier) { grid = updates.matched(earlier, grid) }
+  if loaded is some(earlier) { grid = updates.in_order(earlier, grid) }
   sheet = Sheet {
     base: grid[0][0].month,
     goods: grid.map(it => as_good(it)),
@@ -55,6 +56,7 @@ fn as_grid(take file: lines.Lines, loaded: Loaded?) -> Grid {
   if loaded is some(earlier) {
     misfits = updates.problems_with_months(earlier, months, file.lines)
     if not misfits.is_empty() { fail refusal(found + misfits) }
+    found.append(updates.problems_with_rows(earlier, file.lines))
   }
 
   found.append(problems_with_months(months, file.lines))

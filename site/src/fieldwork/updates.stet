@@ -25,56 +25,85 @@ pub fn problems_with_months(loaded: Loaded, months: [YearMonth], all: [Line]) ->
   found
 }
 
-// Puts each item's lines in the loaded order, or fails with a `problems.Refusal`. The file has all
-// of the loaded months, and no problem of its own.
-pub fn matched(loaded: Loaded, take grid: List<List<Line>>) -> List<List<Line>> {
-  var unmatched = Map.of(grid, series => (series[0].item, series))
-  var ordered = List<List<Line>>(), found = List<Problem>()
-  for good in loaded.sheet.goods {
-    series = unmatched.swap_remove(good.name) else {
-      found.push(Problem {
-        reason: "The file drops {good.name}, and an update must keep every item.",
-      })
+// The items that a file drops or adds, and each value of the base or a published month that it
+// changes. It has all of the loaded months, and none before them.
+pub fn problems_with_rows(loaded: Loaded, all: [Line]) -> List<Problem> {
+  names = Set.of(all.map(line => line.item))
+  var found = loaded.sheet.goods.filter(good => not names.has(good.name)).map(good => Problem {
+    reason: "The file drops {good.name}, and an update must keep every item.",
+  })
 
-      continue
+  goods = Map.of(loaded.sheet.goods, good => (good.name, good))
+  for line in all {
+    at = loaded.sheet.base.months_until(line.month)
+    if goods.get(line.item) is some(good) {
+      if at <= loaded.published { found.append(changes_in(line, good, at)) }
+    } else if at == 0 {
+      reason = "{dated(line.month)} is the base month, so {line.item} can't be added to it."
+      found.push(Problem { line: line.number, reason })
     }
-
-    for at in 0..=loaded.published {
-      if change_in(series[at], good, at) is some(problem) { found.push(problem) }
-    }
-
-    ordered.push(series)
   }
 
-  for name, series in unmatched {
-    reason = "{dated(loaded.sheet.base)} is the base month, so {name} can't be added to it."
-    found.push(Problem { line: series[0].number, reason })
-  }
-
-  if not found.is_empty() { fail problems.refusal(found) }
-  ordered
+  found
 }
 
-// The first value that a line changes, of those that its item had `at` months after the base.
-fn change_in(line: Line, good: Good, at: Size) -> Problem? {
-  row = line.row else panic("a line with no problem has a row")
-  kept = good.rows[at]
-  (column, value) = if at == 0 and line.group != good.group {
-    (Column.group, good.group)
-  } else if at == 0 and line.weight != :given(good.weight) {
-    (Column.weight, "{good.weight}")
-  } else if row == kept {
-    return none
-  } else {
-    values(kept).first_where(it => not values(row).has(it)) else panic("some value differs")
+// Puts each item's lines in the loaded order. The file has no problems.
+pub fn in_order(loaded: Loaded, take grid: List<List<Line>>) -> List<List<Line>> {
+  positions = Map.of(List.filled_by(grid.size, at => at), at => (loaded.sheet.goods[at].name, at))
+  grid.sorted_by(series => positions.get(series[0].item) else panic("no item was added"))
+}
+
+// Each value that a line changes, of those that its item had `at` months after the base. The value
+// is given whole, since the analyst may have no other copy.
+fn changes_in(line: Line, good: Good, at: Size) -> List<Problem> {
+  var changed = List<(Column, Text)>()
+  if at == 0 and line.group != good.group { changed.push((:group, good.group)) }
+  if at == 0 and line.weight != :given(good.weight) { changed.push((:weight, "{good.weight}")) }
+  if line.row != good.rows[at] {
+    changed += values(good.rows[at]).filter(it => match line.row {
+      some(row) => not values(row).has(it)
+      none => line.unread.has(it.0)
+    })
   }
 
   status = if at == 0 { "the base month" } else { "published" }
-  was = if value.is_empty() { "blank" } else { lines.quoted(value) }
-  Problem {
-    line: line.number,
-    reason: "{dated(line.month)} is {status}, so the {column.name} for {good.name} must stay {was}.",
+  changed.map(((column, value)) => {
+    was = if value.is_empty() { "blank" } else { "“{value}”" }
+    Problem {
+      line: line.number,
+      reason: "{dated(line.month)} is {status}, so the {column.name} for {good.name} must stay {was}.",
+    }
+  })
+}
+
+// Copying a value out of a refusal can alter characters that nobody sees. Where a line differs only
+// in that way from the base or a published month, this puts back the text that's there.
+pub fn restore_copied(loaded: Loaded, edit all: [Line]) {
+  var positions = Map<Text, Size>()
+  for at, good in loaded.sheet.goods { positions[as_copied(good.name)] = at }
+  for at, good in loaded.sheet.goods { positions[good.name] = at }
+  for edit line in all {
+    good = loaded.sheet.goods[positions.get(line.item) else continue]
+    line.item = good.name
+    restore(edit line.group, good.group)
+    edit row = line.row else continue
+
+    // A later row follows the last published one, so that it doesn't become a case.
+    kept =
+      good.rows.get(min(loaded.sheet.base.months_until(line.month), loaded.published)) else continue
+    restore(edit row.product, kept.product)
+    restore(edit row.features, kept.features)
+    restore(edit row.note, kept.note)
   }
+}
+
+fn restore(edit given: Text, kept: Str) {
+  if given != kept and as_copied(given) == as_copied(kept) { given = kept }
+}
+
+// A clipboard drops nulls and has no no-break spaces, and an editor has its own line breaks.
+fn as_copied(value: Str) -> Text {
+  lines.tidied(value.replace("\u{0}", "").replace("\u{a0}", " ")).replace("\r", "\n")
 }
 
 fn values(row: Row) -> List<(Column, Text)> {

@@ -127,17 +127,32 @@ test "whatever an update changes, the values in its refusal put it right" (
     }
   }
 
-  _ = reading.read(as_file(rows), loaded: loaded) catch refused {
-    for problem in refused.problems {
-      (start, some(rest)) = problem.reason.cut_text(" must stay ") else continue
+  // A row's other changes are only found once all of its values can be read.
+  for _ in 0..if is_blanked { 2 } else { 1 } {
+    for reason in reasons_against(as_file(rows), loaded) {
+      (start, some(rest)) = reason.cut_text(" must stay ") else continue
       column = columns.first_where(it => start.contains("so the {it.name} for"))
         else panic("it was changed")
       rows[at][Int(column)] = pasted(rest.strip_prefix("“")?.strip_suffix("”.") else "")
     }
-
-    expect reading.read(as_file(rows), loaded: loaded).fieldwork.sheet == loaded.sheet
-    return
   }
 
-  expect columns.is_empty()
+  expect reading.read(as_file(rows), loaded: loaded).fieldwork.sheet == loaded.sheet
+}
+
+fn reasons_against(file: Str, loaded: Loaded) -> List<Text> {
+  _ = reading.read(file, loaded: loaded) catch refused {
+    return refused.problems.map(it => it.reason)
+  }
+
+  []
+}
+
+test "a text that's pasted back into every row is the same item and product, and no case" (
+  value: Value,
+) {
+  rows = rows_with(value)
+  loaded = Loaded { sheet: reading.read(as_file(rows)).fieldwork.sheet, published: 1 }
+  update = as_file(rows.map(row => row.map(cell => pasted(lines.tidied(cell)))))
+  expect reading.read(update, loaded: loaded).fieldwork.sheet == loaded.sheet
 }

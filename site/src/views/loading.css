@@ -3,5 +3,8 @@
 h2 { outline: none; }
 ul { margin: 0.6rem 0; padding-inline-start: 1.2rem; }
 
+/* A value that must stay is copied from here, with its spaces and line breaks. */
+li { white-space: pre-wrap; }
+
 .ignored { display: flex; justify-content: space-between; align-items: center; gap: 1rem; }
 .ignored button { flex: none; }
