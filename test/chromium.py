@@ -30,6 +30,7 @@ class Browser:
     def __enter__(self):
         tab = self.call("Target.createTarget", url=self.address)
         self.session = self.call("Target.attachToTarget", flatten=True, **tab)
+        self.call("Performance.enable", self.session, timeDomain="threadTicks")
         return self
 
     def __exit__(self, *_):
@@ -74,8 +75,27 @@ class Browser:
         self.call("DOM.setFileInputFiles", self.session, files=[file.name],
                   objectId=field["objectId"])
 
+    def reload(self):
+        self.wait_for("window.isStale = true", "the page")
+        self.call("Page.reload", self.session)
+        self.wait_for("!window.isStale", "the page again")
+
     def see(self, text):
         self.wait_for(f"document.body.innerText.includes({json.dumps(text)})", repr(text))
+
+    def timed(self, what, limit, act, shown):
+        """Counts the time that the page's thread works, so that a busy machine doesn't fail it."""
+        def seconds_worked():
+            metrics = self.call("Performance.getMetrics", self.session)["metrics"]
+            return next(it["value"] for it in metrics if it["name"] == "ThreadTime")
+
+        start = seconds_worked()
+        act()
+        self.see(shown)
+        spent = seconds_worked() - start
+        print(f"{what}: {spent:.2f} s")
+        if spent > limit:
+            sys.exit(f"{what} should take no more than {limit} s")
 
 
 class Site(http.server.SimpleHTTPRequestHandler):

@@ -1,8 +1,7 @@
 #!/usr/bin/env python3
 """Times the largest files in Chromium: five seconds to load one, and one to show a verdict.
 
-This is a script because a page test's clock is simulated. It counts the time that the page's thread
-works, so that a busy machine doesn't fail it.
+This is a script because a page test's clock is simulated.
 """
 import json
 import sys
@@ -28,22 +27,8 @@ def largest_file(cases, blanks, months):
     return "".join(rows)
 
 
-def timed(browser, what, limit, act, shown):
-    def seconds_worked():
-        metrics = browser.call("Performance.getMetrics", browser.session)["metrics"]
-        return next(it["value"] for it in metrics if it["name"] == "TaskDuration")
-
-    start = seconds_worked()
-    act()
-    browser.see(shown)
-    spent = seconds_worked() - start
-    print(f"{what}: {spent:.2f} s")
-    if spent > limit:
-        sys.exit(f"{what} should take no more than {limit} s")
-
-
 def load(browser, what, text, shown):
-    timed(browser, what, 5, lambda: browser.load_file(text), shown)
+    browser.timed(what, 5, lambda: browser.load_file(text), shown)
 
 
 def publish_by_hand(browser, cases, months, verdict):
@@ -68,16 +53,15 @@ def main():
         with tempfile.TemporaryDirectory(ignore_cleanup_errors=True) as profile:
             with Browser(profile, address) as browser:
                 browser.see("Load fieldwork")
-                browser.call("Performance.enable", browser.session, timeDomain="threadTicks")
                 load(browser, f"A first file, with {cases} cases and {blanks} blanks a month",
                      largest_file(cases, blanks, 23), f"{cases} verdicts to go")
                 publish_by_hand(browser, cases, 23, verdict)
                 browser.see("December 2026 is published")
                 load(browser, "An update", largest_file(cases, blanks, 24),
                      f"{cases} verdicts to go")
-                timed(browser, "A verdict in the last month", 1,
-                      lambda: browser.click("Comparable"), f"{cases - 1} verdicts to go")
-                timed(browser, "The report", 5, lambda: browser.click("Report"), "Every verdict")
+                browser.timed("A verdict in the last month", 1,
+                              lambda: browser.click("Comparable"), f"{cases - 1} verdicts to go")
+                browser.timed("The report", 5, lambda: browser.click("Report"), "Every verdict")
                 browser.call("Page.reload", browser.session)
                 browser.see(f"{cases - 1} verdicts to go")
 

@@ -133,3 +133,9 @@ test "the calculator and the help use the analyst's own groups and months" {
     and tab.has_text(css(".help"), "100 in November 2026")
   expect not tab.has_text(css(".help"), "made up")
 }
+
+test "accents that are written as combining ones are shown as any others" {
+  tab = open_tab("/")
+  load_file(tab, edited(files.noted_limes("Ma\u{301}s pequen\u{303}o"), 5, "1000", "900"))
+  expect tab.texts(css(".note span")) == ["Más pequeño"]
+}
