@@ -95,6 +95,9 @@ ten problems, each with its line, or else its item or month.
   observed, if it has a price.
 - The limits are 2 MB, 300 items, and 1 to 24 months after the base. A file is also refused if some
   verdicts could take the index above 5,000.
+- A value can be of any length. The screens show the first 150 characters of an item's or a group's
+  name, and the download has it all. A product, its features, a note and a value that must stay are
+  shown in full, in a box that scrolls if it's over 2,000 bytes.
 - The first file replaces the built-in survey, after Start over's question if that has any verdicts.
   Start over returns to the built-in survey. With your own, months show their year and there's no
   reviewer.

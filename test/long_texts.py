@@ -67,8 +67,8 @@ def work_through(browser, what, rows, columns=COLUMNS):
     browser.see("Potato chips")
 
 
-def refuse(browser, what, rows):
-    browser.timed(what, 5, lambda: browser.load_file(as_file(rows)), "Line 3")
+def refuse(browser, what, rows, shown):
+    browser.timed(what, 5, lambda: browser.load_file(as_file(rows)), shown)
     browser.click("Close")
 
 
@@ -92,12 +92,17 @@ def main():
             work_through(browser, "300 long names", [
                 row for at in range(300) for row in rows_for(f"{name}{at}", at == 0, group=name)])
 
+            rows = rows_for(run_of(slowest, ROOM))[:1] + [
+                dict(rows_for("Beans")[0], year=2027, month=month) for month in range(1, 13)]
+            rows[0].update(year=2027, month=1)
+            refuse(browser, "a name of 2 MB in ten problems", rows, "more problems than these")
+
             marks = run_of(SLOW["accents out of order"], ROOM // 2)
             work_through(browser, "an ignored column", beside_beans(**{marks: marks}), COLUMNS + [marks])
             for column in [it for it in COLUMNS if it not in TEXTS[1:]]:
                 rows = beside_beans()
                 rows[1][column] = marks * 2
-                refuse(browser, f"accents that spoil the {column}", rows)
+                refuse(browser, f"accents that spoil the {column}", rows, "Line 3")
 
 
 main()

@@ -2,6 +2,7 @@
 import csv
 import fields
 import ./basket/catalog { Catalog }
+import ./fieldwork/sheet { Sheet }
 import ./rules/estimate { Pair }
 import ./rules/factor
 import ./rules/link { Basis }
@@ -32,7 +33,7 @@ pub fn rows(month: Month, catalog: Catalog) -> List<Row> {
     Row {
       position: pair.item,
       item: catalog.items[pair.item].name,
-      group: pair.group,
+      group: catalog.items[pair.item].group,
       before: "{words.pesos(pair.before.price)} for {words.size(pair.before)}",
       after: "{words.pesos(pair.after.price)} for {words.size(pair.after)}",
       basis: describe(link.basis),
@@ -75,13 +76,14 @@ Line is csv.Csv
 type Millionths = Decimal(6)
 type Billionths = Decimal(9)
 
-// Every link of every month so far.
-pub fn as_csv(survey: Survey, catalog: Catalog) -> Text {
+// Every link of every month so far. The analyst's `own` sheet has the names that a catalog cuts short.
+pub fn as_csv(survey: Survey, catalog: Catalog, own: Sheet?) -> Text {
+  names = if own is some(loaded) { loaded.goods.map(it => it.name) } else { catalog.items.map(it => it.name) }
   var writer = csv.Writer.for_people(',')
   writer.write_header<Line>()
   for at, month in survey.months {
     for pair in month.pairs {
-      writer.write_record(line_for(survey, catalog, at, pair)) catch _ {
+      writer.write_record(line_for(survey, catalog, at, pair, names[pair.item])) catch _ {
         panic("a Line fits in a row")
       }
     }
@@ -90,13 +92,13 @@ pub fn as_csv(survey: Survey, catalog: Catalog) -> Text {
   writer.take_text()
 }
 
-fn line_for(survey: Survey, catalog: Catalog, at: Size, pair: Pair) -> Line {
+fn line_for(survey: Survey, catalog: Catalog, at: Size, pair: Pair, name: Str) -> Line {
   link = survey.months[at].links[pair.item]
   Line {
     year: catalog.months[at].year,
     month: words.month_name(catalog.months[at]),
     status: if at < survey.published { "published" } else { "provisional" },
-    item: catalog.items[pair.item].name,
+    item: name,
     group: pair.group,
     unit_before: pair.before.unit.name,
     size_before: pair.before.size,

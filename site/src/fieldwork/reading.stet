@@ -1,7 +1,7 @@
 // Puts a file's lines together as fieldwork, or refuses the whole file.
 import time { YearMonth }
 import ../rules/headroom { TooHigh, max_items }
-import ../words { dated }
+import ../words { dated, short_name }
 import ./lines { Line }
 import ./problems { Problem, refusal }
 import ./sheet { Fieldwork, Good, Misshapen, Sheet, max_months }
@@ -73,7 +73,7 @@ fn as_grid(take file: lines.Lines, loaded: Loaded?) -> Grid {
     fail refusal(found + [Problem { line: line.number, reason }])
   }
 
-  for name, placed in items { found.append(problems_with_item(name, placed, months)) }
+  for name, placed in items { found.append(problems_with_item(short_name(name), placed, months)) }
   found.append(unpriced_months(months, file.lines))
   if not found.is_empty() { fail refusal(found) }
   items.map((_, placed) => months.map(month => placed.get(month) else panic("none is missing")))

@@ -3,6 +3,7 @@ import icons
 import ../basket/catalog { Catalog }
 import ../basket/item { Finding, Item, Percentage, Product, Substitute, Tint, pack_for }
 import ../rules/survey { Series }
+import ../words { short_name }
 import ./sheet { Good, Row, Sheet }
 
 // `basket` is the one that was worked out from `sheet`.
@@ -33,8 +34,8 @@ fn as_item(good: Good, series: Series, position: Size) -> Item {
   })
 
   Item {
-    name: good.name,
-    group: good.group,
+    name: short_name(good.name),
+    group: short_name(good.group),
     weight: Percentage.units(series.weight),
     shop: none,
     emblem: icons.shopping_basket,

@@ -1,7 +1,7 @@
 // What a file has to repeat once the analyst's fieldwork is loaded. This finds the words for a
 // refusal, and `Work.apply` is what keeps the published months safe.
 import time { YearMonth }
-import ../words { dated }
+import ../words { dated, short_name }
 import ./lines { Column, Line }
 import ./problems { Problem }
 import ./sheet { Good, Row, Sheet }
@@ -66,12 +66,13 @@ fn changes_in(line: Line, good: Good, at: Size) -> List<Problem> {
     })
   }
 
+  name = short_name(good.name)
   status = if at == 0 { "the base month" } else { "published" }
   changed.map(((column, value)) => {
     was = if value.is_empty() { "blank" } else { "“{value}”" }
     Problem {
       line: line.number,
-      reason: "{dated(line.month)} is {status}, so the {column.name} for {good.name} must stay {was}.",
+      reason: "{dated(line.month)} is {status}, so the {column.name} for {name} must stay {was}.",
     }
   })
 }

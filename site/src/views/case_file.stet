@@ -4,6 +4,7 @@ import ../rules/estimate { Pair }
 import ../words
 import ./comparison { Comparison, Offer }
 import ./gap { Gap }
+import ./long_text { LongText }
 import ./opinion { Opinion }
 import ./outcome { Outcome }
 import ./verdicts { VerdictChoices }
@@ -27,7 +28,7 @@ pub view CaseFile(pair: Pair) {
       emblem={item.emblem}
     />
     if not substitute.note.is_empty() {
-      <p class="note"><b>"Collector's note"</b> " " <span>{substitute.note}</span></p>
+      <p class="note"><b>"Collector's note"</b> " " <span><LongText text={substitute.note}/></span></p>
     }
     if desk.is_open {
       <h3 class="eyebrow">"Your verdict: which change counts as inflation?"</h3>

@@ -3,6 +3,7 @@ import icons
 import ../basket/item { Product }
 import ../rules/quote { Quote }
 import ../words
+import ./long_text { LongText }
 import ./packaging { Package, scale_beside }
 
 pub data Offer { product: Product, quote: Quote }
@@ -31,14 +32,18 @@ view OfferCard(offer: Offer, other: Offer, emblem: icons.Drawing, is_substitute:
       />
       <span class="price-tag">{words.pesos(offer.quote.price)}</span>
     </div>
-    <h3>{offer.product.brand} " " <span>{offer.product.name}</span></h3>
+    <h3>{offer.product.brand} " " <span><LongText text={offer.product.name}/></span></h3>
     <dl>
       for fact in facts(offer, other.quote) key fact.0 {
         is_changed = is_substitute and not facts(other, offer.quote).has(fact)
         <div>
           <dt>{fact.0}</dt>
           <dd>
-            if is_changed { <mark>{fact.1}</mark> } else { {fact.1} }
+            if is_changed {
+              <mark><LongText text={fact.1}/></mark>
+            } else {
+              <LongText text={fact.1}/>
+            }
           </dd>
         </div>
       }

@@ -17,7 +17,7 @@ pub view Links() {
     data_table.column("change", "Counted", searchable: false),
     data_table.column("contribution", "Index points", searchable: false),
   ]
-  live table = data_table.table(ledger.rows(desk.month, desk.catalog), row => row.item, @columns)
+  live table = data_table.table(ledger.rows(desk.month, desk.catalog), row => "{row.position}", @columns)
 
   <section class="sheet stack">
     <header>
@@ -50,7 +50,7 @@ pub view Links() {
 }
 
 fn download() {
-  text = ledger.as_csv(desk.survey, desk.catalog)
+  text = ledger.as_csv(desk.survey, desk.catalog, desk.own_sheet)
 
   // Without a byte order mark, Excel garbles a name such as Limón.
   mark = if text.bytes.all(byte => byte < 128) { "" } else { "\u{feff}" }

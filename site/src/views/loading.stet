@@ -9,6 +9,7 @@ import ../fieldwork/example
 import ../fieldwork/lines { max_bytes }
 import ../fieldwork/problems { Problem, Refusal }
 import ../fieldwork/reading { Reading }
+import ./long_text { LongText }
 import ./throwing_away { may_throw_away }
 
 var refused: Refusal? = none
@@ -95,7 +96,7 @@ pub view RefusedFile() {
     <h2 id="refused-title" tabindex="-1" autofocus>"That file was refused"</h2>
     <p>"None of it was loaded, and your survey is as it was."</p>
     <ul>
-      for at, problem in refusal.problems key at { <li>{problem.written()}</li> }
+      for at, problem in refusal.problems key at { <li><LongText text={problem.written()}/></li> }
     </ul>
     if refusal.has_more { <p>"There are more problems than these."</p> }
     <footer><button class="primary" on.click={@refused = none}>"Close"</button></footer>

@@ -88,7 +88,7 @@ view Rulings(rulings: List<Ruling>) {
     data_table.column("counted", "Counted"),
     data_table.column("contribution", "Index points"),
   ].filter(column => desk.catalog.is_built_in or column.field != "opinion")
-  live table = data_table.table(rulings, it => "{it.month} {it.item}", @columns)
+  live table = data_table.table(rulings, it => "{it.month} {it.position}", @columns)
 
   <section class="sheet stack">
     <h2>"Every verdict"</h2>

@@ -68,7 +68,7 @@ fn working(verdict: Verdict, pair: Pair, month: [Pair]) -> Text {
       if donors.is_empty() { return "{no_donors(month)} this month" }
       if not pair.gap.is_empty() { return "Over {pair.gap.size + 1} months, as listed below" }
       is_from_group = donors.all(donor => donor.group == pair.group)
-      "{donors.size} observed in {if is_from_group { pair.group } else { "the whole basket" }}"
+      "{donors.size} observed in {if is_from_group { words.short_name(pair.group) } else { "the whole basket" }}"
     }
   }
 }

@@ -1,0 +1,39 @@
+import csv
+import test_tabs { css, open_tab }
+import ../fieldwork/files { edited, noted_limes, priced_file }
+import ./steps { all_work, finish_month, load_file }
+
+test "the pieces of a text are short, and leave nothing out" (runs: [(Char, u8, Bool); 6]) {
+  text = runs
+    .map(
+      ((letter, count, has_space)) => "{letter}".repeat(20 * Int(count))
+        + if has_space { " " } else { "" }
+    )
+    .join("")
+  expect pieces(text).join("") == text and pieces(text).all(it => it.size <= 500)
+}
+
+test "a case shows all of a long note" with test_tabs {
+  tab = open_tab("/")
+  load_file(tab, edited(noted_limes("less rice ".repeat(500) + "in all"), 5, "1000", "900"))
+  expect tab.texts(css(".note .piece")).join(" ") == "less rice ".repeat(500) + "in all"
+}
+
+test "long names are cut short on the screens, and still told apart and downloaded whole"
+    with test_tabs {
+  tab = open_tab("/")
+  (start, shown) = ("é".repeat(150), "é".repeat(150) + "…")
+  load_file(tab, priced_file([
+    ("{start}A,{start}A,1", "1|New 2"),
+    ("{start}B,{start}B,1", "1|New 3"),
+    ("{start},{start}A,1", "1|1.10"),
+    ("Other,{start}B,1", "1|1.20"),
+  ]))
+  expect tab.texts(css(".verdict-different .result > *")) == ["+10.00%", "1 observed in {shown}"]
+  finish_month(tab, ["Too different", "Too different"])
+  expect tab.texts(css("tbody tr > :first-child")) == [shown, shown]
+  expect csv.rows(all_work(tab), ',')[1..3].map(cells => cells[3..5].join(" "))
+    == ["{start}A {start}A", "{start}B {start}B"]
+  expect tab.texts(css("tbody tr > :first-child")) == [shown, shown, start, "Other"]
+  expect tab.texts(css("tbody tr > :nth-child(2)")) == List.filled(4, shown)
+}
