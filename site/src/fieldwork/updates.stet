@@ -83,19 +83,31 @@ pub fn restore_copied(loaded: Loaded, edit all: [Line]) {
   var positions = Map<Text, Size>()
   for at, good in loaded.sheet.goods { positions[as_copied(good.name)] = at }
   for at, good in loaded.sheet.goods { positions[good.name] = at }
+
+  // The last published row of each item that needed it put back.
+  var restored = Map<Text, Row>()
   for edit line in all {
     good = loaded.sheet.goods[positions.get(line.item) else continue]
     line.item = good.name
     restore(edit line.group, good.group)
-    edit row = line.row else continue
-
-    // A later row follows the last published one, so that it doesn't become a case.
-    kept =
-      good.rows.get(min(loaded.sheet.base.months_until(line.month), loaded.published)) else continue
-    restore(edit row.product, kept.product)
-    restore(edit row.features, kept.features)
-    restore(edit row.note, kept.note)
+    at = loaded.sheet.base.months_until(line.month)
+    if at < 0 or at > loaded.published { continue }
+    if at == loaded.published and line.row != good.rows[at] { restored[good.name] = good.rows[at] }
+    restore_row(edit line, good.rows[at])
   }
+
+  // Its later rows may have the same copy, which mustn't make a case of the first of them.
+  for edit line in all {
+    is_later = loaded.sheet.base.months_until(line.month) > loaded.published
+    if is_later and restored.get(line.item) is some(kept) { restore_row(edit line, kept) }
+  }
+}
+
+fn restore_row(edit line: Line, kept: Row) {
+  edit row = line.row else return
+  restore(edit row.product, kept.product)
+  restore(edit row.features, kept.features)
+  restore(edit row.note, kept.note)
 }
 
 fn restore(edit given: Text, kept: Str) {

@@ -156,3 +156,10 @@ test "a text that's pasted back into every row is the same item and product, and
   update = as_file(rows.map(row => row.map(cell => pasted(lines.tidied(cell)))))
   expect reading.read(update, loaded: loaded).fieldwork.sheet == loaded.sheet
 }
+
+test "an unpublished row is read as it's spelled, if the published ones are" {
+  first = edited(small_file + january_rows, 11, "El Comal", "El\u{a0}Comal")
+  loaded = Loaded { sheet: reading.read(first).fieldwork.sheet, published: 1 }
+  update = each(first, small_file + january_rows)
+  expect reading.read(update, loaded: loaded) == reading.read(update)
+}
