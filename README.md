@@ -197,6 +197,10 @@ a line is for. The other is that every file or update which keeps the rules is a
   blank. That a month of nothing but blanks is refused is only tested.
 - **No estimate rests on a carried price.** Each change that it averages is between two prices that
   the file gives, for the same product in that month and the one before.
+- **Too different covers every month since the item's last price.** Its link is exactly those months'
+  estimates, multiplied and rounded as above, however steep they are. Fieldwork that keeps the old
+  rule gets just the one month's estimate, and no update changes which rule a survey has. That a first
+  file gets the new rule, and an earlier release's save the old one, is only tested.
 - **The weights share exactly 100 points.** Each but the first is its share, rounded down.
 - **No verdicts take the index above 5,000,** in any month whose cases all have a verdict.
 - **Fieldwork is taken whole or not at all.** If it's refused, the work is just as it was.
@@ -254,22 +258,28 @@ model of a page.
 - That the download says which months are published, before and after each of the six.
 - How the calculator reads what's typed, including any price just as the page writes it.
 - How a file is read, and the words of each refusal. Its sizes and prices are compared with the
-  calculator's, on odd and on generated spellings.
+  calculator's, on odd and on generated spellings. Generated files check that a row which lacks any of
+  its cells is refused, and that the notice names just the ignored columns that hold a value.
+- That the values in a refusal put an update right, on generated changes, and through Chromium's own
+  clipboard by test/copied_values.py.
 - That the rules are the ones described here. Every link is compared with a plain model,
   site/src/model.tests, on generated verdicts. site/src/own_model.tests does the same for generated
   files and updates, and for which of them are refused.
 - That a file of 2 MB, 300 items and 24 months loads within five seconds, and shows a verdict within
   one, by test/largest_files.py. That's on a computer, and no real phone has been timed.
+- That text which is slow to lay out, such as a run of accents, is shown or refused within five seconds,
+  in each column and on each screen, by test/long_texts.py.
 - That handlers which throw the survey away are refused, by test/careless_handlers.py.
 - That a survey loads just as it was saved. Only the verdicts and your own fieldwork are saved, and
   loading gives the verdicts again through the proved rules. So to change the built-in fieldwork
   would change people's published months. A test pins the first release's saves to the last digit,
-  and such a change should come with a new storage key. Another pins a save of loaded fieldwork from
-  before blank prices, with its figures.
+  and such a change should come with a new storage key. Others pin saves of loaded fieldwork from
+  before blank prices, and from before Too different covered them, with their figures.
 - That work outlasts a killed browser, by test/killed_browser.py, and that a survey which an earlier
   release saved is carried on. That save is left as it was, so it's what a rollback would show.
   A release from before Load fieldwork knows nothing of yours, and saves the built-in survey over it.
-  One from before Out of stock can't read a save that has a blank price.
+  One from before Out of stock can't read a save that has a blank price. One from before Too different
+  covered blank months shows any survey by the old rule, and if it saves, that rule stays.
 - Full storage, damaged saves, and two tabs at work together. site/src/two_tabs.tests pairs their
   moves, and expects both to show the survey that was saved first, with a notice just where work was
   dropped. A browser has no lock on its storage, so of two tabs that save within a few milliseconds,

@@ -15,12 +15,14 @@ HEADER = "year,month,item,group,weight,product,features,size,unit,price,note\n"
 
 def largest_file(cases, blanks, months):
     """Nearly 2 MB for 300 items in one group. The first `cases` shrink every month, and the last
-    `blanks` are out of stock from the base on."""
+    `blanks` are out of stock from the base on, until they're replaced in the 24th month."""
     rows = [HEADER]
     for at in range(months + 1):
         for item in range(300):
             size, price = (100_000 - at, 99_000) if item < cases else (100_000, 99_000 + at)
-            tag = "" if at > 0 and item >= 300 - blanks else f"{price}.99"
+            tag = "" if 0 < at < 24 and item >= 300 - blanks else f"{price}.99"
+            if at == 24 and item >= 300 - blanks:
+                size -= 1
             rows.append(f"{2025 + at // 12},{at % 12 + 1},Artículo {item},Despensa,{item + 1},"
                         f"Marca {item},Tamaño único,{size},grams,{tag},"
                         f"\"Nota {at}, {'según el señor ' * 10}\"\n")
@@ -57,13 +59,14 @@ def main():
                      largest_file(cases, blanks, 23), f"{cases} verdicts to go")
                 publish_by_hand(browser, cases, 23, verdict)
                 browser.see("December 2026 is published")
+                waiting = cases + blanks
                 load(browser, "An update", largest_file(cases, blanks, 24),
-                     f"{cases} verdicts to go")
+                     f"{waiting} verdicts to go")
                 browser.timed("A verdict in the last month", 1,
-                              lambda: browser.click("Comparable"), f"{cases - 1} verdicts to go")
+                              lambda: browser.click("Comparable"), f"{waiting - 1} verdicts to go")
                 browser.timed("The report", 5, lambda: browser.click("Report"), "Every verdict")
                 browser.call("Page.reload", browser.session)
-                browser.see(f"{cases - 1} verdicts to go")
+                browser.see(f"{waiting - 1} verdicts to go")
 
 
 main()

@@ -76,9 +76,15 @@ Line is csv.Csv
 type Millionths = Decimal(6)
 type Billionths = Decimal(9)
 
-// Every link of every month so far. The analyst's `own` sheet has the names that a catalog cuts short.
+// Every link of every month so far. The analyst's `own` sheet has the names that a catalog cuts
+// short.
 pub fn as_csv(survey: Survey, catalog: Catalog, own: Sheet?) -> Text {
-  names = if own is some(loaded) { loaded.goods.map(it => it.name) } else { catalog.items.map(it => it.name) }
+  names = if own is some(loaded) {
+    loaded.goods.map(it => it.name)
+  } else {
+    catalog.items.map(it => it.name)
+  }
+
   var writer = csv.Writer.for_people(',')
   writer.write_header<Line>()
   for at, month in survey.months {

@@ -61,8 +61,8 @@ pub fn dated(month: YearMonth) -> Text { "{month_name(month)} {month.year}" }
 
 const max_name_length = 150
 
-// An item's or a group's name as the screens show it. Hundreds can be on one screen, and the time to
-// lay out each grows faster than its length.
+// An item's or a group's name as the screens show it. Hundreds can be on one screen, and the time
+// to lay out each grows faster than its length.
 pub fn short_name(name: Str) -> Text {
   var shown = "", length = 0
   for letter in name.chars {

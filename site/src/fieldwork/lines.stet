@@ -169,7 +169,12 @@ fn Lines.add_row(edit self, take cells: Cells) {
 }
 
 // A row's value for each column, and the problems that have been found in them.
-data Cells { line: Size, values: List<Text>, problems: List<Problem> = [], unread: List<Column> = [] }
+data Cells {
+  line: Size,
+  values: List<Text>,
+  problems: List<Problem> = [],
+  unread: List<Column> = [],
+}
 
 fn Cells.of(row: [Text], header: Header, line: Size) -> Cells {
   values = Column.all.map(column => tidied(row[header.positions.get(column) else return ""]))

@@ -73,7 +73,10 @@ fn as_grid(take file: lines.Lines, loaded: Loaded?) -> Grid {
     fail refusal(found + [Problem { line: line.number, reason }])
   }
 
-  for name, placed in items { found.append(problems_with_item(short_name(name), placed, months)) }
+  for name, placed in items {
+    found.append(problems_with_item(short_name(name), placed, months))
+  }
+
   found.append(unpriced_months(months, file.lines))
   if not found.is_empty() { fail refusal(found) }
   items.map((_, placed) => months.map(month => placed.get(month) else panic("none is missing")))

@@ -28,7 +28,9 @@ pub view CaseFile(pair: Pair) {
       emblem={item.emblem}
     />
     if not substitute.note.is_empty() {
-      <p class="note"><b>"Collector's note"</b> " " <span><LongText text={substitute.note}/></span></p>
+      <p class="note">
+        <b>"Collector's note"</b> " " <span><LongText text={substitute.note}/></span>
+      </p>
     }
     if desk.is_open {
       <h3 class="eyebrow">"Your verdict: which change counts as inflation?"</h3>

@@ -17,7 +17,8 @@ pub view Links() {
     data_table.column("change", "Counted", searchable: false),
     data_table.column("contribution", "Index points", searchable: false),
   ]
-  live table = data_table.table(ledger.rows(desk.month, desk.catalog), row => "{row.position}", @columns)
+  live table =
+    data_table.table(ledger.rows(desk.month, desk.catalog), row => "{row.position}", @columns)
 
   <section class="sheet stack">
     <header>

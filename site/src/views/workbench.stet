@@ -64,7 +64,9 @@ view Fields() {
     <label>
       "Similar goods"
       <select value={@group} on.change={@chosen_group = value}>
-        for choice in desk.catalog.groups { <option value={choice}>{words.short_name(choice)}</option> }
+        for choice in desk.catalog.groups {
+          <option value={choice}>{words.short_name(choice)}</option>
+        }
       </select>
     </label>
     <small class="muted">"The similar goods' changes are from {desk.month_name}."</small>
