@@ -56,7 +56,6 @@ fn as_grid(take file: lines.Lines, loaded: Loaded?) -> Grid {
   if loaded is some(earlier) {
     misfits = updates.problems_with_months(earlier, months, file.lines)
     if not misfits.is_empty() { fail refusal(found + misfits) }
-    found.append(updates.problems_with_rows(earlier, file.lines))
   }
 
   found.append(problems_with_months(months, file.lines))
@@ -78,6 +77,7 @@ fn as_grid(take file: lines.Lines, loaded: Loaded?) -> Grid {
   }
 
   found.append(unpriced_months(months, file.lines))
+  if loaded is some(earlier) { found.append(updates.problems_with_rows(earlier, file.lines)) }
   if not found.is_empty() { fail refusal(found) }
   items.map((_, placed) => months.map(month => placed.get(month) else panic("none is missing")))
 }
