@@ -77,7 +77,10 @@ fn as_grid(take file: lines.Lines, loaded: Loaded?) -> Grid {
   }
 
   found.append(unpriced_months(months, file.lines))
-  if loaded is some(earlier) { found.append(updates.problems_with_rows(earlier, file.lines)) }
+  if loaded is some(earlier) {
+    found.append(updates.problems_with_rows(earlier, file.lines))
+  }
+
   if not found.is_empty() { fail refusal(found) }
   items.map((_, placed) => months.map(month => placed.get(month) else panic("none is missing")))
 }
