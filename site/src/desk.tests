@@ -1,9 +1,9 @@
 import test_tabs { BrowserTab, TabStorageArea, css, open_blank_tab, open_tab, wait }
-import ./views/steps { all_work, dropped, finish_month, reviewers_verdicts, rule_all, unsaved }
+import ./views/steps {
+  all_work, dropped, finish_month, reviewers_verdicts, rule_all, stale, start_afresh, unsaved,
+}
 
 with test_tabs
-
-const stale = "That wasn't done, because this month was changed in another tab."
 
 test "a reload keeps the published months and the half-done one" {
   tab = open_tab("/")
@@ -23,8 +23,7 @@ test "starting over asks first, and takes every tab back to January" {
   tab.click("Start over")
   tab.press("escape")
   expect tab.is_visible("Price index, February 2026")
-  tab.click("Start over")
-  tab.click("Throw it away")
+  start_afresh(tab)
   for each_tab in [tab, other] {
     expect each_tab.texts(css(".headline b")) == ["100.27", "+0.27%"]
     expect each_tab.texts(css(".case h2")) == ["Potato chips"]
@@ -93,8 +92,7 @@ test "a survey that an earlier release saved is carried on, and its save is left
 
 test "a survey that an earlier release saved doesn't come back after starting over" {
   tab = open_with_earlier_save()
-  tab.click("Start over")
-  tab.click("Throw it away")
+  start_afresh(tab)
   tab.reload()
   expect tab.texts(css(".headline b")) == ["100.27", "+0.27%"]
 }
@@ -158,10 +156,7 @@ fn make_move(tab: BrowserTab, move: Move) {
       tab.click("Publish")
       tab.click(css(".bulletin .primary"))
     }
-    :start_over => {
-      tab.click("Start over")
-      tab.click("Throw it away")
-    }
+    :start_over => start_afresh(tab)
     :set_full(is_full) => tab.set_storage_full(is_full)
   }
 }
@@ -186,10 +181,7 @@ test "a save that fails leaves the last good one as it was" {
   finish_month(tab, reviewers_verdicts[0])
   tab.set_storage_full(true)
   finish_month(tab, reviewers_verdicts[1])
-  if each(false, true) {
-    tab.click("Start over")
-    tab.click("Throw it away")
-  }
+  if each(false, true) { start_afresh(tab) }
 
   expect tab.is_visible(unsaved)
   tab.reload()

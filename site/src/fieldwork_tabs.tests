@@ -1,11 +1,12 @@
 // The analyst's own fieldwork, with storage full and with a second tab.
 import test_tabs { BrowserTab, css, open_tab, wait }
 import ./fieldwork/files { edited, january_rows, large_file, small_file }
-import ./views/steps { all_work, dropped, finish_month, load_file, refusal_of, rule_all, unsaved }
+import ./views/steps {
+  all_work, dropped, finish_month, load_file, open_with, refusal_of, rule_all, stale, start_afresh,
+  unsaved,
+}
 
 with test_tabs
-
-const stale = "That wasn't done, because this month was changed in another tab."
 
 // What another browser has saved after loading a file, and publishing a month if it has `verdicts`.
 fn save_after(file: Str, verdicts: [Text]) -> Text {
@@ -57,8 +58,7 @@ test "every screen follows another tab's file, and its Start over" {
   for _ in 0..7 { finish_month(other, ["Comparable"]) }
   expect_same_screen(tab, other, screen)
 
-  other.click("Start over")
-  other.click("Throw it away")
+  start_afresh(other)
   expect_same_screen(tab, other, screen)
 }
 
@@ -105,8 +105,7 @@ test "a yes to throwing the built-in survey away doesn't throw away another tab'
 }
 
 test "a tab that missed the news doesn't rule on a case that it hasn't shown" {
-  tab = open_tab("/")
-  load_file(tab, small_file)
+  tab = open_with(small_file)
   tab.store(:unsent, "survey", save_after(edited(small_file, 6, "900", "800"), []), is_heard: false)
   tab.click("Quantity change")
   expect tab.is_visible(stale) and tab.count(css(".queue .waiting")) == 2

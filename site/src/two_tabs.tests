@@ -1,6 +1,6 @@
 // Two tabs of one browser, whose storage fills and empties.
 import test_tabs { BrowserTab, css, open_tab, wait }
-import ./views/steps { all_work, dropped, finish_month, unsaved }
+import ./views/steps { all_work, dropped, finish_month, start_afresh, unsaved }
 
 with test_tabs
 
@@ -27,10 +27,7 @@ fn make_move(tab: BrowserTab, move: Move) {
 
       finish_month(tab, [])
     }
-    :start_over => {
-      tab.click("Start over")
-      tab.click("Throw it away")
-    }
+    :start_over => start_afresh(tab)
   }
 }
 

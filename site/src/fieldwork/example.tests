@@ -1,6 +1,6 @@
 import test_tabs { css, open_tab }
 import ../views/steps {
-  all_work, finish_month, load_file, month_names, reviewers_verdicts, rule_all,
+  all_work, finish_month, load_file, month_names, reviewers_verdicts, rule_all, start_afresh,
 }
 import ./reading
 
@@ -42,8 +42,7 @@ test "loaded, it gives the built-in survey's cases, figures and links" with test
   expect all_work(tab) == all_work(plain)
   expect tab.downloads()[1].body == plain.downloads()[0].body
 
-  tab.click("Start over")
-  tab.click("Throw it away")
+  start_afresh(tab)
   expect tab.texts(css(".figure")) == ["100.27"]
   finish_month(tab, reviewers_verdicts[0])
   tab.click("January")

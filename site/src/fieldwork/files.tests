@@ -1,4 +1,4 @@
-// The tickets' files, and ways to edit them.
+// Sample files of fieldwork, and ways to edit them.
 
 pub const small_file = """
   year,month,item,group,weight,product,features,size,unit,price,note

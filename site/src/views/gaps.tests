@@ -2,7 +2,7 @@
 import csv
 import test_tabs { BrowserTab, css, open_tab }
 import ../fieldwork/files { gap_file, priced_file }
-import ./steps { all_work, finish_month, load_file, publish_without_cases, refusal_of }
+import ./steps { all_work, finish_month, load_file, open_with, refusal_of }
 
 with test_tabs
 
@@ -22,15 +22,8 @@ fn links_of_a(tab: BrowserTab) -> List<Text> {
 
 const no_change: List<Text> = List.filled(3, Text("1.000000 0.000000000"))
 
-fn open_after(file: Str, published: Size) -> BrowserTab {
-  tab = open_tab("/")
-  load_file(tab, file)
-  for _ in 0..published { publish_without_cases(tab) }
-  tab
-}
-
 test "similar goods supply the change of every month since the last price" {
-  tab = open_after(gap_file, 3)
+  tab = open_with(gap_file, published: 3)
   expect tab.texts(css(".choice .change")) == ["+100.00%", "+100.00%", "+46.41%"]
   months: List<Text> = ["February", "March", "April", "May"].map(it => "{it} 2026 +10.00%")
   expect tab.texts(css(".gap li")) == months
@@ -61,7 +54,7 @@ fn three_items(prices_of_c: Str) -> Text {
 }
 
 test "each month's estimate is from the group, or else from the whole basket" {
-  tab = open_after(three_items("100|100|105|84"), 2)
+  tab = open_with(three_items("100|100|105|84"), published: 2)
   tab.click("Too different")
   expect tab.texts(css(".verdict-different .change")) == ["−7.60%"]
   expect tab.texts(css(".gap li"))
@@ -70,7 +63,7 @@ test "each month's estimate is from the group, or else from the whole basket" {
 }
 
 test "a blank month in which nothing was observed counts as no change" {
-  tab = open_after(three_items("100|100|New 105|84"), 1)
+  tab = open_with(three_items("100|100|New 105|84"), published: 1)
   expect tab.count(css(".gap")) == 0
   finish_month(tab, ["Comparable"])
   expect tab.texts(css(".gap li"))[1] == "March 2026 0.00% (nothing observed)"
@@ -80,7 +73,7 @@ test "a blank month in which nothing was observed counts as no change" {
 }
 
 test "the month of the return still needs something observed" {
-  tab = open_after(three_items("100|100|105|New 84"), 2)
+  tab = open_with(three_items("100|100|105|New 84"), published: 2)
   expect tab.texts(css(".case h2")) == ["A"] and tab.is_disabled("Too different")
   expect tab.count(css(".gap")) == 0
 }
@@ -89,7 +82,7 @@ test "the limit of 5,000 counts the whole gap" {
   file = priced_file([("A,G,1", "1||New 1"), ("B,G,1", "1|8|50")])
   expect refusal_of(open_tab("/"), file.replace(",50", ",50.01"))
     == ["Some verdicts could take the index above 5,000 in March 2026."]
-  tab = open_after(file, 1)
+  tab = open_with(file, published: 1)
   tab.click("Too different")
   expect tab.texts(css(".figure")) == ["5,000.00"]
 }
@@ -114,7 +107,7 @@ fn wild_file(falls: Size, back_as: Str) -> Text {
 
 test "a change of any size within a gap is exact, and is refused only if its link is too high" {
   set_time_limit(120s)
-  tab = open_after(wild_file(5, "New 1"), 22)
+  tab = open_with(wild_file(5, "New 1"), published: 22)
   expect tab.texts(css(".verdict-different .change")) == ["+10.00%"]
   expect refusal_of(open_tab("/", browser: "other"), wild_file(0, "New 1"))
     == ["Some verdicts could take the index above 5,000 in February 2027."]
@@ -124,14 +117,14 @@ test "a change of any size within a gap is exact, and is refused only if its lin
 }
 
 test "an item with next to no points can have a link of a trillionfold" {
-  tab = open_after(
+  tab = open_with(
     priced_file([
       ("A,G,0.0001", "10000|0.01||New 1"),
       ("B,G,0.0001", "0.01|0.01|10000|"),
       ("C,G,0.0001", "0.01||0.01|10000"),
       ("H,Other,10000", "1|1|1|1"),
     ]),
-    2,
+    published: 2,
   )
   finish_month(tab, ["Too different"])
   expect tab.texts(css("tbody tr > *"))[4..] == ["+99,999,999,999,900.00%", "+1,000.00"]
@@ -181,7 +174,7 @@ test "such a survey opens even if covering its gap could take the index above 5,
 
 test "the help says how a gap is covered, unless the survey keeps the earlier rule" {
   is_earlier = each(false, true)
-  tab = if is_earlier { open_with_save(earlier_save) } else { open_after(gap_file, 0) }
+  tab = if is_earlier { open_with_save(earlier_save) } else { open_with(gap_file) }
   tab.click("How it works")
   expect tab.has_text(css(".help"), "since its last price are multiplied") == not is_earlier
 }

@@ -2,7 +2,7 @@
 import csv
 import test_tabs { BrowserTab, css, open_tab, wait }
 import ../fieldwork/files { edited, limes_file }
-import ./steps { load_file, refusal_of }
+import ./steps { load_file, open_with, refusal_of, start_afresh }
 
 with test_tabs
 
@@ -18,16 +18,14 @@ const phone_file = """
 fn notices(tab: BrowserTab) -> List<Text> { tab.texts(css(".ignored p")) }
 
 test "a misspelled column is named until another file loads" {
-  tab = open_tab("/")
-  load_file(tab, phone_file)
+  tab = open_with(phone_file)
   wait(1m)
   expect tab.texts(css(".figure")) == ["125.00"]
   notice = "1 column of prices.csv was ignored: “feature” (column 7)."
   expect notices(tab) == [notice]
   expect refusal_of(tab, "Not fieldwork") != [] and notices(tab) == [notice]
 
-  tab.click("Start over")
-  tab.click("Throw it away")
+  start_afresh(tab)
   load_file(tab, phone_file.replace("feature", "features"))
   expect notices(tab) == [] and tab.texts(css(".queue .name")) == ["Phone"]
   tab.click("Too different")
@@ -35,9 +33,8 @@ test "a misspelled column is named until another file loads" {
 }
 
 test "a column with no heading is named by its number once it holds a value, until that's dismissed" {
-  tab = open_tab("/")
   file = limes_file.replace("\n", ",\n")
-  load_file(tab, file)
+  tab = open_with(file)
   expect tab.is_visible("Loaded prices.csv.") and notices(tab) == []
   load_file(tab, edited(file, 2, "30.00,", "30.00,x"))
   expect notices(tab) == ["1 column of prices.csv was ignored: column 10."]
@@ -102,8 +99,7 @@ fn expect_notice(extras: [Extra]) {
 
   var writer = csv.Writer.for_people(',')
   for row in rows { writer.write_row(row) }
-  tab = open_tab("/")
-  load_file(tab, writer.take_text())
+  tab = open_with(writer.take_text())
   expect tab.texts(css(".figure")) == ["104.00"]
   rest = if names.size > 10 { " and {names.size - 10} more" } else { "" }
   expect notices(tab).map(it => Text(it.cut_text("ignored: ").1 else ""))

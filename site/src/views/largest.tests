@@ -1,10 +1,10 @@
-// The ticket's largest file. test/largest_files.py has the timings.
+// The largest file that can be loaded. test/largest_files.py has the timings.
 import json
 import test_tabs { BrowserTab, css, open_tab }
 import ../fieldwork/files { large_file }
 import ../fieldwork/reading
 import ../logbook { Work }
-import ./steps { finish_month, load_file, refusal_of }
+import ./steps { finish_month, load_file, open_with, refusal_of }
 
 with test_tabs
 
@@ -21,10 +21,9 @@ fn save_after(published: Size) -> Text {
   json.encode(work)
 }
 
-test "the first and the last month of the largest file have the ticket's figures" {
+test "the first and the last month of the largest file have the right figures" {
   set_time_limit(120s)
-  tab = open_tab("/")
-  load_file(tab, large_file())
+  tab = open_with(large_file())
   rule_quantity_changes(tab)
   expect tab.is_visible("Price index, February 2025") and tab.texts(css(".figure")) == ["101.00"]
 

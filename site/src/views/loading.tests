@@ -1,13 +1,12 @@
 import csv
 import test_tabs { css, open_tab }
 import ../fieldwork/files { as_windows_1252, edited, header, small_file, without_line }
-import ./steps { all_work, finish_month, load_file, refusal_of, rule_all }
+import ./steps { all_work, finish_month, load_file, open_with, refusal_of, rule_all, start_afresh }
 
 with test_tabs
 
 test "the small file is worked on from its cases to its report, and a reload changes nothing" {
-  tab = open_tab("/")
-  load_file(tab, "\u{feff}" + small_file.replace("\n", "\r\n"))
+  tab = open_with("\u{feff}" + small_file.replace("\n", "\r\n"))
   expect tab.is_visible("Loaded prices.csv.")
   expect tab.is_visible("Price index, December 2026") and tab.texts(css(".figure")) == ["101.75"]
   expect tab.texts(css(".queue .name")) == ["Rice", "Limes"]
@@ -90,8 +89,7 @@ test "the first file asks before it replaces any verdicts, and Start over brings
   tab.click("Throw it away")
   expect tab.texts(css(".figure")) == ["101.75"]
 
-  tab.click("Start over")
-  tab.click("Throw it away")
+  start_afresh(tab)
   tab.reload()
   expect tab.is_visible("Price index, January 2026") and tab.texts(css(".figure")) == ["100.27"]
   rule_all(tab, ["Comparable", "Comparable", "Comparable"])
@@ -109,10 +107,9 @@ test "a published month is asked about too, though the open one has no verdicts"
 }
 
 test "three equal weights share every last billionth" {
-  tab = open_tab("/")
   rows =
     ["A", "B", "C"].map(item => "2026,1,{item},G,1,P,1,pieces,$1\n2026,2,{item},,,P,1,pieces,$2\n")
-  load_file(tab, header + rows.join(""))
+  tab = open_with(header + rows.join(""))
   expect tab.texts(css(".figure")) == ["200.00"]
   expect csv.rows(all_work(tab), ',')[1..].map(cells => "{cells[3]} {cells[13]}")
     == ["A 33.333333334", "B 33.333333333", "C 33.333333333"]
@@ -135,7 +132,6 @@ test "the calculator and the help use the analyst's own groups and months" {
 }
 
 test "accents that are written as combining ones are shown as any others" {
-  tab = open_tab("/")
-  load_file(tab, edited(files.noted_limes("Ma\u{301}s pequen\u{303}o"), 5, "1000", "900"))
+  tab = open_with(edited(files.noted_limes("Ma\u{301}s pequen\u{303}o"), 5, "1000", "900"))
   expect tab.texts(css(".note span")) == ["Más pequeño"]
 }

@@ -1,7 +1,7 @@
 import csv
-import test_tabs { css, open_tab }
+import test_tabs { css }
 import ../fieldwork/files { edited, noted_limes, priced_file }
-import ./steps { all_work, finish_month, load_file }
+import ./steps { all_work, finish_month, open_with }
 
 test "the pieces of a text are short, and leave nothing out" (runs: [(Char, u8, Bool); 6]) {
   text = runs
@@ -14,16 +14,14 @@ test "the pieces of a text are short, and leave nothing out" (runs: [(Char, u8, 
 }
 
 test "a case shows all of a long note" with test_tabs {
-  tab = open_tab("/")
-  load_file(tab, edited(noted_limes("less rice ".repeat(500) + "in all"), 5, "1000", "900"))
+  tab = open_with(edited(noted_limes("less rice ".repeat(500) + "in all"), 5, "1000", "900"))
   expect tab.texts(css(".note .piece")).join(" ") == "less rice ".repeat(500) + "in all"
 }
 
 test "long names are cut short on the screens, and still told apart and downloaded whole"
     with test_tabs {
-  tab = open_tab("/")
   (start, shown) = ("é".repeat(150), "é".repeat(150) + "…")
-  load_file(tab, priced_file([
+  tab = open_with(priced_file([
     ("{start}A,{start}A,1", "1|New 2"),
     ("{start}B,{start}B,1", "1|New 3"),
     ("{start},{start}A,1", "1|1.10"),

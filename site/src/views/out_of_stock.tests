@@ -2,15 +2,9 @@
 import csv
 import test_tabs { BrowserTab, css, open_tab }
 import ../fieldwork/files { edited, limes_file, small_file }
-import ./steps { all_work, finish_month, load_file, publish_without_cases, refusal_of }
+import ./steps { all_work, finish_month, load_file, open_with, publish_without_cases, refusal_of }
 
 with test_tabs
-
-fn open_with(file: Str) -> BrowserTab {
-  tab = open_tab("/")
-  load_file(tab, file)
-  tab
-}
 
 // The index panel's lines, between last month's index and this month's.
 fn contributions(tab: BrowserTab) -> Text {
@@ -54,8 +48,7 @@ test "a price is carried for two months, and then the link runs from it" {
 }
 
 test "an item that comes back as a replacement has the carried price as its old one" {
-  tab = open_with(edited(limes_file, 13, "1000,grams,30.00", "800,grams,25.00"))
-  for _ in 0..2 { publish_without_cases(tab) }
+  tab = open_with(edited(limes_file, 13, "1000,grams,30.00", "800,grams,25.00"), published: 2)
   expect tab.texts(css(".queue .name")) == ["Limes"]
   expect tab.texts(css("[aria-label=Dropped] :is(.price-tag, dl > :first-child dd)"))
     == ["$25.00", "1,000 g"]
@@ -82,8 +75,7 @@ test "a blank can be filled in and put back while its month is open" {
 }
 
 test "a published blank can't be filled in, even with the carried price, nor a price blanked" {
-  tab = open_with(limes_file)
-  publish_without_cases(tab)
+  tab = open_with(limes_file, published: 1)
   for price in ["26.00", "25.00"] {
     expect refusal_of(tab, edited(limes_file, 7, "grams,", "grams,{price}"))
       == ["Line 7: December 2026 is published, so the price for Limes must stay blank."]
@@ -101,8 +93,7 @@ test "an estimate leaves out an item that's out of stock, and then one that's ju
   var file = edited(limes_file, 9, "42.40", "")
   file = edited(edited(file, 12, "42.40", "46.64"), 10, "grams,", "grams,26.00")
   file = edited(edited(file, 7, "grams,", "grams,25.00"), 8, "Perla", "Sol")
-  tab = open_with(file)
-  publish_without_cases(tab)
+  tab = open_with(file, published: 1)
   for change in ["+4.00%", "+15.38%"] {
     tab.click("Too different")
     expect tab.texts(css(".verdict-different .working")) == ["1 observed in the whole basket"]
@@ -128,8 +119,7 @@ test "an update that blanks the last observed prices withdraws a verdict of Too 
 }
 
 test "if the only observed price is of an item that's just back, there's no estimate" {
-  tab = open_with(edited(edited(limes_file, 11, "Perla", "Sol"), 12, "42.40", ""))
-  for _ in 0..2 { publish_without_cases(tab) }
+  tab = open_with(edited(edited(limes_file, 11, "Perla", "Sol"), 12, "42.40", ""), published: 2)
   expect tab.is_visible("1 observed price") and tab.is_disabled("Too different")
   expect tab.is_visible("No one-month change was observed this month")
 }

@@ -2,13 +2,12 @@
 import csv
 import test_tabs { css, open_tab }
 import ../fieldwork/files { edited, header, january_rows, large_file, small_file }
-import ./steps { all_work, finish_month, load_file }
+import ./steps { all_work, finish_month, load_file, open_with }
 
 with test_tabs
 
 test "a month with no cases can be published at once" {
-  tab = open_tab("/")
-  load_file(tab, "{header}2026,1,Tea,Drinks,1,Sol,20,pieces,1\n2026,2,Tea,,,Sol,20,pieces,50")
+  tab = open_with("{header}2026,1,Tea,Drinks,1,Sol,20,pieces,1\n2026,2,Tea,,,Sol,20,pieces,50")
   expect tab.texts(css(".figure")) == ["5,000.00"] and tab.is_visible("1 observed price")
   expect tab.is_visible("There are no cases, so February 2026 is ready to publish.")
   for key in ["1", "n", "0"] { tab.press(key) }
@@ -42,8 +41,7 @@ test "if nothing was observed, Too different can't be chosen, in a case or in th
 }
 
 test "the download has the analyst's own names, and each month's own year" {
-  tab = open_tab("/")
-  load_file(tab, (small_file + january_rows).replace("Fruit", "Cítricos"))
+  tab = open_with((small_file + january_rows).replace("Fruit", "Cítricos"))
   finish_month(tab, ["Quantity change", "Too different"])
   rows = csv.rows(all_work(tab), ',')
   expect rows[4][..5] == ["2026", "December", "published", "Limes", "Cítricos"]
@@ -53,8 +51,7 @@ test "the download has the analyst's own names, and each month's own year" {
 
 test "a long table's later rows can be reached" {
   set_time_limit(120s)
-  tab = open_tab("/")
-  load_file(tab, large_file(items: 27, months: 1, shrinking: 26))
+  tab = open_with(large_file(items: 27, months: 1, shrinking: 26))
   for _ in 0..26 {
     tab.press("2")
     tab.press("n")

@@ -1,7 +1,7 @@
 // Rows that have fewer cells than their header.
 import test_tabs { css, open_tab }
 import ../fieldwork/files { edited, limes_file }
-import ./steps { load_file, publish_without_cases, refusal_of }
+import ./steps { load_file, open_with, refusal_of }
 
 with test_tabs
 
@@ -17,9 +17,7 @@ test "a file that has lost its last cell changes nothing, as a first file or as 
 }
 
 test "a last price that's blank, and has its comma, is out of stock" {
-  tab = open_tab("/")
-  load_file(tab, edited(limes_file, 13, "30.00", "").trim())
-  for _ in 0..2 { publish_without_cases(tab) }
+  tab = open_with(edited(limes_file, 13, "30.00", "").trim(), published: 2)
   expect tab.is_visible("Price index, February 2027") and tab.is_visible("1 item out of stock")
 }
 
@@ -29,7 +27,6 @@ test "rows that leave off their notes are refused, so a price of 1,300 isn't rea
 }
 
 test "a blank row is ignored, however few cells it has" {
-  tab = open_tab("/")
-  load_file(tab, edited(limes_file, 4, "25.00", "25.00\n\n,,"))
+  tab = open_with(edited(limes_file, 4, "25.00", "25.00\n\n,,"))
   expect tab.is_visible("Price index, December 2026") and tab.texts(css(".figure")) == ["104.00"]
 }

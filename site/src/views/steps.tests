@@ -1,5 +1,5 @@
 // Steps that several page tests take, and words that they look for.
-import test_tabs { BrowserTab, css }
+import test_tabs { BrowserTab, css, open_tab }
 
 pub const month_names: List<Text> = ["January", "February", "March", "April", "May", "June"]
 
@@ -17,6 +17,22 @@ pub const unsaved = "Your latest work couldn't be saved in this browser. Closing
   + "tab will undo it, even if it's a month that you've published."
 
 pub const dropped = "Another tab saved first, so this tab's unsaved work was dropped."
+
+pub const stale = "That wasn't done, because this month was changed in another tab."
+
+// A new tab that has loaded a file, and `published` its first months, which have no cases.
+pub fn open_with(file: Str, published: Size = 0) -> BrowserTab {
+  tab = open_tab("/")
+  load_file(tab, file)
+  for _ in 0..published { publish_without_cases(tab) }
+  tab
+}
+
+// Presses Start over, and says yes to its question.
+pub fn start_afresh(tab: BrowserTab) {
+  tab.click("Start over")
+  tab.click("Throw it away")
+}
 
 pub fn rule_all(tab: BrowserTab, verdicts: [Text]) {
   for at, verdict in verdicts {

@@ -2,13 +2,14 @@
 import csv
 import test_tabs { BrowserTab, css, open_tab }
 import ../fieldwork/files { edited, january_rows, noted_limes, small_file }
-import ./steps { all_work, finish_month, load_file, publish_without_cases, refusal_of, rule_all }
+import ./steps {
+  all_work, finish_month, load_file, open_with, publish_without_cases, refusal_of, rule_all,
+}
 
 with test_tabs
 
 fn open_with_verdicts() -> BrowserTab {
-  tab = open_tab("/")
-  load_file(tab, small_file)
+  tab = open_with(small_file)
   rule_all(tab, ["Quantity change", "Too different"])
   tab
 }
@@ -94,9 +95,7 @@ test "an update that only adds a month keeps every verdict, and leaves that mont
 const restocked = "Collector says the shelf was restocked on Tuesday by the new supplier"
 
 test "a refusal gives the whole of a published note" {
-  tab = open_tab("/")
-  load_file(tab, noted_limes(restocked))
-  publish_without_cases(tab)
+  tab = open_with(noted_limes(restocked), published: 1)
   expect refusal_of(tab, noted_limes(restocked.replace("Tuesday", "Thursday")))
     == ["Line 5: December 2026 is published, so the note for Rice must stay “{restocked}”."]
 }
