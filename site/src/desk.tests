@@ -1,4 +1,5 @@
 import test_tabs { BrowserTab, TabStorageArea, css, open_blank_tab, open_tab, wait }
+import ./pinned_saves { save_in_local }
 import ./views/steps {
   all_work, dropped, finish_month, reviewers_verdicts, rule_all, stale, start_afresh, unsaved,
 }
@@ -70,28 +71,25 @@ test "a damaged save is reported, and work can go on" {
   expect not tab.is_visible(warning) and tab.texts(css(".figure")) == ["100.80"]
 }
 
-const earlier_save = `{"verdicts":[{"Potato chips":"quantity","Whole milk":"comparable",`
-  + `"Smartphone":"different"},{"Cola":"comparable"}],"published":1}`
-
-fn open_with_earlier_save() -> BrowserTab {
+fn open_with_local_save() -> BrowserTab {
   tab = open_blank_tab()
-  tab.store(:local, "survey", earlier_save)
+  tab.store(:local, "survey", save_in_local)
   tab.visit("/")
   tab
 }
 
 test "a survey that an earlier release saved is carried on, and its save is left as it was" {
-  tab = open_with_earlier_save()
+  tab = open_with_local_save()
   expect tab.texts(css(".contributions b"))
     == ["101.12", "+0.42", "+0.70", "0.00", "0.00", "102.24"]
   tab.click("Too different")
   tab.reload()
   expect tab.texts(css(".contributions b"))[..5] == ["101.12", "+0.42", "+0.70", "+0.03", "0.00"]
-  expect tab.stored(:local, "survey") == earlier_save
+  expect tab.stored(:local, "survey") == save_in_local
 }
 
 test "a survey that an earlier release saved doesn't come back after starting over" {
-  tab = open_with_earlier_save()
+  tab = open_with_local_save()
   start_afresh(tab)
   tab.reload()
   expect tab.texts(css(".headline b")) == ["100.27", "+0.27%"]

@@ -9,9 +9,8 @@ import ./views/steps {
 with test_tabs
 
 // What another browser has saved after loading a file, and publishing a month if it has `verdicts`.
-fn save_after(file: Str, verdicts: [Text]) -> Text {
-  tab = open_tab("/", browser: "elsewhere")
-  load_file(tab, file)
+fn saved_elsewhere(file: Str, verdicts: [Text]) -> Text {
+  tab = open_with(file, browser: "elsewhere")
   if not verdicts.is_empty() { finish_month(tab, verdicts) }
   tab.stored(:unsent, "survey") else panic("the file was saved")
 }
@@ -106,7 +105,12 @@ test "a yes to throwing the built-in survey away doesn't throw away another tab'
 
 test "a tab that missed the news doesn't rule on a case that it hasn't shown" {
   tab = open_with(small_file)
-  tab.store(:unsent, "survey", save_after(edited(small_file, 6, "900", "800"), []), is_heard: false)
+  tab.store(
+    :unsent,
+    "survey",
+    saved_elsewhere(edited(small_file, 6, "900", "800"), []),
+    is_heard: false,
+  )
   tab.click("Quantity change")
   expect tab.is_visible(stale) and tab.count(css(".queue .waiting")) == 2
   expect tab.texts(css(".verdict-quantity .change")) == ["+25.00%"]
@@ -114,7 +118,7 @@ test "a tab that missed the news doesn't rule on a case that it hasn't shown" {
 
 test "a tab that missed the news reads a file against what's saved" {
   tab = open_tab("/")
-  saved = save_after(small_file, ["Quantity change", "Too different"])
+  saved = saved_elsewhere(small_file, ["Quantity change", "Too different"])
   tab.store(:unsent, "survey", saved, is_heard: false)
   expect refusal_of(tab, edited(small_file, 7, "42.40", "42.50"))[0].contains("is published")
 

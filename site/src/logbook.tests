@@ -1,6 +1,7 @@
 import ./fieldwork/files { january_rows, small_file }
 import ./fieldwork/reading
 import ./model { Choices, Entry }
+import ./pinned_saves { save_before_blanks }
 
 type Move = rule(case: u8, verdict: Verdict?) | rule_rest(Verdict) | publish
 
@@ -135,35 +136,14 @@ test "the analyst's own fieldwork is saved with the verdicts" {
   expect reloaded(work) == work
 }
 
-// `own_work`, as the release before blank prices saved it.
-const earlier_save = """
-  \{"verdicts":[\{"Rice":"quantity","Limes":"different"},\{}],"published":1,
-  "sheet":\{"base":"2026-11","goods":[
-  \{"name":"Rice","group":"Grains","weight":3.0000,"rows":[
-  \{"product":"Perla","features":"","quote":\{"price":30.00,"size":1000,"unit":"grams"},"note":""},
-  \{"product":"Perla","features":"","quote":\{"price":30.00,"size":900,"unit":"grams"},"note":"Same bag, less rice"},
-  \{"product":"Perla","features":"","quote":\{"price":31.50,"size":900,"unit":"grams"},"note":""}]},
-  \{"name":"Beans","group":"Grains","weight":2.0000,"rows":[
-  \{"product":"El Comal","features":"","quote":\{"price":40.00,"size":900,"unit":"grams"},"note":""},
-  \{"product":"El Comal","features":"","quote":\{"price":42.40,"size":900,"unit":"grams"},"note":""},
-  \{"product":"El Comal","features":"","quote":\{"price":42.40,"size":900,"unit":"grams"},"note":""}]},
-  \{"name":"Oats","group":"Grains","weight":1.0000,"rows":[
-  \{"product":"Avena Sol","features":"","quote":\{"price":20.00,"size":400,"unit":"grams"},"note":""},
-  \{"product":"Avena Sol","features":"","quote":\{"price":20.40,"size":400,"unit":"grams"},"note":""},
-  \{"product":"Avena Sol","features":"","quote":\{"price":20.40,"size":400,"unit":"grams"},"note":""}]},
-  \{"name":"Limes","group":"Fruit","weight":2.0000,"rows":[
-  \{"product":"Limón","features":"With seeds","quote":\{"price":25.00,"size":1000,"unit":"grams"},"note":""},
-  \{"product":"Limón","features":"Seedless","quote":\{"price":28.00,"size":1000,"unit":"grams"},"note":""},
-  \{"product":"Limón","features":"Seedless","quote":\{"price":84.00,"size":1000,"unit":"grams"},"note":""}]}]}}
-  """
-
 test "fieldwork with no blank prices is saved as it was but for its rule, and gives the same indexes" {
-  work = json.try_decode<Work>(earlier_save) else panic("an old save should load")
+  work = json.try_decode<Work>(save_before_blanks) else panic("an old save should load")
   expect work.survey.months.map(it => it.index()) == [106_916_700_000, 161_000_035_000]
   expect work.survey.months == own_work().survey.months
   for (saved, covers_gaps) in [(work, false), (own_work(), true)] {
-    expect json.encode(saved)
-      == earlier_save.replace("\n", "").replace("]}]}}", "]}],\"covers_gaps\":{covers_gaps}}}")
+    expect json.encode(saved) == save_before_blanks
+      .replace("\n", "")
+      .replace("]}]}}", "]}],\"covers_gaps\":{covers_gaps}}}")
   }
 }
 

@@ -1,11 +1,11 @@
 import ./files { as_windows_1252, edited, small_file }
-
-fn problems_in(file: [u8]) -> List<Text> { read(file).problems.map(it => it.written()) }
+import ./refusals { problems_in }
 
 // What a file's lines say, wherever they are in it.
 fn values_in(file: [u8]) -> List<Line> {
-  expect problems_in(file) == []
-  read(file).lines.map(it => Line { ..it, number: 0 })
+  found = read(file)
+  expect found.problems == []
+  found.lines.map(it => Line { ..it, number: 0 })
 }
 
 test "each line of the small file is read" {

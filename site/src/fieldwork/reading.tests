@@ -1,9 +1,5 @@
 import ./files { edited, header, january_rows, large_file, limes_file, small_file, without_line }
-
-fn problems_in(file: [u8]) -> List<Text> {
-  _ = read(file) catch refused { return refused.problems.map(it => it.written()) }
-  []
-}
+import ./refusals { problems_in }
 
 test "the small file has four items, two of which are replaced in December" {
   fieldwork = read(small_file).fieldwork

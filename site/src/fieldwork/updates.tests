@@ -1,18 +1,11 @@
 import csv
 import ./files { edited, january_rows, small_file }
 import ./reading
+import ./refusals { problems_in }
 
 // The small file with January, of which `published` months are.
 fn loaded_with(published: Size) -> Loaded {
   Loaded { sheet: reading.read(small_file + january_rows).fieldwork.sheet, published }
-}
-
-fn problems_in(file: Str, published: Size) -> Text {
-  _ = reading.read(file, loaded: loaded_with(published)) catch refused {
-    return refused.problems.map(it => it.written()).join("|")
-  }
-
-  ""
 }
 
 test "an update's items keep the loaded order, however its rows are ordered and spelled" {
@@ -31,8 +24,9 @@ test "any value can be corrected until its month is published, and none after th
     (7, "42.40,", "42.40,Dear", "note for Beans must stay blank"),
   )
   file = edited(small_file + january_rows, line, from, to)
-  expect problems_in(file, 0) == ""
-  expect problems_in(file, each(1, 2)) == "Line {line}: December 2026 is published, so the {kept}."
+  expect problems_in(file, loaded: loaded_with(0)) == []
+  expect problems_in(file, loaded: loaded_with(each(1, 2)))
+    == ["Line {line}: December 2026 is published, so the {kept}."]
 }
 
 test "the base can't change, even before anything is published" {
@@ -41,8 +35,8 @@ test "the base can't change, even before anything is published" {
     (",2,", ",4,", "weight for Beans must stay “2.0000”"),
     ("40.00", "41.00", "price for Beans must stay “40.00”"),
   )
-  expect problems_in(edited(small_file + january_rows, 3, from, to), 0)
-    == "Line 3: November 2026 is the base month, so the {kept}."
+  expect problems_in(edited(small_file + january_rows, 3, from, to), loaded: loaded_with(0))
+    == ["Line 3: November 2026 is the base month, so the {kept}."]
 }
 
 test "an update can't drop a month, begin earlier or change the items" {
@@ -64,7 +58,7 @@ test "an update can't drop a month, begin earlier or change the items" {
         + "The file drops Oats, and an update must keep every item.",
     ),
   )
-  expect problems_in(file, 0) == expected
+  expect problems_in(file, loaded: loaded_with(0)).join("|") == expected
 }
 
 table Piece | written: Str {
@@ -129,7 +123,7 @@ test "whatever an update changes, the values in its refusal put it right" (
 
   // A row's other changes are only found once all of its values can be read.
   for _ in 0..if is_blanked { 2 } else { 1 } {
-    for reason in reasons_against(as_file(rows), loaded) {
+    for reason in problems_in(as_file(rows), loaded: loaded) {
       (start, some(rest)) = reason.cut_text(" must stay ") else continue
       column = columns.first_where(it => start.contains("so the {it.name} for"))
         else panic("it was changed")
@@ -138,14 +132,6 @@ test "whatever an update changes, the values in its refusal put it right" (
   }
 
   expect reading.read(as_file(rows), loaded: loaded).fieldwork.sheet == loaded.sheet
-}
-
-fn reasons_against(file: Str, loaded: Loaded) -> List<Text> {
-  _ = reading.read(file, loaded: loaded) catch refused {
-    return refused.problems.map(it => it.reason)
-  }
-
-  []
 }
 
 test "a text that's pasted back into every row is the same item and product, and no case" (

@@ -2,6 +2,7 @@
 import csv
 import test_tabs { BrowserTab, css, open_tab }
 import ../fieldwork/files { gap_file, priced_file }
+import ../pinned_saves { save_before_covered_gaps }
 import ./steps { all_work, finish_month, load_file, open_with, refusal_of }
 
 with test_tabs
@@ -111,8 +112,7 @@ test "a change of any size within a gap is exact, and is refused only if its lin
   expect tab.texts(css(".verdict-different .change")) == ["+10.00%"]
   expect refusal_of(open_tab("/", browser: "other"), wild_file(0, "New 1"))
     == ["Some verdicts could take the index above 5,000 in February 2027."]
-  same_product = open_tab("/", browser: "third")
-  load_file(same_product, wild_file(0, "1"))
+  same_product = open_with(wild_file(0, "1"), browser: "third")
   expect same_product.is_visible("Loaded prices.csv.")
 }
 
@@ -131,23 +131,6 @@ test "an item with next to no points can have a link of a trillionfold" {
   expect links_of_a(tab)[2] == "1000000000000.000000 999.999999999"
 }
 
-// The gap file with every month published, as the release before gaps were covered saved it.
-const earlier_save = """
-  \{"verdicts":[\{},\{},\{},\{"A":"different"}],"published":4,"sheet":\{"base":"2026-01","goods":[
-  \{"name":"A","group":"Fruit","weight":1.0000,"rows":[
-  \{"product":"Old","features":"","quote":\{"price":100.00,"size":1,"unit":"pieces"},"note":""},
-  \{"product":"Old","features":"","quote":\{"size":1,"unit":"pieces"},"note":""},
-  \{"product":"Old","features":"","quote":\{"size":1,"unit":"pieces"},"note":""},
-  \{"product":"Old","features":"","quote":\{"size":1,"unit":"pieces"},"note":""},
-  \{"product":"New","features":"","quote":\{"price":200.00,"size":1,"unit":"pieces"},"note":""}]},
-  \{"name":"B","group":"Fruit","weight":1.0000,"rows":[
-  \{"product":"Same","features":"","quote":\{"price":100.00,"size":1,"unit":"pieces"},"note":""},
-  \{"product":"Same","features":"","quote":\{"price":110.00,"size":1,"unit":"pieces"},"note":""},
-  \{"product":"Same","features":"","quote":\{"price":121.00,"size":1,"unit":"pieces"},"note":""},
-  \{"product":"Same","features":"","quote":\{"price":133.10,"size":1,"unit":"pieces"},"note":""},
-  \{"product":"Same","features":"","quote":\{"price":146.41,"size":1,"unit":"pieces"},"note":""}]}]}}
-  """
-
 fn open_with_save(saved: Str) -> BrowserTab {
   tab = open_tab("/")
   tab.store(:unsent, "survey", saved)
@@ -156,7 +139,7 @@ fn open_with_save(saved: Str) -> BrowserTab {
 }
 
 test "a survey from before gaps were covered keeps its figures, and takes an update" {
-  tab = open_with_save(earlier_save)
+  tab = open_with_save(save_before_covered_gaps)
   expect levels(tab) == ["105.00", "110.50", "116.55", "128.21"]
   expect tab.has_text(css(".gap"), "leaves out the months") and tab.count(css(".gap li")) == 0
   expect links_of_a(tab) == no_change + ["1.100000 5.000000000"]
@@ -168,13 +151,13 @@ test "a survey from before gaps were covered keeps its figures, and takes an upd
 }
 
 test "such a survey opens even if covering its gap could take the index above 5,000" {
-  tab = open_with_save(earlier_save.replace("146.41", "5324.00"))
+  tab = open_with_save(save_before_covered_gaps.replace("146.41", "5324.00"))
   expect levels(tab) == ["105.00", "110.50", "116.55", "4,662.00"]
 }
 
 test "the help says how a gap is covered, unless the survey keeps the earlier rule" {
   is_earlier = each(false, true)
-  tab = if is_earlier { open_with_save(earlier_save) } else { open_with(gap_file) }
+  tab = if is_earlier { open_with_save(save_before_covered_gaps) } else { open_with(gap_file) }
   tab.click("How it works")
   expect tab.has_text(css(".help"), "since its last price are multiplied") == not is_earlier
 }

@@ -8,8 +8,8 @@ import ./steps { finish_month, load_file, open_with, refusal_of }
 
 with test_tabs
 
-// A save in which `published` months are, with every case a quantity change.
-fn save_after(published: Size) -> Text {
+// A save of the largest file with its first months `published`, and every case a quantity change.
+fn largest_save(published: Size) -> Text {
   var work = Work.on(reading.read(large_file()).fieldwork)
   for at in 0..published {
     cases = work.survey.months[at].replacements()
@@ -27,7 +27,7 @@ test "the first and the last month of the largest file have the right figures" {
   rule_quantity_changes(tab)
   expect tab.is_visible("Price index, February 2025") and tab.texts(css(".figure")) == ["101.00"]
 
-  tab.store(:unsent, "survey", save_after(23))
+  tab.store(:unsent, "survey", largest_save(23))
   tab.click("January 2027")
   rule_quantity_changes(tab)
   finish_month(tab, [])
@@ -48,7 +48,7 @@ fn rule_quantity_changes(tab: BrowserTab) {
 test "on a phone, the months all show, and the chart's labels and the cases don't overlap" {
   set_time_limit(120s)
   tab = open_tab("/")
-  tab.store(:unsent, "survey", save_after(24))
+  tab.store(:unsent, "survey", largest_save(24))
   tab.resize(360, 740)
   expect tab.count(css(".months button")) == 24
   expect not tab.overflows_horizontally(css(".months"))

@@ -21,8 +21,8 @@ pub const dropped = "Another tab saved first, so this tab's unsaved work was dro
 pub const stale = "That wasn't done, because this month was changed in another tab."
 
 // A new tab that has loaded a file, and `published` its first months, which have no cases.
-pub fn open_with(file: Str, published: Size = 0) -> BrowserTab {
-  tab = open_tab("/")
+pub fn open_with(file: Str, published: Size = 0, browser: Str = "tab") -> BrowserTab {
+  tab = open_tab("/", browser: browser)
   load_file(tab, file)
   for _ in 0..published { publish_without_cases(tab) }
   tab
