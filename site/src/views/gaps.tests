@@ -1,9 +1,11 @@
 // Too different, for an item that comes back from out of stock as a replacement.
 import csv
 import test_tabs { BrowserTab, css, open_tab }
-import ../fieldwork/files { gap_file, priced_file }
+import ../fieldwork/files { edited, gap_file, priced_file }
 import ../pinned_saves { save_before_covered_gaps }
-import ./steps { all_work, finish_month, load_file, open_with, refusal_of }
+import ./steps {
+  all_work, finish_month, load_file, open_with, publish_without_cases, refusal_of, warnings,
+}
 
 with test_tabs
 
@@ -44,6 +46,25 @@ test "similar goods supply the change of every month since the last price" {
     expect tab.texts(css("tbody tr > *"))[3..] == ["+100.00%", "+46.41%", "+23.21"]
     tab.reload()
   }
+}
+
+test "a price in the middle of a gap ends it" {
+  tab = open_with(edited(gap_file, 6, "pieces,", "pieces,120"), published: 3)
+  expect tab.texts(css(".verdict-comparable .change")) == ["+66.67%"]
+  expect tab.texts(css(".verdict-different .change")) == ["+21.00%"]
+  expect tab.texts(css(".gap li")) == ["April 2026 +10.00%", "May 2026 +10.00%"]
+  tab.click("Too different")
+  expect levels(tab) == ["105.00", "120.50", "126.55", "145.81"]
+}
+
+test "an update keeps a verdict that covers a gap, and its last month follows the new prices" {
+  tab = open_with(gap_file, published: 3)
+  tab.click("Too different")
+  load_file(tab, edited(gap_file, 11, "146.41", "159.72"))
+  expect tab.texts(css(".queue .ruling")) == ["Too different"] and warnings(tab) == []
+  expect tab.texts(css(".effect b"))[1] == "+59.72%"
+  expect tab.texts(css(".gap li b")) == ["+10.00%", "+10.00%", "+10.00%", "+20.00%"]
+  expect tab.texts(css(".figure")) == ["159.72"]
 }
 
 fn three_items(prices_of_c: Str) -> Text {
@@ -148,6 +169,18 @@ test "a survey from before gaps were covered keeps its figures, and takes an upd
     expect levels(tab) == ["105.00", "110.50", "116.55", "128.21", "128.21"]
     tab.reload()
   }
+}
+
+test "such a survey keeps its rule for a gap that an update adds" {
+  tab = open_with_save(save_before_covered_gaps)
+  june = "2026,6,A,,,New,1,pieces,\n2026,6,B,,,Same,1,pieces,292.82\n"
+  july = "2026,7,A,,,Newer,1,pieces,300\n2026,7,B,,,Same,1,pieces,439.23\n"
+  load_file(tab, gap_file + june + july)
+  publish_without_cases(tab)
+  expect tab.has_text(css(".gap"), "began under an earlier rule") and tab.count(css(".gap li")) == 0
+  expect tab.texts(css(".verdict-different .change")) == ["+50.00%"]
+  tab.click("Too different")
+  expect levels(tab)[3..] == ["128.21", "201.41", "302.12"]
 }
 
 test "such a survey opens even if covering its gap could take the index above 5,000" {

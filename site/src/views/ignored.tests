@@ -42,6 +42,17 @@ test "a column with no heading is named by its number once it holds a value, unt
   expect notices(tab) == []
 }
 
+test "an update has a notice too, which outlasts Start over and not a reload" {
+  tab = open_with(limes_file, published: 1)
+  load_file(tab, limes_file.replace("\n", ",Centro\n").replace("price,Centro", "price,shop"))
+  notice = "1 column of prices.csv was ignored: “shop” (column 10)."
+  expect notices(tab) == [notice] and tab.count(css(".refused")) == 0
+  start_afresh(tab)
+  expect notices(tab) == [notice]
+  tab.reload()
+  expect notices(tab) == []
+}
+
 test "a file that isn't loaded after all has no notice" {
   tab = open_tab("/")
   tab.click("Comparable")

@@ -1,7 +1,7 @@
 import csv
-import test_tabs { css }
-import ../fieldwork/files { edited, noted_limes, priced_file }
-import ./steps { all_work, finish_month, open_with }
+import test_tabs { css, open_tab }
+import ../fieldwork/files { edited, limes_file, noted_limes, priced_file, without_line }
+import ./steps { all_work, finish_month, load_file, open_with, refusal_of, warnings }
 
 test "the pieces of a text are short, and leave nothing out" (runs: [(Char, u8, Bool); 6]) {
   text = runs
@@ -34,4 +34,19 @@ test "long names are cut short on the screens, and still told apart and download
     == ["{start}A {start}A", "{start}B {start}B"]
   expect tab.texts(css("tbody tr > :first-child")) == [shown, shown, start, "Other"]
   expect tab.texts(css("tbody tr > :nth-child(2)")) == List.filled(4, shown)
+}
+
+test "a long name is whole in a line that repeats it, and cut short in other messages"
+    with test_tabs {
+  (name, shown) = ("b".repeat(151), "b".repeat(150) + "…")
+  file = limes_file.replace("Beans", name)
+  tab = open_tab("/")
+  expect refusal_of(tab, without_line(file, 6)) == ["{shown} has no row for December 2026."]
+  expect refusal_of(tab, file + file.lines()[5])
+    == ["Line 14: {name} already has a row for December 2026, on line 6."]
+
+  load_file(tab, edited(file, 6, "900", "800"))
+  tab.click("Quantity change")
+  load_file(tab, edited(file, 6, "900", "700"))
+  expect warnings(tab) == ["The new file withdrew 1 verdict in December 2026: {shown}."]
 }

@@ -68,6 +68,11 @@ pub fn refusal_of(tab: BrowserTab, file: [u8]) -> List<Text> {
   listed
 }
 
+// The warnings that are up as toasts.
+pub fn warnings(tab: BrowserTab) -> List<Text> {
+  tab.texts(css(".toast[data-kind=warning]")).map(it => it.replace(" ×", ""))
+}
+
 // The download has every link, and says which are published.
 pub fn all_work(tab: BrowserTab) -> Text {
   tab.click("Price links")

@@ -1,9 +1,12 @@
 // Next month's file.
 import csv
 import test_tabs { BrowserTab, css, open_tab }
-import ../fieldwork/files { edited, january_rows, noted_limes, small_file }
+import ../fieldwork/files {
+  edited, january_rows, limes_file, noted_limes, small_file, without_line,
+}
 import ./steps {
   all_work, finish_month, load_file, open_with, publish_without_cases, refusal_of, rule_all,
+  warnings,
 }
 
 with test_tabs
@@ -18,10 +21,6 @@ fn open_with_december_published() -> BrowserTab {
   tab = open_with_verdicts()
   finish_month(tab, [])
   tab
-}
-
-fn warnings(tab: BrowserTab) -> List<Text> {
-  tab.texts(css(".toast[data-kind=warning]")).map(it => it.replace(" ×", ""))
 }
 
 test "once every month is published, an update opens the next, and can't be taken back" {
@@ -50,6 +49,19 @@ test "an update that changes a published month is refused whole" {
     == ["Line 7: December 2026 is published, so the price for Beans must stay “42.40”."]
   tab.click("Cases")
   expect tab.count(css(".months button")) == 1 and tab.stored(:unsent, "survey") == saved
+}
+
+test "an update's problems are listed together, unless it drops a month" {
+  tab = open_with(limes_file, published: 1)
+  file = edited(edited(limes_file, 5, "31.50", "31.60"), 8, "grams", "kilos")
+  unit = "Line 8: The unit is “kilos”, and must be grams, milliliters, sheets or pieces."
+  expect refusal_of(tab, without_line(file, 12)) == [
+    "Line 5: December 2026 is published, so the price for Rice must stay “31.50”.",
+    unit,
+    "Beans has no row for February 2027.",
+  ]
+  expect refusal_of(tab, file.lines()[..10].join("\n"))
+    == [unit, "The file drops February 2027, and an update must keep every month."]
 }
 
 test "a corrected row loses its verdict, and an estimate follows the corrected prices" {
