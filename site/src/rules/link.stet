@@ -47,6 +47,7 @@ pub fn Link.verdict(self) -> Verdict? {
 // The change that a verdict would give one of a month's pairs, or none if it can't be worked out.
 pub fn factor_if(verdict: Verdict, pair: Pair, month: [Pair]) -> Factor? {
   claim never panics
+  claim terminates
 
   match verdict {
     :comparable => pair.shelf_factor()
@@ -78,10 +79,11 @@ pub fn highest(pair: Pair, month: [Pair]) -> (Basis, Factor) {
   best
 }
 
-// Whether no verdict gives a pair a higher change than `top`.
+// Whether no verdict gives a pair a higher change than `top`. A gap's big integers take memory, so
+// with `is` in place of `returns`, every proof about a Ceiling would assume that the call returns.
 pub spec fn is_highest(top: Factor, pair: Pair, month: [Pair]) -> Bool {
   not pair.is_replaced() or every verdict: Verdict {
-    if factor_if(verdict, pair, month) is some(change) { change <= top }
+    if factor_if(verdict, pair, month) returns some(change) { change <= top }
   }
 }
 
