@@ -50,6 +50,11 @@ pub data Lines {
 
 pub data OtherColumn { position: Size, heading: Text, has_value: Bool = false }
 
+// The months that any line is for, in order.
+pub fn Lines.months(self) -> List<YearMonth> {
+  Set.of(@lines.map(line => line.month)).keys().sorted()
+}
+
 // The name of each column whose values were ignored.
 pub fn Lines.ignored(self) -> List<Text> {
   @others.filter(it => it.has_value).map(it => {

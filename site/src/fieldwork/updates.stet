@@ -1,4 +1,4 @@
-// What a file has to repeat once the analyst's fieldwork is loaded. This finds the words for a
+// What a file has to repeat once the analyst's fieldwork is loaded. This only finds the words for a
 // refusal, and `Work.apply` is what keeps the published months safe.
 import time { YearMonth }
 import ../words { dated, short_name }
@@ -47,12 +47,6 @@ pub fn problems_with_rows(loaded: Loaded, all: [Line]) -> List<Problem> {
   found
 }
 
-// Puts each item's lines in the loaded order. The file has no problems.
-pub fn in_order(loaded: Loaded, take grid: List<List<Line>>) -> List<List<Line>> {
-  positions = Map.of(List.filled_by(grid.size, at => at), at => (loaded.sheet.goods[at].name, at))
-  grid.sorted_by(series => positions.get(series[0].item) else panic("no item was added"))
-}
-
 // Each value that a line changes, of those that its item had `at` months after the base. The value
 // is given whole, since the analyst may have no other copy.
 fn changes_in(line: Line, good: Good, at: Size) -> List<Problem> {
@@ -75,48 +69,6 @@ fn changes_in(line: Line, good: Good, at: Size) -> List<Problem> {
       reason: "{dated(line.month)} is {status}, so the {column.name} for {name} must stay {was}.",
     }
   })
-}
-
-// Copying a value out of a refusal can alter characters that nobody sees. Where a line differs only
-// in that way from the base or a published month, this puts back the text that's there.
-pub fn restore_copied(loaded: Loaded, edit all: [Line]) {
-  var positions = Map<Text, Size>()
-  for at, good in loaded.sheet.goods { positions[as_copied(good.name)] = at }
-  for at, good in loaded.sheet.goods { positions[good.name] = at }
-
-  // The last published row of each item that needed it put back.
-  var restored = Map<Text, Row>()
-  for edit line in all {
-    good = loaded.sheet.goods[positions.get(line.item) else continue]
-    line.item = good.name
-    restore(edit line.group, good.group)
-    at = loaded.sheet.base.months_until(line.month)
-    if at < 0 or at > loaded.published { continue }
-    if at == loaded.published and line.row != good.rows[at] { restored[good.name] = good.rows[at] }
-    restore_row(edit line, good.rows[at])
-  }
-
-  // Its later rows may have the same copy, which mustn't make a case of the first of them.
-  for edit line in all {
-    is_later = loaded.sheet.base.months_until(line.month) > loaded.published
-    if is_later and restored.get(line.item) is some(kept) { restore_row(edit line, kept) }
-  }
-}
-
-fn restore_row(edit line: Line, kept: Row) {
-  edit row = line.row else return
-  restore(edit row.product, kept.product)
-  restore(edit row.features, kept.features)
-  restore(edit row.note, kept.note)
-}
-
-fn restore(edit given: Text, kept: Str) {
-  if given != kept and as_copied(given) == as_copied(kept) { given = kept }
-}
-
-// A clipboard drops nulls and has no no-break spaces, and an editor has its own line breaks.
-fn as_copied(value: Str) -> Text {
-  lines.tidied(value.replace("\u{0}", "").replace("\u{a0}", " ")).replace("\r", "\n")
 }
 
 fn values(row: Row) -> List<(Column, Text)> {
