@@ -145,7 +145,7 @@ fn tell_of_withdrawn(before: Survey) {
   var names = List<Text>()
   for item, link in before.months[at].links {
     if link.verdict() is not none and @survey.months[at].links[item].verdict() is none {
-      names.push(@catalog.items[item].name)
+      names.push(@catalog.items[item].name.short)
     }
   }
 

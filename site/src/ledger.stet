@@ -2,7 +2,6 @@
 import csv
 import fields
 import ./basket/catalog { Catalog }
-import ./fieldwork/sheet { Sheet }
 import ./rules/estimate { Pair }
 import ./rules/factor
 import ./rules/link { Basis }
@@ -12,6 +11,7 @@ import ./rules/ratio
 import ./rules/survey { Survey }
 import ./words
 
+// A row of the table on the screen, so its names are short.
 pub data Row {
   position: Size,
   item: Text,
@@ -32,8 +32,8 @@ pub fn rows(month: Month, catalog: Catalog) -> List<Row> {
     link = month.links[pair.item]
     Row {
       position: pair.item,
-      item: catalog.items[pair.item].name,
-      group: catalog.items[pair.item].group,
+      item: catalog.items[pair.item].name.short,
+      group: catalog.items[pair.item].group.short,
       before: "{words.pesos(pair.before.price)} for {words.size(pair.before)}",
       after: "{words.pesos(pair.after.price)} for {words.size(pair.after)}",
       basis: describe(link.basis),
@@ -53,7 +53,8 @@ fn describe(basis: Basis) -> Text {
   }
 }
 
-// A line of the spreadsheet. Its figures aren't rounded, so the contributions add up exactly.
+// A line of the spreadsheet. Its names are whole, and its figures aren't rounded, so the
+// contributions add up exactly.
 data Line {
   year: Int,
   month: Text,
@@ -76,20 +77,13 @@ Line is csv.Csv
 type Millionths = Decimal(6)
 type Billionths = Decimal(9)
 
-// Every link of every month so far. The analyst's `own` sheet has the names that a catalog cuts
-// short.
-pub fn as_csv(survey: Survey, catalog: Catalog, own: Sheet?) -> Text {
-  names = if own is some(loaded) {
-    loaded.goods.map(it => it.name)
-  } else {
-    catalog.items.map(it => it.name)
-  }
-
+// Every link of every month so far.
+pub fn as_csv(survey: Survey, catalog: Catalog) -> Text {
   var writer = csv.Writer.for_people(',')
   writer.write_header<Line>()
   for at, month in survey.months {
     for pair in month.pairs {
-      writer.write_record(line_for(survey, catalog, at, pair, names[pair.item])) catch _ {
+      writer.write_record(line_for(survey, catalog, at, pair)) catch _ {
         panic("a Line fits in a row")
       }
     }
@@ -98,14 +92,14 @@ pub fn as_csv(survey: Survey, catalog: Catalog, own: Sheet?) -> Text {
   writer.take_text()
 }
 
-fn line_for(survey: Survey, catalog: Catalog, at: Size, pair: Pair, name: Str) -> Line {
-  link = survey.months[at].links[pair.item]
+fn line_for(survey: Survey, catalog: Catalog, at: Size, pair: Pair) -> Line {
+  (item, link) = (catalog.items[pair.item], survey.months[at].links[pair.item])
   Line {
     year: catalog.months[at].year,
     month: words.month_name(catalog.months[at]),
     status: if at < survey.published { "published" } else { "provisional" },
-    item: name,
-    group: pair.group,
+    item: item.name.whole,
+    group: item.group.whole,
     unit_before: pair.before.unit.name,
     size_before: pair.before.size,
     price_before: pair.before.price,

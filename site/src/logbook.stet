@@ -55,7 +55,11 @@ fn Work.item_names(self) -> List<Text> {
   claim never panics
   claim result.size == @survey.basket.size
 
-  if @sheet is some(own) { own.goods.map(it => it.name) } else { basket.items.map(it => it.name) }
+  if @sheet is some(own) {
+    own.goods.map(it => it.name)
+  } else {
+    basket.items.map(it => it.name.whole)
+  }
 }
 
 // All that the analyst can do to a survey. `seen` is the month as they agreed to publish it.

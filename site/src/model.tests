@@ -58,7 +58,7 @@ fn factor_of(it: Item, month: Size, verdict: Verdict) -> Int {
     return divide_up(1_000_000 * now.price.units * was.size, was.price.units * now.size)
   }
 
-  estimate_for(it.group, month)
+  estimate_for(it.group.whole, month)
 }
 
 pub fn estimate_for(group: Group, month: Size) -> Int {
@@ -68,7 +68,10 @@ pub fn estimate_for(group: Group, month: Size) -> Int {
 
 pub fn donors_for(group: Group, month: Size) -> List<Item> {
   var donors = basket.items.filter(other => other.findings[month] is :same(_))
-  if donors.any(other => other.group == group) { donors.retain(other => other.group == group) }
+  if donors.any(other => other.group.whole == group) {
+    donors.retain(other => other.group.whole == group)
+  }
+
   donors
 }
 

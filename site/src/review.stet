@@ -7,8 +7,8 @@ import ./rules/ratio
 import ./rules/survey { Survey }
 import ./words
 
-// The table sorts by the two changes in millionths, and by the contribution in billionths of a
-// point.
+// A row of the report's table, so its item's name is short. The table sorts by the two changes in
+// millionths, and by the contribution in billionths of a point.
 pub data Ruling {
   month: Size,
   position: Size,
@@ -32,7 +32,7 @@ pub fn rulings(survey: Survey, catalog: Catalog) -> List<Ruling> {
       found.push(Ruling {
         month: at,
         position: pair.item,
-        item: catalog.items[pair.item].name,
+        item: catalog.items[pair.item].name.short,
         verdict: link.verdict() else panic("a published replacement has a verdict"),
         opinion: catalog.items[pair.item].substitute_in(at)?.opinion,
         tag_change: pair.shelf_factor() - unchanged,

@@ -59,21 +59,6 @@ pub fn month_name(month: YearMonth) -> Text { time.month_names[month.month - 1] 
 
 pub fn dated(month: YearMonth) -> Text { "{month_name(month)} {month.year}" }
 
-const max_name_length = 150
-
-// An item's or a group's name as the screens show it. Hundreds can be on one screen, and the time
-// to lay out each grows faster than its length.
-pub fn short_name(name: Str) -> Text {
-  var shown = "", length = 0
-  for letter in name.chars {
-    if length == max_name_length { return shown + "…" }
-    shown.push_char(letter)
-    length += 1
-  }
-
-  shown
-}
-
 pub fn pesos(price: Price) -> Text {
   claim never panics
   claim result == "$" + figures.as_amount(price.units, 100)

@@ -1,12 +1,13 @@
 // The fieldwork for appliances. Both items are replaced in May, which leaves nothing observed.
 import icons
+import ../names { Name }
 import ./item { Item, Product, Substitute, pieces }
 
-pub const group = "Appliances"
+pub const group = Name("Appliances")
 pub const items: List<Item> = [phone, blender]
 
 const phone = Item {
-  name: "Smartphone",
+  name: Name("Smartphone"),
   group,
   weight: 6,
   shop: "Electronics store, Monterrey",
@@ -60,7 +61,7 @@ const cheaper_phone = Substitute {
 }
 
 const blender = Item {
-  name: "Blender",
+  name: Name("Blender"),
   group,
   weight: 5,
   shop: "Department store, Puebla",

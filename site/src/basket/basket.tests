@@ -1,7 +1,7 @@
 test "the index starts at 100" { expect new_survey().months[0].opening() == base_level }
 
 test "every item has its own name, and a finding for every month" {
-  expect Set.of(items.map(it => it.name)).size == items.size
+  expect Set.of(items.map(it => it.name.whole)).size == items.size
   expect items.all(it => it.findings.size == built_in.months.size)
 }
 
@@ -15,7 +15,7 @@ test "a substitute lists the same features as the product that it replaces" {
 }
 
 test "a second substitute replaces the first, and not the original" {
-  phone = items.first_where(it => it.name == "Smartphone") else panic("there's a phone")
+  phone = items.first_where(it => it.name.whole == "Smartphone") else panic("there's a phone")
   expect [0, 1, 4, 5].map(month => phone.product_before(month).name)
     == ["Q12", "Q14", "Q14", "Lite 3"]
 }

@@ -1,13 +1,13 @@
 // What the screens say of a survey's goods and months.
 import time { YearMonth }
-import ../rules/estimate { Group }
+import ../names { Name }
 import ../words
 import ./item { Item }
 
 // `months` are those after the base.
 pub data Catalog {
   items: List<Item>,
-  groups: List<Group>,
+  groups: List<Name>,
   base: YearMonth,
   months: List<YearMonth>,
   is_built_in: Bool,

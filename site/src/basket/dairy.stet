@@ -1,12 +1,13 @@
 // The fieldwork for dairy and eggs.
 import icons
+import ../names { Name }
 import ./item { Item, Product, Substitute, grams, milliliters, pieces }
 
-pub const group = "Dairy and eggs"
+pub const group = Name("Dairy and eggs")
 pub const items: List<Item> = [milk, eggs, cheese, yogurt]
 
 const milk = Item {
-  name: "Whole milk",
+  name: Name("Whole milk"),
   group,
   weight: 8,
   shop: "Supermarket, Guadalajara",
@@ -45,7 +46,7 @@ const capped_milk = Substitute {
 }
 
 const eggs = Item {
-  name: "Eggs",
+  name: Name("Eggs"),
   group,
   weight: 7,
   shop: "Grocer, Puebla",
@@ -85,7 +86,7 @@ const boxed_eggs = Substitute {
 }
 
 const cheese = Item {
-  name: "Oaxaca cheese",
+  name: Name("Oaxaca cheese"),
   group,
   weight: 4,
   shop: "Creamery, Toluca",
@@ -128,7 +129,7 @@ const imitation_cheese = Substitute {
 }
 
 const yogurt = Item {
-  name: "Yogurt",
+  name: Name("Yogurt"),
   group,
   weight: 3,
   shop: "Supermarket, León",

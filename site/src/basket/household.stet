@@ -1,12 +1,13 @@
 // The fieldwork for home and personal care.
 import icons
+import ../names { Name }
 import ./item { Item, Product, Substitute, grams, milliliters, sheets }
 
-pub const group = "Home and care"
+pub const group = Name("Home and care")
 pub const items: List<Item> = [toilet_paper, detergent, shampoo, soap, toothpaste]
 
 const toilet_paper = Item {
-  name: "Toilet paper",
+  name: Name("Toilet paper"),
   group,
   weight: 5,
   shop: "Pharmacy, Hermosillo",
@@ -44,7 +45,7 @@ const shorter_rolls = Substitute {
 }
 
 const detergent = Item {
-  name: "Laundry detergent",
+  name: Name("Laundry detergent"),
   group,
   weight: 5,
   shop: "Discount store, Tuxtla Gutiérrez",
@@ -83,7 +84,7 @@ const family_detergent = Substitute {
 }
 
 const shampoo = Item {
-  name: "Shampoo",
+  name: Name("Shampoo"),
   group,
   weight: 3,
   shop: "Pharmacy, Cancún",
@@ -127,7 +128,7 @@ const improved_shampoo = Substitute {
 }
 
 const soap = Item {
-  name: "Bar soap",
+  name: Name("Bar soap"),
   group,
   weight: 2,
   shop: "Corner shop, Acapulco",
@@ -138,7 +139,7 @@ const soap = Item {
 }
 
 const toothpaste = Item {
-  name: "Toothpaste",
+  name: Name("Toothpaste"),
   group,
   weight: 3,
   shop: "Pharmacy, Chihuahua",

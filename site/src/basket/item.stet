@@ -1,6 +1,6 @@
 // An item of the basket as people see it: its products, its shop and the notes on its substitutes.
 import icons
-import ../rules/estimate { Group }
+import ../names { Name }
 import ../rules/link { Verdict }
 import ../rules/quote { Amount, Price, Quote, Unit }
 import ../rules/survey { Series }
@@ -42,8 +42,8 @@ pub type Percentage = Decimal(9)
 
 // `weight` is a percentage of the base month's spending, which is when `product` cost `quote`.
 pub data Item {
-  name: Text,
-  group: Group,
+  name: Name,
+  group: Name,
   weight: Percentage,
   shop: Text?,
   emblem: icons.Drawing,
@@ -85,12 +85,12 @@ pub fn Item.series(self) -> Series {
     :out_of_stock => :out_of_stock
   })
 
-  Series { group: @group, weight: @weight.units, first: @quote, visits }
+  Series { group: @group.whole, weight: @weight.units, first: @quote, visits }
 }
 
 // Whether a series says just what the collector wrote down for an item.
 pub spec fn is_series_of(series: Series, item: Item) -> Bool {
-  series.group == item.group
+  series.group == item.group.whole
     and series.weight == item.weight.units
     and series.first == item.quote
     and series.visits.size == item.findings.size

@@ -1,12 +1,13 @@
 // The fieldwork for the pantry.
 import icons
+import ../names { Name }
 import ./item { Item, Product, Substitute, grams, milliliters }
 
-pub const group = "Pantry"
+pub const group = Name("Pantry")
 pub const items: List<Item> = [tortillas, beans, oil, bread, tuna]
 
 const tortillas = Item {
-  name: "Corn tortillas",
+  name: Name("Corn tortillas"),
   group,
   weight: 10,
   shop: "Neighborhood shops, Morelia",
@@ -50,7 +51,7 @@ const packaged_tortillas = Substitute {
 }
 
 const beans = Item {
-  name: "Black beans",
+  name: Name("Black beans"),
   group,
   weight: 5,
   shop: "Supermarket, Veracruz",
@@ -90,7 +91,7 @@ const other_beans = Substitute {
 }
 
 const oil = Item {
-  name: "Cooking oil",
+  name: Name("Cooking oil"),
   group,
   weight: 5,
   shop: "Discount store, Tijuana",
@@ -132,7 +133,7 @@ const slimmer_oil = Substitute {
 }
 
 const bread = Item {
-  name: "Sliced bread",
+  name: Name("Sliced bread"),
   group,
   weight: 6,
   shop: "Supermarket, Querétaro",
@@ -171,7 +172,7 @@ const thinner_bread = Substitute {
 }
 
 const tuna = Item {
-  name: "Canned tuna",
+  name: Name("Canned tuna"),
   group,
   weight: 4,
   shop: "Grocer, Mazatlán",

@@ -1,12 +1,13 @@
 // The fieldwork for drinks and snacks.
 import icons
+import ../names { Name }
 import ./item { Item, Product, Substitute, grams, milliliters }
 
-pub const group = "Drinks and snacks"
+pub const group = Name("Drinks and snacks")
 pub const items: List<Item> = [chips, cola, coffee, chocolate, water]
 
 const chips = Item {
-  name: "Potato chips",
+  name: Name("Potato chips"),
   group,
   weight: 4,
   shop: "Corner shop, Iztapalapa, Mexico City",
@@ -45,7 +46,7 @@ const lighter_chips = Substitute {
 }
 
 const cola = Item {
-  name: "Cola",
+  name: Name("Cola"),
   group,
   weight: 7,
   shop: "Convenience store, Monterrey",
@@ -89,7 +90,7 @@ const relabeled_cola = Substitute {
 }
 
 const coffee = Item {
-  name: "Instant coffee",
+  name: Name("Instant coffee"),
   group,
   weight: 3,
   shop: "Supermarket, Xalapa",
@@ -133,7 +134,7 @@ const coffee_blend = Substitute {
 }
 
 const chocolate = Item {
-  name: "Drinking chocolate",
+  name: Name("Drinking chocolate"),
   group,
   weight: 2,
   shop: "Market stall, Oaxaca",
@@ -172,7 +173,7 @@ const football_chocolate = Substitute {
 }
 
 const water = Item {
-  name: "Drinking water",
+  name: Name("Drinking water"),
   group,
   weight: 3,
   shop: "Delivery truck, Mérida",

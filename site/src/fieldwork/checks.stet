@@ -1,8 +1,9 @@
 // What any file's lines must say when they're taken together. reading.stet has the order of these
 // checks.
 import time { YearMonth }
+import ../names { Name }
 import ../rules/headroom { max_items }
-import ../words { dated, short_name }
+import ../words { dated }
 import ./grid { Grid }
 import ./lines { Column, Line }
 import ./problems { Problem }
@@ -56,11 +57,11 @@ pub fn too_many_items(grid: Grid) -> Problem? {
 }
 
 pub fn problems_with_item(grid: Grid, item: Str) -> List<Problem> {
-  (base, placed, name) = (grid.base_line(item), grid.items[item], short_name(item))
+  (base, placed, name) = (grid.base_line(item), grid.items[item], Name(item))
   var found = blanks_in_base(base)
   for at in 1..grid.months.size {
     line = placed.get(grid.months[at]) else {
-      found.push(Problem { reason: "{name} has no row for {dated(grid.months[at])}." })
+      found.push(Problem { reason: "{name.short} has no row for {dated(grid.months[at])}." })
       continue
     }
 
@@ -87,7 +88,7 @@ fn blanks_in_base(base: Line) -> List<Problem> {
 }
 
 // A later line may repeat its item's group and weight, and may not contradict them.
-fn conflicts_with_base(line: Line, base: Line, name: Str) -> List<Problem> {
+fn conflicts_with_base(line: Line, base: Line, name: Name) -> List<Problem> {
   var unlike = List<Column>()
   if not line.group.is_empty() and not base.group.is_empty() and line.group != base.group {
     unlike.push(:group)
@@ -100,7 +101,7 @@ fn conflicts_with_base(line: Line, base: Line, name: Str) -> List<Problem> {
   unlike.map(column => Problem {
     line: line.number,
     reason: "The {column.name} must be blank, or the same as on line {base.number}, "
-      + "the base row for {name}.",
+      + "the base row for {name.short}.",
   })
 }
 

@@ -25,8 +25,8 @@ fn cell(it: Item, at: Size, column: Column) -> Text {
   match column {
     :year => "{month.year}"
     :month => "{month.month}"
-    :item => it.name
-    :group => it.group
+    :item => it.name.whole
+    :group => it.group.whole
     :weight => "{it.weight}".strip_suffix(".000000000") else panic("the built-in weights are whole")
     :product => "{product.brand} {product.name}"
     :features => product.features.map(((name, value)) => "{name}: {value}").join("; ")

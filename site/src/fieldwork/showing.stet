@@ -2,15 +2,15 @@
 import icons
 import ../basket/catalog { Catalog }
 import ../basket/item { Finding, Item, Percentage, Product, Substitute, Tint, pack_for }
+import ../names { Name }
 import ../rules/survey { Series }
-import ../words { short_name }
 import ./sheet { Good, Row, Sheet }
 
 // `basket` is the one that was worked out from `sheet`.
 pub fn catalog_of(sheet: Sheet, basket: [Series]) -> Catalog {
   Catalog {
     items: List.filled_by(basket.size, at => as_item(sheet.goods[at], basket[at], at)),
-    groups: Set.of(sheet.goods.map(good => good.group)).keys(),
+    groups: Set.of(sheet.goods.map(good => good.group)).keys().map(group => Name(group)),
     base: sheet.base,
     months: sheet.months(),
     is_built_in: false,
@@ -34,8 +34,8 @@ fn as_item(good: Good, series: Series, position: Size) -> Item {
   })
 
   Item {
-    name: short_name(good.name),
-    group: short_name(good.group),
+    name: Name(good.name),
+    group: Name(good.group),
     weight: Percentage.units(series.weight),
     shop: none,
     emblem: icons.shopping_basket,

@@ -1,7 +1,8 @@
 // What a file has to repeat once the analyst's fieldwork is loaded. This only finds the words for a
 // refusal, and `Work.apply` is what keeps the published months safe.
 import time { YearMonth }
-import ../words { dated, short_name }
+import ../names { Name }
+import ../words { dated }
 import ./lines { Column, Line }
 import ./problems { Problem }
 import ./sheet { Good, Row, Sheet }
@@ -60,9 +61,9 @@ fn changes_in(line: Line, good: Good, at: Size) -> List<Problem> {
     })
   }
 
-  name = short_name(good.name)
   status = if at == 0 { "the base month" } else { "published" }
   changed.map(((column, value)) => {
+    name = Name(good.name).short
     was = if value.is_empty() { "blank" } else { "“{value}”" }
     Problem {
       line: line.number,

@@ -16,10 +16,10 @@ pub view CaseFile(pair: Pair) {
 
   <article class="case sheet">
     <header>
-      <h2 id="case-title" tabindex="-1">{item.name}</h2>
+      <h2 id="case-title" tabindex="-1">{item.name.short}</h2>
       <p class="muted">
         if item.shop is some(shop) { "{shop} · " }
-        "{item.group} · {words.share(item.weight.units)} of the basket"
+        "{item.group.short} · {words.share(item.weight.units)} of the basket"
       </p>
     </header>
     <Comparison
@@ -37,6 +37,7 @@ pub view CaseFile(pair: Pair) {
     }
     <VerdictChoices
       pair={pair}
+      group={item.group}
       month={desk.month.pairs}
       chosen={link.verdict()}
       is_locked={not desk.is_open}

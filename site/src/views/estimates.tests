@@ -41,24 +41,24 @@ fn expect_estimates(tab: BrowserTab, month: Size) {
   tab.click("Try your own")
   tab.click("Too different")
   for group in basket.built_in.groups {
-    tab.type("Similar goods", group)
-    expect_estimate(tab, group, month)
+    tab.type("Similar goods", group.whole)
+    expect_estimate(tab, group.whole, month)
   }
 
   tab.click("Cases")
   for item in model.cases(month) {
-    tab.click(basket.items[item].name)
-    expect_estimate(tab, basket.items[item].group, month)
+    tab.click(basket.items[item].name.whole)
+    expect_estimate(tab, basket.items[item].group.whole, month)
   }
 }
 
 fn expect_estimate(tab: BrowserTab, group: Group, month: Size) {
   donors = model.donors_for(group, month)
   average = words.inflation(1_000_000, model.estimate_for(group, month))
-  source = if donors.any(it => it.group == group) { group } else { "the whole basket" }
+  source = if donors.any(it => it.group.whole == group) { group } else { "the whole basket" }
   changes = donors.map(it => {
     (was, now) = (model.quote_after(it, month), model.quote_after(it, month + 1))
-    "{it.name} {words.inflation(was.price.units, now.price.units)}"
+    "{it.name.whole} {words.inflation(was.price.units, now.price.units)}"
   })
 
   expect tab.texts(css(".verdict-different .result > *"))

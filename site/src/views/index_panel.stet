@@ -47,7 +47,7 @@ view Contributions() {
       link = month.links[pair.item]
       <li>
         <span class="cause">
-          {desk.catalog.items[pair.item].name} " " <VerdictBadge verdict={link.verdict()}/>
+          {desk.catalog.items[pair.item].name.short} " " <VerdictBadge verdict={link.verdict()}/>
         </span>
         <Amount points={link.contribution()}/>
       </li>

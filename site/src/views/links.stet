@@ -51,7 +51,7 @@ pub view Links() {
 }
 
 fn download() {
-  text = ledger.as_csv(desk.survey, desk.catalog, desk.own_sheet)
+  text = ledger.as_csv(desk.survey, desk.catalog)
 
   // Without a byte order mark, Excel garbles a name such as Limón.
   mark = if text.bytes.all(byte => byte < 128) { "" } else { "\u{feff}" }

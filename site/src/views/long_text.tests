@@ -50,3 +50,12 @@ test "a long name is whole in a line that repeats it, and cut short in other mes
   load_file(tab, edited(file, 6, "900", "700"))
   expect warnings(tab) == ["The new file withdrew 1 verdict in December 2026: {shown}."]
 }
+
+test "the calculator tells apart two groups whose short names are the same" with test_tabs {
+  (start, shown) = ("é".repeat(150), "é".repeat(150) + "…")
+  tab = open_with(priced_file([("A,{start}A,1", "1|1.10"), ("B,{start}B,1", "1|1.20")]))
+  tab.click("Try your own")
+  expect tab.texts(css("label:last-of-type option")) == [shown, shown]
+  tab.type("Similar goods", "{start}B")
+  expect tab.texts(css(".verdict-different .result > *")) == ["+20.00%", "1 observed in {shown}"]
+}

@@ -40,8 +40,9 @@ pub view Outcome(pair: Pair, link: Link, verdict: Verdict) {
 
 // The observed changes that an estimate for `pair` is the average of.
 pub view Donors(pair: Pair, month: List<Pair>) {
-  changes = estimate.donors(month, pair.group)
-    .map(donor => "{desk.catalog.items[donor.item].name} {words.change(ratio.of_tags(donor))}")
+  changes = estimate.donors(month, pair.group).map(
+    donor => "{desk.catalog.items[donor.item].name.short} {words.change(ratio.of_tags(donor))}"
+  )
   lead = if pair.gap.is_empty() { "Averaged" } else { "{desk.month_name} is averaged" }
 
   <p class="aside donors">"{lead} from: {changes.join(", ")}."</p>

@@ -52,7 +52,7 @@ pub view Bulletin() {
         link = month.links[pair.item]
         <div class="entry">
           <h3>
-            {item.name} " " <VerdictBadge verdict={link.verdict()}/> " "
+            {item.name.short} " " <VerdictBadge verdict={link.verdict()}/> " "
             <span class="points">"{words.points(link.contribution())} points"</span>
           </h3>
           if item.substitute_in(at) is some(substitute) {

@@ -17,7 +17,7 @@ pub view Queue() {
       <button
         id="queued-{pair.item}"
         class="plain"
-        aria-label={item.name}
+        aria-label={item.name.short}
         aria-description={verdict?.label else "Needs a verdict"}
         aria-current={if desk.current?.item == pair.item { "true" }}
         on.click={desk.show_item(pair.item)}
@@ -26,7 +26,7 @@ pub view Queue() {
           <Package class="thumbnail" product={substitute.product} emblem={item.emblem}/>
         }
         <span>
-          <span class="name">{item.name}</span>
+          <span class="name">{item.name.short}</span>
           <VerdictBadge verdict={verdict}/>
         </span>
       </button>

@@ -1,5 +1,6 @@
 // The three verdicts, each with the change that it would give a replacement.
 import icons { Icon }
+import ../names { Name }
 import ../rules/estimate { Pair }
 import ../rules/link { Verdict }
 import ../rules/ratio
@@ -17,9 +18,10 @@ table symbol(verdict: Verdict) -> icons.Drawing {
   :different  => icons.equal_not
 }
 
-// `month` has all the pairs of the month that `pair` is ruled in.
+// `month` has all the pairs of the month that `pair` is ruled in, and `group` is its group.
 pub view VerdictChoices(
   pair: Pair,
+  group: Name,
   month: List<Pair>,
   chosen: Verdict?,
   is_locked: Bool = false,
@@ -43,7 +45,7 @@ pub view VerdictChoices(
         <span class="meaning">{meaning(verdict)}</span>
         <span class="result" id="working-{verdict.name}">
           <b class="change">{change.map(it => words.change(it)) else "—"}</b>
-          <span class="working">{working(verdict, pair, month)}</span>
+          <span class="working">{working(verdict, pair, group, month)}</span>
         </span>
       </button>
     }
@@ -51,7 +53,7 @@ pub view VerdictChoices(
 }
 
 // Where a verdict's figure comes from.
-fn working(verdict: Verdict, pair: Pair, month: [Pair]) -> Text {
+fn working(verdict: Verdict, pair: Pair, group: Name, month: [Pair]) -> Text {
   claim never panics
 
   (before, after) = (pair.before, pair.after)
@@ -68,7 +70,7 @@ fn working(verdict: Verdict, pair: Pair, month: [Pair]) -> Text {
       if donors.is_empty() { return "{no_donors(month)} this month" }
       if not pair.gap.is_empty() { return "Over {pair.gap.size + 1} months, as listed below" }
       is_from_group = donors.all(donor => donor.group == pair.group)
-      "{donors.size} observed in {if is_from_group { words.short_name(pair.group) } else { "the whole basket" }}"
+      "{donors.size} observed in {if is_from_group { group.short } else { "the whole basket" }}"
     }
   }
 }

@@ -106,5 +106,5 @@ test "the next case is the next that's waiting, even if it's earlier in the queu
 test "12 grams and 12 pieces aren't the same size" {
   (before, after) = (item.grams(12, 5.00), item.pieces(12, 5.00))
   pair = Pair { item: 0, group: "Pantry", before, after, status: :replaced }
-  expect working(:quantity, pair, []) == "Can't turn grams into pieces"
+  expect working(:quantity, pair, Name("Pantry"), []) == "Can't turn grams into pieces"
 }

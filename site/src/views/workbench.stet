@@ -23,7 +23,8 @@ var chosen_group: Group? = none
 var chosen = Verdict.quantity
 
 // Other fieldwork may not have the group that was chosen.
-live group = desk.catalog.groups.first_where(it => it == @chosen_group) else desk.catalog.groups[0]
+live group =
+  desk.catalog.groups.first_where(it => it.whole == @chosen_group) else desk.catalog.groups[0]
 
 fn Entry.quote(self, measured_in: Unit) -> Quote? {
   Quote { size: try @size, price: try @price, unit: measured_in }
@@ -37,7 +38,7 @@ pub view Workbench() {
         <p class="muted">"See what each verdict would make of it. Your survey isn't affected."</p>
       </header>
       if @old_entry.quote(@unit) is some(before) and @new_entry.quote(@unit) is some(after) {
-        <Trial pair={Pair { item: 0, group: @group, before, after, status: :replaced }}/>
+        <Trial pair={Pair { item: 0, group: @group.whole, before, after, status: :replaced }}/>
       } else {
         <p class="empty" role="status">
           "Give both products a size, as a whole number from 1 to 100,000, and a price from $0.01 "
@@ -63,9 +64,9 @@ view Fields() {
     </label>
     <label>
       "Similar goods"
-      <select value={@group} on.change={@chosen_group = value}>
-        for choice in desk.catalog.groups {
-          <option value={choice}>{words.short_name(choice)}</option>
+      <select value={@group.whole} on.change={@chosen_group = value}>
+        for choice in desk.catalog.groups key choice.whole {
+          <option value={choice.whole}>{choice.short}</option>
         }
       </select>
     </label>
@@ -83,6 +84,7 @@ view Trial(pair: Pair) {
   />
   <VerdictChoices
     pair={pair}
+    group={@group}
     month={desk.month.pairs}
     chosen={@chosen}
     on.choose={@chosen = value}
