@@ -1,9 +1,9 @@
 // The paths that the index would have taken under other verdicts. Each has a level for every month.
 import ./basket/basket
-import ./rules/estimate { Pair }
 import ./rules/headroom { Ceiling }
 import ./rules/link { Verdict }
 import ./rules/month { Month }
+import ./rules/pair { Pair }
 import ./rules/survey { Survey }
 
 pub data Alternatives { lowest: List<Int>, highest: List<Int>, tags_alone: List<Int> }

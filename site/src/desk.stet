@@ -7,9 +7,9 @@ import ./fieldwork/sheet { Fieldwork }
 import ./fieldwork/showing
 import ./fieldwork/updates { Loaded }
 import ./logbook { Step, Work }
-import ./rules/estimate { Pair }
 import ./rules/link { Verdict }
 import ./rules/month { Month }
+import ./rules/pair { Pair }
 import ./rules/survey { Survey }
 
 pub table Screen | label: Str {

@@ -2,10 +2,10 @@
 import csv
 import fields
 import ./basket/catalog { Catalog }
-import ./rules/estimate { Pair }
 import ./rules/factor
 import ./rules/link { Basis }
 import ./rules/month { Month }
+import ./rules/pair { Pair }
 import ./rules/quote { Pesos }
 import ./rules/ratio
 import ./rules/survey { Survey }
@@ -46,7 +46,8 @@ pub fn rows(month: Month, catalog: Catalog) -> List<Row> {
 
 fn describe(basis: Basis) -> Text {
   match basis {
-    :observed => "Observed"
+    // Its new price was observed, even if its old one was carried.
+    :same_product => "Observed"
     :out_of_stock => "Out of stock"
     :waiting => "Needs a verdict"
     :ruled(verdict) => verdict.label

@@ -3,11 +3,12 @@
 import json { Json }
 import ./basket/basket
 import ./fieldwork/sheet { Fieldwork, Row, Sheet, is_basket_of }
-import ./rules/estimate { Group, Pair }
+import ./rules/estimate
 import ./rules/factor
 import ./rules/headroom { Ceiling }
 import ./rules/link { Verdict }
 import ./rules/month { Month }
+import ./rules/pair { Group, Pair }
 import ./rules/quote { Quote }
 import ./rules/survey { Survey }
 import ./words
@@ -196,6 +197,7 @@ pub proof fn pairs_are_the_rows(work: Work, own: Sheet, at: Int, item: Size) {
   claim last_quote(rows, at) == pair.before and last_quote(rows, at + 1) == pair.after
   claim (pair.before.size, pair.before.unit) == (rows[at].quote.size, rows[at].quote.unit)
   claim (pair.status == :out_of_stock) == (rows[at + 1].quote.price is none)
+  claim pair.was_out_of_stock == (rows[at].quote.price is none)
   claim pair.is_observed()
     == (not pair.is_replaced()
       and rows[at].quote.price is not none
@@ -304,10 +306,10 @@ pub fn Work.written_totals(self, at: Size) -> List<Text> {
   month = @survey.months[at]
   proof headroom.month_has_room(@survey, @ceiling, at)
   proof headroom.sums_fit(month)
-  (opening, observed, index) = (month.opening(), month.observed_contribution(), month.index())
+  (opening, same, index) = (month.opening(), month.same_product_contribution(), month.index())
   [
     words.level(opening),
-    words.points(observed),
+    words.points(same),
     words.level(index),
     words.inflation(opening, index),
     words.inflation(basket.base_level, index),

@@ -2,8 +2,8 @@
 // arithmetic with the rules or their claims.
 import ./basket/basket
 import ./basket/item { Item }
-import ./rules/estimate { Group }
 import ./rules/link { Verdict }
+import ./rules/pair { Group }
 import ./rules/quote { Quote }
 
 // An item's link in millionths, and the billionths of a point that it ends the month with.

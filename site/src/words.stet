@@ -1,9 +1,10 @@
 // How the page writes its figures.
 import time { YearMonth }
 import ./figures
-import ./rules/estimate { Pair }
+import ./rules/estimate
 import ./rules/link { one_point }
 import ./rules/month { Month }
+import ./rules/pair { Pair }
 import ./rules/quote { Price, Quote, Unit }
 import ./rules/ratio { Ratio }
 import ./rules/factor
@@ -174,7 +175,7 @@ pub proof fn links_are_written_as_offered(month: Month, item: Size) {
   spec pair = month.pairs[item]
   spec written = change(ratio.of_link(month, item))
   claim match month.links[item].basis {
-    :observed => written == change(ratio.of_tags(pair))
+    :same_product => written == change(ratio.of_tags(pair))
     :waiting | :out_of_stock => written == "0.00%"
     :ruled(verdict) =>
       ratio.under(verdict, pair, month.pairs) is some(offered) and written == change(offered)

@@ -2,9 +2,9 @@
 import json { Json }
 import time { YearMonth }
 import ../basket/basket { base_level }
-import ../rules/estimate { Group }
 import ../rules/headroom { Ceiling, max_items }
 import ../rules/link { Points }
+import ../rules/pair { Group }
 import ../rules/quote { Amount, Price, Quote, Unit }
 import ../rules/survey { Series, Visit }
 

@@ -1,45 +1,15 @@
 // When a substitute is too different to compare, similar goods supply the missing change.
 import ./factor { Factor }
-import ./quote { Quote }
-
-// A group of similar goods is known by its name.
-pub type Group = Text
-
-// What became of an item's product this month. One that comes back as a substitute is `replaced`.
-pub type Status = priced_in_both | replaced | out_of_stock | back_in_stock
-
-// An item's quotes for last month and this one. `item` is its position in the basket. A month in
-// which it was out of stock has the quote that was carried forward.
-pub data Pair {
-  item: Size,
-  group: Group,
-  before: Quote,
-  after: Quote,
-  status: Status,
-  // The estimate for each month since `before` was last on a shelf, up to the one before this. It's
-  // none for a month in which nothing was observed.
-  gap: List<Factor?> = [],
-}
-
-pub fn Pair.is_replaced(self) -> Bool { @status == :replaced }
-
-// A change is observed only if the very same product was priced in both months. So a replacement
-// never feeds an estimate, whatever its verdict, and one verdict can't alter another's effect. Nor
-// does a change to or from a carried price, which nobody saw on a shelf.
-pub fn Pair.is_observed(self) -> Bool { @status == :priced_in_both }
-
-pub fn Pair.shelf_factor(self) -> Factor {
-  claim never panics
-  claim factor.is_ratio(result, @before.price.units, @after.price.units)
-
-  factor.by_shelf_price(@before, @after)
-}
+import ./pair { Group, Pair }
 
 // The pairs that an estimate for `group` is drawn from. These are the group's observed ones, or
 // the whole basket's if the group has none.
 pub fn donors(pairs: [Pair], group: Group) -> List<Pair> {
   claim never panics
-  claim every donor in result { pairs.has(donor) and donor.status == :priced_in_both }
+  claim every donor in result {
+    pairs.has(donor) and donor.status == :same_product and not donor.was_out_of_stock
+  }
+
   claim result.is_empty() == pairs.all(pair => not pair.is_observed())
   claim if pairs.any(pair => pair.is_observed() and pair.group == group) {
     result == pairs.filter(pair => pair.is_observed()).filter(pair => pair.group == group)

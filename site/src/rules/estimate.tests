@@ -1,3 +1,4 @@
+import ./pair { Status }
 import ./quote { Price }
 import ./samples { grams, kept, replaced }
 
@@ -23,11 +24,13 @@ test "a group with nothing observed draws on the whole basket" {
 }
 
 test "a change to or from a carried price is left out, of the group and of the whole basket" {
-  (status, price) =
-    each((Status.out_of_stock, Price.units(1000)), (Status.back_in_stock, Price.units(3000)))
+  (status, was_out_of_stock, price) = each(
+    (Status.out_of_stock, false, Price.units(1000)),
+    (Status.same_product, true, Price.units(3000)),
+  )
   pairs = month() + [
-    Pair { ..kept(5, "Pantry", 10.00, price), status },
-    Pair { ..kept(6, "Appliances", 10.00, price), status },
+    Pair { ..kept(5, "Pantry", 10.00, price), status, was_out_of_stock },
+    Pair { ..kept(6, "Appliances", 10.00, price), status, was_out_of_stock },
   ]
   expect for_group(pairs, "Pantry") == 1_040_000 and for_group(pairs, "Appliances") == 1_010_000
   expect for_group(pairs[4..], "Appliances") is none

@@ -1,9 +1,9 @@
 // Absurd prices could overflow the index. A basket has a ceiling only if no verdicts take its index
 // above 5,000, and these proofs show that nothing overflows then.
-import ./estimate { Pair }
 import ./factor { unchanged }
 import ./link { Link, Points, Verdict, one_point }
 import ./month { Month }
+import ./pair { Pair }
 import ./survey { Series, Survey, agree }
 import ./quote
 
@@ -208,9 +208,9 @@ proof fn fits_under(peak: Link, opening: Points) {
 pub proof fn sums_fit(month: Month) {
   require has_room(month)
 
-  spec observed = month.links.filter(it => it.basis == :observed)
+  spec same = month.links.filter(it => it.basis == :same_product)
   claim every it in month.links { it.opening <= max_index and it.closing <= max_index }
-  claim every n in 0..=observed.size {
-    -n * max_index <= observed[..n].sum(it => it.contribution()) <= n * max_index
+  claim every n in 0..=same.size {
+    -n * max_index <= same[..n].sum(it => it.contribution()) <= n * max_index
   }
 }

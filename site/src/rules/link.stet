@@ -1,6 +1,7 @@
 // A price link carries one item from last month's index into this month's.
-import ./estimate { Pair }
+import ./estimate
 import ./factor { Factor, unchanged }
+import ./pair { Pair }
 
 pub table Verdict | label: Str {
   comparable      | "Comparable"
@@ -8,8 +9,9 @@ pub table Verdict | label: Str {
   different       | "Too different"
 }
 
-// What a link rests on. A replacement that's waiting for its verdict counts as no change.
-pub type Basis = observed | out_of_stock | waiting | ruled(Verdict)
+// What a link rests on. The same product's link is the change in its tag, even from a carried
+// price, which isn't an observed change. A replacement that's waiting counts as no change.
+pub type Basis = same_product | out_of_stock | waiting | ruled(Verdict)
 
 // An item's part of the index, in billionths of an index point.
 pub type Points = Int where it >= 1
@@ -61,14 +63,14 @@ pub fn highest(pair: Pair, month: [Pair]) -> (Basis, Factor) {
   claim never panics
   claim is_highest(result.1, pair, month)
   claim match result.0 {
-    :observed => pair.status is :priced_in_both | :back_in_stock and result.1 == pair.shelf_factor()
+    :same_product => pair.status == :same_product and result.1 == pair.shelf_factor()
     :out_of_stock => pair.status == :out_of_stock and result.1 == unchanged
     :ruled(verdict) => pair.is_replaced() and factor_if(verdict, pair, month) == result.1
     :waiting => false
   }
 
   if pair.status == :out_of_stock { return (:out_of_stock, unchanged) }
-  if not pair.is_replaced() { return (:observed, pair.shelf_factor()) }
+  if not pair.is_replaced() { return (:same_product, pair.shelf_factor()) }
   var best = (Basis.ruled(:comparable), pair.shelf_factor())
   for verdict in [Verdict.quantity, :different] {
     if factor_if(verdict, pair, month) is some(change) and change > best.1 {
@@ -91,13 +93,13 @@ pub spec fn is_highest(top: Factor, pair: Pair, month: [Pair]) -> Bool {
 pub spec fn is_link_for(link: Link, pair: Pair, month: [Pair]) -> Bool {
   by_tag = factor.by_shelf_price(pair.before, pair.after)
   is_its_basis = match pair.status {
-    :priced_in_both | :back_in_stock => link.basis == :observed
+    :same_product => link.basis == :same_product
     :out_of_stock => link.basis == :out_of_stock
     :replaced => link.basis is :waiting | :ruled(_)
   }
 
   is_its_basis and match link.basis {
-    :observed | :ruled(:comparable) => link.factor == by_tag
+    :same_product | :ruled(:comparable) => link.factor == by_tag
     :ruled(:quantity) => factor.by_unit_price(pair.before, pair.after) == link.factor
     :ruled(:different) => estimate.since_last_price(pair, month) == link.factor
     :waiting | :out_of_stock => link.factor == unchanged

@@ -1,7 +1,7 @@
 // One month of the survey: a pair of quotes and a price link for each item.
-import ./estimate { Pair }
 import ./factor { unchanged }
 import ./link { Link, Points, Verdict }
+import ./pair { Pair }
 import ./quote
 
 pub type Refusal = not_a_replacement | cannot_be_measured | month_is_closed | verdicts_missing
@@ -51,7 +51,7 @@ pub spec fn Month.is_highest(self) -> Bool {
 
 fn first_link(pair: Pair, opening: Points) -> Link {
   match pair.status {
-    :priced_in_both | :back_in_stock => Link(:observed, pair.shelf_factor(), opening)
+    :same_product => Link(:same_product, pair.shelf_factor(), opening)
     :out_of_stock => Link(:out_of_stock, unchanged, opening)
     :replaced => Link(:waiting, unchanged, opening)
   }
@@ -107,9 +107,9 @@ pub fn Month.out_of_stock(self) -> Size { @pairs.count(pair => pair.status == :o
 
 pub fn Month.opening(self) -> Int { @links.sum(it => it.opening) }
 
-// What the observed prices add to the index.
-pub fn Month.observed_contribution(self) -> Int {
-  @links.filter(it => it.basis == :observed).sum(it => it.contribution())
+// What the products that weren't replaced add to the index.
+pub fn Month.same_product_contribution(self) -> Int {
+  @links.filter(it => it.basis == :same_product).sum(it => it.contribution())
 }
 
 // The index at the end of the month.
@@ -120,20 +120,23 @@ pub fn Month.index(self) -> Int {
   @links.sum(it => it.closing)
 }
 
-// The observed prices and the verdicts add up to the month's move, as the page lists them.
+// The same products and the verdicts add up to the month's move, as the page lists them.
 pub proof fn contributions_add_up(month: Month) {
   spec ruled = month.links.filter(it => it.basis is :ruled(_)).sum(it => it.contribution())
-  claim if month.index() returns index and month.observed_contribution() returns observed {
-    index == month.links.sum(it => it.opening) + observed + ruled
+  claim if month.index() returns index and month.same_product_contribution() returns same {
+    index == month.links.sum(it => it.opening) + same + ruled
   }
 
   splits_by_basis(month.links)
 }
 
 proof fn splits_by_basis(links: [Link]) {
-  require every it in links { it.basis is :observed | :ruled(_) or it.factor == unchanged }
+  require every it in links {
+    it.basis is :same_product | :ruled(_) or it.factor == unchanged
+  }
+
   claim links.sum(it => it.contribution())
-    == links.filter(it => it.basis == :observed).sum(it => it.contribution())
+    == links.filter(it => it.basis == :same_product).sum(it => it.contribution())
       + links.filter(it => it.basis is :ruled(_)).sum(it => it.contribution())
 
   if links.size > 0 { splits_by_basis(links[..links.size - 1]) }

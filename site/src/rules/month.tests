@@ -14,7 +14,7 @@ fn sample() -> Month {
 
 test "a replacement counts as no change until it has a verdict" {
   month = sample()
-  expect month.links.map(it => it.basis) == [:observed, :observed, :waiting, :waiting]
+  expect month.links.map(it => it.basis) == [:same_product, :same_product, :waiting, :waiting]
   expect month.waiting() == 2
   expect (month.opening(), month.index()) == (100 * one_point, 104 * one_point)
 }

@@ -1,9 +1,10 @@
 // Changes as they were measured. A link rounds its change up, so to write the link with fewer
 // decimals would round it twice. The screen writes these instead.
-import ./estimate { Pair }
+import ./estimate
 import ./factor { unchanged }
 import ./link { Verdict }
 import ./month { Month }
+import ./pair { Pair }
 
 type Term = Int where it >= 1
 
@@ -46,7 +47,7 @@ pub fn of_link(month: Month, item: Size) -> Ratio {
 
   pair = month.pairs[item]
   match month.links[item].basis {
-    :observed => of_tags(pair)
+    :same_product => of_tags(pair)
     :waiting | :out_of_stock => Ratio { before: 1, after: 1 }
     :ruled(verdict) => under(verdict, pair, month.pairs) else panic("a verdict has its change")
   }

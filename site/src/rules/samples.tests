@@ -1,6 +1,6 @@
 // Small made-up data for the tests of the rules.
-import ./estimate { Group, Pair }
 import ./link { one_point }
+import ./pair { Group, Pair }
 import ./quote { Amount, Price, Quote }
 import ./survey { Series }
 
@@ -10,13 +10,7 @@ pub fn pieces(size: Amount, price: Price) -> Quote { Quote { price, size, unit: 
 
 // An item whose product stayed on the shelf.
 pub fn kept(item: Size, group: Group, before: Price, after: Price) -> Pair {
-  Pair {
-    item,
-    group,
-    before: grams(100, before),
-    after: grams(100, after),
-    status: :priced_in_both,
-  }
+  Pair { item, group, before: grams(100, before), after: grams(100, after), status: :same_product }
 }
 
 pub fn replaced(item: Size, group: Group, before: Quote, after: Quote) -> Pair {

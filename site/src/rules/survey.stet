@@ -1,8 +1,9 @@
 // The survey as a whole: a chain of months, of which only the newest can be open to verdicts.
-import ./estimate { Group, Pair, Status }
+import ./estimate
 import ./factor { Factor }
 import ./link { Points, Verdict }
 import ./month { Month, Refusal }
+import ./pair { Group, Pair, Status }
 import ./quote { Price, Quote }
 
 // What the collector found: the same product at this price, a substitute for it, or an empty shelf.
@@ -54,6 +55,7 @@ pub spec fn starts_from(month: Month, item: Int, series: Series) -> Bool {
   item >= 0
     and item < month.pairs.size
     and month.pairs[item].before == series.first
+    and not month.pairs[item].was_out_of_stock
     and month.pairs[item].gap.is_empty()
     and month.links[item].opening == series.weight
 }
@@ -70,9 +72,8 @@ pub spec fn has_each_item(month: Month, count: Int) -> Bool {
 }
 
 pub spec fn is_record_of(pair: Pair, series: Series, at: Int) -> Bool {
-  was_out = at > 0 and series.visits[at - 1] == :out_of_stock
   pair.group == series.group and match series.visits[at] {
-    :same(price) => pair.status == (if was_out { :back_in_stock } else { :priced_in_both })
+    :same(price) => pair.status == :same_product
       and pair.after.price == price
       and pair.after.size == pair.before.size
       and pair.after.unit == pair.before.unit
@@ -84,6 +85,7 @@ pub spec fn is_record_of(pair: Pair, series: Series, at: Int) -> Bool {
 pub spec fn follows(earlier: Month, later: Month, basket: [Series]) -> Bool {
   earlier.pairs.size == later.pairs.size == basket.size and every item in 0..later.pairs.size {
     later.pairs[item].before == earlier.pairs[item].after
+      and later.pairs[item].was_out_of_stock == (earlier.pairs[item].status == :out_of_stock)
       and later.pairs[item].gap == gap_after(earlier.pairs[item], earlier.pairs, basket[item])
       and later.links[item].opening == earlier.links[item].closing
   }
@@ -112,25 +114,24 @@ pub fn pair_for(item: Size, series: Series, at: Size, last: read Month?) -> Pair
   proved require at < series.visits.size
   proved require last is not some(earlier) or item < earlier.pairs.size
   claim never panics
+  claim is_record_of(result, series, at)
+  claim last is not some(earlier) or result.before == earlier.pairs[item].after
 
   before = if last is some(earlier) { earlier.pairs[item].after } else { series.first }
-  was_out = at > 0 and series.visits[at - 1] == :out_of_stock
   (after, status) = match series.visits[at] {
-    :same(price) if was_out => (Quote { ..before, price }, Status.back_in_stock)
-    :same(price) => (Quote { ..before, price }, Status.priced_in_both)
+    :same(price) => (Quote { ..before, price }, Status.same_product)
     :replaced(substitute) => (substitute, Status.replaced)
     :out_of_stock => (before, Status.out_of_stock)
   }
 
-  gap = if series.covers_gaps
-      and last is some(earlier)
-      and earlier.pairs[item].status == :out_of_stock {
+  was_out_of_stock = last is some(earlier) and earlier.pairs[item].status == :out_of_stock
+  gap = if was_out_of_stock and series.covers_gaps and last is some(earlier) {
     earlier.pairs[item].gap + [estimate.for_group(earlier.pairs, series.group)]
   } else {
     []
   }
 
-  Pair { item, group: series.group, before, after, status, gap }
+  Pair { item, group: series.group, before, after, status, was_out_of_stock, gap }
 }
 
 fn month_after(last: Month, basket: [Series], at: Size) -> Month {

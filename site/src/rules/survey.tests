@@ -61,7 +61,7 @@ test "a price is carried while its item is out of stock, and the next link runs 
   expect survey.months.map(it => "{it.pairs[0].before.price} {it.pairs[0].after.price}")
     == ["10.00 10.00", "10.00 10.00", "10.00 12.00", "12.00 12.60"]
   expect survey.months.map(it => it.links[0].basis)
-    == [:out_of_stock, :out_of_stock, :observed, :observed]
+    == [:out_of_stock, :out_of_stock, :same_product, :same_product]
   expect survey.months.map(it => it.index())
     == [100 * one_point, 100 * one_point, 112 * one_point, 115_600_000_000]
 }

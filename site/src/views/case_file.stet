@@ -1,6 +1,6 @@
 // One replacement, with all that's known about it.
 import ../desk
-import ../rules/estimate { Pair }
+import ../rules/pair { Pair }
 import ../words
 import ./comparison { Comparison, Offer }
 import ./gap { Gap }

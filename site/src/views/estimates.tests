@@ -2,7 +2,7 @@
 import test_tabs { BrowserTab, css, open_tab }
 import ../basket/basket
 import ../model
-import ../rules/estimate { Group }
+import ../rules/pair { Group }
 import ../words
 import ./steps { finish_month, month_names, reviewers_verdicts, rule_all }
 

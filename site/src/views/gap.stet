@@ -1,16 +1,15 @@
 // The months that Too different covers, for an item that's back from being out of stock.
 import ../desk
-import ../rules/estimate { Pair }
+import ../rules/estimate
 import ../rules/factor { unchanged }
+import ../rules/pair { Pair }
 import ../words
 
 // `pair` is a case of the month on the desk.
 pub view Gap(pair: Pair) {
+  if not pair.was_out_of_stock { return }
+
   at = desk.month_at
-  was_out = at > 0 and desk.survey.months[at - 1].pairs[pair.item].status == :out_of_stock
-
-  if not was_out { return }
-
   latest = estimate.for_group(desk.month.pairs, pair.group) else return
 
   <div class="gap">

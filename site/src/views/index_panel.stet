@@ -29,13 +29,13 @@ pub view IndexPanel() {
 
 view Contributions() {
   month = desk.month
-  observed = month.links.count(it => it.basis == :observed)
+  same_products = month.links.count(it => it.basis == :same_product)
 
   <ul class="contributions" aria-label="Contributions, in index points">
     <li class="total"><span>"Last month"</span><b>{words.level(month.opening())}</b></li>
     <li>
-      <span>{observed.with_noun("observed price", "observed prices")}</span>
-      <Amount points={month.observed_contribution()}/>
+      <span>{same_products.with_noun("observed price", "observed prices")}</span>
+      <Amount points={month.same_product_contribution()}/>
     </li>
     if month.out_of_stock() > 0 {
       <li>

@@ -1,7 +1,8 @@
 // What a verdict did, and where to go from there.
 import ../desk
-import ../rules/estimate { Pair }
+import ../rules/estimate
 import ../rules/link { Link, Verdict }
+import ../rules/pair { Pair }
 import ../rules/ratio
 import ../words
 import ./publishing { PublishButton }

@@ -1,8 +1,9 @@
 // The three verdicts, each with the change that it would give a replacement.
 import icons { Icon }
 import ../names { Name }
-import ../rules/estimate { Pair }
+import ../rules/estimate
 import ../rules/link { Verdict }
+import ../rules/pair { Pair }
 import ../rules/ratio
 import ../words
 
@@ -75,10 +76,10 @@ fn working(verdict: Verdict, pair: Pair, group: Name, month: [Pair]) -> Text {
   }
 }
 
-// Why a month has no estimates. An item that's back in stock has an observed price, but its change
-// is from a carried one.
+// Why a month has no estimates. If it has a price for the same product, that item is just back in
+// stock, and its change is from a carried price.
 pub fn no_donors(month: [Pair]) -> Text {
-  has_price = month.any(pair => pair.status == :back_in_stock)
+  has_price = month.any(pair => pair.status == :same_product)
   if has_price { "No one-month change was observed" } else { "Nothing was observed" }
 }
 

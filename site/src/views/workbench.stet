@@ -3,8 +3,8 @@
 import icons
 import ../basket/item { Product, pack_for }
 import ../desk
-import ../rules/estimate { Group, Pair }
 import ../rules/link { Verdict }
+import ../rules/pair { Group, Pair }
 import ../rules/quote { Amount, Price, Quote, Unit }
 import ../rules/ratio
 import ../words
