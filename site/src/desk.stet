@@ -53,7 +53,7 @@ pub live survey = @work.survey
 pub live has_verdicts = @work.has_verdicts()
 
 // These two are values of their own, so that what follows from them isn't redone at each verdict.
-pub live own_sheet = @work.sheet
+live own_sheet = @work.sheet
 live ceiling = @work.ceiling
 
 pub live catalog = if @own_sheet is some(own) {

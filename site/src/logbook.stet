@@ -54,7 +54,7 @@ pub fn Work.has_verdicts(self) -> Bool {
 
 fn Work.item_names(self) -> List<Text> {
   claim never panics
-  claim result.size == @survey.basket.size
+  claim result.size == @survey.basket.series.size
 
   if @sheet is some(own) {
     own.goods.map(it => it.name)
@@ -131,7 +131,9 @@ fn Work.with_fieldwork(self, fieldwork: Fieldwork) -> Work? {
   }
 
   claim if result is some(next) and @sheet is not none and not @survey.is_finished() {
-    every item in 0..@survey.basket.size { is_carried(self, next.survey, fieldwork.sheet, item) }
+    every item in 0..@survey.basket.series.size {
+      is_carried(self, next.survey, fieldwork.sheet, item)
+    }
   }
 
   earlier = @sheet else return if @has_verdicts() { none } else { Work.on(fieldwork) }

@@ -2,7 +2,7 @@
 import time { YearMonth }
 import ../rules/headroom { Ceiling }
 import ../rules/link { Verdict, one_point }
-import ../rules/survey { Series, Survey }
+import ../rules/survey { Basket, Survey }
 import ./appliances
 import ./catalog { Catalog }
 import ./dairy
@@ -24,11 +24,11 @@ pub const built_in = Catalog {
 
 pub const base_level = 100 * one_point
 
-pub const fieldwork: List<Series> = items.map(it => it.series())
+pub const fieldwork = Basket { series: items.map(it => it.series()), covers_gaps: true }
 
 // The survey is given every item, in order, just as the collector wrote it down.
-claim fieldwork.size == items.size
-  and every at, it in items { item.is_series_of(fieldwork[at], it) }
+claim fieldwork.series.size == items.size
+  and every at, it in items { item.is_series_of(fieldwork.series[at], it) }
 
 // The build finds that these prices pass the check that keeps the index from overflowing.
 const has_ceiling: Bool = find_ceiling() is not none

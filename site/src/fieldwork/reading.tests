@@ -7,7 +7,7 @@ test "the small file has four items, two of which are replaced in December" {
     == ["Rice Grains 3.0000", "Beans Grains 2.0000", "Oats Grains 1.0000", "Limes Fruit 2.0000"]
   expect (dated(fieldwork.sheet.base), fieldwork.sheet.months().map(dated))
     == ("November 2026", ["December 2026"])
-  expect fieldwork.ceiling.basket.map(it => it.visits[0] is :replaced(_))
+  expect fieldwork.ceiling.basket.series.map(it => it.visits[0] is :replaced(_))
     == [true, false, false, true]
 }
 
@@ -119,7 +119,7 @@ test "one item can rise fiftyfold, and no more" {
 
 test "a price that's blank or only spaces means out of stock" {
   file = edited(limes_file, 7, "grams,", each("grams,", "grams, \u{a0}", `grams,""`))
-  expect read(file).fieldwork.ceiling.basket[2].visits
+  expect read(file).fieldwork.ceiling.basket.series[2].visits
     == [:out_of_stock, :out_of_stock, :same(30.00)]
 }
 

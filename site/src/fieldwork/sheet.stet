@@ -6,7 +6,7 @@ import ../rules/headroom { Ceiling, max_items }
 import ../rules/link { Points }
 import ../rules/pair { Group }
 import ../rules/quote { Amount, Price, Quote, Unit }
-import ../rules/survey { Series, Visit }
+import ../rules/survey { Basket, Series, Visit }
 
 pub const max_months = 24
 
@@ -35,8 +35,8 @@ pub fn Row.has_product_of(self, before: Row) -> Bool {
 // It has a row for the base month, and then one for each month after that.
 pub data Good { name: Text, group: Group, weight: Weight, rows: List<Row> }
 
-// All of a file's values, and none of its spelling. A save from before Too different covered gaps
-// has no `covers_gaps`, and goes on without it, so that its published months stay as they are.
+// All of a file's values, and none of its spelling. This is what's saved, so it has its basket's
+// `covers_gaps`. The default is only for a save from before that rule, whose months must stand.
 pub data Sheet { base: YearMonth, goods: List<Good>, covers_gaps: Bool = false }
 pub Sheet is Json
 
@@ -64,11 +64,9 @@ pub fn Fieldwork.of(take sheet: Sheet) -> Fieldwork {
   if not is_whole { fail Misshapen {} }
 
   points = shares(sheet.goods)
-  series = List.filled_by(
-    sheet.goods.size,
-    item => sheet.goods[item].series(points[item], sheet.covers_gaps),
-  )
-  Fieldwork { sheet, ceiling: Ceiling.of(series, row_count - 1) }
+  series = List.filled_by(sheet.goods.size, item => sheet.goods[item].series(points[item]))
+  basket = Basket { series, covers_gaps: sheet.covers_gaps }
+  Fieldwork { sheet, ceiling: Ceiling.of(basket, row_count - 1) }
 }
 
 // The months after the base.
@@ -153,14 +151,14 @@ fn has_a_price_each_month(goods: [Good], row_count: Size) -> Bool {
   true
 }
 
-fn Good.series(self, weight: Points, covers_gaps: Bool) -> Series {
+fn Good.series(self, weight: Points) -> Series {
   proved require @rows.size >= 1 and @can_carry_prices()
   claim never panics
-  claim result.weight == weight and result.covers_gaps == covers_gaps and is_series_of(result, self)
+  claim result.weight == weight and is_series_of(result, self)
 
   visits = List.filled_by(@rows.size - 1, at => visit(@rows[at], @rows[at + 1]))
   first = @rows[0].priced() else panic("a base row has a price")
-  Series { group: @group, weight, first, visits, covers_gaps }
+  Series { group: @group, weight, first, visits }
 }
 
 fn visit(before: Row, row: Row) -> Visit {
@@ -170,18 +168,23 @@ fn visit(before: Row, row: Row) -> Visit {
 
 // Sheets that agree on the months so far have baskets that do.
 pub proof fn baskets_agree(
-  was: [Series],
+  was: Basket,
   earlier: Sheet,
-  series: [Series],
+  basket: Basket,
   now: Sheet,
   published: Size,
 ) {
   require is_basket_of(was, earlier)
-    and is_basket_of(series, now)
+    and is_basket_of(basket, now)
     and repeats(now, earlier, published)
-  claim survey.agree(was, series, published)
+  claim survey.agree(was, basket, published)
 
-  shares_are_unique(was.map(it => it.weight), earlier.goods, series.map(it => it.weight), now.goods)
+  shares_are_unique(
+    was.series.map(it => it.weight),
+    earlier.goods,
+    basket.series.map(it => it.weight),
+    now.goods,
+  )
 }
 
 proof fn shares_are_unique(points: [Points], goods: [Good], others: [Points], other_goods: [Good]) {
@@ -200,11 +203,11 @@ proof fn shares_are_unique(points: [Points], goods: [Good], others: [Points], ot
 }
 
 // Whether a basket says just what a sheet does.
-pub spec fn is_basket_of(series: [Series], sheet: Sheet) -> Bool {
-  series.size == sheet.goods.size
-    and are_shares(series.map(it => it.weight), sheet.goods)
-    and (every it in series { it.covers_gaps == sheet.covers_gaps })
-    and every item, good in sheet.goods { is_series_of(series[item], good) }
+pub spec fn is_basket_of(basket: Basket, sheet: Sheet) -> Bool {
+  basket.series.size == sheet.goods.size
+    and are_shares(basket.series.map(it => it.weight), sheet.goods)
+    and basket.covers_gaps == sheet.covers_gaps
+    and every item, good in sheet.goods { is_series_of(basket.series[item], good) }
 }
 
 // The points add up to 100, and all but the first are their weight's share, rounded down.

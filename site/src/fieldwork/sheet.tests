@@ -16,7 +16,7 @@ fn sheet_of(weights: [Weight], rows: List<Row> = [perla, perla]) -> Sheet {
 }
 
 fn points_for(weights: List<Weight>) -> List<Int> {
-  Fieldwork.of(sheet_of(weights)).ceiling.basket.map(it => it.weight)
+  Fieldwork.of(sheet_of(weights)).ceiling.basket.series.map(it => it.weight)
 }
 
 test "weights share 100 points, rounded down, and the first item takes the remainder" {
@@ -43,7 +43,8 @@ test "a row is a case just if its product, features, size or unit is new" {
     (Row { ..perla, quote: grams(1000, 31.00) }, false),
     (Row { ..perla, note: "On offer" }, false),
   )
-  visits = Fieldwork.of(sheet_of([1], rows: [perla, row, row, perla])).ceiling.basket[0].visits
+  visits =
+    Fieldwork.of(sheet_of([1], rows: [perla, row, row, perla])).ceiling.basket.series[0].visits
   expect visits.map(it => it is :replaced(_)) == [is_case, false, is_case]
 }
 
@@ -80,7 +81,7 @@ fn beside_a_priced_item(rows: List<Row>) -> Sheet {
 test "a row with no price is out of stock, whatever its note, and isn't a case" {
   shrunk = Row { ..perla, quote: grams(900, 30.00) }
   rows: List<Row> = [perla, unpriced, Row { ..unpriced, note: "Sold out" }, perla, unpriced, shrunk]
-  expect Fieldwork.of(beside_a_priced_item(rows)).ceiling.basket[0].visits == [
+  expect Fieldwork.of(beside_a_priced_item(rows)).ceiling.basket.series[0].visits == [
     :out_of_stock,
     :out_of_stock,
     :same(30.00),

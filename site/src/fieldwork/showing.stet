@@ -3,13 +3,16 @@ import icons
 import ../basket/catalog { Catalog }
 import ../basket/item { Finding, Item, Percentage, Product, Substitute, Tint, pack_for }
 import ../names { Name }
-import ../rules/survey { Series }
+import ../rules/survey { Basket, Series }
 import ./sheet { Good, Row, Sheet }
 
 // `basket` is the one that was worked out from `sheet`.
-pub fn catalog_of(sheet: Sheet, basket: [Series]) -> Catalog {
+pub fn catalog_of(sheet: Sheet, basket: Basket) -> Catalog {
   Catalog {
-    items: List.filled_by(basket.size, at => as_item(sheet.goods[at], basket[at], at)),
+    items: List.filled_by(
+      basket.series.size,
+      at => as_item(sheet.goods[at], basket.series[at], at),
+    ),
     groups: Set.of(sheet.goods.map(good => good.group)).keys().map(group => Name(group)),
     base: sheet.base,
     months: sheet.months(),

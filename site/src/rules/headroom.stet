@@ -4,33 +4,33 @@ import ./factor { unchanged }
 import ./link { Link, Points, Verdict, one_point }
 import ./month { Month }
 import ./pair { Pair }
-import ./survey { Series, Survey, agree }
+import ./survey { Basket, Survey, agree }
 import ./quote
 
 pub const max_items = 300
 pub const max_index = 5000 * one_point
 
 // A basket's months as they are when every case has the verdict that raises the index most.
-pub type Ceiling { pub readonly basket: List<Series>, pub readonly months: List<Month> }
+pub type Ceiling { pub readonly basket: Basket, pub readonly months: List<Month> }
   claim is_whole(@basket, @months.size)
   claim is_chain(@basket, @months)
   claim every peak in @months { is_peak(peak) }
 
 // Whether a basket has a weight for each item, and a visit to it in each of `count` months.
-pub spec fn is_whole(basket: [Series], count: Int) -> Bool {
-  1 <= basket.size <= max_items
+pub spec fn is_whole(basket: Basket, count: Int) -> Bool {
+  1 <= basket.series.size <= max_items
     and count >= 1
-    and every series in basket { series.weight <= max_index and series.visits.size == count }
+    and every series in basket.series { series.weight <= max_index and series.visits.size == count }
 }
 
 // Whether the months follow the basket, as a survey's do.
-spec fn is_chain(basket: [Series], months: [Month]) -> Bool {
+spec fn is_chain(basket: Basket, months: [Month]) -> Bool {
   (months.is_empty()
-      or every item, series in basket { survey.starts_from(months[0], item, series) })
-    and (every each_month in months { survey.has_each_item(each_month, basket.size) })
+      or every item, series in basket.series { survey.starts_from(months[0], item, series) })
+    and (every each_month in months { survey.has_each_item(each_month, basket.series.size) })
     and (every at in 1..months.size { survey.follows(months[at - 1], months[at], basket) })
     and every at, each_month in months {
-      every item, series in basket {
+      every item, series in basket.series {
         at < series.visits.size and survey.is_record_of(each_month.pairs[item], series, at)
       }
     }
@@ -45,7 +45,7 @@ spec fn is_peak(peak: Month) -> Bool {
 // `at` is the first month in which some verdicts take the index above the limit.
 pub data TooHigh { at: Size }
 
-pub fn Ceiling.of(take basket: List<Series>, count: Size) -> Ceiling {
+pub fn Ceiling.of(take basket: Basket, count: Size) -> Ceiling {
   proved require is_whole(basket, count)
   claim never panics
   claim if succeeds { result.basket == old basket }
@@ -68,24 +68,27 @@ pub fn Ceiling.new_survey(self) -> Survey {
   Survey(@basket)
 }
 
-fn peak_after(last: read Month?, basket: [Series], at: Size) -> Month? {
-  proved require basket.size <= max_items and every series in basket { at < series.visits.size }
-  proved require last is not some(earlier) or earlier.pairs.size == basket.size
+fn peak_after(last: read Month?, basket: Basket, at: Size) -> Month? {
+  proved require basket.series.size <= max_items
+    and every series in basket.series { at < series.visits.size }
+  proved require last is not some(earlier) or earlier.pairs.size == basket.series.size
   claim never panics
   claim if result is some(peak) {
     is_peak(peak)
-      and survey.has_each_item(peak, basket.size)
-      and (every item, series in basket { survey.is_record_of(peak.pairs[item], series, at) })
+      and survey.has_each_item(peak, basket.series.size)
+      and (every item, series in basket.series {
+        survey.is_record_of(peak.pairs[item], series, at)
+      })
       and match last {
         some(earlier) => survey.follows(earlier, peak, basket)
-        none => every item, series in basket { survey.starts_from(peak, item, series) }
+        none => every item, series in basket.series { survey.starts_from(peak, item, series) }
       }
   }
 
-  pairs = List.filled_by(basket.size, item => survey.pair_for(item, basket[item], at, last))
+  pairs = List.filled_by(basket.series.size, item => basket.pair_for(item, at, last))
   openings: List<Points> = match last {
     some(earlier) => earlier.links.map(it => it.closing)
-    none => basket.map(series => series.weight)
+    none => basket.series.map(series => series.weight)
   }
 
   peak = try Month.highest(pairs, openings, max_index)
@@ -149,7 +152,7 @@ pub proof fn next_month_has_room(survey: Survey, ceiling: Ceiling, at: Size) {
   require agree(survey.basket, ceiling.basket, at + 1) and at < survey.months.size
 
   spec month = survey.months[at]
-  claim month.waiting() > 0 or every item, series in ceiling.basket {
+  claim month.waiting() > 0 or every item, series in ceiling.basket.series {
     month.links[item].closing <= max_index
       and if series.visits.get(at + 1) is some(:same(price)) {
         month.links[item].closing * factor.by_shelf_price(month.pairs[item].after, quote.Quote {

@@ -1,11 +1,11 @@
 import ./quote { Price, Quote }
-import ./samples { grams, pieces, two_items }
-import ./survey { Visit }
+import ./samples { basket_of, grams, pieces, two_items }
+import ./survey { Series, Visit }
 
 // The index in each month of a basket's ceiling.
-fn peaks(take basket: List<Series>) -> List<Int> {
-  count = basket[0].visits.size
-  Ceiling.of(basket, count).months.map(it => it.index())
+fn peaks(take items: List<Series>) -> List<Int> {
+  count = items[0].visits.size
+  Ceiling.of(basket_of(items), count).months.map(it => it.index())
 }
 
 fn series(points: Int, first: Quote, take visits: List<Visit>) -> Series {
@@ -14,7 +14,7 @@ fn series(points: Int, first: Quote, take visits: List<Visit>) -> Series {
 
 test "the ceiling takes each case's highest verdict" {
   // The second item goes 50, 100 and 110: a quantity change, and then a doubled price.
-  expect peaks(two_items()) == [116 * one_point, 179_200_000_000, 189_200_000_000]
+  expect peaks(two_items().series) == [116 * one_point, 179_200_000_000, 189_200_000_000]
 }
 
 test "the index may reach 5,000, and not pass it" {

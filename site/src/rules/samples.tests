@@ -2,7 +2,7 @@
 import ./link { one_point }
 import ./pair { Group, Pair }
 import ./quote { Amount, Price, Quote }
-import ./survey { Series }
+import ./survey { Basket, Series }
 
 pub fn grams(size: Amount, price: Price) -> Quote { Quote { price, size, unit: :grams } }
 
@@ -17,10 +17,12 @@ pub fn replaced(item: Size, group: Group, before: Quote, after: Quote) -> Pair {
   Pair { item, group, before, after, status: :replaced }
 }
 
+pub fn basket_of(take series: List<Series>) -> Basket { Basket { series, covers_gaps: true } }
+
 // Two items over three months. The second shrinks in the first month, and is replaced by something
 // dearer in the second.
-pub fn two_items() -> List<Series> {
-  [
+pub fn two_items() -> Basket {
+  basket_of([
     Series {
       group: "Pantry",
       weight: 60 * one_point,
@@ -33,5 +35,5 @@ pub fn two_items() -> List<Series> {
       first: grams(100, 20.00),
       visits: [:replaced(grams(80, 20.00)), :replaced(grams(80, 40.00)), :same(44.00)],
     },
-  ]
+  ])
 }

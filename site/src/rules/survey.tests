@@ -29,8 +29,8 @@ test "a month can't be published early or twice, or ruled on afterward" {
 test "a survey runs for just as long as every item has fieldwork" {
   count = each(1, 12, 13, 40)
   var basket = two_items()
-  basket[0].visits = List.filled(count + 2, Visit.same(10.00))
-  basket[1].visits = List.filled(count, Visit.replaced(grams(100, 20.00)))
+  basket.series[0].visits = List.filled(count + 2, Visit.same(10.00))
+  basket.series[1].visits = List.filled(count, Visit.replaced(grams(100, 20.00)))
 
   var survey = Survey(basket)
   for at in 0..count {
@@ -43,10 +43,10 @@ test "a survey runs for just as long as every item has fieldwork" {
 }
 
 // The first item is out of stock for two months, and the second is replaced in all four.
-fn with_empty_shelves() -> List<Series> {
+fn with_empty_shelves() -> Basket {
   var basket = two_items()
-  basket[0].visits = [:out_of_stock, :out_of_stock, :same(12.00), :same(12.60)]
-  basket[1].visits = List.filled(4, Visit.replaced(grams(100, 20.00)))
+  basket.series[0].visits = [:out_of_stock, :out_of_stock, :same(12.00), :same(12.60)]
+  basket.series[1].visits = List.filled(4, Visit.replaced(grams(100, 20.00)))
   basket
 }
 

@@ -42,7 +42,7 @@ pub view Help(on.close) {
       ". Its last price is carried forward, "
       "so it doesn't move the index, and its next price is compared with that one. Neither link is "
       "used in the average for a case that's too different."
-      if desk.own_sheet?.covers_gaps != false {
+      if desk.survey.basket.covers_gaps {
         " If the good comes back as such a case, the averages of all the months since its last "
         "price are multiplied together."
       }
