@@ -6,11 +6,11 @@ import ./basket/basket
 import ./fieldwork/sheet { Fieldwork }
 import ./fieldwork/showing
 import ./fieldwork/updates { Loaded }
-import ./logbook { Step, Work }
 import ./rules/link { Verdict }
 import ./rules/month { Month }
 import ./rules/pair { Pair }
 import ./rules/survey { Survey }
+import ./work { Step, Work }
 
 pub table Screen | label: Str {
   cases          | "Cases"

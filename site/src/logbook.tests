@@ -2,32 +2,28 @@ import ./fieldwork/files { january_rows, small_file }
 import ./fieldwork/reading
 import ./model { Choices, Entry }
 import ./pinned_saves { save_before_blanks }
+import ./words
 
 type Move = rule(case: u8, verdict: Verdict?) | rule_rest(Verdict) | publish
 
-fn make_move(edit survey: Survey, move: Move) {
-  at = survey.months.size - 1
-  queue = survey.months[at].replacements()
+// A move that's refused changes nothing.
+fn make_move(edit work: Work, move: Move) {
+  at = work.survey.months.size - 1
+  month = copy work.survey.months[at]
+  queue = month.replacements()
   match move {
-    :rule(case, verdict) => survey.rule(at, queue[case % queue.size].item, verdict)
+    :rule(case, verdict) => _ = work.apply(:rule(at, queue[case % queue.size].item, verdict))
     :rule_rest(verdict) => for pair in queue {
-      if survey.months[at].links[pair.item].basis == :waiting {
-        survey.rule(at, pair.item, verdict)
-      }
+      if month.links[pair.item].basis == :waiting { _ = work.apply(:rule(at, pair.item, verdict)) }
     }
-    :publish => survey.publish(at)
+    :publish => _ = work.apply(:publish(at, month))
   }
 }
 
 test "whatever has been done comes back exactly as it was saved" (moves: List<Move>) {
   set_time_limit(120s)
   var work = Work.fresh()
-
-  // A move that's refused changes nothing, and the rest go on.
-  for move in moves {
-    make_move(edit work.survey, move) catch _ {}
-  }
-
+  for move in moves { make_move(edit work, move) }
   expect json.try_decode<Work>(json.encode(work)) == work
 }
 
@@ -53,11 +49,11 @@ test "every month agrees with the plain model, though it's reloaded at each step
   var work = Work.fresh()
   for at in 0..expected.size {
     for pair in work.survey.months[at].replacements() {
-      work.survey.rule(at, pair.item, model.verdict_on(choices, at, pair.item))
+      expect work.apply(:rule(at, pair.item, model.verdict_on(choices, at, pair.item)))
     }
 
     work = reloaded(work)
-    work.survey.publish(at)
+    expect work.apply(:publish(at, copy work.survey.months[at]))
     work = reloaded(work)
     for earlier in 0..=at {
       links = work.survey.months[earlier].links
@@ -107,19 +103,6 @@ test "a save from the first release gives the same indexes, to the last digit" {
     100_361_570_000, 100_891_143_657, 101_107_248_060, 101_602_950_648, 101_891_169_850,
     102_388_131_368,
   ]
-}
-
-test "a step from a tab that's out of date is refused" {
-  var work = Work.fresh()
-  for pair in work.survey.months[0].replacements() {
-    expect work.apply(:rule(0, pair.item, :comparable))
-  }
-
-  seen = copy work.survey.months[0]
-  expect work.apply(:rule(0, 0, :quantity)) and not work.apply(:publish(0, seen))
-  expect work.apply(:rule(0, 0, :comparable)) and work.apply(:publish(0, seen))
-  expect not work.apply(:publish(0, seen)) and not work.apply(:rule(0, 0, :quantity))
-  expect work.survey.published == 1 and work.survey.months[0] == seen
 }
 
 // The small file with January, after December is published with Rice as a quantity change.

@@ -5,8 +5,8 @@ import ./alternatives { Alternatives }
 import ./fieldwork/files { header }
 import ./fieldwork/reading
 import ./fieldwork/updates { Loaded }
-import ./logbook { Work }
 import ./rules/link { Verdict }
+import ./work { Work }
 
 // There are few values, so that rows often repeat, and so that some files pass 5,000.
 table Tag | cents: Int {

@@ -3,7 +3,7 @@ import json
 import test_tabs { BrowserTab, css, open_tab }
 import ../fieldwork/files { large_file }
 import ../fieldwork/reading
-import ../logbook { Work }
+import ../work { Work }
 import ./steps { finish_month, load_file, open_with, refusal_of }
 
 with test_tabs
