@@ -226,14 +226,14 @@ is only tested.
 **What any handler may do,** including one that's added later. These rest on Stet's experimental
 model of a page.
 
-- Only `desk.save` and `desk.start_over` write to the browser's storage. Unsaved work is held by the
-  slot that failed to save it, so only they can put a survey there too. A handler in desk.stet could
+- Only `saving.save` and `saving.start_over` write to the browser's storage. Unsaved work is held by the
+  slot that failed to save it, so only they can put a survey there too. A handler in saving.stet could
   still drop unsaved work, or bring back some that was dropped, by the flag `is_ahead`.
 - Starting over needs a yes to "Throw it away", and so does a first file that replaces any verdicts.
   That yes can also throw away what another tab saved while the question was up.
 - Publishing needs a yes to "Publish". That the question names the right figure is only tested.
 - Ruling, publishing and updating keep every published month, and a month is published only if it's
-  still as the handler saw it. That `desk.save` takes these steps on the newest work, and writes just
+  still as the handler saw it. That `saving.save` takes these steps on the newest work, and writes just
   their result, is only tested.
 
 **Nothing overflows or panics** in the following. The views that draw the results are only tested.

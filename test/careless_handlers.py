@@ -11,15 +11,20 @@ import subprocess
 import sys
 import tempfile
 
-DESK = pathlib.Path("site/src/desk.stet").read_text()
-APP = pathlib.Path("site/src/app.stet").read_text()
+SOURCES = {name: pathlib.Path(f"site/src/{name}.stet").read_text()
+           for name in ["app", "desk", "saving"]}
 
 
-def check(copy, handler):
-    """What `stet check` says of the page with a button that runs `handler` in desk.stet."""
-    (copy / "site/src/desk.stet").write_text(f"{DESK}\npub fn planted() {{ {handler} }}\n")
-    (copy / "site/src/app.stet").write_text(APP.replace(
-        "<SaveWarning/>", '<SaveWarning/>\n    <button on.click={desk.planted()}>"Go"</button>'))
+def check(copy, module, handler):
+    """What `stet check` says of the page with a button that runs `handler` in a module."""
+    button = f'<button on.click={{{module}.planted()}}>"Go"</button>'
+    planted = {
+        **SOURCES,
+        "app": SOURCES["app"].replace("<SaveWarning/>", f"<SaveWarning/>\n    {button}"),
+        module: f"{SOURCES[module]}\npub fn planted() {{ {handler} }}\n",
+    }
+    for name, source in planted.items():
+        (copy / f"site/src/{name}.stet").write_text(source)
     run = subprocess.run(["stet", "check"], cwd=copy, capture_output=True, text=True)
     return run.returncode == 0, run.stdout + run.stderr
 
@@ -30,14 +35,15 @@ def main():
             reason.write("stet isn't on the PATH")
         return
 
-    # Each handler, and the error that it has to get. No var of the desk's can hold a survey.
-    careless = {
-        "write(Work.fresh())": "other-route",
-        "@writer.set(first_visit())": "other-route",
-        "@writer.found = Work.fresh()": "immutable",
-        **{f"@{name} = Work.fresh()": "type-mismatch"
-           for name in re.findall(r"^(?:pub )?var (\w+)", DESK, re.MULTILINE)},
-    }
+    # Each handler, where it is, and the error that it has to get. No var can hold a survey.
+    careless = [
+        ("saving", "write(Work.fresh())", "other-route"),
+        ("saving", "@writer.set(first_visit())", "other-route"),
+        ("saving", "@writer.found = Work.fresh()", "immutable"),
+        *[(module, f"@{name} = work.Work.fresh()", "type-mismatch")
+          for module in ["desk", "saving"]
+          for name in re.findall(r"^(?:pub )?var (\w+)", SOURCES[module], re.MULTILINE)],
+    ]
 
     with tempfile.TemporaryDirectory() as folder:
         copy = pathlib.Path(folder)
@@ -45,12 +51,13 @@ def main():
         shutil.copytree("site", copy / "site",
                         ignore=shutil.ignore_patterns("*.tests", "dist", "node_modules", ".*"))
 
-        passed, said = check(copy, "show_screen(:report)")
-        if not passed:
-            sys.exit(f"a harmless handler was refused:\n{said}")
+        for module, handler in [("desk", "show_screen(:report)"), ("saving", "catch_up()")]:
+            passed, said = check(copy, module, handler)
+            if not passed:
+                sys.exit(f"a harmless handler was refused:\n{said}")
 
-        for handler, error in careless.items():
-            passed, said = check(copy, handler)
+        for module, handler, error in careless:
+            passed, said = check(copy, module, handler)
             if passed or f"error: {error}:" not in said:
                 sys.exit(f"`{handler}` wasn't refused with {error}:\n{said}")
 

@@ -3,6 +3,7 @@ import widgets/tabs
 import widgets/toasts
 import ./desk
 import ./keys
+import ./saving
 import ./views/case_file { CaseFile }
 import ./views/index_panel { IndexPanel }
 import ./views/links { Links }
@@ -17,19 +18,19 @@ import ./views/workbench { Workbench }
 
 // Whichever handler asks for it, what's saved changes only by a step that the rules allow, or by
 // starting over.
-claim never uses Storage.set except [desk.save, desk.start_over]
+claim never uses Storage.set except [saving.save, saving.start_over]
 
 // The two things that can't be undone each need a yes to their own question.
-claim before desk.start_over(_) { dialog.confirm(accept: "Throw it away") returned true }
+claim before saving.start_over(_) { dialog.confirm(accept: "Throw it away") returned true }
 
-claim before desk.save(step) {
+claim before saving.save(step) {
   step is none | some(:rule(_, _, _) | :load(_)) or dialog.confirm(accept: "Publish") returned true
 }
 
 view Page() {
   <div class="page" on.keydown={keys.press(event)}>
     <Masthead/>
-    if desk.is_save_unreadable {
+    if saving.is_save_unreadable {
       <p class="alert warning" role="alert">
         "Your saved verdicts couldn't be read, so this is a new survey."
       </p>

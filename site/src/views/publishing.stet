@@ -2,6 +2,7 @@
 import widgets/dialog
 import ../desk
 import ../rules/month { Month }
+import ../saving
 import ../words
 import ./opinion { Opinion }
 import ./save_warning { SaveWarning }
@@ -24,7 +25,7 @@ action publish() {
   (at, seen) = (desk.month_at, desk.month)
   is_sure = await dialog.confirm(
     "Publish {desk.month_name} at {words.level(seen.index())}?",
-    detail: if desk.is_unsaved {
+    detail: if saving.is_unsaved {
       "This browser can't save just now. Until it can, a reload will undo this month."
     } else {
       "Rents and wages are set from this figure, so a published month can never be changed."
