@@ -12,7 +12,7 @@ test "rounding up shows after a placeholder price of $0.01" {
   expect tab.texts(css(".figure")) == ["125.00"]
 }
 
-test "a group that's spelled in another case is another group" {
+test "a group that's spelled with other capitals is another group" {
   tab = open_with(priced_file([
     ("A,Fruit,1", "100|New 120"),
     ("B,fruit,1", "100|120"),
